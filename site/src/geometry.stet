@@ -1,0 +1,112 @@
+// Exact geometry on whole numbers, so that rounding can never hide a crossing.
+
+// A unit is a fortieth of a millimeter, and the middle of the sheet is at zero.
+pub const units_per_meter = 40_000
+pub const farthest = 20_000
+
+pub type Coordinate = Int where -farthest <= it <= farthest
+
+pub data Point { x: Coordinate, y: Coordinate }
+
+// A straight piece of ink, or of the margin.
+pub data Link { from: Point, to: Point }
+
+pub data Bounds { left: Coordinate, top: Coordinate, right: Coordinate, bottom: Coordinate }
+
+pub fn Point.squared_distance(self, other: Point) -> Int {
+  (@x - other.x) * (@x - other.x) + (@y - other.y) * (@y - other.y)
+}
+
+pub fn Link.middle(self) -> Point { Point { x: (@from.x + @to.x) / 2, y: (@from.y + @to.y) / 2 } }
+
+pub fn Link.bounds(self) -> Bounds {
+  Bounds {
+    left: min(@from.x, @to.x),
+    top: min(@from.y, @to.y),
+    right: max(@from.x, @to.x),
+    bottom: max(@from.y, @to.y),
+  }
+}
+
+// Whether two links have any point in common. Merely touching counts.
+pub fn Link.meets(self, other: Link) -> Bool {
+  @bounds().overlaps(other.bounds()) and @separates(other) and other.separates(self)
+}
+
+// Whether the other link reaches the endless line that runs through this one.
+fn Link.separates(self, other: Link) -> Bool {
+  (first, second) = (@side(other.from), @side(other.to))
+  (first <= 0 and second >= 0) or (first >= 0 and second <= 0)
+}
+
+// This is positive on one side of the link, negative on the other, and zero in line with it.
+fn Link.side(self, point: Point) -> Int {
+  (@to.x - @from.x) * (point.y - @from.y) - (@to.y - @from.y) * (point.x - @from.x)
+}
+
+pub fn Bounds.overlaps(self, other: Bounds) -> Bool {
+  @left <= other.right and other.left <= @right and @top <= other.bottom and other.top <= @bottom
+}
+
+pub fn Bounds.covers(self, other: Bounds) -> Bool {
+  @left <= other.left and other.right <= @right and @top <= other.top and other.bottom <= @bottom
+}
+
+pub fn Bounds.joined(self, other: Bounds) -> Bounds {
+  Bounds {
+    left: min(@left, other.left),
+    top: min(@top, other.top),
+    right: max(@right, other.right),
+    bottom: max(@bottom, other.bottom),
+  }
+}
+
+pub fn Bounds.is_near(self, point: Point, reach: Coordinate) -> Bool {
+  @left - reach < point.x < @right + reach and @top - reach < point.y < @bottom + reach
+}
+
+// The link that starts at this point of a line.
+pub fn link_at(points: [Point], at: Int) -> Link {
+  require 0 <= at < points.size - 1
+
+  Link { from: points[at], to: points[at + 1] }
+}
+
+pub fn links_of(points: [Point]) -> List<Link> {
+  claim result.size == max(points.size - 1, 0)
+  claim every at in 0..result.size { result[at] == link_at(points, at) }
+
+  List.filled_by(max(points.size - 1, 0), at => link_at(points, at))
+}
+
+// Every rule about crossings rests on `meets`, so this ties it to what the word means. If the spot
+// `s / whole` of the way along one link is also `t / whole` of the way along another, they meet.
+pub proof fn sharing_a_spot_is_meeting(a: Link, b: Link, s: Int, t: Int, whole: Int) {
+  require whole > 0, 0 <= s <= whole, 0 <= t <= whole
+  require a.from.x * (whole - s) + a.to.x * s == b.from.x * (whole - t) + b.to.x * t
+  require a.from.y * (whole - s) + a.to.y * s == b.from.y * (whole - t) + b.to.y * t
+  claim a.meets(b)
+
+  // The spot is within the bounds of both links.
+  lies_between(a.from.x, a.to.x, s, whole)
+  lies_between(a.from.y, a.to.y, s, whole)
+  lies_between(b.from.x, b.to.x, t, whole)
+  lies_between(b.from.y, b.to.y, t, whole)
+
+  // The spot is in line with each link, so the other's ends can't both be on one side of it.
+  prove a.side(b.from) * (whole - t) + a.side(b.to) * t == 0
+  prove b.side(a.from) * (whole - s) + b.side(a.to) * s == 0
+
+  balanced_signs(a.side(b.from), a.side(b.to), t, whole)
+  balanced_signs(b.side(a.from), b.side(a.to), s, whole)
+}
+
+proof fn balanced_signs(first: Int, second: Int, share: Int, whole: Int) {
+  require whole > 0, 0 <= share <= whole, first * (whole - share) + second * share == 0
+  claim (first <= 0 and second >= 0) or (first >= 0 and second <= 0)
+}
+
+proof fn lies_between(from: Int, to: Int, share: Int, whole: Int) {
+  require 0 <= share <= whole
+  claim min(from, to) * whole <= from * (whole - share) + to * share <= max(from, to) * whole
+}

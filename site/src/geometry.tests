@@ -1,0 +1,20 @@
+pub fn point(x: Coordinate, y: Coordinate) -> Point { Point { x, y } }
+
+pub fn link(x: Coordinate, y: Coordinate, to_x: Coordinate, to_y: Coordinate) -> Link {
+  Link { from: point(x, y), to: point(to_x, to_y) }
+}
+
+test "links meet when they cross, touch or overlap" {
+  expect link(0, 0, 10, 10).meets(link(0, 10, 10, 0))
+  expect link(0, 0, 10, 0).meets(link(5, 0, 5, 9))
+  expect link(0, 0, 10, 0).meets(link(10, 0, 20, 5))
+  expect link(0, 0, 10, 0).meets(link(4, 0, 20, 0))
+  expect link(0, 0, 10, 10).meets(link(3, 3, 3, 3))
+}
+
+test "links that pass close by don't meet" {
+  expect not link(0, 0, 10, 10).meets(link(1, 0, 11, 10))
+  expect not link(0, 0, 10, 0).meets(link(11, 0, 20, 0))
+  expect not link(0, 0, 10, 10).meets(link(6, 5, 10, 0))
+  expect not link(-farthest, -farthest, farthest, farthest - 1).meets(link(0, 0, 0, 9))
+}
