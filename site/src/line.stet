@@ -1,0 +1,173 @@
+// The line of ink that's drawn, and the rules that it keeps. The springs only make proposals. This
+// is the one place where the line changes, and it refuses whatever would break a rule.
+import ./crossings { Survey, crosses_itself_only_at, crosses_walls_only_at }
+import ./geometry { Link, Point, link_at, links_of }
+import ./margin { Load, Margin }
+
+// A link is 2 mm long at rest, and can stretch to three times that.
+pub const link_length = 80
+pub const longest_link = 240
+
+// To grow, a spot needs this much space from the rest of the line, and from dry ink or the margin.
+pub const elbow_room = 165
+pub const wall_room = 80
+
+const most_retreats = 6
+
+pub type Line {
+  pub readonly points: List<Point>,  // From where the pen came down to the tail.
+  pub readonly knots: List<Link>,    // The links that the pen wrote across other ink.
+  pub readonly dry_ink: List<Link>,  // The strokes that were written before it.
+  pub readonly margin: Margin,
+  pub readonly most_points: Size,
+}
+  claim 2 <= @points.size <= @most_points
+  claim is_lawful(links_of(@points), @knots, @dry_ink, @margin.panels)
+
+pub spec fn is_lawful(links: [Link], knots: [Link], dry_ink: [Link], panels: [Link]) -> Bool {
+  is_unbroken(links)
+    and crosses_itself_only_at(links, knots)
+    and crosses_walls_only_at(links, dry_ink, knots)
+    and crosses_walls_only_at(links, panels, [])
+}
+
+pub spec fn is_unbroken(links: [Link]) -> Bool {
+  every link in links {
+    link.from.squared_distance(link.to) <= longest_link * longest_link
+  }
+}
+
+// The positions of the links that break a rule.
+fn faults(points: [Point], knots: [Link], dry_ink: [Link], panels: [Link]) -> List<Int> {
+  claim result.is_empty() == is_lawful(links_of(points), knots, dry_ink, panels)
+
+  survey = Survey(links_of(points))
+  overstretched(survey.links)
+    + survey.self_crossings(knots)
+    + survey.wall_crossings(dry_ink, knots)
+    + survey.wall_crossings(panels, [])
+}
+
+fn overstretched(links: [Link]) -> List<Int> {
+  claim result.is_empty() == is_unbroken(links)
+
+  var found = List<Int>()
+  for at, link in links {
+    if link.from.squared_distance(link.to) > longest_link * longest_link { found.push(at) }
+  }
+
+  found
+}
+
+// This is none if the stroke is too short or too long, has a gap, or is on the margin.
+pub fn Line.of(stroke: [Point], dry_ink: [Link], margin: Margin, most_points: Size) -> Line? {
+  claim if result is some(line) {
+    line.points == stroke and line.dry_ink == dry_ink and line.most_points == most_points
+  }
+
+  claim if result is some(line) {
+    every knot in line.knots { links_of(stroke).has(knot) }
+  }
+
+  if not 2 <= stroke.size <= most_points { return none }
+  survey = Survey(links_of(stroke))
+  crossed = Set.of(survey.self_crossings([]) + survey.wall_crossings(dry_ink, []))
+  var knots = List<Link>()
+  for at, link in survey.links {
+    if crossed.has(at) { knots.push(link) }
+  }
+
+  if not faults(stroke, knots, dry_ink, margin.panels).is_empty() { return none }
+  Line { points: stroke, knots, dry_ink, margin, most_points }
+}
+
+pub fn Line.is_full_grown(self) -> Bool { @points.size == @most_points }
+
+// Moves each point to where it's wanted, or else leaves it where it is.
+pub fn Line.move_to(edit self, wanted: [Point]) {
+  require wanted.size == @points.size
+  claim identical(self, Line { ..old self, points: @points })
+  claim @points.size == wanted.size
+  claim every at, point in @points { point == wanted[at] or point == (old @points)[at] }
+  claim if is_lawful(links_of(wanted), @knots, @dry_ink, @margin.panels) { @points == wanted }
+
+  var next: List<Point> = wanted
+  for retreat in 0..most_retreats {
+    found = faults(next, @knots, @dry_ink, @margin.panels)
+    if found.is_empty() {
+      @points = next
+      return
+    }
+
+    // Holding a link back may put its neighbors at fault, so each try holds back a longer stretch.
+    reach = retreat * retreat
+    for fault in found {
+      for at in max(fault - reach, 0)..min(fault + reach + 2, next.size) { next[at] = @points[at] }
+    }
+  }
+}
+
+// Whether the middle of a link is clear of all else, apart from three points of the line each way.
+pub spec fn Line.has_room(self, at: Size) -> Bool {
+  require at < @points.size - 1
+
+  spot = link_at(@points, at).middle()
+  (every other, point in @points {
+    at - 2 <= other <= at + 3 or point.squared_distance(spot) >= elbow_room * elbow_room
+  })
+    and (every wall in @dry_ink { not wall.bounds().is_near(spot, wall_room) })
+    and (every panel in @margin.panels { not panel.bounds().is_near(spot, wall_room) })
+}
+
+fn Line.is_crowded(self, at: Size) -> Bool {
+  require at < @points.size - 1
+  claim result == not @has_room(at)
+
+  spot = link_at(@points, at).middle()
+  for other, point in @points {
+    if point.squared_distance(spot) < elbow_room * elbow_room
+        and (other < at - 2 or other > at + 3) {
+      return true
+    }
+  }
+
+  @dry_ink.any(wall => wall.bounds().is_near(spot, wall_room))
+    or @margin.panels.any(panel => panel.bounds().is_near(spot, wall_room))
+}
+
+// The same points in the same order, with one more in the middle of a link.
+pub spec fn split(points: [Point], at: Size) -> [Point] {
+  require at < points.size - 1
+
+  points[..at + 1] + [link_at(points, at).middle()] + points[at + 1..]
+}
+
+// Lengthens the line by a link, which it does by splitting one in two. Returns false if it can't.
+pub fn Line.grow(edit self, at: Size) -> Bool {
+  require at < @points.size - 1
+  spec longer = split(old @points, at)
+  claim identical(self, Line { ..old self, points: @points })
+  claim if result { @points == longer } else { @points == old @points }
+  claim result
+    == (old @points.size < @most_points
+      and (old self).has_room(at)
+      and is_lawful(links_of(longer), @knots, @dry_ink, @margin.panels))
+
+  if @is_full_grown() or @is_crowded(at) { return false }
+  var next = @points
+  next.insert(at + 1, link_at(@points, at).middle())
+  if not faults(next, @knots, @dry_ink, @margin.panels).is_empty() { return false }
+  @points = next
+  true
+}
+
+// Puts a load on each panel of the margin, and returns the one that gave way, if any did.
+pub fn Line.press_margin(edit self, loads: [Load]) -> Link? {
+  require loads.size == @margin.panels.size
+  claim identical(self, Line { ..old self, margin: @margin })
+  claim (result is none) == (loads.sum() <= @margin.strength * loads.size)
+  claim if result is none { @margin.panels == old @margin.panels }
+  claim if result is some(torn) { margin.is_pressed_hardest(torn, old @margin.panels, loads) }
+
+  @margin.bear(loads)
+}

@@ -1,0 +1,81 @@
+import ./geometry { Bounds, Coordinate, link, point }
+
+fn ruled() -> Margin {
+  Margin.around(Bounds { left: -2000, top: -2000, right: 2000, bottom: 2000 }, strength: 100)
+}
+
+fn line_of(stroke: [Point], dry_ink: [Link] = [], most_points: Size = 100) -> Line {
+  Line.of(stroke, dry_ink, ruled(), most_points) else panic("the stroke isn't lawful")
+}
+
+fn row(y: Coordinate) -> List<Point> { List.filled_by(10, i => point(i * 80, y)) }
+
+// A line that goes out along one row and comes back along another.
+fn hairpin(gap: Coordinate) -> List<Point> { row(0) + row(gap).reversed() }
+
+// A loop whose first link and last link cross.
+fn looped() -> List<Point> {
+  [point(0, 0), point(200, 0), point(200, 150), point(100, 150), point(100, -50)]
+}
+
+test "a stroke needs two points, no gaps, and a place off the margin" {
+  expect Line.of([point(0, 0)], [], ruled(), 100) is none
+  expect Line.of([point(0, 0), point(241, 0)], [], ruled(), 100) is none
+  expect Line.of([point(1900, 0), point(2100, 0)], [], ruled(), 100) is none
+  expect Line.of(row(0), [], ruled(), 9) is none
+}
+
+test "the crossings that the pen wrote are knots, which neither move nor grow" {
+  var line = line_of(looped())
+  expect line.knots == [link(0, 0, 200, 0), link(100, 150, 100, -50)]
+  expect not line.grow(0)
+  line.move_to(looped().map(p => point(p.x + 5, p.y)))
+  expect line.points[0] == point(0, 0) and line.points[4] == point(100, -50)
+  expect line_of(row(0), dry_ink: [link(100, -9, 100, 9)]).knots == [link(80, 0, 160, 0)]
+}
+
+test "a point that would cross the line stays behind, and the others still move" {
+  var line = line_of(hairpin(100)), wanted = hairpin(100)
+  wanted[15] = point(320, -10)
+  wanted[19] = point(0, 130)
+  line.move_to(wanted)
+  expect line.points[15] == point(320, 100) and line.points[19] == point(0, 130)
+}
+
+test "the line can't be pulled apart, or pushed through dry ink" {
+  var line = line_of(row(0), dry_ink: [link(0, 50, 800, 50)])
+  line.move_to(row(0)[..9] + [point(900, 0)])
+  line.move_to(row(0)[..9] + [point(720, 60)])
+  expect line.points == row(0)
+}
+
+test "the line passes the margin only where that has torn" {
+  var line = line_of(row(-1950)), outside = row(-1950)
+  outside[3] = point(240, -2050)
+  line.move_to(outside)
+  expect line.points == row(-1950)
+
+  var loads = List.filled(40, Load(100))
+  loads[5] = 200
+  expect line.press_margin(loads) == link(0, -2000, 400, -2000)
+  line.move_to(outside)
+  expect line.points == outside
+}
+
+test "it grows where there's room, and not beside itself, dry ink or the margin" {
+  var roomy = line_of(hairpin(170)), tight = line_of(hairpin(150))
+  expect roomy.grow(2) and roomy.points[2..5] == [point(160, 0), point(200, 0), point(240, 0)]
+  expect not tight.grow(2)
+
+  var by_ink = line_of(row(0), dry_ink: [link(0, 70, 300, 70)]), by_margin = line_of(row(1930))
+  expect not by_ink.grow(2) and by_ink.grow(7)
+  expect not by_margin.grow(2)
+}
+
+test "at its size limit it stops growing, and still moves" {
+  var line = line_of(row(0), most_points: 11)
+  expect line.grow(0) and line.is_full_grown() and not line.grow(6)
+  moved = line.points.map(p => point(p.x, 30))
+  line.move_to(moved)
+  expect line.points == moved
+}
