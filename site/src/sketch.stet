@@ -1,0 +1,54 @@
+// An initial as it's being written, before anything has come alive.
+import ./line { link_length }
+import ./sheet { Sheet }
+import ./vector { Vector }
+
+// The pen holds enough for this many points, which is 1.6 m of writing.
+pub const pen_capacity = 800
+
+// A stroke with fewer points than this is a dot, as on an i.
+const shortest_living = 5
+
+// A stroke's points are about one link apart.
+pub type Sketch { pub readonly sheet: Sheet, pub readonly strokes: List<List<Vector>> }
+
+pub fn Sketch.new(sheet: Sheet) -> Sketch { Sketch { sheet, strokes: [] } }
+
+pub fn Sketch.is_out_of_ink(self) -> Bool { @strokes.sum(stroke => stroke.size) >= pen_capacity }
+
+// Returns false if there's no paper there, or no ink.
+pub fn Sketch.begin_stroke(edit self, at: Vector) -> Bool {
+  if not @sheet.has(at) or @is_out_of_ink() { return false }
+  @strokes.push([@sheet.nearest_writable(at)])
+  true
+}
+
+// The ink trails the pen by up to a link, which steadies a shaky hand.
+pub fn Sketch.draw_to(edit self, pen: Vector) {
+  target = @sheet.nearest_writable(pen)
+  while not @is_out_of_ink() {
+    last = @strokes.last()?.last() else return
+    if last.distance(target) < link_length { return }
+    @strokes[@strokes.size - 1].push(last + (target - last).unit() * link_length)
+  }
+}
+
+// Rounds off the corners that a mouse leaves.
+pub fn Sketch.end_stroke(edit self) {
+  var stroke = @strokes.pop() else return
+  for _ in 0..2 {
+    rough = copy stroke
+    for i in 1..stroke.size - 1 {
+      stroke[i] = rough[i].toward((rough[i - 1] + rough[i + 1]) / 2.0, 0.5)
+    }
+  }
+
+  @strokes.push(stroke)
+}
+
+// The stroke that will come alive is the last one that's more than a dot.
+pub fn Sketch.living_stroke(self) -> Size? {
+  @strokes.find_last_where(stroke => stroke.size >= shortest_living)
+}
+
+pub fn Sketch.tail(self) -> Vector? { @strokes[try @living_stroke()].last() }
