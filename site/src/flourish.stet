@@ -1,0 +1,129 @@
+// A stroke that has come alive. At each tick the springs propose a move, and the line has the last
+// word on it.
+import ./contacts { Contacts, Fence }
+import ./geometry { Link, Point, links_of }
+import ./line { Line, link_length }
+import ./margin { Load, Margin }
+import ./sheet { Sheet, margin_width }
+import ./sketch { Sketch }
+import ./springs { Bead, steps_per_tick }
+import ./vector { Vector }
+
+pub const ticks_per_second = 60
+
+// The size limit, which makes a line of 8 m.
+pub const most_points = 4001
+
+const margin_strength = 1500
+
+// Loads are whole numbers, in thousandths of a force.
+const load_scale = 1000.0
+
+// A link that has just been split takes about a quarter of a second to reach its full length.
+const swelling = 2.5
+
+pub type Flourish {
+  pub readonly line: Line,
+  pub readonly beads: List<Bead>,  // One for each of the line's points.
+  pub readonly loads: List<Load>,  // The recent load on each panel of the margin.
+  pub readonly tears: List<Link>,  // The panels that gave way, in order.
+  fence: Fence,
+}
+
+// This is none if nothing but dots has been written.
+pub fn Flourish.of(sketch: Sketch, limit: Size = most_points) -> Flourish? {
+  living = try sketch.living_stroke()
+  var dry_ink = List<Link>()
+  for number, stroke in sketch.strokes {
+    // With its first point doubled, even a dot has a link.
+    if number != living { dry_ink.append(links_of(rounded(stroke[..1] + stroke))) }
+  }
+
+  margin = Margin.around(sketch.sheet.inset(margin_width), margin_strength)
+  line = try Line.of(rounded(sketch.strokes[living]), dry_ink, margin, limit)
+  Flourish {
+    beads: beads_of(line),
+    loads: List.filled(margin.panels.size, Load(0)),
+    tears: [],
+    fence: Fence(dry_ink, margin.panels),
+    line,
+  }
+}
+
+fn rounded(spots: [Vector]) -> List<Point> { spots.map(spot => spot.rounded()) }
+
+fn beads_of(line: Line) -> List<Bead> {
+  var beads = springs.beads_along(line.points.map(point => Vector.of(point)))
+  for at, link in links_of(line.points) {
+    if line.knots.has(link) {
+      beads[at].is_fixed = true
+      beads[at + 1].is_fixed = true
+    }
+  }
+
+  beads
+}
+
+pub fn Flourish.tail(self) -> Vector { @beads[@beads.size - 1].at }
+
+pub fn Flourish.each_bead(edit self, change: fn(Size, edit Bead)) {
+  for at in 0..@beads.size { change(at, edit @beads[at]) }
+}
+
+// Splits a link, whose halves then swell. Returns false if the line won't have it.
+pub fn Flourish.grow(edit self, at: Size, curl: F64) -> Bool {
+  if not @line.grow(at) { return false }
+  (before, after) = (@beads[at], @beads[at + 1])
+  @beads[at].rest = before.rest / 2.0
+  @beads.insert(at + 1, Bead {
+    at: before.at.toward(after.at, 0.5),
+    velocity: before.velocity.toward(after.velocity, 0.5),
+    rest: before.rest / 2.0,
+    curl,
+    vigor: before.vigor,
+  })
+
+  true
+}
+
+pub fn Flourish.tick(edit self) {
+  contacts = Contacts.find(@beads, @fence)
+  var pushes = List.filled(@loads.size, 0.0)
+  for _ in 0..steps_per_tick {
+    springs.add_spring_forces(edit @beads)
+    contacts.add_forces(edit @beads, edit pushes)
+    springs.advance(edit @beads)
+  }
+
+  @settle_with_line()
+  @load_margin(pushes)
+  for edit bead in @beads {
+    bead.pull = Vector {}
+    if bead.home is none { bead.rest = min(bead.rest + swelling, link_length) }
+  }
+}
+
+// A bead whose move is refused has run into something, and stops dead.
+fn Flourish.settle_with_line(edit self) {
+  wanted = @beads.map(bead => bead.at.rounded())
+  @line.move_to(wanted)
+  for at, point in @line.points {
+    if point != wanted[at] {
+      @beads[at].at = Vector.of(point)
+      @beads[at].velocity = Vector {}
+    }
+  }
+}
+
+// The margin feels the average of the last half second or so, and not a passing knock.
+fn Flourish.load_margin(edit self, pushes: [F64]) {
+  for at, push in pushes {
+    load = F64(@loads[at]) * 0.96 + push / steps_per_tick * load_scale * 0.04
+    @loads[at] = load.to_int_clamped(0, 1_000_000)
+  }
+
+  torn = @line.press_margin(@loads) else return
+  @tears.push(torn)
+  @loads = List.filled(@line.margin.panels.size, Load(0))
+  @fence = Fence(@line.dry_ink, @line.margin.panels)
+}

@@ -1,0 +1,41 @@
+import ./sketch { spot, written }
+
+pub fn alive(
+  strokes: [List<Vector>],
+  on: Sheet = sheet.landscape,
+  limit: Size = most_points,
+) -> Flourish {
+  Flourish.of(written(strokes, on: on), limit: limit) else panic("nothing came alive")
+}
+
+fn run(edit flourish: Flourish, ticks: Int) {
+  for _ in 0..ticks { flourish.tick() }
+}
+
+test "a T's last stroke is tied where it crosses the first, and keeps its shape" {
+  var flourish = alive([[spot(40, -500), spot(40, 1000)], [spot(-800, 10), spot(800, 10)]])
+  expect flourish.beads.count(bead => bead.is_fixed) == 3
+  points = copy flourish.line.points
+  run(edit flourish, 60)
+  expect flourish.line.points == points
+}
+
+test "a link that's split swells, until the line is one link longer" {
+  var flourish = alive([[spot(0, 0), spot(800, 0)]])
+  flourish.each_bead((_, edit bead) => bead.home = none)
+  expect flourish.grow(4, 0.0)
+  run(edit flourish, 200)
+  expect flourish.line.points.size == 12 and flourish.line.points[11] == Point { x: 880, y: 0 }
+}
+
+test "beads that are hauled at dry ink with great force stop short of it" {
+  var flourish = alive([[spot(-900, 300), spot(1700, 300)], [spot(0, 0), spot(800, 0)]])
+  for _ in 0..120 {
+    flourish.each_bead((_, edit bead) => bead.pull = Vector { y: 50.0 })
+    flourish.tick()
+  }
+
+  expect flourish.line.points.all(point => point.y < 300)
+  expect flourish.line.points.any(point => point.y > 200)
+  expect rounded(flourish.beads.map(bead => bead.at)) == flourish.line.points
+}
