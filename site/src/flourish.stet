@@ -14,7 +14,7 @@ pub const ticks_per_second = 60
 // The size limit, which makes a line of 8 m.
 pub const most_points = 4001
 
-const margin_strength = 1500
+const margin_strength = 900
 
 // Loads are whole numbers, in thousandths of a force.
 const load_scale = 1000.0
@@ -70,10 +70,13 @@ pub fn Flourish.each_bead(edit self, change: fn(Size, edit Bead)) {
   for at in 0..@beads.size { change(at, edit @beads[at]) }
 }
 
+pub fn Flourish.set_free(edit self, at: Size) { @beads[at].home = none }
+
 // Splits a link, whose halves then swell. Returns false if the line won't have it.
 pub fn Flourish.grow(edit self, at: Size, curl: F64) -> Bool {
   if not @line.grow(at) { return false }
   (before, after) = (@beads[at], @beads[at + 1])
+  @set_free(at)
   @beads[at].rest = before.rest / 2.0
   @beads.insert(at + 1, Bead {
     at: before.at.toward(after.at, 0.5),
@@ -86,7 +89,8 @@ pub fn Flourish.grow(edit self, at: Size, curl: F64) -> Bool {
   true
 }
 
-pub fn Flourish.tick(edit self) {
+// `strain` multiplies the load on the margin.
+pub fn Flourish.tick(edit self, strain: F64 = 1.0) {
   contacts = Contacts.find(@beads, @fence)
   var pushes = List.filled(@loads.size, 0.0)
   for _ in 0..steps_per_tick {
@@ -96,10 +100,21 @@ pub fn Flourish.tick(edit self) {
   }
 
   @settle_with_line()
-  @load_margin(pushes)
-  for edit bead in @beads {
-    bead.pull = Vector {}
-    if bead.home is none { bead.rest = min(bead.rest + swelling, link_length) }
+  @load_margin(pushes.map(push => push * strain))
+  @ripen()
+}
+
+fn Flourish.ripen(edit self) {
+  for at in 0..@beads.size {
+    nearby_curl = (@beads[max(at - 1, 0)].curl + @beads[min(at + 1, @beads.size - 1)].curl) / 2.0
+    edit bead = @beads[at]
+    bead.pull = homeward(bead.at)
+    if bead.home is none {
+      bead.rest = min(bead.rest + swelling, link_length)
+
+      // Kinks slowly even out.
+      bead.curl += (nearby_curl - bead.curl) * 0.015
+    }
   }
 }
 
@@ -126,4 +141,10 @@ fn Flourish.load_margin(edit self, pushes: [F64]) {
   @tears.push(torn)
   @loads = List.filled(@line.margin.panels.size, Load(0))
   @fence = Fence(@line.dry_ink, @line.margin.panels)
+}
+
+// Beyond the sheet the desk is slightly dished, so that what spills out stays close by.
+fn homeward(at: Vector) -> Vector {
+  beyond = at.length() - 5200.0
+  if beyond > 0.0 { at.unit() * (-beyond * 1.2e-6) } else { Vector {} }
 }

@@ -7,7 +7,7 @@ pub const steps_per_tick = 8
 
 const stretch_stiffness = 0.3
 const bend_stiffness = 330.0
-const home_stiffness = 0.0012
+const home_stiffness = 0.003
 
 // The paper slows the whole ribbon a little, and the ink calms a shiver between neighbors.
 const drag = 0.006

@@ -1,0 +1,113 @@
+// Where and when the flourish tries to grow. Whether it may is up to the line.
+import random { Rng }
+import ./flourish { Flourish, ticks_per_second }
+
+// Paces are in links for each tick. The body reaches its full pace at `grown_size` links.
+const tail_pace = 0.06
+const surge_pace = 0.6
+const body_pace = 0.95
+const grown_size = 400.0
+
+// A crowded line is searched for room in this many places at each tick.
+const tries = 10
+
+// The tail grows in its last few links, and winds tighter as it goes.
+const tail_links = 10
+const winding_links = 45.0
+const tail_curl = 0.45
+
+// Each time the line has gained this many links, a stretch of it is twisted into a scroll.
+const links_per_scroll = 55
+
+pub type Growth {
+  rng: Rng,
+  pub readonly is_running: Bool = false,
+  surge: F64 = 0.0,    // What's left of the last flick.
+  winding: F64 = 0.0,  // From -1 to 1, how tightly the tail is wound, and which way.
+  pent_up: Int = 0,    // This rises at each tick that finds no room, and falls as the line grows.
+  links_grown: Int = 0,
+}
+
+pub fn Growth.new(seed: Int) -> Growth { Growth { rng: random.new(seed) } }
+
+// Sets the flourish running. `strength` is from 0 to 1.
+pub fn Growth.flick(edit self, strength: F64) {
+  @is_running = true
+  @surge = max(@surge, strength)
+}
+
+pub fn Growth.calm(edit self) {
+  @is_running = false
+  @surge = 0.0
+  @pent_up = 0
+}
+
+pub fn Growth.is_shut_in(self) -> Bool { @pent_up > 8 * ticks_per_second }
+
+// Growth that finds no room makes the line lean harder on whatever margin it touches.
+pub fn Growth.strain(self) -> F64 { 1.0 + F64(@pent_up) / ticks_per_second }
+
+pub fn Growth.feed(edit self, edit flourish: Flourish) {
+  if flourish.line.is_full_grown() { return @calm() }
+  if @is_running { @run(edit flourish) }
+}
+
+fn Growth.run(edit self, edit flourish: Flourish) {
+  size = flourish.beads.size
+  if @rng.chance(tail_pace + surge_pace * @surge) { @grow_tail(edit flourish) }
+  if @rng.chance(body_pace * min(F64(size) / grown_size, 1.0)) { @grow_body(edit flourish) }
+  @surge *= 0.995
+  change = if flourish.beads.size > size { -20 } else { 1 }
+  @pent_up = (@pent_up + change).clamp(0, 10 * ticks_per_second)
+
+  // If the tail is trapped, life creeps back up the letter in search of a way out.
+  if @pent_up > ticks_per_second and @rng.chance(0.3) { free_last_written(edit flourish) }
+}
+
+fn free_last_written(edit flourish: Flourish) {
+  if flourish.beads.find_last_where(bead => bead.home is not none) is some(at) {
+    flourish.set_free(at)
+  }
+}
+
+fn Growth.grow_tail(edit self, edit flourish: Flourish) {
+  tail = flourish.beads.size - 1
+  flourish.set_free(tail)
+  free_links = flourish.beads[max(tail - tail_links, 0) + 1..].count(bead => bead.home is none)
+  if not @grow(edit flourish, tail - 1 - @rng.below(free_links), @winding * tail_curl) { return }
+
+  direction = if @winding == 0.0 { @either_way() } else { @winding.sign() }
+  @winding = (@winding + direction / winding_links).clamp(-1.0, 1.0)
+}
+
+// The letter itself is spared.
+fn Growth.grow_body(edit self, edit flourish: Flourish) {
+  for _ in 0..tries {
+    at = @rng.below(flourish.beads.size - 1)
+    if flourish.beads[at].home is none and @grow(edit flourish, at, flourish.beads[at].curl) {
+      return
+    }
+  }
+}
+
+fn Growth.grow(edit self, edit flourish: Flourish, at: Size, curl: F64) -> Bool {
+  if not flourish.grow(at, curl) { return false }
+  @links_grown += 1
+  if @links_grown % links_per_scroll == 0 { twist(edit flourish, at, @either_way()) }
+  true
+}
+
+fn Growth.either_way(edit self) -> F64 {
+  if @rng.chance(0.5) { 1.0 } else { -1.0 }
+}
+
+// A ribbon that curls one way before a spot and the other way after it winds into a double spiral.
+fn twist(edit flourish: Flourish, center: Size, direction: F64) {
+  (reach, tightest) = (40.0, 0.65)
+  flourish.each_bead((at, edit bead) => {
+    offset = F64(at) - F64(center) + 0.5
+    if bead.home is not none or offset.abs() > reach { return }
+    added = direction * offset.sign() * tightest * (1.0 - offset.abs() / reach)
+    bead.curl = (bead.curl + added).clamp(-tightest, tightest)
+  })
+}

@@ -1,0 +1,97 @@
+import ./flourish { alive }
+import ./geometry { Link, links_of }
+import ./sheet { Sheet }
+import ./sketch { spot }
+import ./vector { Vector }
+
+// A scrap of paper, which fills in a few seconds.
+const scrap = Sheet { half_width: 1600, half_height: 1200 }
+
+fn flicked(seed: Int = 1) -> Growth {
+  var growth = Growth(seed)
+  growth.flick(1.0)
+  growth
+}
+
+fn step(edit growth: Growth, edit flourish: Flourish) {
+  growth.feed(edit flourish)
+  flourish.tick(strain: growth.strain())
+}
+
+// Solves for where two links would cross, which isn't how the line's own check goes about it.
+fn cross(a: Link, b: Link) -> Bool {
+  (along_a, along_b) = (Vector.of(a.to) - Vector.of(a.from), Vector.of(b.to) - Vector.of(b.from))
+  between = Vector.of(b.from) - Vector.of(a.from)
+  0.0 <= between.cross(along_b) / along_a.cross(along_b) < 1.0
+    and 0.0 <= between.cross(along_a) / along_a.cross(along_b) < 1.0
+}
+
+pub fn count_crossings(flourish: Flourish) -> Int {
+  links = links_of(flourish.line.points)
+  var count = 0
+  for at, link in links {
+    count += links[..max(at - 1, 0)].count(other => cross(link, other))
+    count += flourish.line.dry_ink.count(other => cross(link, other))
+  }
+
+  count
+}
+
+test "nothing grows until it's flicked, or after it's calmed" {
+  var flourish = alive([[spot(-800, 0), spot(0, 0)]]), growth = Growth(1)
+  for _ in 0..100 { step(edit growth, edit flourish) }
+  expect flourish.beads.size == 11
+
+  growth.flick(0.5)
+  for _ in 0..200 { step(edit growth, edit flourish) }
+  size = flourish.beads.size
+  expect size > 30
+
+  growth.calm()
+  for _ in 0..100 { step(edit growth, edit flourish) }
+  expect flourish.beads.size == size
+}
+
+test "a looped letter fills its sheet, bursts out and stops, with just the crossings it began with" {
+  set_time_limit(120s)
+  loop_over_bar = [
+    spot(-900, 410), spot(-200, -300), spot(-500, -600), spot(-800, -300), spot(0, 400),
+  ]
+  var flourish = alive([[spot(-1000, 270), spot(-550, 270)], loop_over_bar], on: scrap, limit: 500)
+  var growth = flicked(), size_at_burst = 0
+  for tick in 0..2400 {
+    if tick % 40 == 0 { expect count_crossings(flourish) == 2 }
+    if flourish.tears.is_empty() {
+      expect flourish.line.points.all(point => point.x.abs() < 1200 and point.y.abs() < 800)
+      size_at_burst = flourish.beads.size
+    }
+
+    step(edit growth, edit flourish)
+  }
+
+  // Strands that are 215 apart would fill the margin with 223 links.
+  expect 190 < size_at_burst < 330
+  expect flourish.line.points.count(point => not scrap.has(Vector.of(point))) > 100
+  expect flourish.beads.size == 500 and not growth.is_running
+}
+
+test "a line that's boxed in by dry ink stays there, and is known to be shut in" {
+  set_time_limit(120s)
+  box = [spot(-500, -300), spot(400, -300), spot(400, 400), spot(-400, 400), spot(-400, -500)]
+  var flourish = alive([box, [spot(-200, 0), spot(200, 0)]]), growth = flicked()
+  for _ in 0..2000 { step(edit growth, edit flourish) }
+  expect growth.is_shut_in() and flourish.tears.is_empty()
+  expect flourish.line.points.all(point => point.x.abs() < 410 and -310 < point.y < 410)
+}
+
+test "a line that's walled into one corner still bursts, and in that corner" {
+  set_time_limit(120s)
+  wall = [spot(2400, 2900), spot(2400, 1200), spot(4000, 1200)]
+  var flourish = alive([wall, [spot(2700, 1800), spot(3200, 1800)]]), growth = flicked()
+  for _ in 0..2500 {
+    if flourish.tears.is_empty() { step(edit growth, edit flourish) }
+  }
+
+  torn = flourish.tears[0].middle()
+  expect torn.x >= 2200 and torn.y >= 1000
+}
