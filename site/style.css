@@ -37,6 +37,33 @@ h1 {
   color: var(--gold);
 }
 
+.gauge {
+  display: flex;
+  align-items: center;
+  gap: 0.6rem;
+  margin: 0;
+  font-size: 0.85rem;
+  font-variant-numeric: tabular-nums;
+  white-space: nowrap;
+}
+
+.bar { width: 6rem; height: 4px; border-radius: 2px; overflow: hidden; background: #ffffff26 }
+.bar > span { display: block; height: 100%; background: var(--gold) }
+
+.desk > footer { display: grid; justify-items: center; gap: 0.5rem; padding: 0 0.75rem 0.9rem }
+
+.toolbar {
+  display: flex;
+  align-items: center;
+  gap: 0.25rem;
+  padding: 0.35rem;
+  border: 1px solid #ffffff1a;
+  border-radius: 0.9rem;
+  background: #091617d9;
+}
+
+.toolbar .primary { min-width: 6rem }
+
 /* The picture */
 
 .picture {
@@ -50,3 +77,16 @@ h1 {
 .shadow { fill: none; stroke: #000; stroke-opacity: 0.08; stroke-linejoin: round }
 .margin { fill: none; stroke: var(--rule); stroke-width: 14; stroke-linecap: round }
 .ink { fill: none; stroke-linecap: round; stroke-linejoin: round }
+
+.tail { fill: #ecc67540; stroke: #c98a1c; stroke-width: 20; cursor: grab }
+.tail:not(.beckons) { opacity: 0.45 }
+.tail .ripple { fill: none; opacity: 0 }
+
+@media (prefers-reduced-motion: no-preference) {
+  .tail.beckons .ripple { animation: ripple 1.6s ease-out 5 }
+}
+
+@keyframes ripple {
+  from { opacity: 1 }
+  to { opacity: 0; scale: 2.2 }
+}

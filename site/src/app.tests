@@ -1,4 +1,4 @@
-import test_tabs { BrowserTab, css, open_tab }
+import test_tabs { BrowserTab, css, open_tab, wait }
 import ./calligraphy { spots_on }
 import ./sketch { spot }
 import ./vector { Vector }
@@ -27,4 +27,48 @@ test "the pen leaves ink where it's been, and only while it's down" {
   expect stroke[0].distance(spot(-1000, 500)) < 15.0
   expect stroke[stroke.size - 1].distance(spot(1000, 500)) < 15.0
   expect tab.count(css(".writing path")) == 1
+}
+
+// Reads the living line back from the picture: its root, the middle of each link, and its tail.
+fn ribbon(tab: BrowserTab) -> List<Vector> {
+  transform = tab.attribute(css(".ribbon"), "transform") else panic("there's no ribbon")
+  var spots = List<Vector>()
+  for number in 1..=tab.count(css(".ribbon path")) {
+    path = tab.attribute(css(".ribbon path:nth-child({number})"), "d") else panic("no such piece")
+    piece = spots_on(path, transform: transform)
+    if spots.pop() is some(end) { expect end == piece[0] }
+    spots.extend(piece)
+  }
+
+  spots
+}
+
+fn gauge(tab: BrowserTab) -> Text { tab.texts(css(".gauge"))[0] }
+
+test "a stroke that begins at once on the last one's tail is more writing, and not a flick" {
+  tab = open_tab("/")
+  expect tab.is_disabled("Flick")
+  write(tab, [spot(-1000, 0), spot(10, 0)])
+  write(tab, [spot(0, 0), spot(0, 1000)])
+  expect tab.count(css(".writing path")) == 2 and tab.count(css(".ribbon path")) == 0
+}
+
+test "flicking the tail sets the last stroke growing, until it's calmed" {
+  tab = open_tab("/")
+  write(tab, [spot(-1500, -900), spot(-1500, 900)])
+  write(tab, [spot(-1000, 0), spot(10, 0)])
+  wait(1s)
+  expect tab.is_visible(css(".tail")) and gauge(tab) == "0.00 m of 8 m"
+  write(tab, [spot(0, 0), spot(300, -300)])
+  wait(3s)
+  tab.click("Calm")
+
+  // Each link is 2 mm, and there were 12 of them.
+  links = ribbon(tab).size - 2
+  expect links > 50 and gauge(tab) == "{(F64(links) * 0.002).to_fixed(2)} m of 8 m"
+  expect ribbon(tab)[0].distance(spot(-1000, 0)) < 15.0
+  expect tab.count(css(".writing path")) == 1
+  expect written_stroke(tab, 1)[0].distance(spot(-1500, -900)) < 15.0
+  wait(2s)
+  expect ribbon(tab).size - 2 == links and tab.is_enabled("Flick")
 }

@@ -4,7 +4,7 @@
 // drawn through `nib_transform`, which puts the path back and flattens the pen.
 import ./geometry { Point }
 import ./sheet { Sheet }
-import ./vector { Vector }
+import ./sketch { Sketch }
 
 pub const nib_width = 104
 pub const nib_transform = "matrix(0.8 -0.6 0.18 0.24 0 0)"
@@ -33,8 +33,15 @@ fn halfway(points: [Point], at: Int) -> Text {
   "{(x + next_x) / 2} {(y + next_y) / 2}"
 }
 
-pub fn stroke_path(spots: [Vector]) -> Text {
-  curve(spots.map(spot => spot.rounded()), 0, spots.size)
+// A path for each of the pen's strokes, other than the one that has come alive.
+pub fn dry_paths(sketch: Sketch, is_alive: Bool) -> List<Text> {
+  var paths = List<Text>()
+  for number, stroke in sketch.strokes {
+    if is_alive and sketch.living_stroke() == number { continue }
+    paths.push(curve(stroke.map(spot => spot.rounded()), 0, stroke.size))
+  }
+
+  paths
 }
 
 // The line is drawn in pieces, so that its color can change along it.

@@ -1,4 +1,5 @@
 import ./geometry { point }
+import ./vector { Vector }
 
 // Reads a path as a browser would, and gives the places where its curves start and end.
 pub fn spots_on(path: Str, transform: Str = nib_transform) -> List<Vector> {

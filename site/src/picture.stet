@@ -1,10 +1,15 @@
 // The desk, the sheet and the ink on them.
-import ./calligraphy { nib_transform, nib_width }
+import ./calligraphy { Piece, nib_transform, nib_width }
 import ./desk
 import ./geometry { Bounds }
+import ./inks { Color }
 import ./sheet { margin_width }
+import ./vector { Vector }
 
 pub view Picture() {
+  live pieces =
+    calligraphy.pieces(desk.doodle.flourish?.line.points else [], desk.doodle.sketch.sheet)
+
   <svg
     class="picture"
     viewBox={desk.camera.view_box()}
@@ -13,11 +18,13 @@ pub view Picture() {
     on.pointerdown={desk.press(event)}
     on.pointermove={desk.drag(event)}
     on.pointerup={desk.lift(event)}
-    on.pointercancel={desk.lift(event)}
+    on.pointercancel={desk.cancel(event)}
   >
     <Paper/>
-    <Area class="margin" bounds={desk.sketch.sheet.inset(margin_width)}/>
+    <Area class="margin" bounds={desk.doodle.sketch.sheet.inset(margin_width)}/>
     <Writing/>
+    <Ribbon pieces={@pieces}/>
+    if desk.doodle.tail() is some(tail) { <Tail at={tail}/> }
   </svg>
 }
 
@@ -33,7 +40,7 @@ view Area(bounds: Bounds, ...rect) {
 
 // The shadow is a stack of faint outlines, since a blur would be painted again at every frame.
 view Paper() {
-  live edges = desk.sketch.sheet.inset(0)
+  live edges = desk.doodle.sketch.sheet.inset(0)
 
   <g transform="translate(20 50)">
     for spread in 1..=5 {
@@ -43,17 +50,34 @@ view Paper() {
   <Area class="paper" bounds={@edges}/>
 }
 
+// The strokes that aren't alive.
 view Writing() {
-  live color = desk.ink.color(0.0)
+  live paths = calligraphy.dry_paths(desk.doodle.sketch, is_alive: desk.doodle.flourish is not none)
 
-  <g
-    class="ink writing"
-    transform={nib_transform}
-    stroke-width={nib_width}
-    stroke="rgb({@color.red} {@color.green} {@color.blue})"
-  >
-    for number, stroke in desk.sketch.strokes key number {
-      <path d={calligraphy.stroke_path(stroke)}/>
+  <g class="ink writing" transform={nib_transform} stroke-width={nib_width}>
+    for number, path in @paths key number { <Stroke path={path} color={desk.ink.color(0.0)}/> }
+  </g>
+}
+
+view Ribbon(pieces: [Piece]) {
+  <g class="ink ribbon" transform={nib_transform} stroke-width={nib_width}>
+    for piece in pieces {
+      <Stroke path={piece.path} color={desk.ink.color(piece.along)}/>
     }
+  </g>
+}
+
+view Stroke(path: Str, color: Color) {
+  <path d={path} stroke="rgb({color.red} {color.green} {color.blue})"/>
+}
+
+view Tail(at: Vector) {
+  <g
+    class="tail"
+    class.beckons={not desk.doodle.growth.is_running}
+    transform="translate({at.rounded().x} {at.rounded().y})"
+  >
+    <circle class="ripple" r="190"/>
+    <circle r="190"/>
   </g>
 }

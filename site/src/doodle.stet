@@ -1,0 +1,96 @@
+// Everything on the sheet, from the first touch of the pen to the last curl.
+import ./flourish { Flourish, ticks_per_second }
+import ./growth { Growth }
+import ./hand { Hand }
+import ./sketch { Sketch }
+import ./vector { Vector }
+
+// The tail can't be taken hold of at once, since the letter's next stroke may begin there.
+const waking_ticks = 40
+
+// Left alone, the flourish slows down and then sleeps, so that it needs no more frames.
+const drowsy_ticks = 4 * ticks_per_second
+const sleeping_ticks = 10 * ticks_per_second
+
+pub type Doodle {
+  pub readonly sketch: Sketch,
+  pub readonly flourish: Flourish? = none,  // This is none until the last stroke has come alive.
+  pub readonly growth: Growth,
+  pub readonly hand: Hand? = none,
+  quiet_ticks: Int = 0,
+}
+
+pub fn Doodle.new(take sketch: Sketch, seed: Int) -> Doodle {
+  Doodle { sketch, growth: Growth(seed) }
+}
+
+pub fn Doodle.is_asleep(self) -> Bool { @quiet_ticks >= sleeping_ticks }
+
+// Where the tail is, if it can be taken hold of.
+pub fn Doodle.tail(self) -> Vector? {
+  if @flourish is some(flourish) { return flourish.tail() }
+  if @quiet_ticks >= waking_ticks { @sketch.tail() } else { none }
+}
+
+// Brings the last stroke to life, if it isn't yet.
+pub fn Doodle.wake(edit self) {
+  @quiet_ticks = 0
+  if @flourish is none { @flourish = Flourish.of(@sketch) }
+}
+
+pub fn Doodle.flick(edit self, strength: F64) {
+  @wake()
+  if @flourish is some(flourish) and not flourish.line.is_full_grown() { @growth.flick(strength) }
+}
+
+pub fn Doodle.calm(edit self) { @growth.calm() }
+
+// Puts a hand down. `reach` is how far from a thing it may be and still take hold of it. Returns
+// false if there's nothing to do there.
+pub fn Doodle.press(edit self, at: Vector, reach: F64) -> Bool {
+  if @tail() is some(tail) and tail.distance(at) <= reach {
+    @wake()
+    @hand = Hand(:tail, at)
+  } else if @flourish is none and @sketch.begin_stroke(at) {
+    @hand = Hand(:pen, at)
+  } else {
+    return false
+  }
+
+  @quiet_ticks = 0
+  true
+}
+
+pub fn Doodle.drag(edit self, to: Vector) {
+  edit hand = @hand else return
+  hand.move_to(to)
+  if hand.grip is :pen { @sketch.draw_to(to) }
+}
+
+pub fn Doodle.lift(edit self) {
+  hand = @hand.take() else return
+  match hand.grip {
+    :pen => @sketch.end_stroke()
+    :tail => @flick(hand.flick_strength())
+  }
+}
+
+// Ends a gesture that was interrupted. A tail that's dropped in this way isn't flicked.
+pub fn Doodle.let_go(edit self) {
+  if @hand?.grip is some(:tail) { @hand = none } else { @lift() }
+}
+
+pub fn Doodle.tick(edit self) {
+  is_busy = @hand is not none or @growth.is_running
+  @quiet_ticks = if is_busy { 0 } else { min(@quiet_ticks + 1, sleeping_ticks) }
+
+  edit flourish = @flourish else return
+  if edit @hand is some(hand) { hand.touch(edit flourish) }
+  @growth.feed(edit flourish)
+  flourish.tick(strain: @growth.strain())
+
+  if @quiet_ticks > drowsy_ticks {
+    alertness = F64(sleeping_ticks - @quiet_ticks) / (sleeping_ticks - drowsy_ticks)
+    flourish.each_bead((_, edit bead) => bead.velocity *= alertness)
+  }
+}
