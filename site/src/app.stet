@@ -1,5 +1,8 @@
+import site
 import ./controls { Gauge, Toolbar }
 import ./picture { Picture }
+
+const config = site.Config { wasm: ["site/src/studio"] }
 
 view Page() {
   <main class="desk">

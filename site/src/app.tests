@@ -12,6 +12,7 @@ fn write(tab: BrowserTab, corners: [Vector]) {
   tab.pointer_down()
   for corner in corners[1..] { point_at(tab, corner) }
   tab.pointer_up()
+  wait(100ms)
 }
 
 fn written_stroke(tab: BrowserTab, number: Int) -> List<Vector> {
@@ -62,6 +63,7 @@ test "flicking the tail sets the last stroke growing, until it's calmed" {
   write(tab, [spot(0, 0), spot(300, -300)])
   wait(3s)
   tab.click("Calm")
+  wait(100ms)
 
   // Each link is 2 mm, and there were 12 of them.
   links = ribbon(tab).size - 2

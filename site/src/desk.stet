@@ -1,10 +1,10 @@
 // The page's state, and all that changes it.
 import ./camera { Camera }
-import ./doodle { Doodle }
 import ./flourish { ticks_per_second }
 import ./inks { Ink }
+import ./scene { Scene }
 import ./sheet { Sheet }
-import ./sketch { Sketch }
+import ./studio { Command, Studio }
 import ./vector { Vector }
 
 const tick_ms = 1000.0 / ticks_per_second
@@ -12,9 +12,12 @@ const tick_ms = 1000.0 / ticks_per_second
 // However small the picture is, a thing can be taken hold of from this many pixels away.
 const finger_pixels = 24.0
 
-pub var doodle = Doodle(Sketch(sheet_for_window()), Random.below(1_000_000))
+pub var scene = Scene { sheet: sheet_for_window() }
 pub var ink = Ink.peacock
-pub live camera = Camera.showing(@doodle.sketch.sheet.inset(0))
+pub live camera = Camera.showing(@scene.sheet.inset(0))
+
+// These wait for the next frame.
+var commands: List<Command> = []
 
 // The pointer that's down. Any other finger is ignored until it's lifted.
 var pointer: Int? = none
@@ -24,9 +27,9 @@ fn sheet_for_window() -> Sheet {
   if height > width { sheet.portrait } else { sheet.landscape }
 }
 
+// A var can't hold a value that lives in Wasm, so this task has the studio.
 task animate {
-  run while not @doodle.is_asleep()
-
+  var studio = Studio(@scene.sheet, Random.below(1_000_000))
   var last_frame = await Window.next_frame(), owed_ms = tick_ms / 2.0
   loop {
     now = await Window.next_frame()
@@ -34,10 +37,13 @@ task animate {
     // A slow device runs in slow motion, since catching up would only slow it further.
     owed_ms += min(now - last_frame, 2.0 * tick_ms)
     last_frame = now
-    while owed_ms >= tick_ms {
-      owed_ms -= tick_ms
-      @doodle.tick()
-    }
+    ticks = (owed_ms / tick_ms).to_int_clamped(0, 2)
+    owed_ms -= F64(ticks) * tick_ms
+    if ticks == 0 { continue }
+
+    @scene = studio.play(@commands, ticks)
+    @commands = []
+    if @scene.is_asleep { await until not @commands.is_empty() }
   }
 }
 
@@ -49,18 +55,18 @@ fn spot_of(event: PointerEvent) -> Vector {
 
 pub fn press(event: PointerEvent) {
   if event.button != 0 or @pointer is not none { return }
-  reach = finger_pixels * @camera.units_per_pixel(frame_of(event))
-  if @doodle.press(spot_of(event), reach) { @pointer = event.id }
+  @pointer = event.id
+  @commands.push(:press(spot_of(event), finger_pixels * @camera.units_per_pixel(frame_of(event))))
 }
 
 pub fn drag(event: PointerEvent) {
-  if @pointer == event.id { @doodle.drag(spot_of(event)) }
+  if @pointer == event.id { @commands.push(:drag(spot_of(event))) }
 }
 
 pub fn lift(event: PointerEvent) {
   if @pointer != event.id { return }
   @pointer = none
-  @doodle.lift()
+  @commands.push(:lift)
 }
 
 pub fn cancel(event: PointerEvent) {
@@ -69,10 +75,10 @@ pub fn cancel(event: PointerEvent) {
 
 fn let_go() {
   @pointer = none
-  @doodle.let_go()
+  @commands.push(:let_go)
 }
 
 pub fn flick_or_calm() {
   let_go()
-  if @doodle.growth.is_running { @doodle.calm() } else { @doodle.flick(0.8) }
+  @commands.push(if @scene.is_running() { :calm } else { :flick })
 }

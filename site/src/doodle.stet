@@ -45,20 +45,16 @@ pub fn Doodle.flick(edit self, strength: F64) {
 
 pub fn Doodle.calm(edit self) { @growth.calm() }
 
-// Puts a hand down. `reach` is how far from a thing it may be and still take hold of it. Returns
-// false if there's nothing to do there.
-pub fn Doodle.press(edit self, at: Vector, reach: F64) -> Bool {
+// Puts a hand down. `reach` is how far from a thing it may be and still take hold of it.
+pub fn Doodle.press(edit self, at: Vector, reach: F64) {
   if @tail() is some(tail) and tail.distance(at) <= reach {
     @wake()
     @hand = Hand(:tail, at)
   } else if @flourish is none and @sketch.begin_stroke(at) {
     @hand = Hand(:pen, at)
-  } else {
-    return false
   }
 
   @quiet_ticks = 0
-  true
 }
 
 pub fn Doodle.drag(edit self, to: Vector) {

@@ -1,15 +1,11 @@
 // The desk, the sheet and the ink on them.
 import ./calligraphy { Piece, nib_transform, nib_width }
 import ./desk
-import ./geometry { Bounds }
+import ./geometry { Bounds, Point }
 import ./inks { Color }
 import ./sheet { margin_width }
-import ./vector { Vector }
 
 pub view Picture() {
-  live pieces =
-    calligraphy.pieces(desk.doodle.flourish?.line.points else [], desk.doodle.sketch.sheet)
-
   <svg
     class="picture"
     viewBox={desk.camera.view_box()}
@@ -21,10 +17,10 @@ pub view Picture() {
     on.pointercancel={desk.cancel(event)}
   >
     <Paper/>
-    <Area class="margin" bounds={desk.doodle.sketch.sheet.inset(margin_width)}/>
+    <Area class="margin" bounds={desk.scene.sheet.inset(margin_width)}/>
     <Writing/>
-    <Ribbon pieces={@pieces}/>
-    if desk.doodle.tail() is some(tail) { <Tail at={tail}/> }
+    <Ribbon pieces={desk.scene.pieces}/>
+    if desk.scene.tail is some(tail) { <Tail at={tail}/> }
   </svg>
 }
 
@@ -40,7 +36,7 @@ view Area(bounds: Bounds, ...rect) {
 
 // The shadow is a stack of faint outlines, since a blur would be painted again at every frame.
 view Paper() {
-  live edges = desk.doodle.sketch.sheet.inset(0)
+  live edges = desk.scene.sheet.inset(0)
 
   <g transform="translate(20 50)">
     for spread in 1..=5 {
@@ -52,10 +48,10 @@ view Paper() {
 
 // The strokes that aren't alive.
 view Writing() {
-  live paths = calligraphy.dry_paths(desk.doodle.sketch, is_alive: desk.doodle.flourish is not none)
-
   <g class="ink writing" transform={nib_transform} stroke-width={nib_width}>
-    for number, path in @paths key number { <Stroke path={path} color={desk.ink.color(0.0)}/> }
+    for number, path in desk.scene.dry_paths key number {
+      <Stroke path={path} color={desk.ink.color(0.0)}/>
+    }
   </g>
 }
 
@@ -71,12 +67,8 @@ view Stroke(path: Str, color: Color) {
   <path d={path} stroke="rgb({color.red} {color.green} {color.blue})"/>
 }
 
-view Tail(at: Vector) {
-  <g
-    class="tail"
-    class.beckons={not desk.doodle.growth.is_running}
-    transform="translate({at.rounded().x} {at.rounded().y})"
-  >
+view Tail(at: Point) {
+  <g class="tail" class.beckons={not desk.scene.is_running()} transform="translate({at.x} {at.y})">
     <circle class="ripple" r="190"/>
     <circle r="190"/>
   </g>
