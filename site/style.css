@@ -62,7 +62,10 @@ h1 {
   background: #091617d9;
 }
 
-.toolbar .primary { min-width: 6rem }
+.toolbar .primary { min-width: 6rem; margin-inline-end: 0.35rem }
+.toolbar [aria-pressed="true"] { background: #ecc67529; color: var(--gold) }
+
+.advice { margin: 0; font: italic 1.1rem/1.3 var(--font-heading); text-align: center }
 
 /* The picture */
 
@@ -90,3 +93,14 @@ h1 {
   from { opacity: 1 }
   to { opacity: 0; scale: 2.2 }
 }
+
+.wet { fill: none; stroke: #f0b93c66; stroke-width: 190; stroke-linecap: round; stroke-linejoin: round }
+
+/* The tools */
+
+.picture.tool-stroke { cursor: pointer }
+.picture.tool-comb { cursor: grab }
+.picture.tool-comb:active { cursor: grabbing }
+
+.fingertip { fill: #ecc67526; stroke: #c98a1c99; stroke-width: 12 }
+.comb { fill: #8a4518; stroke: #8a4518; stroke-width: 42; stroke-linecap: round; opacity: 0.92 }

@@ -1,5 +1,5 @@
 import site
-import ./controls { Gauge, Toolbar }
+import ./controls { Advice, Gauge, Toolbar }
 import ./picture { Picture }
 
 const config = site.Config { wasm: ["site/src/studio"] }
@@ -11,6 +11,6 @@ view Page() {
       <Gauge/>
     </header>
     <Picture/>
-    <footer><Toolbar/></footer>
+    <footer><Advice/><Toolbar/></footer>
   </main>
 }

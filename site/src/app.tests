@@ -74,3 +74,51 @@ test "flicking the tail sets the last stroke growing, until it's calmed" {
   wait(2s)
   expect ribbon(tab).size - 2 == links and tab.is_enabled("Flick")
 }
+
+// A line of 50 links, which is 10 cm, and is alive but not growing.
+fn open_with_dash() -> BrowserTab {
+  tab = open_tab("/")
+  write(tab, [spot(-2000, 0), spot(2020, 0)])
+  choose(tab, "Stroke")
+  tab
+}
+
+fn choose(tab: BrowserTab, button: Str) {
+  tab.click(button)
+  wait(100ms)
+}
+
+// Takes half a second over a straight gesture, and leaves the pointer down.
+fn slide(tab: BrowserTab, from: Vector, to: Vector) {
+  point_at(tab, from)
+  tab.pointer_down()
+  for step in 1..=10 {
+    point_at(tab, from.toward(to, F64(step) / 10.0))
+    wait(50ms)
+  }
+}
+
+fn advice(tab: BrowserTab) -> Text { tab.texts(css(".advice"))[0] }
+
+test "a part that's stroked glows and lengthens, even after the page has gone to sleep" {
+  tab = open_with_dash()
+  expect gauge(tab) == "0.10 m of 8 m" and tab.attribute("Stroke", "aria-pressed") == "true"
+  wait(11s)
+  slide(tab, spot(-400, 0), spot(400, 0))
+  expect tab.attribute(css(".wet"), "d") != "" and tab.count(css(".fingertip")) == 1
+  tab.pointer_up()
+  wait(2s)
+  expect tab.attribute(css(".wet"), "d") == "" and tab.count(css(".fingertip")) == 0
+  expect ribbon(tab).size > 70 and ribbon(tab).any(at => at.y.abs() > 300.0)
+}
+
+test "the comb bends the line without lengthening it, and doesn't flick the tail" {
+  tab = open_with_dash()
+  choose(tab, "Comb")
+  expect advice(tab) == "Drag through the curls to comb them." and not tab.is_visible(css(".tail"))
+  slide(tab, spot(2000, 0), spot(2000, 900))
+  expect tab.is_visible(css(".comb")) and ribbon(tab).any(at => at.y > 80.0)
+  tab.pointer_up()
+  wait(1s)
+  expect gauge(tab) == "0.10 m of 8 m" and tab.is_visible("Flick")
+}

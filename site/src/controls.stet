@@ -1,8 +1,10 @@
 // The buttons and figures around the picture.
 import icons { Icon }
+import ./scene { Stage }
 import ./desk
 import ./flourish { most_points }
 import ./geometry { units_per_meter }
+import ./hand { Tool }
 import ./line { link_length }
 
 fn meters(links: Int) -> F64 { F64(links * link_length) / units_per_meter }
@@ -34,5 +36,40 @@ pub view Toolbar() {
         "Flick"
       }
     </button>
+    for tool in Tool.all { <ToolButton tool={tool}/> }
   </div>
+}
+
+table label(tool: Tool) -> Str {
+  :stroke => "Stroke"
+  :comb   => "Comb"
+}
+
+view ToolButton(tool: Tool) {
+  <button
+    class="ghost"
+    aria-pressed={desk.scene.is_alive() and desk.tool == tool}
+    disabled={desk.scene.stage == :blank}
+    on.click={desk.choose_tool(tool)}
+  >
+    match tool {
+      :stroke => <Icon name={icons.feather}/>
+      :comb => <Icon name={icons.waves}/>
+    }
+    {label(tool)}
+  </button>
+}
+
+table advice(stage: Stage, tool: Tool) -> Str {
+  :blank      | _       => "Write your initial on the sheet."
+  :written    | _       => "Add another stroke, or flick the ringed tail to bring this one to life."
+  :shut_in    | _       => "It's shut in, and has no room to grow."
+  _           | :comb   => "Drag through the curls to comb them."
+  :resting    | :stroke => "Flick the ringed tail, or stroke any part of the line to lengthen it."
+  :running    | :stroke => "It's running away! Stroke any part to make it buckle."
+  :full_grown | :stroke => "That's all the ink there is. You can still comb it, pin it and squash it."
+}
+
+pub view Advice() {
+  <p class="advice" role="status">{advice(desk.scene.stage, desk.tool)}</p>
 }

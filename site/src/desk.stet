@@ -1,6 +1,7 @@
 // The page's state, and all that changes it.
 import ./camera { Camera }
 import ./flourish { ticks_per_second }
+import ./hand { Tool }
 import ./inks { Ink }
 import ./scene { Scene }
 import ./sheet { Sheet }
@@ -13,6 +14,7 @@ const tick_ms = 1000.0 / ticks_per_second
 const finger_pixels = 24.0
 
 pub var scene = Scene { sheet: sheet_for_window() }
+pub var tool = Tool.stroke
 pub var ink = Ink.peacock
 pub live camera = Camera.showing(@scene.sheet.inset(0))
 
@@ -56,7 +58,8 @@ fn spot_of(event: PointerEvent) -> Vector {
 pub fn press(event: PointerEvent) {
   if event.button != 0 or @pointer is not none { return }
   @pointer = event.id
-  @commands.push(:press(spot_of(event), finger_pixels * @camera.units_per_pixel(frame_of(event))))
+  reach = finger_pixels * @camera.units_per_pixel(frame_of(event))
+  @commands.push(:press(@tool, spot_of(event), reach))
 }
 
 pub fn drag(event: PointerEvent) {
@@ -81,4 +84,11 @@ fn let_go() {
 pub fn flick_or_calm() {
   let_go()
   @commands.push(if @scene.is_running() { :calm } else { :flick })
+}
+
+// Picking up a tool puts down the pen, and the last stroke comes alive.
+pub fn choose_tool(chosen: Tool) {
+  let_go()
+  @tool = chosen
+  @commands.push(:wake)
 }

@@ -1,7 +1,7 @@
 // Everything on the sheet, from the first touch of the pen to the last curl.
 import ./flourish { Flourish, ticks_per_second }
 import ./growth { Growth }
-import ./hand { Hand }
+import ./hand { Grip, Hand, Tool }
 import ./sketch { Sketch }
 import ./vector { Vector }
 
@@ -46,15 +46,23 @@ pub fn Doodle.flick(edit self, strength: F64) {
 pub fn Doodle.calm(edit self) { @growth.calm() }
 
 // Puts a hand down. `reach` is how far from a thing it may be and still take hold of it.
-pub fn Doodle.press(edit self, at: Vector, reach: F64) {
-  if @tail() is some(tail) and tail.distance(at) <= reach {
+pub fn Doodle.press(edit self, tool: Tool, at: Vector, reach: F64) {
+  @let_go()
+  if (tool == :stroke or @flourish is none)
+      and @tail() is some(tail)
+      and tail.distance(at) <= reach {
     @wake()
     @hand = Hand(:tail, at)
-  } else if @flourish is none and @sketch.begin_stroke(at) {
+  } else if @flourish is not none {
+    @hand = Hand(grip_for(tool), at)
+  } else if @sketch.begin_stroke(at) {
     @hand = Hand(:pen, at)
   }
+}
 
-  @quiet_ticks = 0
+table grip_for(tool: Tool) -> Grip {
+  :stroke => :finger
+  :comb   => :comb
 }
 
 pub fn Doodle.drag(edit self, to: Vector) {
@@ -64,10 +72,15 @@ pub fn Doodle.drag(edit self, to: Vector) {
 }
 
 pub fn Doodle.lift(edit self) {
-  hand = @hand.take() else return
+  var hand = @hand.take() else return
+  @quiet_ticks = 0
+
+  // A quick gesture may begin and end between two ticks.
+  if edit @flourish is some(flourish) { hand.touch(edit flourish) }
   match hand.grip {
     :pen => @sketch.end_stroke()
     :tail => @flick(hand.flick_strength())
+    :finger | :comb => {}
   }
 }
 

@@ -7,6 +7,7 @@ const tail_pace = 0.06
 const surge_pace = 0.6
 const body_pace = 0.95
 const grown_size = 400.0
+const stroked_pace = 0.06  // For each bead that's just been stroked.
 
 // A crowded line is searched for room in this many places at each tick.
 const tries = 10
@@ -49,7 +50,20 @@ pub fn Growth.strain(self) -> F64 { 1.0 + F64(@pent_up) / ticks_per_second }
 
 pub fn Growth.feed(edit self, edit flourish: Flourish) {
   if flourish.line.is_full_grown() { return @calm() }
+  @grow_where_stroked(edit flourish)
   if @is_running { @run(edit flourish) }
+}
+
+fn Growth.grow_where_stroked(edit self, edit flourish: Flourish) {
+  vigors = flourish.beads[..flourish.beads.size - 1].map(bead => bead.vigor)
+  if not @rng.chance(min(vigors.sum() * stroked_pace, 1.0)) { return }
+  for _ in 0..tries {
+    at = @rng.weighted(vigors) else return
+
+    // A perfectly straight line wouldn't know which way to buckle.
+    curl = flourish.beads[at].curl + (@rng.float() - 0.5) * 0.1
+    if @grow(edit flourish, at, curl) { return }
+  }
 }
 
 fn Growth.run(edit self, edit flourish: Flourish) {

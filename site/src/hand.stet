@@ -3,13 +3,19 @@ import ./flourish { Flourish }
 import ./springs { steps_per_tick }
 import ./vector { Vector }
 
-pub type Grip = pen | tail
+pub type Tool = stroke | comb
+
+pub type Grip = pen | tail | finger | comb
+
+pub const finger_reach = 230.0
+pub const comb_reach = 750.0
 
 pub type Hand {
   pub readonly grip: Grip,
   pub readonly at: Vector,
-  pub readonly velocity: Vector = Vector {},  // Its recent average, in units for each step.
-  before: Vector,                             // Where it was at the last tick.
+  pub readonly velocity: Vector = Vector {},         // Its recent average, in units for each step.
+  pub readonly heading: Vector = Vector { x: 1.0 },  // The way that it last moved.
+  before: Vector,                                    // Where it was at the last tick.
 }
 
 pub fn Hand.new(grip: Grip, at: Vector) -> Hand { Hand { grip, at, before: at } }
@@ -18,9 +24,12 @@ pub fn Hand.move_to(edit self, spot: Vector) { @at = spot }
 
 pub fn Hand.touch(edit self, edit flourish: Flourish) {
   @velocity = @velocity.toward((@at - @before) / steps_per_tick, 0.4)
+  @heading = (@heading + @velocity * 0.05).unit()
   match @grip {
     :pen => {}
     :tail => @haul(edit flourish, flourish.beads.size - 1)
+    :finger => @stroke(edit flourish)
+    :comb => @comb(edit flourish)
   }
 
   @before = @at
@@ -30,10 +39,42 @@ pub fn Hand.touch(edit self, edit flourish: Flourish) {
 fn Hand.haul(self, edit flourish: Flourish, held: Size) {
   gap = @at - flourish.beads[held].at
   flourish.each_bead((at, edit bead) => {
-    if (at - held).abs() <= 2 {
+    links_away = (at - held).abs()
+    bead.slack = max(bead.slack, min(1.5 - F64(links_away) / 12.0, 1.0))
+    if links_away <= 2 {
       bead.pull += (gap * 0.008 - bead.velocity * 0.08).limited_to(2.0)
     }
   })
+}
+
+// Whatever the finger passes over is set free from the letter, and wants to grow.
+fn Hand.stroke(self, edit flourish: Flourish) {
+  flourish.each_bead((_, edit bead) => {
+    if @distance_from_sweep(bead.at) > finger_reach { return }
+    bead.home = none
+    bead.vigor = 1.0
+    bead.pull += (@velocity * 0.004).limited_to(0.05)
+  })
+}
+
+// The comb carries the curls along with it, and takes some of the curl out of them.
+fn Hand.comb(self, edit flourish: Flourish) {
+  flourish.each_bead((_, edit bead) => {
+    bite = min(2.0 * (1.0 - @distance_from_sweep(bead.at) / comb_reach), 1.0)
+    if bite <= 0.0 { return }
+    bead.slack = max(bead.slack, bite)
+    bead.pull += ((@velocity - bead.velocity) * 0.06).limited_to(0.6) * bite
+    if bead.home is none {
+      bead.curl *= 1.0 - 0.004 * bite * min(@velocity.length(), 10.0)
+    }
+  })
+}
+
+// A quick hand goes a long way in one tick, and touches all that it passes.
+fn Hand.distance_from_sweep(self, spot: Vector) -> F64 {
+  sweep = @at - @before
+  share = (spot - @before).dot(sweep) / max(sweep.dot(sweep), 1.0)
+  spot.distance(@before.toward(@at, share.clamp(0.0, 1.0)))
 }
 
 // From 0 to 1, how hard a flick it would be to let go now. Even a tap counts for something.

@@ -3,11 +3,12 @@ import ./calligraphy { Piece, nib_transform, nib_width }
 import ./desk
 import ./geometry { Bounds, Point }
 import ./inks { Color }
+import ./props
 import ./sheet { margin_width }
 
 pub view Picture() {
   <svg
-    class="picture"
+    class="picture tool-{if desk.scene.is_alive() { desk.tool.name } else { "pen" }}"
     viewBox={desk.camera.view_box()}
     role="img"
     aria-label="The sheet"
@@ -18,9 +19,13 @@ pub view Picture() {
   >
     <Paper/>
     <Area class="margin" bounds={desk.scene.sheet.inset(margin_width)}/>
+    <path class="wet" d={desk.scene.wet_path}/>
     <Writing/>
     <Ribbon pieces={desk.scene.pieces}/>
-    if desk.scene.tail is some(tail) { <Tail at={tail}/> }
+    if desk.scene.tail is some(tail) and (desk.tool == :stroke or not desk.scene.is_alive()) {
+      <Tail at={tail}/>
+    }
+    for number, prop in desk.scene.props key number { <props.Held prop={prop}/> }
   </svg>
 }
 

@@ -1,10 +1,15 @@
 // All that the page shows of a doodle at one moment, as plain data.
 import ./calligraphy { Piece }
 import ./doodle { Doodle }
+import ./flourish { Flourish }
 import ./geometry { Point }
+import ./hand { Grip }
 import ./sheet { Sheet }
 
 pub type Stage = blank | written | resting | running | shut_in | full_grown
+
+// The tool that's in use, where it is and which way it points.
+pub data Prop { grip: Grip, at: Point, degrees: F64 }
 
 pub data Scene {
   sheet: Sheet,
@@ -13,6 +18,8 @@ pub data Scene {
   dry_paths: List<Text> = [],
   tail: Point? = none,
   pieces: List<Piece> = [],
+  wet_path: Text = "",  // The parts that are growing because they've been stroked.
+  props: List<Prop> = [],
   links: Int = 0,
 }
 
@@ -27,10 +34,33 @@ pub fn Scene.of(doodle: Doodle) -> Scene {
 
   if doodle.flourish is some(flourish) {
     scene.pieces = calligraphy.pieces(flourish.line.points, scene.sheet)
+    scene.wet_path = wet_path(flourish)
     scene.links = flourish.line.points.size - 1
   }
 
+  if doodle.hand is some(hand) {
+    scene.props.push(Prop {
+      grip: hand.grip,
+      at: hand.at.rounded(),
+      degrees: hand.heading.degrees(),
+    })
+  }
+
   scene
+}
+
+fn wet_path(flourish: Flourish) -> Text {
+  var path = "", was_wet = false
+  for at, point in flourish.line.points {
+    is_wet = flourish.beads[at].vigor > 0.3
+    if is_wet {
+      path.add("{if was_wet { "L" } else { "M" }}{point.x} {point.y}")
+    }
+
+    was_wet = is_wet
+  }
+
+  path
 }
 
 fn stage_of(doodle: Doodle) -> Stage {
@@ -42,3 +72,4 @@ fn stage_of(doodle: Doodle) -> Stage {
 }
 
 pub fn Scene.is_running(self) -> Bool { @stage is :running | :shut_in }
+pub fn Scene.is_alive(self) -> Bool { @stage is not :blank | :written }

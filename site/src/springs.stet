@@ -25,6 +25,7 @@ pub data Bead {
   curl: F64 = 0.0,  // How much the ribbon would like to turn here.
   home: Vector? = none,  // Where the pen put it. It springs back there until growth sets it free.
   vigor: F64 = 0.0,  // From 0 to 1, how eager it is to grow.
+  slack: F64 = 0.0,  // From 0 to 1, how much a hand has loosened it from its home for now.
   is_fixed: Bool = false,  // It's the start of the stroke, or part of a knot.
   is_pinned: Bool = false,
 }
@@ -83,7 +84,10 @@ pub fn advance(edit beads: [Bead]) {
     if bead.is_stuck() {
       bead.velocity = Vector {}
     } else {
-      if bead.home is some(home) { bead.force += (home - bead.at) * home_stiffness }
+      if bead.home is some(home) {
+        bead.force += (home - bead.at) * (home_stiffness * (1.0 - bead.slack))
+      }
+
       bead.velocity = (bead.velocity * (1.0 - drag) + bead.force + bead.pull).limited_to(top_speed)
       bead.at += bead.velocity
     }

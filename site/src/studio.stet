@@ -1,12 +1,20 @@
 // The part of the page that runs as Wasm, where a tick is several times as fast as in JavaScript.
 // The doodle stays in here. The page sends it commands, and gets back a scene to draw.
 import ./doodle { Doodle }
+import ./hand { Tool }
 import ./scene { Scene }
 import ./sheet { Sheet }
 import ./sketch { Sketch }
 import ./vector { Vector }
 
-pub type Command = press(at: Vector, reach: F64) | drag(to: Vector) | lift | let_go | flick | calm
+pub type Command =
+  | wake
+  | press(tool: Tool, at: Vector, reach: F64)
+  | drag(to: Vector)
+  | lift
+  | let_go
+  | flick
+  | calm
 
 pub unique type Studio { doodle: Doodle }
 
@@ -23,7 +31,8 @@ export fn Studio.play(edit self, commands: [Command], ticks: Int) -> Scene {
 
 fn Studio.obey(edit self, command: Command) {
   match command {
-    :press(at, reach) => @doodle.press(at, reach)
+    :wake => @doodle.wake()
+    :press(tool, at, reach) => @doodle.press(tool, at, reach)
     :drag(to) => @doodle.drag(to)
     :lift => @doodle.lift()
     :let_go => @doodle.let_go()

@@ -16,6 +16,7 @@ pub fn Vector.rounded(self) -> Point {
 pub fn Vector.dot(self, other: Vector) -> F64 { @x * other.x + @y * other.y }
 pub fn Vector.cross(self, other: Vector) -> F64 { @x * other.y - @y * other.x }
 pub fn Vector.length(self) -> F64 { (@x * @x + @y * @y).sqrt() }
+pub fn Vector.degrees(self) -> F64 { @y.atan2(@x).to_degrees() }
 pub fn Vector.distance(self, other: Vector) -> F64 { (self - other).length() }
 
 // A quarter turn clockwise.

@@ -1,0 +1,86 @@
+import ./sketch { spot, written }
+
+fn run(edit doodle: Doodle, ticks: Int) {
+  for _ in 0..ticks { doodle.tick() }
+}
+
+// Takes half a second over a straight gesture, and leaves the hand down.
+fn slide(edit doodle: Doodle, tool: Tool, from: Vector, to: Vector) {
+  doodle.press(tool, from, 200.0)
+  for tick in 1..=30 {
+    doodle.drag(from.toward(to, F64(tick) / 30.0))
+    doodle.tick()
+  }
+}
+
+fn spots(doodle: Doodle) -> List<Vector> {
+  flourish = doodle.flourish else panic("nothing is alive")
+  flourish.line.points.map(point => Vector.of(point))
+}
+
+// A line of 75 links, across the sheet from -3000 to 3000.
+fn dash() -> Doodle {
+  var doodle = Doodle(written([[spot(-3000, 0), spot(3010, 0)]]), 1)
+  doodle.wake()
+  doodle
+}
+
+// The dash, once it has grown for a while and come to rest.
+fn curls() -> Doodle {
+  var doodle = dash()
+  doodle.flick(1.0)
+  run(edit doodle, 500)
+  doodle.calm()
+  run(edit doodle, 600)
+  doodle
+}
+
+test "a part that's stroked lengthens and buckles, and the rest stays as it was written" {
+  var doodle = dash()
+  slide(edit doodle, :stroke, spot(-500, 0), spot(500, 0))
+  doodle.lift()
+  run(edit doodle, 300)
+  after = spots(doodle)
+  expect after.size > 76 + 20 and after.any(at => at.y.abs() > 400.0)
+  for i in 0..15 {
+    expect after[i].distance(spot(-3000.0 + 80.0 * F64(i), 0)) < 40.0
+    expect after[after.size - 1 - i].distance(spot(3000.0 - 80.0 * F64(i), 0)) < 40.0
+  }
+
+  run(edit doodle, 300)
+  expect spots(doodle).size == after.size and doodle.is_asleep()
+}
+
+test "stroking bare paper grows nothing, but a swipe across the line between two ticks does" {
+  var doodle = dash()
+  slide(edit doodle, :stroke, spot(-500, 300), spot(500, 300))
+  doodle.lift()
+  run(edit doodle, 100)
+  expect spots(doodle).size == 76
+
+  doodle.press(:stroke, spot(0, -1000), 200.0)
+  doodle.drag(spot(0, 1000))
+  doodle.lift()
+  run(edit doodle, 100)
+  expect spots(doodle).size > 76
+}
+
+test "the tail follows the hand, and is flicked when it's let go but not when it's dropped" {
+  var doodle = dash()
+  slide(edit doodle, :stroke, spot(3000, 0), spot(2900, -500))
+  expect spots(doodle)[75].y < -200.0
+
+  var dropped = copy doodle
+  dropped.let_go()
+  doodle.lift()
+  expect doodle.growth.is_running and not dropped.growth.is_running
+}
+
+test "the comb carries curls its way, and grows nothing" {
+  var doodle = curls()
+  before = spots(doodle)
+  middle = before.size * 2 / 3
+  slide(edit doodle, :comb, before[middle], before[middle] + spot(-1000, 0))
+  expect spots(doodle).size == before.size
+  expect spots(doodle)[middle].x < before[middle].x - 400.0
+}
