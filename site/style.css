@@ -104,3 +104,6 @@ h1 {
 
 .fingertip { fill: #ecc67526; stroke: #c98a1c99; stroke-width: 12 }
 .comb { fill: #8a4518; stroke: #8a4518; stroke-width: 42; stroke-linecap: round; opacity: 0.92 }
+.pin-shadow { fill: #0000004d }
+.pin-head { fill: #d8342b; stroke: #7d1712; stroke-width: 14 }
+.pin-shine { fill: #ffffffb3 }

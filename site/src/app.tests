@@ -122,3 +122,12 @@ test "the comb bends the line without lengthening it, and doesn't flick the tail
   wait(1s)
   expect gauge(tab) == "0.10 m of 8 m" and tab.is_visible("Flick")
 }
+
+test "a tap puts a pin on the line, and a second tap takes it out" {
+  tab = open_with_dash()
+  choose(tab, "Pin")
+  write(tab, [spot(410, 60)])
+  expect tab.attribute(css(".pin"), "transform") == "translate(400 0)"
+  write(tab, [spot(410, 60)])
+  expect tab.count(css(".pin")) == 0
+}

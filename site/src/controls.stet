@@ -43,6 +43,7 @@ pub view Toolbar() {
 table label(tool: Tool) -> Str {
   :stroke => "Stroke"
   :comb   => "Comb"
+  :pin    => "Pin"
 }
 
 view ToolButton(tool: Tool) {
@@ -55,6 +56,7 @@ view ToolButton(tool: Tool) {
     match tool {
       :stroke => <Icon name={icons.feather}/>
       :comb => <Icon name={icons.waves}/>
+      :pin => <Icon name={icons.pin}/>
     }
     {label(tool)}
   </button>
@@ -65,6 +67,7 @@ table advice(stage: Stage, tool: Tool) -> Str {
   :written    | _       => "Add another stroke, or flick the ringed tail to bring this one to life."
   :shut_in    | _       => "It's shut in, and has no room to grow."
   _           | :comb   => "Drag through the curls to comb them."
+  _           | :pin    => "Tap the line to pin it. Drag a pin to move it, or tap it to take it out."
   :resting    | :stroke => "Flick the ringed tail, or stroke any part of the line to lengthen it."
   :running    | :stroke => "It's running away! Stroke any part to make it buckle."
   :full_grown | :stroke => "That's all the ink there is. You can still comb it, pin it and squash it."

@@ -1,7 +1,7 @@
 // Everything on the sheet, from the first touch of the pen to the last curl.
 import ./flourish { Flourish, ticks_per_second }
 import ./growth { Growth }
-import ./hand { Grip, Hand, Tool }
+import ./hand { Hand, Tool }
 import ./sketch { Sketch }
 import ./vector { Vector }
 
@@ -52,17 +52,12 @@ pub fn Doodle.press(edit self, tool: Tool, at: Vector, reach: F64) {
       and @tail() is some(tail)
       and tail.distance(at) <= reach {
     @wake()
-    @hand = Hand(:tail, at)
-  } else if @flourish is not none {
-    @hand = Hand(grip_for(tool), at)
+    @hand = Hand(:tail, at, reach)
+  } else if edit @flourish is some(flourish) {
+    @hand = Hand.holding(tool, at, reach, edit flourish)
   } else if @sketch.begin_stroke(at) {
-    @hand = Hand(:pen, at)
+    @hand = Hand(:pen, at, reach)
   }
-}
-
-table grip_for(tool: Tool) -> Grip {
-  :stroke => :finger
-  :comb   => :comb
 }
 
 pub fn Doodle.drag(edit self, to: Vector) {
@@ -74,13 +69,11 @@ pub fn Doodle.drag(edit self, to: Vector) {
 pub fn Doodle.lift(edit self) {
   var hand = @hand.take() else return
   @quiet_ticks = 0
-
-  // A quick gesture may begin and end between two ticks.
-  if edit @flourish is some(flourish) { hand.touch(edit flourish) }
+  if edit @flourish is some(flourish) { hand.leave(edit flourish) }
   match hand.grip {
     :pen => @sketch.end_stroke()
     :tail => @flick(hand.flick_strength())
-    :finger | :comb => {}
+    else => {}
   }
 }
 

@@ -84,3 +84,40 @@ test "the comb carries curls its way, and grows nothing" {
   expect spots(doodle).size == before.size
   expect spots(doodle)[middle].x < before[middle].x - 400.0
 }
+
+fn tap(edit doodle: Doodle, tool: Tool, at: Vector) {
+  doodle.press(tool, at, 200.0)
+  doodle.lift()
+}
+
+fn pinned(doodle: Doodle) -> List<Vector> {
+  flourish = doodle.flourish else panic("nothing is alive")
+  flourish.beads.filter(bead => bead.pin == :pushed_in).map(bead => Vector.of(bead.at.rounded()))
+}
+
+test "a pinned spot stays on the line and in its place, through growing and combing" {
+  var doodle = curls()
+  place = spots(doodle)[150]
+  tap(edit doodle, :pin, place + spot(10, 10))
+  doodle.flick(1.0)
+  run(edit doodle, 300)
+  slide(edit doodle, :comb, place, place + spot(-1500, 0))
+  expect pinned(doodle) == [place] and spots(doodle).has(place)
+}
+
+test "a pin that's dragged takes the line with it, and one that's tapped comes out" {
+  var doodle = dash()
+  tap(edit doodle, :pin, spot(0, 900))
+  expect pinned(doodle) == []
+  tap(edit doodle, :pin, spot(2900, 30))
+  expect pinned(doodle) == [spot(2920, 0)]
+
+  slide(edit doodle, :pin, spot(2920, 0), spot(2800, 500))
+  run(edit doodle, 30)
+  doodle.let_go()
+  expect pinned(doodle).size == 1 and pinned(doodle)[0].distance(spot(2800, 500)) < 100.0
+
+  tap(edit doodle, :pin, spot(2800, 500))
+  run(edit doodle, 200)
+  expect pinned(doodle) == [] and spots(doodle)[74].distance(spot(2920, 0)) < 10.0
+}

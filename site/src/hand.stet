@@ -1,11 +1,12 @@
 // What a hand does to the flourish at each tick.
 import ./flourish { Flourish }
+import ./pins
 import ./springs { steps_per_tick }
 import ./vector { Vector }
 
-pub type Tool = stroke | comb
+pub type Tool = stroke | comb | pin
 
-pub type Grip = pen | tail | finger | comb
+pub type Grip = pen | tail | finger | comb | new_pin | old_pin
 
 pub const finger_reach = 230.0
 pub const comb_reach = 750.0
@@ -15,10 +16,27 @@ pub type Hand {
   pub readonly at: Vector,
   pub readonly velocity: Vector = Vector {},         // Its recent average, in units for each step.
   pub readonly heading: Vector = Vector { x: 1.0 },  // The way that it last moved.
-  before: Vector,                                    // Where it was at the last tick.
+  start: Vector,
+  reach: F64,      // How far from a thing it may be, and still take hold of it.
+  before: Vector,  // Where it was at the last tick.
 }
 
-pub fn Hand.new(grip: Grip, at: Vector) -> Hand { Hand { grip, at, before: at } }
+pub fn Hand.new(grip: Grip, at: Vector, reach: F64) -> Hand {
+  Hand { grip, at, start: at, reach, before: at }
+}
+
+// Puts a tool down on the flourish. This is none if there's nothing there for a pin to go into.
+pub fn Hand.holding(tool: Tool, at: Vector, reach: F64, edit flourish: Flourish) -> Hand? {
+  grip: Grip = match tool {
+    :stroke => :finger
+    :comb => :comb
+    :pin if pins.pull_out(edit flourish, at, reach) => :old_pin
+    :pin if pins.set_new(edit flourish, at, reach) => :new_pin
+    :pin => return none
+  }
+
+  Hand(grip, at, reach)
+}
 
 pub fn Hand.move_to(edit self, spot: Vector) { @at = spot }
 
@@ -30,9 +48,22 @@ pub fn Hand.touch(edit self, edit flourish: Flourish) {
     :tail => @haul(edit flourish, flourish.beads.size - 1)
     :finger => @stroke(edit flourish)
     :comb => @comb(edit flourish)
+    :new_pin | :old_pin => if pins.in_hand(flourish) is some(held) and @has_moved() {
+      @haul(edit flourish, held)
+    }
   }
 
   @before = @at
+}
+
+fn Hand.has_moved(self) -> Bool { @at.distance(@start) > @reach / 3.0 }
+
+pub fn Hand.leave(edit self, edit flourish: Flourish) {
+  // A quick gesture may begin and end between two ticks.
+  @touch(edit flourish)
+
+  // A tap on an old pin takes it away, and a drag only moves it.
+  pins.put_down(edit flourish, stays: @grip == :new_pin or @has_moved())
 }
 
 // Draws a bead toward the hand. Its neighbors come too, so that the ribbon isn't kinked.

@@ -25,6 +25,7 @@ pub view Picture() {
     if desk.scene.tail is some(tail) and (desk.tool == :stroke or not desk.scene.is_alive()) {
       <Tail at={tail}/>
     }
+    for number, at in desk.scene.pins key number { <props.Pin at={at}/> }
     for number, prop in desk.scene.props key number { <props.Held prop={prop}/> }
   </svg>
 }

@@ -1,4 +1,5 @@
 // Drawings of the tools. Each is drawn at the origin, moving to the right.
+import ./geometry { Point }
 import ./hand { finger_reach }
 import ./scene { Prop }
 
@@ -7,7 +8,7 @@ pub view Held(prop: Prop) {
     match prop.grip {
       :finger => <circle class="fingertip" r={finger_reach}/>
       :comb => <Comb/>
-      :pen | :tail => {}
+      :pen | :tail | :new_pin | :old_pin => {}
     }
   </g>
 }
@@ -16,5 +17,13 @@ view Comb() {
   <g class="comb">
     <rect x="70" y="-600" width="110" height="1200" rx="50"/>
     for tooth in -6..=6 { <path d="M100 {tooth * 96}H-190"/> }
+  </g>
+}
+
+pub view Pin(at: Point) {
+  <g class="pin" transform="translate({at.x} {at.y})">
+    <ellipse class="pin-shadow" cx="45" cy="55" rx="115" ry="100"/>
+    <circle class="pin-head" r="105"/>
+    <circle class="pin-shine" cx="-32" cy="-36" r="30"/>
   </g>
 }

@@ -20,6 +20,7 @@ pub data Scene {
   pieces: List<Piece> = [],
   wet_path: Text = "",  // The parts that are growing because they've been stroked.
   props: List<Prop> = [],
+  pins: List<Point> = [],
   links: Int = 0,
 }
 
@@ -35,6 +36,7 @@ pub fn Scene.of(doodle: Doodle) -> Scene {
   if doodle.flourish is some(flourish) {
     scene.pieces = calligraphy.pieces(flourish.line.points, scene.sheet)
     scene.wet_path = wet_path(flourish)
+    scene.pins = flourish.beads.filter(bead => bead.pin != :absent).map(bead => bead.at.rounded())
     scene.links = flourish.line.points.size - 1
   }
 

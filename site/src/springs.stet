@@ -16,6 +16,8 @@ const viscosity = 0.08
 // In one tick a bead goes less far than the gap that's kept between strands.
 const top_speed = 9.0
 
+pub type Pin = absent | in_hand | pushed_in
+
 pub data Bead {
   at: Vector,
   velocity: Vector = Vector {},
@@ -27,10 +29,10 @@ pub data Bead {
   vigor: F64 = 0.0,  // From 0 to 1, how eager it is to grow.
   slack: F64 = 0.0,  // From 0 to 1, how much a hand has loosened it from its home for now.
   is_fixed: Bool = false,  // It's the start of the stroke, or part of a knot.
-  is_pinned: Bool = false,
+  pin: Pin = :absent,
 }
 
-pub fn Bead.is_stuck(self) -> Bool { @is_fixed or @is_pinned }
+pub fn Bead.is_stuck(self) -> Bool { @is_fixed or @pin == :pushed_in }
 
 // Beads that are at rest in the shape of a stroke.
 pub fn beads_along(spots: [Vector]) -> List<Bead> {

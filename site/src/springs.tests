@@ -31,8 +31,8 @@ test "a plucked stroke swings past its place, and then settles there" {
 
 test "a ribbon that's too long for its pins buckles" {
   var beads = List.filled_by(21, i => Bead { at: Vector { x: F64(i) * 60.0, y: F64(i % 2) } })
-  beads[0].is_pinned = true
-  beads[20].is_pinned = true
+  beads[0].pin = :pushed_in
+  beads[20].pin = :pushed_in
   run(edit beads, 4000)
   expect beads.any(bead => bead.at.y.abs() > 200.0)
   expect beads[20].at == Vector { x: 1200.0 }
