@@ -107,3 +107,5 @@ h1 {
 .pin-shadow { fill: #0000004d }
 .pin-head { fill: #d8342b; stroke: #7d1712; stroke-width: 14 }
 .pin-shine { fill: #ffffffb3 }
+.ruler { stroke: #4b2f10 }
+.ruler rect { fill: #dfb672; fill-opacity: 0.93; stroke-width: 12 }

@@ -131,3 +131,20 @@ test "a tap puts a pin on the line, and a second tap takes it out" {
   write(tab, [spot(410, 60)])
   expect tab.count(css(".pin")) == 0
 }
+
+fn right_edge(tab: BrowserTab) -> F64 { ribbon(tab).map(at => at.x).max() else panic("no line") }
+
+test "dragging sideways squashes the line between two rulers, and it rebounds" {
+  tab = open_tab("/")
+  write(tab, [spot(-1500, 0), spot(-1000, -900), spot(0, 900), spot(1000, -900), spot(1500, 0)])
+  choose(tab, "Squash")
+  before = right_edge(tab)
+  slide(tab, spot(-2000, 0), spot(0, 0))
+  wait(500ms)
+
+  // The letter is centered on zero, and this drag takes 45% off its width.
+  expect tab.count(css(".ruler")) == 2 and (right_edge(tab) - 0.55 * before).abs() < 60.0
+  tab.pointer_up()
+  wait(3s)
+  expect tab.count(css(".ruler")) == 0 and (right_edge(tab) - before).abs() < 40.0
+}

@@ -44,6 +44,7 @@ table label(tool: Tool) -> Str {
   :stroke => "Stroke"
   :comb   => "Comb"
   :pin    => "Pin"
+  :squash => "Squash"
 }
 
 view ToolButton(tool: Tool) {
@@ -57,6 +58,7 @@ view ToolButton(tool: Tool) {
       :stroke => <Icon name={icons.feather}/>
       :comb => <Icon name={icons.waves}/>
       :pin => <Icon name={icons.pin}/>
+      :squash => <Icon name={icons.fold_vertical}/>
     }
     {label(tool)}
   </button>
@@ -68,6 +70,7 @@ table advice(stage: Stage, tool: Tool) -> Str {
   :shut_in    | _       => "It's shut in, and has no room to grow."
   _           | :comb   => "Drag through the curls to comb them."
   _           | :pin    => "Tap the line to pin it. Drag a pin to move it, or tap it to take it out."
+  _           | :squash => "Press to squash it all, and drag to squeeze harder. Then let go."
   :resting    | :stroke => "Flick the ringed tail, or stroke any part of the line to lengthen it."
   :running    | :stroke => "It's running away! Stroke any part to make it buckle."
   :full_grown | :stroke => "That's all the ink there is. You can still comb it, pin it and squash it."

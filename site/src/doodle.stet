@@ -3,6 +3,7 @@ import ./flourish { Flourish, ticks_per_second }
 import ./growth { Growth }
 import ./hand { Hand, Tool }
 import ./sketch { Sketch }
+import ./squash { Squash }
 import ./vector { Vector }
 
 // The tail can't be taken hold of at once, since the letter's next stroke may begin there.
@@ -17,6 +18,7 @@ pub type Doodle {
   pub readonly flourish: Flourish? = none,  // This is none until the last stroke has come alive.
   pub readonly growth: Growth,
   pub readonly hand: Hand? = none,
+  pub readonly squash: Squash? = none,
   quiet_ticks: Int = 0,
 }
 
@@ -55,6 +57,7 @@ pub fn Doodle.press(edit self, tool: Tool, at: Vector, reach: F64) {
     @hand = Hand(:tail, at, reach)
   } else if edit @flourish is some(flourish) {
     @hand = Hand.holding(tool, at, reach, edit flourish)
+    if tool == :squash { @squash = Squash(flourish) }
   } else if @sketch.begin_stroke(at) {
     @hand = Hand(:pen, at, reach)
   }
@@ -88,7 +91,17 @@ pub fn Doodle.tick(edit self) {
 
   edit flourish = @flourish else return
   if edit @hand is some(hand) { hand.touch(edit flourish) }
-  @growth.feed(edit flourish)
+  if edit @squash is some(squash) {
+    // Growth waits until the rebound is over.
+    squash.tick(
+      edit flourish,
+      if @hand is some(hand) and hand.grip == :rulers { hand.drag() } else { none },
+    )
+    if squash.is_over() { @squash = none }
+  } else {
+    @growth.feed(edit flourish)
+  }
+
   flourish.tick(strain: @growth.strain())
 
   if @quiet_ticks > drowsy_ticks {

@@ -121,3 +121,41 @@ test "a pin that's dragged takes the line with it, and one that's tapped comes o
   run(edit doodle, 200)
   expect pinned(doodle) == [] and spots(doodle)[74].distance(spot(2920, 0)) < 10.0
 }
+
+// This leaves out the part by the root, which is fixed to the paper.
+fn height(doodle: Doodle) -> F64 {
+  heights = spots(doodle)[20..].map(at => at.y)
+  (heights.max() else 0.0) - (heights.min() else 0.0)
+}
+
+test "a squashed flourish flattens, springs back past its height, and settles close to it" {
+  var doodle = curls()
+  before = height(doodle)
+  slide(edit doodle, :squash, spot(0, 0), spot(0, 2000))
+  run(edit doodle, 40)
+  expect height(doodle) < 0.75 * before
+
+  doodle.lift()
+  var tallest = 0.0
+  for _ in 0..70 {
+    doodle.tick()
+    tallest = max(tallest, height(doodle))
+  }
+
+  expect tallest > 1.02 * before
+  expect (height(doodle) - before).abs() < 0.05 * before and doodle.squash is none
+}
+
+test "growth waits during a squash, and goes on after it, even if it's done twice" {
+  var doodle = curls()
+  doodle.flick(1.0)
+  size = spots(doodle).size
+  for _ in 0..2 {
+    tap(edit doodle, :squash, spot(0, 0))
+    run(edit doodle, 40)
+  }
+
+  expect spots(doodle).size == size
+  run(edit doodle, 100)
+  expect spots(doodle).size > size
+}

@@ -4,9 +4,9 @@ import ./pins
 import ./springs { steps_per_tick }
 import ./vector { Vector }
 
-pub type Tool = stroke | comb | pin
+pub type Tool = stroke | comb | pin | squash
 
-pub type Grip = pen | tail | finger | comb | new_pin | old_pin
+pub type Grip = pen | tail | finger | comb | new_pin | old_pin | rulers
 
 pub const finger_reach = 230.0
 pub const comb_reach = 750.0
@@ -30,6 +30,7 @@ pub fn Hand.holding(tool: Tool, at: Vector, reach: F64, edit flourish: Flourish)
   grip: Grip = match tool {
     :stroke => :finger
     :comb => :comb
+    :squash => :rulers
     :pin if pins.pull_out(edit flourish, at, reach) => :old_pin
     :pin if pins.set_new(edit flourish, at, reach) => :new_pin
     :pin => return none
@@ -44,7 +45,7 @@ pub fn Hand.touch(edit self, edit flourish: Flourish) {
   @velocity = @velocity.toward((@at - @before) / steps_per_tick, 0.4)
   @heading = (@heading + @velocity * 0.05).unit()
   match @grip {
-    :pen => {}
+    :pen | :rulers => {}
     :tail => @haul(edit flourish, flourish.beads.size - 1)
     :finger => @stroke(edit flourish)
     :comb => @comb(edit flourish)
@@ -56,7 +57,8 @@ pub fn Hand.touch(edit self, edit flourish: Flourish) {
   @before = @at
 }
 
-fn Hand.has_moved(self) -> Bool { @at.distance(@start) > @reach / 3.0 }
+pub fn Hand.drag(self) -> Vector { @at - @start }
+fn Hand.has_moved(self) -> Bool { @drag().length() > @reach / 3.0 }
 
 pub fn Hand.leave(edit self, edit flourish: Flourish) {
   // A quick gesture may begin and end between two ticks.

@@ -26,7 +26,8 @@ pub view Picture() {
       <Tail at={tail}/>
     }
     for number, at in desk.scene.pins key number { <props.Pin at={at}/> }
-    for number, prop in desk.scene.props key number { <props.Held prop={prop}/> }
+    for number, ruler in desk.scene.rulers key number { <props.Ruler ruler={ruler}/> }
+    if desk.scene.prop is some(prop) { <props.Held prop={prop}/> }
   </svg>
 }
 

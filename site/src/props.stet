@@ -2,13 +2,14 @@
 import ./geometry { Point }
 import ./hand { finger_reach }
 import ./scene { Prop }
+import ./squash
 
 pub view Held(prop: Prop) {
   <g transform="translate({prop.at.x} {prop.at.y}) rotate({prop.degrees.to_fixed(1)})">
     match prop.grip {
       :finger => <circle class="fingertip" r={finger_reach}/>
       :comb => <Comb/>
-      :pen | :tail | :new_pin | :old_pin => {}
+      else => {}
     }
   </g>
 }
@@ -25,5 +26,18 @@ pub view Pin(at: Point) {
     <ellipse class="pin-shadow" cx="45" cy="55" rx="115" ry="100"/>
     <circle class="pin-head" r="105"/>
     <circle class="pin-shine" cx="-32" cy="-36" r="30"/>
+  </g>
+}
+
+pub view Ruler(ruler: squash.Ruler) {
+  live half = ruler.length / 2.0
+
+  <g
+    class="ruler"
+    transform="translate({ruler.at.x} {ruler.at.y}) rotate({ruler.facing.degrees()})"
+  >
+    <rect x="-480" y={-@half} width="480" height={ruler.length} rx="30"/>
+    <path d="M-50 {100.0 - @half}V{@half - 100.0}" stroke-width="100" stroke-dasharray="10 70"/>
+    <path d="M-100 {100.0 - @half}V{@half - 100.0}" stroke-width="200" stroke-dasharray="12 388"/>
   </g>
 }

@@ -5,6 +5,7 @@ import ./flourish { Flourish }
 import ./geometry { Point }
 import ./hand { Grip }
 import ./sheet { Sheet }
+import ./squash { Ruler }
 
 pub type Stage = blank | written | resting | running | shut_in | full_grown
 
@@ -19,7 +20,8 @@ pub data Scene {
   tail: Point? = none,
   pieces: List<Piece> = [],
   wet_path: Text = "",  // The parts that are growing because they've been stroked.
-  props: List<Prop> = [],
+  prop: Prop? = none,
+  rulers: List<Ruler> = [],
   pins: List<Point> = [],
   links: Int = 0,
 }
@@ -31,6 +33,7 @@ pub fn Scene.of(doodle: Doodle) -> Scene {
     is_asleep: doodle.is_asleep(),
     dry_paths: calligraphy.dry_paths(doodle.sketch, is_alive: doodle.flourish is not none),
     tail: doodle.tail().map(tail => tail.rounded()),
+    rulers: doodle.squash?.rulers() else [],
   }
 
   if doodle.flourish is some(flourish) {
@@ -41,11 +44,7 @@ pub fn Scene.of(doodle: Doodle) -> Scene {
   }
 
   if doodle.hand is some(hand) {
-    scene.props.push(Prop {
-      grip: hand.grip,
-      at: hand.at.rounded(),
-      degrees: hand.heading.degrees(),
-    })
+    scene.prop = Prop { grip: hand.grip, at: hand.at.rounded(), degrees: hand.heading.degrees() }
   }
 
   scene
