@@ -31,6 +31,9 @@ body { background: var(--leather) }
   padding: 0.75rem 1.25rem 0;
 }
 
+/* The picture may overflow, and passes beneath these. */
+.desk > :is(header, footer) { z-index: 1 }
+
 h1 {
   margin: 0;
   font: italic 500 1.6rem/1.2 var(--font-heading);
@@ -72,13 +75,14 @@ h1 {
 .picture {
   width: 100%;
   height: 100%;
+  overflow: visible;
   touch-action: none;
   cursor: crosshair;
 }
 
 .paper { fill: var(--paper) }
 .shadow { fill: none; stroke: #000; stroke-opacity: 0.08; stroke-linejoin: round }
-.margin { fill: none; stroke: var(--rule); stroke-width: 14; stroke-linecap: round }
+.margin { fill: none; stroke: var(--rule); stroke-linecap: round }
 .ink { fill: none; stroke-linecap: round; stroke-linejoin: round }
 
 .tail { fill: #ecc67540; stroke: #c98a1c; stroke-width: 20; cursor: grab }
@@ -87,6 +91,19 @@ h1 {
 
 @media (prefers-reduced-motion: no-preference) {
   .tail.beckons .ripple { animation: ripple 1.6s ease-out 5 }
+  .shred { animation: fly 1.4s cubic-bezier(0.1, 0.8, 0.3, 1) }
+  .shock { animation: shock 0.7s ease-out }
+}
+
+.shred, .shock { fill: none; stroke: #f0705a; stroke-width: 36; stroke-linecap: round; opacity: 0 }
+
+@keyframes fly {
+  0%, 70% { opacity: 1 }
+  to { translate: 1700px 0; rotate: 400deg }
+}
+
+@keyframes shock {
+  from { opacity: 0.9; scale: 0.1 }
 }
 
 @keyframes ripple {

@@ -1,5 +1,5 @@
-import test_tabs { BrowserTab, css, open_tab, wait }
-import ./calligraphy { spots_on }
+import test_tabs { BrowserTab, becomes_true, css, open_tab, wait }
+import ./calligraphy { numbers_in, spots_on }
 import ./sketch { spot }
 import ./vector { Vector }
 
@@ -147,4 +147,40 @@ test "dragging sideways squashes the line between two rulers, and it rebounds" {
   tab.pointer_up()
   wait(3s)
   expect tab.count(css(".ruler")) == 0 and (right_edge(tab) - before).abs() < 40.0
+}
+
+test "left to run, it bursts onto the desk, stays in view, stops at 8 m and can still be combed" {
+  set_time_limit(10m)
+  tab = open_with_dash()
+  tab.set_frame_rate(30)
+  choose(tab, "Flick")
+  wait(20s)
+  expect tab.count(css(".margin path")) == 64 and tab.count(css(".gilding path")) == 0
+  expect ribbon(tab).all(at => at.x.abs() < 3800.0 and at.y.abs() < 2600.0)
+
+  expect becomes_true(40s, () => tab.count(css(".tear")) > 0)
+
+  // A tear takes five panels, or six if it's at the second from a corner.
+  tear = (tab.attribute(css(".tear"), "transform") else "").replace("-", "")
+  is_by_corner = tear.contains("(3200 2600)") or tear.contains("(3800 2000)")
+  expect tab.count(css(".margin path")) == if is_by_corner { 58 } else { 59 }
+  expect advice(tab) == "The margin has burst, and it's loose on the desk!"
+
+  wait(45s)
+  expect gauge(tab) == "8.00 m of 8 m" and tab.is_disabled("Flick")
+  expect advice(tab).starts_with("That's all the ink there is.")
+    and tab.count(css(".gilding path")) > 10
+  wait(10s)
+  before = ribbon(tab)
+  [left, top, across, down] =
+    numbers_in(tab.attribute(css(".picture"), "viewBox") else "") else panic("no view")
+  expect before.size == 4002
+    and before.count(at => at.x.abs() > 4200.0 or at.y.abs() > 3000.0) > 800
+  expect before.all(at => left < at.x < left + across and top < at.y < top + down)
+
+  choose(tab, "Comb")
+  farthest = before.max_by(at => at.length()) else panic("no line")
+  slide(tab, farthest, farthest * 0.85)
+  after = ribbon(tab)
+  expect after.size == 4002 and after.all(at => at.distance(farthest) > 200.0)
 }

@@ -12,6 +12,14 @@ pub fn Camera.showing(bounds: Bounds) -> Camera {
   Camera { corner, size: far_corner - corner }
 }
 
+// Glides toward a view of these bounds, over about a second.
+pub fn Camera.follow(edit self, bounds: Bounds) {
+  wanted = Camera.showing(bounds)
+  if @corner.distance(wanted.corner) + @size.distance(wanted.size) < 2.0 { return }
+  @corner = @corner.toward(wanted.corner, 0.05)
+  @size = @size.toward(wanted.size, 0.05)
+}
+
 pub fn Camera.view_box(self) -> Text {
   [@corner.x, @corner.y, @size.x, @size.y].map(number => number.to_fixed(1)).join(" ")
 }

@@ -73,6 +73,7 @@ table advice(stage: Stage, tool: Tool) -> Str {
   _           | :squash => "Press to squash it all, and drag to squeeze harder. Then let go."
   :resting    | :stroke => "Flick the ringed tail, or stroke any part of the line to lengthen it."
   :running    | :stroke => "It's running away! Stroke any part to make it buckle."
+  :spilling   | :stroke => "The margin has burst, and it's loose on the desk!"
   :full_grown | :stroke => "That's all the ink there is. You can still comb it, pin it and squash it."
 }
 

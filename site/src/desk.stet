@@ -13,10 +13,10 @@ const tick_ms = 1000.0 / ticks_per_second
 // However small the picture is, a thing can be taken hold of from this many pixels away.
 const finger_pixels = 24.0
 
-pub var scene = Scene { sheet: sheet_for_window() }
+pub var scene = Scene.blank(sheet_for_window())
 pub var tool = Tool.stroke
 pub var ink = Ink.peacock
-pub live camera = Camera.showing(@scene.sheet.inset(0))
+pub var camera = Camera.showing(@scene.bounds)
 
 // These wait for the next frame.
 var commands: List<Command> = []
@@ -45,6 +45,9 @@ task animate {
 
     @scene = studio.play(@commands, ticks)
     @commands = []
+
+    // The view holds still under a hand.
+    if @pointer is none { @camera.follow(@scene.bounds) }
     if @scene.is_asleep { await until not @commands.is_empty() }
   }
 }

@@ -30,6 +30,7 @@ pub type Flourish {
   pub readonly beads: List<Bead>,  // One for each of the line's points.
   pub readonly loads: List<Load>,  // The recent load on each panel of the margin.
   pub readonly tears: List<Link>,  // The panels that gave way, in order.
+  sheet: Sheet,
   fence: Fence,
 }
 
@@ -48,6 +49,7 @@ pub fn Flourish.of(sketch: Sketch, limit: Size = most_points) -> Flourish? {
     beads: beads_of(line),
     loads: List.filled(margin.panels.size, Load(0)),
     tears: [],
+    sheet: sketch.sheet,
     fence: Fence(dry_ink, margin.panels),
     line,
   }
@@ -111,7 +113,7 @@ fn Flourish.ripen(edit self) {
   for at in 0..@beads.size {
     nearby_curl = (@beads[max(at - 1, 0)].curl + @beads[min(at + 1, @beads.size - 1)].curl) / 2.0
     edit bead = @beads[at]
-    bead.pull = homeward(bead.at)
+    bead.pull = homeward(bead.at, @sheet)
     bead.vigor = max(bead.vigor - wilting, 0.0)
     bead.slack = max(bead.slack - 0.15, 0.0)
     if bead.home is none {
@@ -144,12 +146,32 @@ fn Flourish.load_margin(edit self, pushes: [F64]) {
 
   torn = @line.press_margin(@loads) else return
   @tears.push(torn)
+  @burst_through(torn)
   @loads = List.filled(@line.margin.panels.size, Load(0))
   @fence = Fence(@line.dry_ink, @line.margin.panels)
 }
 
-// Beyond the sheet the desk is slightly dished, so that what spills out stays close by.
-fn homeward(at: Vector) -> Vector {
-  beyond = at.length() - 5200.0
-  if beyond > 0.0 { at.unit() * (-beyond * 1.2e-6) } else { Vector {} }
+// What was straining against the margin is thrown out through the gap.
+fn Flourish.burst_through(edit self, torn: Link) {
+  for edit bead in @beads {
+    nearness = max(1.0 - bead.at.distance(Vector.of(torn.middle())) / 2400.0, 0.0)
+    bead.velocity += outward(torn) * (nearness * 9.0)
+  }
+}
+
+// The margin's panels run clockwise.
+pub fn outward(panel: Link) -> Vector {
+  (Vector.of(panel.from) - Vector.of(panel.to)).unit().turned()
+}
+
+// The desk is slightly dished, so that what spills out stays close by. It lets the flourish spread
+// along the sheet's longer side, where the window has room to show it.
+fn homeward(at: Vector, sheet: Sheet) -> Vector {
+  (across, down) = if sheet.half_width > sheet.half_height {
+    (7000.0, 3200.0)
+  } else {
+    (3200.0, 7000.0)
+  }
+
+  (Vector { x: at.x.clamp(-across, across), y: at.y.clamp(-down, down) } - at) * 2.5e-6
 }

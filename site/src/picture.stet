@@ -4,7 +4,7 @@ import ./desk
 import ./geometry { Bounds, Point }
 import ./inks { Color }
 import ./props
-import ./sheet { margin_width }
+import ./scene { Panel }
 
 pub view Picture() {
   <svg
@@ -17,11 +17,15 @@ pub view Picture() {
     on.pointerup={desk.lift(event)}
     on.pointercancel={desk.cancel(event)}
   >
-    <Paper/>
-    <Area class="margin" bounds={desk.scene.sheet.inset(margin_width)}/>
+    <clipPath id="sheet"><Area bounds={desk.scene.sheet.inset(0)}/></clipPath>
+    <Shadow/>
+    <Gilding pieces={desk.scene.pieces}/>
+    <Area class="paper" bounds={desk.scene.sheet.inset(0)}/>
+    <Margin panels={desk.scene.panels}/>
     <path class="wet" d={desk.scene.wet_path}/>
     <Writing/>
-    <Ribbon pieces={desk.scene.pieces}/>
+    <g clip-path="url(#sheet)"><Ribbon pieces={desk.scene.pieces}/></g>
+    for number, tear in desk.scene.tears key number { <props.Shreds tear={tear}/> }
     if desk.scene.tail is some(tail) and (desk.tool == :stroke or not desk.scene.is_alive()) {
       <Tail at={tail}/>
     }
@@ -42,7 +46,7 @@ view Area(bounds: Bounds, ...rect) {
 }
 
 // The shadow is a stack of faint outlines, since a blur would be painted again at every frame.
-view Paper() {
+view Shadow() {
   live edges = desk.scene.sheet.inset(0)
 
   <g transform="translate(20 50)">
@@ -50,7 +54,14 @@ view Paper() {
       <Area class="shadow" bounds={@edges} stroke-width={spread * spread * 14}/>
     }
   </g>
-  <Area class="paper" bounds={@edges}/>
+}
+
+view Margin(panels: [Panel]) {
+  <g class="margin">
+    for number, panel in panels key number {
+      <path d={panel.path} stroke-width={14.0 + panel.strain * 16.0}/>
+    }
+  </g>
 }
 
 // The strokes that aren't alive.
@@ -66,6 +77,17 @@ view Ribbon(pieces: [Piece]) {
   <g class="ink ribbon" transform={nib_transform} stroke-width={nib_width}>
     for piece in pieces {
       <Stroke path={piece.path} color={desk.ink.color(piece.along)}/>
+    }
+  </g>
+}
+
+// This goes under the paper, so it shows only where the line is on the desk.
+view Gilding(pieces: [Piece]) {
+  <g class="ink gilding" transform={nib_transform} stroke-width={nib_width}>
+    for piece in pieces {
+      if piece.leaves_sheet {
+        <Stroke path={piece.path} color={inks.gold(piece.along)}/>
+      }
     }
   </g>
 }

@@ -1,7 +1,7 @@
 // Drawings of the tools. Each is drawn at the origin, moving to the right.
 import ./geometry { Point }
 import ./hand { finger_reach }
-import ./scene { Prop }
+import ./scene { Prop, Tear }
 import ./squash
 
 pub view Held(prop: Prop) {
@@ -39,5 +39,17 @@ pub view Ruler(ruler: squash.Ruler) {
     <rect x="-480" y={-@half} width="480" height={ruler.length} rx="30"/>
     <path d="M-50 {100.0 - @half}V{@half - 100.0}" stroke-width="100" stroke-dasharray="10 70"/>
     <path d="M-100 {100.0 - @half}V{@half - 100.0}" stroke-width="200" stroke-dasharray="12 388"/>
+  </g>
+}
+
+// Scraps of the margin, which fly out and fade as it tears.
+pub view Shreds(tear: Tear) {
+  <g class="tear" transform="translate({tear.at.x} {tear.at.y}) rotate({tear.degrees})">
+    <circle class="shock" r="1500"/>
+    for shred in -7..=7 {
+      <g transform="translate(0 {shred * 120}) rotate({shred * 7}) scale({1.0 + 0.4 * (F64(shred) * 2.4).sin()})">
+        <path class="shred" d="M0 -70q70 70 0 140"/>
+      </g>
+    }
   </g>
 }

@@ -1,53 +1,85 @@
 // All that the page shows of a doodle at one moment, as plain data.
 import ./calligraphy { Piece }
 import ./doodle { Doodle }
-import ./flourish { Flourish }
-import ./geometry { Point }
+import ./flourish { Flourish, outward }
+import ./geometry { Bounds, Link, Point, links_of }
 import ./hand { Grip }
-import ./sheet { Sheet }
+import ./margin { Margin }
+import ./sheet { Sheet, margin_width }
 import ./squash { Ruler }
+import ./vector { Vector }
 
-pub type Stage = blank | written | resting | running | shut_in | full_grown
+pub type Stage = blank | written | resting | running | spilling | shut_in | full_grown
 
 // The tool that's in use, where it is and which way it points.
 pub data Prop { grip: Grip, at: Point, degrees: F64 }
 
+// A panel of the margin. `strain` is 1 at the load that the margin can bear on average.
+pub data Panel { path: Text, strain: F64 }
+
+pub data Tear { at: Point, degrees: F64 }
+
 pub data Scene {
   sheet: Sheet,
+  bounds: Bounds,  // The sheet, and all that has spilled off it.
+  panels: List<Panel>,
   stage: Stage = :blank,
   is_asleep: Bool = false,
   dry_paths: List<Text> = [],
-  tail: Point? = none,
   pieces: List<Piece> = [],
+  links: Int = 0,
+  tail: Point? = none,
   wet_path: Text = "",  // The parts that are growing because they've been stroked.
+  pins: List<Point> = [],
+  tears: List<Tear> = [],
   prop: Prop? = none,
   rulers: List<Ruler> = [],
-  pins: List<Point> = [],
-  links: Int = 0,
+}
+
+pub fn Scene.blank(sheet: Sheet) -> Scene {
+  panels = Margin.around(sheet.inset(margin_width), 0).panels.map(link => panel_of(link, 0.0))
+  Scene { sheet, bounds: sheet.inset(0), panels }
 }
 
 pub fn Scene.of(doodle: Doodle) -> Scene {
   var scene = Scene {
-    sheet: doodle.sketch.sheet,
+    ..Scene.blank(doodle.sketch.sheet),
     stage: stage_of(doodle),
     is_asleep: doodle.is_asleep(),
     dry_paths: calligraphy.dry_paths(doodle.sketch, is_alive: doodle.flourish is not none),
     tail: doodle.tail().map(tail => tail.rounded()),
+    prop: doodle.hand.map(hand => Prop {
+      grip: hand.grip,
+      at: hand.at.rounded(),
+      degrees: hand.heading.degrees(),
+    }),
     rulers: doodle.squash?.rulers() else [],
   }
 
-  if doodle.flourish is some(flourish) {
-    scene.pieces = calligraphy.pieces(flourish.line.points, scene.sheet)
-    scene.wet_path = wet_path(flourish)
-    scene.pins = flourish.beads.filter(bead => bead.pin != :absent).map(bead => bead.at.rounded())
-    scene.links = flourish.line.points.size - 1
-  }
-
-  if doodle.hand is some(hand) {
-    scene.prop = Prop { grip: hand.grip, at: hand.at.rounded(), degrees: hand.heading.degrees() }
-  }
-
+  if doodle.flourish is some(flourish) { scene.show(flourish) }
   scene
+}
+
+fn Scene.show(edit self, flourish: Flourish) {
+  (points, margin) = (flourish.line.points, flourish.line.margin)
+  for link in links_of(points) { @bounds = @bounds.joined(link.bounds()) }
+  @panels = List.filled_by(
+    margin.panels.size,
+    at => panel_of(margin.panels[at], F64(flourish.loads[at]) / F64(margin.strength)),
+  )
+  @pieces = calligraphy.pieces(points, @sheet)
+  @links = points.size - 1
+  @wet_path = wet_path(flourish)
+  @pins = flourish.beads.filter(bead => bead.pin != :absent).map(bead => bead.at.rounded())
+  @tears = flourish.tears.map(torn => Tear { at: torn.middle(), degrees: outward(torn).degrees() })
+}
+
+// A panel bows outward under its load. The strain goes in steps, so that most frames leave it
+// alone.
+fn panel_of(link: Link, exact_strain: F64) -> Panel {
+  strain = (min(exact_strain, 2.0) * 8.0).floor() / 8.0
+  bow = (Vector.of(link.middle()) + outward(link) * (strain * 70.0)).rounded()
+  Panel { path: "M{link.from.x} {link.from.y}Q{bow.x} {bow.y} {link.to.x} {link.to.y}", strain }
 }
 
 fn wet_path(flourish: Flourish) -> Text {
@@ -69,8 +101,9 @@ fn stage_of(doodle: Doodle) -> Stage {
     else return if doodle.sketch.living_stroke() is none { :blank } else { :written }
   if flourish.line.is_full_grown() { return :full_grown }
   if doodle.growth.is_shut_in() { return :shut_in }
-  if doodle.growth.is_running { :running } else { :resting }
+  if not doodle.growth.is_running { return :resting }
+  if flourish.tears.is_empty() { :running } else { :spilling }
 }
 
-pub fn Scene.is_running(self) -> Bool { @stage is :running | :shut_in }
+pub fn Scene.is_running(self) -> Bool { @stage is :running | :spilling | :shut_in }
 pub fn Scene.is_alive(self) -> Bool { @stage is not :blank | :written }
