@@ -53,6 +53,10 @@ h1 {
 .bar { width: 6rem; height: 4px; border-radius: 2px; overflow: hidden; background: #ffffff26 }
 .bar > span { display: block; height: 100%; background: var(--gold) }
 
+.actions { display: flex; align-items: center; gap: 0.35rem; margin-inline-start: auto }
+
+.toasts { --toasts-inset: 4rem 1.25rem auto auto }
+
 .desk > footer { display: grid; justify-items: center; gap: 0.5rem; padding: 0 0.75rem 0.9rem }
 
 .toolbar {

@@ -1,5 +1,6 @@
 import site
-import ./controls { Advice, Gauge, Toolbar }
+import widgets/toasts
+import ./controls { Actions, Advice, Gauge, Toolbar }
 import ./picture { Picture }
 
 const config = site.Config { wasm: ["site/src/studio"] }
@@ -9,8 +10,10 @@ view Page() {
     <header>
       <h1>"The Runaway Flourish"</h1>
       <Gauge/>
+      <Actions/>
     </header>
     <Picture/>
     <footer><Advice/><Toolbar/></footer>
+    <toasts.ToastList/>
   </main>
 }

@@ -184,3 +184,31 @@ test "left to run, it bursts onto the desk, stays in view, stops at 8 m and can 
   after = ribbon(tab)
   expect after.size == 4002 and after.all(at => at.distance(farthest) > 200.0)
 }
+
+// The paths in one group of a saved drawing.
+fn saved_paths(svg: Str, group: Str) -> List<Text> {
+  rest = svg.cut_text("<g id=\"{group}\"").1 else panic("the drawing has no {group}")
+  rest.cut_text("</g>").0.split_text(" d=\"").list()[1..].map(path => Text(path.cut('"').0))
+}
+
+test "a saved drawing is the line as it was at that moment, and comes as a PNG too" {
+  tab = open_tab("/")
+  expect tab.is_disabled("Save drawing")
+  write(tab, [spot(-1500, -900), spot(-1500, 900)])
+  write(tab, [spot(-1000, 0), spot(10, 0)])
+  choose(tab, "Flick")
+  wait(4s)
+  shown = ribbon(tab)
+  tab.click("Save drawing")
+  wait(1s)
+  svg = tab.downloads()[0].text()
+  expect tab.downloads()[0].name == "flourish.svg" and ribbon(tab).size > shown.size
+  expect saved_paths(svg, "ribbon").flat_map(path => spots_on(path)[1..].list()) == shown[1..]
+  expect saved_paths(svg, "writing").map(path => spots_on(path)) == [written_stroke(tab, 1)]
+
+  tab.click("Get a PNG too")
+  expect becomes_true(5s, () => tab.downloads().size == 2)
+  png = tab.downloads()[1].body
+  expect png[1..4] == "PNG".bytes and png.be32(16) == 2400 and png.be32(20) == 1754
+  expect png.size > 50_000
+}

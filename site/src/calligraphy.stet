@@ -7,7 +7,8 @@ import ./sheet { Sheet }
 import ./sketch { Sketch }
 
 pub const nib_width = 104
-pub const nib_transform = "matrix(0.8 -0.6 0.18 0.24 0 0)"
+pub const nib_matrix = [0.8, -0.6, 0.18, 0.24]
+pub const nib_transform: Text = "matrix({nib_matrix.map(n => "{n}").join(" ")} 0 0)"
 
 // The coordinates are even, so that the middle of any two is whole.
 fn in_nib_space(point: Point) -> (Int, Int) {

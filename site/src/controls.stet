@@ -1,5 +1,6 @@
 // The buttons and figures around the picture.
 import icons { Icon }
+import ./saving
 import ./scene { Stage }
 import ./desk
 import ./flourish { most_points }
@@ -79,4 +80,16 @@ table advice(stage: Stage, tool: Tool) -> Str {
 
 pub view Advice() {
   <p class="advice" role="status">{advice(desk.scene.stage, desk.tool)}</p>
+}
+
+pub view Actions() {
+  <div class="actions">
+    <button
+      disabled={desk.scene.dry_paths.is_empty() and not desk.scene.is_alive()}
+      on.click={saving.save()}
+    >
+      <Icon name={icons.download}/>
+      <span>"Save drawing"</span>
+    </button>
+  </div>
 }
