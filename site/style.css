@@ -55,6 +55,11 @@ h1 {
 
 .actions { display: flex; align-items: center; gap: 0.35rem; margin-inline-start: auto }
 
+.inks { display: flex; margin-inline-end: 0.35rem }
+.inks button { width: 2rem; height: 2rem; padding: 0.25rem; border-radius: 50% }
+.inks svg { width: 100%; height: 100%; border-radius: 50%; box-shadow: 0 0 0 1px #ffffff59 }
+.inks [aria-pressed="true"] svg { box-shadow: 0 0 0 2px var(--gold) }
+
 .toasts { --toasts-inset: 4rem 1.25rem auto auto }
 
 .desk > footer { display: grid; justify-items: center; gap: 0.5rem; padding: 0 0.75rem 0.9rem }

@@ -1,4 +1,4 @@
-import test_tabs { BrowserTab, becomes_true, css, open_tab, wait }
+import test_tabs { BrowserTab, becomes_true, css, open_blank_tab, open_tab, wait }
 import ./calligraphy { numbers_in, spots_on }
 import ./sketch { spot }
 import ./vector { Vector }
@@ -211,4 +211,63 @@ test "a saved drawing is the line as it was at that moment, and comes as a PNG t
   png = tab.downloads()[1].body
   expect png[1..4] == "PNG".bytes and png.be32(16) == 2400 and png.be32(20) == 1754
   expect png.size > 50_000
+}
+
+test "Undo takes back a new sheet, a flick and a stroke of the pen, one at a time" {
+  tab = open_tab("/")
+  write(tab, [spot(4400, 0), spot(4400, 500)])
+  expect tab.is_disabled("Undo")
+  write(tab, [spot(-1500, -900), spot(-1500, 900)])
+  write(tab, [spot(-1000, 0), spot(10, 0)])
+  choose(tab, "Flick")
+  wait(3s)
+  choose(tab, "Calm")
+  grown = gauge(tab)
+  choose(tab, "Write your own")
+  choose(tab, "Write your own")
+  expect tab.count(css(".ink path")) == 0 and advice(tab).starts_with("Write your initial")
+
+  choose(tab, "Undo")
+  expect gauge(tab) == grown and grown != "0.00 m of 8 m"
+  choose(tab, "Undo")
+  expect tab.count(css(".writing path")) == 2 and tab.count(css(".ribbon path")) == 0
+  choose(tab, "Undo")
+  expect tab.count(css(".writing path")) == 1
+  choose(tab, "Undo")
+  expect tab.count(css(".ink path")) == 0 and tab.is_disabled("Undo")
+}
+
+test "a second finger is ignored, and a touch that's cut off neither flicks nor sticks" {
+  tab = open_blank_tab()
+  tab.add_touch_screen()
+  tab.visit("/")
+  picture = css(".picture")
+  tab.finger_down(picture, -1000.0, 0.0)
+  tab.finger_down(picture, 0.0, 2000.0, finger: 2)
+  tab.finger_move(picture, 1000.0, 2000.0, finger: 2)
+  tab.finger_up(finger: 2)
+  tab.finger_move(picture, 20.0, 0.0)
+  tab.finger_up()
+  wait(1s)
+  expect tab.count(css(".writing path")) == 1
+    and written_stroke(tab, 1).all(at => at.y.abs() < 15.0)
+
+  tab.finger_down(picture, 0.0, 0.0)
+  tab.finger_move(picture, 0.0, 400.0)
+  tab.cancel_touch()
+  wait(2s)
+  expect gauge(tab) == "0.02 m of 8 m" and tab.is_visible("Flick")
+  tab.finger_down(picture, -40.0, 0.0)
+  tab.finger_up()
+  wait(100ms)
+  expect tab.is_visible("Calm")
+}
+
+test "an ink colors the line, and the drawing that's saved" {
+  tab = open_with_dash()
+  expect tab.attribute(css(".ribbon path:first-child"), "stroke") == "rgb(22 26 56)"
+  choose(tab, "Ember ink")
+  expect tab.attribute(css(".ribbon path:first-child"), "stroke") == "rgb(42 18 16)"
+  choose(tab, "Save drawing")
+  expect tab.downloads()[0].text().contains("rgb(42,18,16)")
 }

@@ -6,6 +6,7 @@ import ./desk
 import ./flourish { most_points }
 import ./geometry { units_per_meter }
 import ./hand { Tool }
+import ./inks { Ink }
 import ./line { link_length }
 
 fn meters(links: Int) -> F64 { F64(links * link_length) / units_per_meter }
@@ -84,6 +85,15 @@ pub view Advice() {
 
 pub view Actions() {
   <div class="actions">
+    <Inks/>
+    <button class="ghost" disabled={not desk.scene.can_undo} on.click={desk.undo()}>
+      <Icon name={icons.undo_2}/>
+      <span>"Undo"</span>
+    </button>
+    <button on.click={desk.new_sheet()}>
+      <Icon name={icons.pen_line}/>
+      <span>"Write your own"</span>
+    </button>
     <button
       disabled={desk.scene.dry_paths.is_empty() and not desk.scene.is_alive()}
       on.click={saving.save()}
@@ -91,5 +101,30 @@ pub view Actions() {
       <Icon name={icons.download}/>
       <span>"Save drawing"</span>
     </button>
+  </div>
+}
+
+view Inks() {
+  <div class="inks" role="group" aria-label="Ink">
+    for ink in Ink.all {
+      <button
+        class="plain"
+        aria-label="{ink.label} ink"
+        aria-pressed={desk.ink == ink}
+        on.click={desk.choose_ink(ink)}
+      >
+        <svg viewBox="0 0 20 20" aria-hidden="true">
+          for ring in 1..=3 {
+            color = ink.color(F64(ring) / 3.0 - 0.08)
+            <circle
+              cx="10"
+              cy="10"
+              r={13 - 3 * ring}
+              fill="rgb({color.red} {color.green} {color.blue})"
+            />
+          }
+        </svg>
+      </button>
+    }
   </div>
 }

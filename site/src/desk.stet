@@ -76,22 +76,29 @@ pub fn lift(event: PointerEvent) {
 }
 
 pub fn cancel(event: PointerEvent) {
-  if @pointer == event.id { let_go() }
+  if @pointer == event.id { interrupt_with(:let_go) }
 }
 
-fn let_go() {
+fn interrupt_with(command: Command) {
   @pointer = none
-  @commands.push(:let_go)
+  @commands.push(command)
 }
 
 pub fn flick_or_calm() {
-  let_go()
-  @commands.push(if @scene.is_running() { :calm } else { :flick })
+  interrupt_with(if @scene.is_running() { :calm } else { :flick })
+}
+
+pub fn undo() { interrupt_with(:undo) }
+
+pub fn new_sheet() {
+  @tool = :stroke
+  interrupt_with(:new_sheet(sheet_for_window()))
 }
 
 // Picking up a tool puts down the pen, and the last stroke comes alive.
 pub fn choose_tool(chosen: Tool) {
-  let_go()
   @tool = chosen
-  @commands.push(:wake)
+  interrupt_with(:wake)
 }
+
+pub fn choose_ink(chosen: Ink) { @ink = chosen }

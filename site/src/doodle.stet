@@ -45,11 +45,16 @@ pub fn Doodle.flick(edit self, strength: F64) {
   if @flourish is some(flourish) and not flourish.line.is_full_grown() { @growth.flick(strength) }
 }
 
-pub fn Doodle.calm(edit self) { @growth.calm() }
+// Stops the growth, and leaves the flourish awake to settle.
+pub fn Doodle.calm(edit self) {
+  @growth.calm()
+  @quiet_ticks = waking_ticks
+}
 
 // Puts a hand down. `reach` is how far from a thing it may be and still take hold of it.
 pub fn Doodle.press(edit self, tool: Tool, at: Vector, reach: F64) {
-  @let_go()
+  require @hand is none
+
   if (tool == :stroke or @flourish is none)
       and @tail() is some(tail)
       and tail.distance(at) <= reach {

@@ -25,6 +25,7 @@ pub data Scene {
   panels: List<Panel>,
   stage: Stage = :blank,
   is_asleep: Bool = false,
+  can_undo: Bool = false,
   dry_paths: List<Text> = [],
   pieces: List<Piece> = [],
   links: Int = 0,

@@ -1,5 +1,6 @@
 // The part of the page that runs as Wasm, where a tick is several times as fast as in JavaScript.
 // The doodle stays in here. The page sends it commands, and gets back a scene to draw.
+import extra/undo
 import ./doodle { Doodle }
 import ./hand { Tool }
 import ./scene { Scene }
@@ -7,7 +8,10 @@ import ./sheet { Sheet }
 import ./sketch { Sketch }
 import ./vector { Vector }
 
+const most_undos = 30
+
 pub type Command =
+  | new_sheet(Sheet)
   | wake
   | press(tool: Tool, at: Vector, reach: F64)
   | drag(to: Vector)
@@ -15,28 +19,55 @@ pub type Command =
   | let_go
   | flick
   | calm
+  | undo
 
-pub unique type Studio { doodle: Doodle }
+pub unique type Studio { doodle: Doodle, history: undo.History<Doodle>, seed: Int }
 
 export fn Studio.new(sheet: Sheet, seed: Int) -> Studio {
-  Studio { doodle: Doodle(Sketch(sheet), seed) }
+  Studio {
+    doodle: Doodle(Sketch(sheet), seed),
+    history: undo.History<Doodle>.new(max_steps: most_undos),
+    seed,
+  }
 }
 
 // Obeys the commands, lets some time pass, and returns what there is to see.
 export fn Studio.play(edit self, commands: [Command], ticks: Int) -> Scene {
   for command in commands { @obey(command) }
   for _ in 0..ticks { @doodle.tick() }
-  Scene.of(@doodle)
+  Scene { ..Scene.of(@doodle), can_undo: @history.can_undo() }
 }
 
 fn Studio.obey(edit self, command: Command) {
+  // Anything else interrupts the gesture that's under way.
+  if command is not :drag(_) | :lift { @doodle.let_go() }
+
   match command {
-    :wake => @doodle.wake()
-    :press(tool, at, reach) => @doodle.press(tool, at, reach)
+    :new_sheet(sheet) => @start(Sketch(sheet))
+    :wake => if @doodle.flourish is none {
+      @history.record(@doodle)
+      @doodle.wake()
+    }
+    :press(tool, at, reach) => {
+      before = copy @doodle
+      @doodle.press(tool, at, reach)
+      if @doodle.hand is not none { @history.record(before) }
+    }
     :drag(to) => @doodle.drag(to)
     :lift => @doodle.lift()
-    :let_go => @doodle.let_go()
-    :flick => @doodle.flick(0.8)
+    :let_go => {}
+    :flick => {
+      @history.record(@doodle)
+      @doodle.flick(0.8)
+    }
     :calm => @doodle.calm()
+    :undo => if @history.undo(edit @doodle) { @doodle.calm() }
   }
+}
+
+// Each sheet has its own seed, so the same letter never grows the same way twice.
+fn Studio.start(edit self, take sketch: Sketch) {
+  @seed += 1
+  before = replace(edit @doodle, Doodle(sketch, @seed))
+  if not before.sketch.strokes.is_empty() { @history.record(before) }
 }
