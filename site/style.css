@@ -60,6 +60,9 @@ h1 {
 .inks svg { width: 100%; height: 100%; border-radius: 50%; box-shadow: 0 0 0 1px #ffffff59 }
 .inks [aria-pressed="true"] svg { box-shadow: 0 0 0 2px var(--gold) }
 
+.letters { display: grid; grid-template-columns: repeat(6, 1fr); gap: 0.15rem }
+.letters button { height: 2.6rem; padding: 0; font: italic 1.4rem var(--font-heading) }
+
 .toasts { --toasts-inset: 4rem 1.25rem auto auto }
 
 .desk > footer { display: grid; justify-items: center; gap: 0.5rem; padding: 0 0.75rem 0.9rem }
@@ -96,6 +99,9 @@ h1 {
 
 .tail { fill: #ecc67540; stroke: #c98a1c; stroke-width: 20; cursor: grab }
 .tail:not(.beckons) { opacity: 0.45 }
+.tool-pen .label { pointer-events: none }
+.tail rect { fill: var(--gold); stroke-width: 12 }
+.tail text { fill: #2a1c05; stroke: none; font: italic 240px var(--font-heading); text-anchor: middle }
 .tail .ripple { fill: none; opacity: 0 }
 
 @media (prefers-reduced-motion: no-preference) {

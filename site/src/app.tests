@@ -5,6 +5,12 @@ import ./vector { Vector }
 
 with test_tabs
 
+fn open_sheet() -> BrowserTab {
+  tab = open_tab("/")
+  choose(tab, "Write your own")
+  tab
+}
+
 fn point_at(tab: BrowserTab, at: Vector) { tab.point_at(css(".picture"), at.x, at.y) }
 
 fn write(tab: BrowserTab, corners: [Vector]) {
@@ -21,7 +27,7 @@ fn written_stroke(tab: BrowserTab, number: Int) -> List<Vector> {
 }
 
 test "the pen leaves ink where it's been, and only while it's down" {
-  tab = open_tab("/")
+  tab = open_sheet()
   write(tab, [spot(-1000, 500), spot(1020, 500)])
   point_at(tab, spot(0, 0))
   stroke = written_stroke(tab, 1)
@@ -47,7 +53,7 @@ fn ribbon(tab: BrowserTab) -> List<Vector> {
 fn gauge(tab: BrowserTab) -> Text { tab.texts(css(".gauge"))[0] }
 
 test "a stroke that begins at once on the last one's tail is more writing, and not a flick" {
-  tab = open_tab("/")
+  tab = open_sheet()
   expect tab.is_disabled("Flick")
   write(tab, [spot(-1000, 0), spot(10, 0)])
   write(tab, [spot(0, 0), spot(0, 1000)])
@@ -55,7 +61,7 @@ test "a stroke that begins at once on the last one's tail is more writing, and n
 }
 
 test "flicking the tail sets the last stroke growing, until it's calmed" {
-  tab = open_tab("/")
+  tab = open_sheet()
   write(tab, [spot(-1500, -900), spot(-1500, 900)])
   write(tab, [spot(-1000, 0), spot(10, 0)])
   wait(1s)
@@ -77,7 +83,7 @@ test "flicking the tail sets the last stroke growing, until it's calmed" {
 
 // A line of 50 links, which is 10 cm, and is alive but not growing.
 fn open_with_dash() -> BrowserTab {
-  tab = open_tab("/")
+  tab = open_sheet()
   write(tab, [spot(-2000, 0), spot(2020, 0)])
   choose(tab, "Stroke")
   tab
@@ -135,7 +141,7 @@ test "a tap puts a pin on the line, and a second tap takes it out" {
 fn right_edge(tab: BrowserTab) -> F64 { ribbon(tab).map(at => at.x).max() else panic("no line") }
 
 test "dragging sideways squashes the line between two rulers, and it rebounds" {
-  tab = open_tab("/")
+  tab = open_sheet()
   write(tab, [spot(-1500, 0), spot(-1000, -900), spot(0, 900), spot(1000, -900), spot(1500, 0)])
   choose(tab, "Squash")
   before = right_edge(tab)
@@ -192,7 +198,7 @@ fn saved_paths(svg: Str, group: Str) -> List<Text> {
 }
 
 test "a saved drawing is the line as it was at that moment, and comes as a PNG too" {
-  tab = open_tab("/")
+  tab = open_sheet()
   expect tab.is_disabled("Save drawing")
   write(tab, [spot(-1500, -900), spot(-1500, 900)])
   write(tab, [spot(-1000, 0), spot(10, 0)])
@@ -214,9 +220,8 @@ test "a saved drawing is the line as it was at that moment, and comes as a PNG t
 }
 
 test "Undo takes back a new sheet, a flick and a stroke of the pen, one at a time" {
-  tab = open_tab("/")
+  tab = open_sheet()
   write(tab, [spot(4400, 0), spot(4400, 500)])
-  expect tab.is_disabled("Undo")
   write(tab, [spot(-1500, -900), spot(-1500, 900)])
   write(tab, [spot(-1000, 0), spot(10, 0)])
   choose(tab, "Flick")
@@ -234,13 +239,16 @@ test "Undo takes back a new sheet, a flick and a stroke of the pen, one at a tim
   choose(tab, "Undo")
   expect tab.count(css(".writing path")) == 1
   choose(tab, "Undo")
-  expect tab.count(css(".ink path")) == 0 and tab.is_disabled("Undo")
+  expect tab.count(css(".ink path")) == 0
+  choose(tab, "Undo")
+  expect tab.count(css(".ribbon path")) == 96 and tab.is_disabled("Undo")
 }
 
 test "a second finger is ignored, and a touch that's cut off neither flicks nor sticks" {
   tab = open_blank_tab()
   tab.add_touch_screen()
   tab.visit("/")
+  choose(tab, "Write your own")
   picture = css(".picture")
   tab.finger_down(picture, -1000.0, 0.0)
   tab.finger_down(picture, 0.0, 2000.0, finger: 2)
@@ -265,9 +273,40 @@ test "a second finger is ignored, and a touch that's cut off neither flicks nor 
 
 test "an ink colors the line, and the drawing that's saved" {
   tab = open_with_dash()
-  expect tab.attribute(css(".ribbon path:first-child"), "stroke") == "rgb(22 26 56)"
+
+  // The first piece is half a percent of the way from an ink's first shade to its second.
+  expect tab.attribute(css(".ribbon path:first-child"), "stroke") == "rgb(22 26 57)"
   choose(tab, "Ember ink")
   expect tab.attribute(css(".ribbon path:first-child"), "stroke") == "rgb(42 18 16)"
   choose(tab, "Save drawing")
   expect tab.downloads()[0].text().contains("rgb(42,18,16)")
+}
+
+test "the page opens on a letter at rest, whose tail says to flick it" {
+  tab = open_tab("/")
+  wait(1s)
+  length = gauge(tab)
+  wait(1s)
+  expect gauge(tab) == length and ribbon(tab).size > 300 and tab.is_visible("flick me")
+  expect tab.is_disabled("Undo")
+  write(tab, [ribbon(tab).last() else panic("no tail")])
+  wait(1s)
+  expect gauge(tab) != length and not tab.is_visible("flick me")
+}
+
+test "a borrowed letter is ready to flick, even if the comb was in hand" {
+  tab = open_tab("/")
+  choose(tab, "Comb")
+  tab.click("Borrow a letter")
+  choose(tab, "H")
+  expect tab.count(css(".writing path")) == 3 and not tab.is_visible("Z")
+  write(tab, [written_stroke(tab, 3).last() else panic("no tail")])
+  expect tab.count(css(".writing path")) == 2 and tab.is_visible("Calm")
+}
+
+test "pressing the tail's label flicks it too" {
+  tab = open_tab("/")
+  wait(100ms)
+  choose(tab, css(".label text"))
+  expect tab.is_visible("Calm")
 }

@@ -60,7 +60,7 @@ pub fn pieces(points: [Point], sheet: Sheet) -> List<Piece> {
       number,
       path: curve(points, from, to),
       // A short line stays near the color that it was written in.
-      along: F64(number) / piece_count * min(F64(points.size) / 600.0, 1.0),
+      along: F64(number) / piece_count * min(F64(points.size) / 400.0, 1.0),
       leaves_sheet: points[max(from - 1, 0)..min(to + 1, points.size)].any(
         point => not paper.is_near(point, 0)
       ),

@@ -1,7 +1,9 @@
 // The buttons and figures around the picture.
 import icons { Icon }
+import widgets/menus
 import ./saving
 import ./scene { Stage }
+import ./alphabet { Letter }
 import ./desk
 import ./flourish { most_points }
 import ./geometry { units_per_meter }
@@ -67,7 +69,7 @@ view ToolButton(tool: Tool) {
 }
 
 table advice(stage: Stage, tool: Tool) -> Str {
-  :blank      | _       => "Write your initial on the sheet."
+  :blank      | _       => "Write your initial on the sheet, in as many strokes as you like."
   :written    | _       => "Add another stroke, or flick the ringed tail to bring this one to life."
   :shut_in    | _       => "It's shut in, and has no room to grow."
   _           | :comb   => "Drag through the curls to comb them."
@@ -90,6 +92,7 @@ pub view Actions() {
       <Icon name={icons.undo_2}/>
       <span>"Undo"</span>
     </button>
+    <Letters/>
     <button on.click={desk.new_sheet()}>
       <Icon name={icons.pen_line}/>
       <span>"Write your own"</span>
@@ -127,4 +130,26 @@ view Inks() {
       </button>
     }
   </div>
+}
+
+view Letters() {
+  <menus.Popover class="ghost" popup_label="Letters">
+    view label() {
+      <Icon name={icons.case_upper}/>
+      <span>"Borrow a letter"</span>
+    }
+    <div class="letters">
+      for letter in Letter.all {
+        <button
+          class="ghost"
+          on.click={
+            desk.borrow(letter)
+            menus.close_popover()
+          }
+        >
+          {letter.name.upper_ascii()}
+        </button>
+      }
+    </div>
+  </menus.Popover>
 }

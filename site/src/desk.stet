@@ -1,4 +1,5 @@
 // The page's state, and all that changes it.
+import ./alphabet { Letter }
 import ./camera { Camera }
 import ./flourish { ticks_per_second }
 import ./hand { Tool }
@@ -17,6 +18,9 @@ pub var scene = Scene.blank(sheet_for_window())
 pub var tool = Tool.stroke
 pub var ink = Ink.peacock
 pub var camera = Camera.showing(@scene.bounds)
+
+// Until then, the tail has a label that says what to do with it.
+pub var has_been_flicked = false
 
 // These wait for the next frame.
 var commands: List<Command> = []
@@ -45,6 +49,7 @@ task animate {
 
     @scene = studio.play(@commands, ticks)
     @commands = []
+    if @scene.is_running() { @has_been_flicked = true }
 
     // The view holds still under a hand.
     if @pointer is none { @camera.follow(@scene.bounds) }
@@ -93,6 +98,11 @@ pub fn undo() { interrupt_with(:undo) }
 pub fn new_sheet() {
   @tool = :stroke
   interrupt_with(:new_sheet(sheet_for_window()))
+}
+
+pub fn borrow(letter: Letter) {
+  @tool = :stroke
+  interrupt_with(:borrow(letter, sheet_for_window()))
 }
 
 // Picking up a tool puts down the pen, and the last stroke comes alive.

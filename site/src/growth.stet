@@ -88,7 +88,13 @@ fn Growth.grow_tail(edit self, edit flourish: Flourish) {
   tail = flourish.beads.size - 1
   flourish.set_free(tail)
   free_links = flourish.beads[max(tail - tail_links, 0) + 1..].count(bead => bead.home is none)
-  if not @grow(edit flourish, tail - 1 - @rng.below(free_links), @winding * tail_curl) { return }
+  at = tail - 1 - @rng.below(free_links)
+  if not @grow(edit flourish, at, flourish.beads[at + 1].curl) { return }
+
+  curl = @winding * tail_curl
+  flourish.each_bead((number, edit bead) => {
+    if number > tail - free_links { bead.curl += (curl - bead.curl) * 0.2 }
+  })
 
   direction = if @winding == 0.0 { @either_way() } else { @winding.sign() }
   @winding = (@winding + direction / winding_links).clamp(-1.0, 1.0)

@@ -100,5 +100,18 @@ view Tail(at: Point) {
   <g class="tail" class.beckons={not desk.scene.is_running()} transform="translate({at.x} {at.y})">
     <circle class="ripple" r="190"/>
     <circle r="190"/>
+    if not desk.has_been_flicked {
+      <g
+        class="label"
+        on.pointerdown={
+          event.stop_propagation()
+          desk.flick_or_calm()
+        }
+      >
+        <path d="M-170 85L-900 450"/>
+        <rect x="-1980" y="330" width="1120" height="360" rx="180"/>
+        <text x="-1420" y="585">"flick me"</text>
+      </g>
+    }
   </g>
 }

@@ -1,6 +1,7 @@
 // The part of the page that runs as Wasm, where a tick is several times as fast as in JavaScript.
 // The doodle stays in here. The page sends it commands, and gets back a scene to draw.
 import extra/undo
+import ./alphabet { Letter }
 import ./doodle { Doodle }
 import ./hand { Tool }
 import ./scene { Scene }
@@ -12,6 +13,7 @@ const most_undos = 30
 
 pub type Command =
   | new_sheet(Sheet)
+  | borrow(Letter, Sheet)
   | wake
   | press(tool: Tool, at: Vector, reach: F64)
   | drag(to: Vector)
@@ -25,10 +27,20 @@ pub unique type Studio { doodle: Doodle, history: undo.History<Doodle>, seed: In
 
 export fn Studio.new(sheet: Sheet, seed: Int) -> Studio {
   Studio {
-    doodle: Doodle(Sketch(sheet), seed),
+    doodle: opening_doodle(sheet),
     history: undo.History<Doodle>.new(max_steps: most_undos),
     seed,
   }
+}
+
+// The page opens on a letter that has already been flicked, with a seed that was picked by eye.
+fn opening_doodle(sheet: Sheet) -> Doodle {
+  var doodle = Doodle(Letter.r.written_on(sheet), 17)
+  doodle.flick(0.8)
+  for _ in 0..480 { doodle.tick() }
+  doodle.calm()
+  for _ in 0..150 { doodle.tick() }
+  doodle
 }
 
 // Obeys the commands, lets some time pass, and returns what there is to see.
@@ -44,6 +56,10 @@ fn Studio.obey(edit self, command: Command) {
 
   match command {
     :new_sheet(sheet) => @start(Sketch(sheet))
+    :borrow(letter, sheet) => {
+      @start(letter.written_on(sheet))
+      @doodle.calm()
+    }
     :wake => if @doodle.flourish is none {
       @history.record(@doodle)
       @doodle.wake()

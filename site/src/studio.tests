@@ -27,7 +27,9 @@ fn commands_for(move: Move) -> List<Command> {
 test "whatever anyone does, the line that's shown is whole and gains no crossing" (
   moves: [Move; 12],
 ) {
-  var studio = Studio(Sheet { half_width: 1600, half_height: 1200 }, 1), crossings: Int? = none
+  scrap = Sketch(Sheet { half_width: 1600, half_height: 1200 })
+  var studio = Studio { doodle: Doodle(scrap, 1), history: undo.History<Doodle>.new(), seed: 1 }
+  var crossings: Int? = none
   _ = studio.play(commands_for(:gesture(:stroke, (-2, -1), (2, 1), true)), 1)
   for move in moves {
     scene = studio.play(commands_for(move), 12)
