@@ -92,6 +92,9 @@ h1 {
   cursor: crosshair;
 }
 
+.picture:focus { outline: none }
+.picture:focus-visible .paper { stroke: var(--gold); stroke-width: 50 }
+
 .paper { fill: var(--paper) }
 .shadow { fill: none; stroke: #000; stroke-opacity: 0.08; stroke-linejoin: round }
 .margin { fill: none; stroke: var(--rule); stroke-linecap: round }
@@ -141,3 +144,4 @@ h1 {
 .pin-shine { fill: #ffffffb3 }
 .ruler { stroke: #4b2f10 }
 .ruler rect { fill: #dfb672; fill-opacity: 0.93; stroke-width: 12 }
+.cursor { stroke: #e2452f; stroke-width: 36; stroke-linecap: round }

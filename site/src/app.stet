@@ -1,12 +1,14 @@
 import site
 import widgets/toasts
+import widgets/tooltips
 import ./controls { Actions, Advice, Gauge, Toolbar }
+import ./keys
 import ./picture { Picture }
 
 const config = site.Config { wasm: ["site/src/studio"] }
 
 view Page() {
-  <main class="desk">
+  <main class="desk" on.keydown={keys.run_shortcut(event)}>
     <header>
       <h1>"The Runaway Flourish"</h1>
       <Gauge/>
@@ -15,5 +17,6 @@ view Page() {
     <Picture/>
     <footer><Advice/><Toolbar/></footer>
     <toasts.ToastList/>
+    <tooltips.Tooltips/>
   </main>
 }

@@ -20,6 +20,11 @@ pub fn Camera.follow(edit self, bounds: Bounds) {
   @size = @size.toward(wanted.size, 0.05)
 }
 
+pub fn Camera.nearest_in_view(self, spot: Vector) -> Vector {
+  far_corner = @corner + @size
+  Vector { x: spot.x.clamp(@corner.x, far_corner.x), y: spot.y.clamp(@corner.y, far_corner.y) }
+}
+
 pub fn Camera.view_box(self) -> Text {
   [@corner.x, @corner.y, @size.x, @size.y].map(number => number.to_fixed(1)).join(" ")
 }

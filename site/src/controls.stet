@@ -29,7 +29,9 @@ pub view Toolbar() {
   <div class="toolbar">
     <button
       class="primary"
-      disabled={desk.scene.stage is :blank | :full_grown}
+      data-tip="Start or stop its growing"
+      data-tip-keys="F"
+      disabled={not desk.scene.can_flick()}
       on.click={desk.flick_or_calm()}
     >
       if desk.scene.is_running() {
@@ -51,9 +53,18 @@ table label(tool: Tool) -> Str {
   :squash => "Squash"
 }
 
+table purpose(tool: Tool) -> Str {
+  :stroke => "Lengthen a part"
+  :comb   => "Sweep the curls along"
+  :pin    => "Hold a spot still"
+  :squash => "Squeeze it all"
+}
+
 view ToolButton(tool: Tool) {
   <button
     class="ghost"
+    data-tip={purpose(tool)}
+    data-tip-keys="{Int(tool) + 1}"
     aria-pressed={desk.scene.is_alive() and desk.tool == tool}
     disabled={desk.scene.stage == :blank}
     on.click={desk.choose_tool(tool)}
@@ -97,10 +108,7 @@ pub view Actions() {
       <Icon name={icons.pen_line}/>
       <span>"Write your own"</span>
     </button>
-    <button
-      disabled={desk.scene.dry_paths.is_empty() and not desk.scene.is_alive()}
-      on.click={saving.save()}
-    >
+    <button disabled={not desk.scene.has_ink()} on.click={saving.save()}>
       <Icon name={icons.download}/>
       <span>"Save drawing"</span>
     </button>

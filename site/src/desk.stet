@@ -11,9 +11,6 @@ import ./vector { Vector }
 
 const tick_ms = 1000.0 / ticks_per_second
 
-// However small the picture is, a thing can be taken hold of from this many pixels away.
-const finger_pixels = 24.0
-
 pub var scene = Scene.blank(sheet_for_window())
 pub var tool = Tool.stroke
 pub var ink = Ink.peacock
@@ -57,58 +54,58 @@ task animate {
   }
 }
 
-fn frame_of(event: PointerEvent) -> Vector { Vector { x: event.width, y: event.height } }
-
-fn spot_of(event: PointerEvent) -> Vector {
-  @camera.spot_under(Vector { x: event.x, y: event.y }, frame_of(event))
+// A button or a key that's let go in another window may never be reported.
+task let_go_on_blur {
+  loop {
+    await Window.wait_for(["blur"])
+    if @pointer is some(id) { cancel(id) }
+  }
 }
 
-pub fn press(event: PointerEvent) {
-  if event.button != 0 or @pointer is not none { return }
-  @pointer = event.id
-  reach = finger_pixels * @camera.units_per_pixel(frame_of(event))
-  @commands.push(:press(@tool, spot_of(event), reach))
+// If the same pointer is pressed again, then its lifting was missed, and it starts afresh.
+pub fn press(id: Int, at: Vector, reach: F64) {
+  if @pointer is some(other) and other != id { return }
+  @pointer = id
+  @commands.push(:press(@tool, at, reach))
 }
 
-pub fn drag(event: PointerEvent) {
-  if @pointer == event.id { @commands.push(:drag(spot_of(event))) }
+pub fn drag(id: Int, to: Vector) {
+  if @pointer == id { @commands.push(:drag(to)) }
 }
 
-pub fn lift(event: PointerEvent) {
-  if @pointer != event.id { return }
-  @pointer = none
-  @commands.push(:lift)
+pub fn lift(id: Int) {
+  if @pointer == id { end_gesture_with(:lift) }
 }
 
-pub fn cancel(event: PointerEvent) {
-  if @pointer == event.id { interrupt_with(:let_go) }
+pub fn cancel(id: Int) {
+  if @pointer == id { end_gesture_with(:let_go) }
 }
 
-fn interrupt_with(command: Command) {
+fn end_gesture_with(command: Command) {
   @pointer = none
   @commands.push(command)
 }
 
 pub fn flick_or_calm() {
-  interrupt_with(if @scene.is_running() { :calm } else { :flick })
+  end_gesture_with(if @scene.is_running() { :calm } else { :flick })
 }
 
-pub fn undo() { interrupt_with(:undo) }
+pub fn undo() { end_gesture_with(:undo) }
 
 pub fn new_sheet() {
   @tool = :stroke
-  interrupt_with(:new_sheet(sheet_for_window()))
+  end_gesture_with(:new_sheet(sheet_for_window()))
 }
 
 pub fn borrow(letter: Letter) {
   @tool = :stroke
-  interrupt_with(:borrow(letter, sheet_for_window()))
+  end_gesture_with(:borrow(letter, sheet_for_window()))
 }
 
 // Picking up a tool puts down the pen, and the last stroke comes alive.
 pub fn choose_tool(chosen: Tool) {
   @tool = chosen
-  interrupt_with(:wake)
+  end_gesture_with(:wake)
 }
 
 pub fn choose_ink(chosen: Ink) { @ink = chosen }

@@ -3,19 +3,39 @@ import ./calligraphy { Piece, nib_transform, nib_width }
 import ./desk
 import ./geometry { Bounds, Point }
 import ./inks { Color }
+import ./keys
 import ./props
 import ./scene { Panel }
+import ./vector { Vector }
+
+// However small the picture is, a thing can be taken hold of from this many pixels away.
+const finger_pixels = 26.0
+
+fn frame_of(event: PointerEvent) -> Vector { Vector { x: event.width, y: event.height } }
+
+fn spot_of(event: PointerEvent) -> Vector {
+  desk.camera.spot_under(Vector { x: event.x, y: event.y }, frame_of(event))
+}
+
+fn press(event: PointerEvent) {
+  if event.button != 0 { return }
+  desk.press(event.id, spot_of(event), finger_pixels * desk.camera.units_per_pixel(frame_of(event)))
+}
 
 pub view Picture() {
   <svg
     class="picture tool-{if desk.scene.is_alive() { desk.tool.name } else { "pen" }}"
     viewBox={desk.camera.view_box()}
-    role="img"
-    aria-label="The sheet"
-    on.pointerdown={desk.press(event)}
-    on.pointermove={desk.drag(event)}
-    on.pointerup={desk.lift(event)}
-    on.pointercancel={desk.cancel(event)}
+    role="application"
+    aria-label="The sheet. The arrow keys move a cursor, and Space presses it down."
+    tabindex="0"
+    on.pointerdown={press(event)}
+    on.pointermove={desk.drag(event.id, spot_of(event))}
+    on.pointerup={desk.lift(event.id)}
+    on.pointercancel={desk.cancel(event.id)}
+    on.keydown={keys.steer_cursor(event)}
+    on.keyup={keys.release_key(event)}
+    on.blur={keys.hide_cursor()}
   >
     <clipPath id="sheet"><Area bounds={desk.scene.sheet.inset(0)}/></clipPath>
     <Shadow/>
@@ -32,6 +52,7 @@ pub view Picture() {
     for number, at in desk.scene.pins key number { <props.Pin at={at}/> }
     for number, ruler in desk.scene.rulers key number { <props.Ruler ruler={ruler}/> }
     if desk.scene.prop is some(prop) { <props.Held prop={prop}/> }
+    if keys.cursor is some(at) { <props.Cursor at={at.rounded()}/> }
   </svg>
 }
 

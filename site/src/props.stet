@@ -53,3 +53,7 @@ pub view Shreds(tear: Tear) {
     }
   </g>
 }
+
+pub view Cursor(at: Point) {
+  <path class="cursor" d="M{at.x} {at.y}m-200 0h140m120 0h140m-200 -200v140m0 120v140"/>
+}

@@ -108,3 +108,5 @@ fn stage_of(doodle: Doodle) -> Stage {
 
 pub fn Scene.is_running(self) -> Bool { @stage is :running | :spilling | :shut_in }
 pub fn Scene.is_alive(self) -> Bool { @stage is not :blank | :written }
+pub fn Scene.can_flick(self) -> Bool { @stage is not :blank | :full_grown }
+pub fn Scene.has_ink(self) -> Bool { @is_alive() or not @dry_paths.is_empty() }
