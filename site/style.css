@@ -1,6 +1,6 @@
 @import "stet/look";
 
-@palette { color: #d9a441; gray: warm }
+@palette { color: #d9a441; gray: cool }
 
 :root {
   --leather: #12292a;
@@ -26,6 +26,7 @@ body { background: var(--leather) }
 
 .desk > header {
   display: flex;
+  flex-wrap: wrap;
   align-items: center;
   gap: 0.5rem 1.25rem;
   padding: 0.75rem 1.25rem 0;
@@ -54,6 +55,11 @@ h1 {
 .bar > span { display: block; height: 100%; background: var(--gold) }
 
 .actions { display: flex; align-items: center; gap: 0.35rem; margin-inline-start: auto }
+
+.actions > button:not(.ghost) { border: 1px solid #ffffff26; background: #09161780 }
+.actions > button:not(.ghost, :disabled):hover { background: #ffffff1a }
+
+.floating-panel, .toast { background: #0d1f20; color: var(--paper) }
 
 .inks { display: flex; margin-inline-end: 0.35rem }
 .inks button { width: 2rem; height: 2rem; padding: 0.25rem; border-radius: 50% }
@@ -145,3 +151,43 @@ h1 {
 .ruler { stroke: #4b2f10 }
 .ruler rect { fill: #dfb672; fill-opacity: 0.93; stroke-width: 12 }
 .cursor { stroke: #e2452f; stroke-width: 36; stroke-linecap: round }
+
+/* Small screens */
+
+@media (width < 48rem) {
+  .desk > header { justify-content: space-between; gap: 0.5rem; padding: 0.6rem 0.6rem 0 }
+  h1 { font-size: 1.25rem }
+  .bar { width: 2rem }
+  .actions { width: 100%; gap: 0.25rem }
+  .inks { display: grid; grid-template-columns: auto auto; margin-inline-end: 0 }
+  .inks button { width: 1.6rem; height: 1.6rem; min-height: 0; padding: 0.2rem }
+  .toasts { --toasts-inset: 7rem 0.6rem auto auto }
+  .toolbar { width: 100%; max-width: 28rem }
+  .toolbar .primary { min-width: 0 }
+
+  :is(.actions, .toolbar) > button {
+    flex: 1 1 auto;
+    flex-direction: column;
+    gap: 0.15rem;
+    height: auto;
+    padding: 0.4rem 0.2rem;
+    font-size: 0.7rem;
+    white-space: nowrap;
+  }
+
+  .toolbar > button { flex-basis: 0; font-size: 0.8rem }
+
+  /* It always has room for two lines, so that the sheet doesn't jump when it changes. */
+  .advice { display: grid; align-content: center; min-height: 2.6em; font-size: 1rem }
+}
+
+/* On a phone that's held sideways, the controls go beside the sheet. */
+@media (height < 30rem) and (orientation: landscape) {
+  .desk { grid-template: auto minmax(0, 1fr) / minmax(0, 1fr) 20.5rem }
+  .picture { grid-row: 1 / 3 }
+  .desk > header { gap: 0.5rem; padding: 0.6rem 0.6rem 0 }
+  .desk > footer { align-content: end }
+  .actions, .toolbar { flex-wrap: wrap; justify-content: center }
+  h1 { font-size: 1.25rem }
+  .advice { font-size: 1rem }
+}

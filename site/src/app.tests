@@ -348,3 +348,18 @@ test "a squash ends if the focus leaves while Space is down, or if the tool is c
   wait(100ms)
   expect tab.count(css(".ruler")) == 0 and tab.count(css(".comb")) == 0
 }
+
+test "on a phone the sheet stands upright, and every control is in view" {
+  tab = open_blank_tab()
+  tab.resize(360, 720)
+  tab.visit("/")
+  wait(100ms)
+  paper = tab.bounding_box(css(".paper"))
+  expect paper.height > paper.width > 300.0
+  for (width, height) in [(360, 720), (844, 390)] {
+    tab.resize(width, height)
+    for box in tab.bounding_boxes(css(".desk :is(.actions, .toolbar) button")) {
+      expect box.x >= 0.0 and box.x + box.width <= F64(width) and box.y + box.height <= F64(height)
+    }
+  }
+}
