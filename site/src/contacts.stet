@@ -48,6 +48,9 @@ fn find_pairs(beads: [Bead]) -> List<Pair> {
     grid.each_near(bead.at, other => {
       if other + 1 == i or bead.at.distance(beads[other].at) > cell_size { return }
 
+      // A scribble can have thousands of these pairs, and neither bead can move.
+      if bead.is_fixed and beads[other].is_fixed { return }
+
       // Beads that are close along the ribbon push only when it's bent double.
       wanted = min(spacing, 0.75 * (along - distances_along[other]))
       pairs.push(Pair { bead: i, other, spacing: as_written(wanted, bead.home, beads[other].home) })

@@ -5,14 +5,14 @@ import ./geometry { Bounds, Link }
 const run_size = 16
 
 // Wherever two links meet, other than neighbors at their shared end, both are knots.
-pub spec fn crosses_itself_only_at(links: [Link], knots: [Link]) -> Bool {
+pub spec fn crosses_itself_only_at(links: [Link], knots: Set<Link>) -> Bool {
   is_clear(links, knots, 0, links.size, 0, links.size)
 }
 
 // The same, for each link in `from..to` against the earlier ones in `low..high`.
 pub spec fn is_clear(
   links: [Link],
-  knots: [Link],
+  knots: Set<Link>,
   low: Int,
   high: Int,
   from: Int,
@@ -30,11 +30,11 @@ pub spec fn is_clear(
 }
 
 // Any link that meets one of the walls is a knot.
-pub spec fn crosses_walls_only_at(links: [Link], walls: [Link], knots: [Link]) -> Bool {
+pub spec fn crosses_walls_only_at(links: [Link], walls: [Link], knots: Set<Link>) -> Bool {
   every wall in walls { is_clear_of(links, wall, knots, 0, links.size) }
 }
 
-pub spec fn is_clear_of(links: [Link], wall: Link, knots: [Link], from: Int, to: Int) -> Bool {
+pub spec fn is_clear_of(links: [Link], wall: Link, knots: Set<Link>, from: Int, to: Int) -> Bool {
   require 0 <= from, to <= links.size
 
   every at in from..to {
@@ -66,7 +66,7 @@ pub fn Survey.new(take links: List<Link>) -> Survey {
 fn Survey.start(self, run: Size) -> Size { min(run * run_size, @links.size) }
 
 // The positions of the links that meet the line itself, other than at its knots.
-pub fn Survey.self_crossings(self, knots: [Link]) -> List<Int> {
+pub fn Survey.self_crossings(self, knots: Set<Link>) -> List<Int> {
   claim result.is_empty() == crosses_itself_only_at(@links, knots)
 
   var found = List<Int>()
@@ -79,7 +79,7 @@ pub fn Survey.self_crossings(self, knots: [Link]) -> List<Int> {
   found
 }
 
-fn Survey.crossings_in(self, run: Size, knots: [Link]) -> List<Int> {
+fn Survey.crossings_in(self, run: Size, knots: Set<Link>) -> List<Int> {
   require run < @runs.size
   claim result.is_empty() == is_clear(@links, knots, 0, @links.size, @start(run), @start(run + 1))
 
@@ -94,7 +94,7 @@ fn Survey.crossings_in(self, run: Size, knots: [Link]) -> List<Int> {
   found
 }
 
-fn Survey.crossings_between(self, other: Size, run: Size, knots: [Link]) -> List<Int> {
+fn Survey.crossings_between(self, other: Size, run: Size, knots: Set<Link>) -> List<Int> {
   require other <= run < @runs.size
   spec low = @start(other)
   spec high = @start(other + 1)
@@ -121,7 +121,7 @@ fn Survey.crossings_between(self, other: Size, run: Size, knots: [Link]) -> List
 }
 
 // The positions of the links that meet a wall and aren't knots.
-pub fn Survey.wall_crossings(self, walls: [Link], knots: [Link]) -> List<Int> {
+pub fn Survey.wall_crossings(self, walls: [Link], knots: Set<Link>) -> List<Int> {
   claim result.is_empty() == crosses_walls_only_at(@links, walls, knots)
 
   var found = List<Int>()
@@ -134,7 +134,7 @@ pub fn Survey.wall_crossings(self, walls: [Link], knots: [Link]) -> List<Int> {
   found
 }
 
-fn Survey.crossings_of(self, wall: Link, knots: [Link]) -> List<Int> {
+fn Survey.crossings_of(self, wall: Link, knots: Set<Link>) -> List<Int> {
   claim result.is_empty() == is_clear_of(@links, wall, knots, 0, @links.size)
 
   wall_bounds = wall.bounds()

@@ -16,7 +16,7 @@ const most_retreats = 6
 
 pub type Line {
   pub readonly points: List<Point>,  // From where the pen came down to the tail.
-  pub readonly knots: List<Link>,    // The links that the pen wrote across other ink.
+  pub readonly knots: Set<Link>,     // The links that the pen wrote across other ink.
   pub readonly dry_ink: List<Link>,  // The strokes that were written before it.
   pub readonly margin: Margin,
   pub readonly most_points: Size,
@@ -24,11 +24,11 @@ pub type Line {
   claim 2 <= @points.size <= @most_points
   claim is_lawful(links_of(@points), @knots, @dry_ink, @margin.panels)
 
-pub spec fn is_lawful(links: [Link], knots: [Link], dry_ink: [Link], panels: [Link]) -> Bool {
+pub spec fn is_lawful(links: [Link], knots: Set<Link>, dry_ink: [Link], panels: [Link]) -> Bool {
   is_unbroken(links)
     and crosses_itself_only_at(links, knots)
     and crosses_walls_only_at(links, dry_ink, knots)
-    and crosses_walls_only_at(links, panels, [])
+    and crosses_walls_only_at(links, panels, Set())
 }
 
 pub spec fn is_unbroken(links: [Link]) -> Bool {
@@ -38,14 +38,14 @@ pub spec fn is_unbroken(links: [Link]) -> Bool {
 }
 
 // The positions of the links that break a rule.
-fn faults(points: [Point], knots: [Link], dry_ink: [Link], panels: [Link]) -> List<Int> {
+fn faults(points: [Point], knots: Set<Link>, dry_ink: [Link], panels: [Link]) -> List<Int> {
   claim result.is_empty() == is_lawful(links_of(points), knots, dry_ink, panels)
 
   survey = Survey(links_of(points))
   overstretched(survey.links)
     + survey.self_crossings(knots)
     + survey.wall_crossings(dry_ink, knots)
-    + survey.wall_crossings(panels, [])
+    + survey.wall_crossings(panels, Set())
 }
 
 fn overstretched(links: [Link]) -> List<Int> {
@@ -71,10 +71,10 @@ pub fn Line.of(stroke: [Point], dry_ink: [Link], margin: Margin, most_points: Si
 
   if not 2 <= stroke.size <= most_points { return none }
   survey = Survey(links_of(stroke))
-  crossed = Set.of(survey.self_crossings([]) + survey.wall_crossings(dry_ink, []))
-  var knots = List<Link>()
+  crossed = Set.of(survey.self_crossings(Set()) + survey.wall_crossings(dry_ink, Set()))
+  var knots = Set<Link>()
   for at, link in survey.links {
-    if crossed.has(at) { knots.push(link) }
+    if crossed.has(at) { knots.add(link) }
   }
 
   if not faults(stroke, knots, dry_ink, margin.panels).is_empty() { return none }

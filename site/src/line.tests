@@ -27,11 +27,11 @@ test "a stroke needs two points, no gaps, and a place off the margin" {
 
 test "the crossings that the pen wrote are knots, which neither move nor grow" {
   var line = line_of(looped())
-  expect line.knots == [link(0, 0, 200, 0), link(100, 150, 100, -50)]
+  expect line.knots == Set.of([link(0, 0, 200, 0), link(100, 150, 100, -50)])
   expect not line.grow(0)
   line.move_to(looped().map(p => point(p.x + 5, p.y)))
   expect line.points[0] == point(0, 0) and line.points[4] == point(100, -50)
-  expect line_of(row(0), dry_ink: [link(100, -9, 100, 9)]).knots == [link(80, 0, 160, 0)]
+  expect line_of(row(0), dry_ink: [link(100, -9, 100, 9)]).knots == Set.of([link(80, 0, 160, 0)])
 }
 
 test "a point that would cross the line stays behind, and the others still move" {
