@@ -159,3 +159,14 @@ test "growth waits during a squash, and goes on after it, even if it's done twic
   run(edit doodle, 100)
   expect spots(doodle).size > size
 }
+
+test "a hard yank on the tail sets it growing, and the letter springs back into shape" {
+  var doodle = dash()
+  slide(edit doodle, :stroke, spot(3000, 0), spot(4000, -3000))
+  doodle.lift()
+  run(edit doodle, 240)
+  expect spots(doodle).size > 150
+  for i in 0..60 {
+    expect spots(doodle)[i].distance(spot(-3000.0 + 80.0 * F64(i), 0)) < 80.0
+  }
+}

@@ -19,6 +19,16 @@ pub fn Point.squared_distance(self, other: Point) -> Int {
 
 pub fn Link.middle(self) -> Point { Point { x: (@from.x + @to.x) / 2, y: (@from.y + @to.y) / 2 } }
 
+// A spot that's about 2 mm from the middle of the link. The side is 1 for its right, or -1.
+pub fn Link.beside(self, side: i8) -> Point {
+  (across, down) = (Int(@to.x) - @from.x, Int(@to.y) - @from.y)
+  longer = max(max(across.abs(), down.abs()), 1)
+  Point {
+    x: (@middle().x - down * side * 70 / longer).clamp(-farthest, farthest),
+    y: (@middle().y + across * side * 70 / longer).clamp(-farthest, farthest),
+  }
+}
+
 pub fn Link.bounds(self) -> Bounds {
   Bounds {
     left: min(@from.x, @to.x),

@@ -18,3 +18,9 @@ test "links that pass close by don't meet" {
   expect not link(0, 0, 10, 10).meets(link(6, 5, 10, 0))
   expect not link(-farthest, -farthest, farthest, farthest - 1).meets(link(0, 0, 0, 9))
 }
+
+test "the spots beside a link are square to it, however long it is" {
+  expect link(0, 0, 80, 0).beside(1) == point(40, 70)
+    and link(0, 0, 240, 0).beside(-1) == point(120, -70)
+  expect link(0, 0, 20, 20).beside(1) == point(-60, 80)
+}

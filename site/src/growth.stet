@@ -12,6 +12,9 @@ const stroked_pace = 0.06  // For each bead that's just been stroked.
 // A crowded line is searched for room in this many places at each tick.
 const tries = 10
 
+// A link of the letter is taut when it's stretched by this much.
+const taut_stretch = 12.0
+
 // The tail grows in its last few links, and winds tighter as it goes.
 const tail_links = 10
 const winding_links = 45.0
@@ -100,14 +103,26 @@ fn Growth.grow_tail(edit self, edit flourish: Flourish) {
   @winding = (@winding + direction / winding_links).clamp(-1.0, 1.0)
 }
 
-// The letter itself is spared.
+// The letter itself is spared, unless it's pulled taut, as an O is when it fills up from within.
 fn Growth.grow_body(edit self, edit flourish: Flourish) {
   for _ in 0..tries {
     at = @rng.below(flourish.beads.size - 1)
+
+    // The yank that starts it off would otherwise count.
+    if @links_grown > links_per_scroll { free_if_taut(edit flourish, at) }
     if flourish.beads[at].home is none and @grow(edit flourish, at, flourish.beads[at].curl) {
       return
     }
   }
+}
+
+fn free_if_taut(edit flourish: Flourish, at: Size) {
+  bead = flourish.beads[at]
+  if bead.home is none or bead.at.distance(flourish.beads[at + 1].at) < bead.rest + taut_stretch {
+    return
+  }
+
+  for nearby in max(at - 20, 0)..min(at + 20, flourish.beads.size) { flourish.set_free(nearby) }
 }
 
 fn Growth.grow(edit self, edit flourish: Flourish, at: Size, curl: F64) -> Bool {

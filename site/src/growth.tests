@@ -95,3 +95,19 @@ test "a line that's walled into one corner still bursts, and in that corner" {
   torn = flourish.tears[0].middle()
   expect torn.x >= 2200 and torn.y >= 1000
 }
+
+test "an O whose tail ends inside it swells, and still bursts the margin" {
+  set_time_limit(120s)
+  circling = List.filled_by(100, i => {
+    turn = F64(i) * 0.1
+    spot(turn.cos() * 1200.0 + turn * 30.0, turn.sin() * (1200.0 - turn * 40.0))
+  })
+
+  var flourish = alive([circling]), growth = flicked()
+  expect count_crossings(flourish) == 1
+  for _ in 0..60 * ticks_per_second {
+    if flourish.tears.is_empty() { step(edit growth, edit flourish) }
+  }
+
+  expect flourish.tears.size == 1 and count_crossings(flourish) == 1
+}

@@ -107,11 +107,17 @@ pub fn Line.move_to(edit self, wanted: [Point]) {
   }
 }
 
-// Whether the middle of a link is clear of all else, apart from three points of the line each way.
+// There's room at a link if its middle is clear, or the spot just to one side of that. The sides
+// count because a taut loop has strands pressing on its inside, and may still grow outward.
 pub spec fn Line.has_room(self, at: Size) -> Bool {
   require at < @points.size - 1
 
-  spot = link_at(@points, at).middle()
+  link = link_at(@points, at)
+  @is_clear(link.middle(), at) or @is_clear(link.beside(1), at) or @is_clear(link.beside(-1), at)
+}
+
+// Whether a spot is away from all else, apart from the three points before and after a link.
+pub spec fn Line.is_clear(self, spot: Point, at: Size) -> Bool {
   (every other, point in @points {
     at - 2 <= other <= at + 3 or point.squared_distance(spot) >= elbow_room * elbow_room
   })
@@ -119,16 +125,12 @@ pub spec fn Line.has_room(self, at: Size) -> Bool {
     and (every panel in @margin.panels { not panel.bounds().is_near(spot, wall_room) })
 }
 
-fn Line.is_crowded(self, at: Size) -> Bool {
-  require at < @points.size - 1
-  claim result == not @has_room(at)
+fn Line.is_crowded(self, spot: Point, at: Size) -> Bool {
+  claim result == not @is_clear(spot, at)
 
-  spot = link_at(@points, at).middle()
   for other, point in @points {
-    if point.squared_distance(spot) < elbow_room * elbow_room
-        and (other < at - 2 or other > at + 3) {
-      return true
-    }
+    is_close = point.squared_distance(spot) < elbow_room * elbow_room
+    if is_close and (other < at - 2 or other > at + 3) { return true }
   }
 
   @dry_ink.any(wall => wall.bounds().is_near(spot, wall_room))
@@ -153,9 +155,14 @@ pub fn Line.grow(edit self, at: Size) -> Bool {
       and (old self).has_room(at)
       and is_lawful(links_of(longer), @knots, @dry_ink, @margin.panels))
 
-  if @is_full_grown() or @is_crowded(at) { return false }
+  if @is_full_grown() { return false }
+  link = link_at(@points, at)
+  if [link.middle(), link.beside(1), link.beside(-1)].all(spot => @is_crowded(spot, at)) {
+    return false
+  }
+
   var next = @points
-  next.insert(at + 1, link_at(@points, at).middle())
+  next.insert(at + 1, link.middle())
   if not faults(next, @knots, @dry_ink, @margin.panels).is_empty() { return false }
   @points = next
   true

@@ -62,13 +62,22 @@ test "the line passes the margin only where that has torn" {
   expect line.points == outside
 }
 
-test "it grows where there's room, and not beside itself, dry ink or the margin" {
-  var roomy = line_of(hairpin(170)), tight = line_of(hairpin(150))
-  expect roomy.grow(2) and roomy.points[2..5] == [point(160, 0), point(200, 0), point(240, 0)]
-  expect not tight.grow(2)
+// A line that goes out along one row, back along a second, and out again along a third.
+fn zigzag(gap: Coordinate) -> List<Point> { hairpin(gap) + row(2 * gap) }
 
-  var by_ink = line_of(row(0), dry_ink: [link(0, 70, 300, 70)]), by_margin = line_of(row(1930))
-  expect not by_ink.grow(2) and by_ink.grow(7)
+test "a strand between two others grows only if they're far enough apart" {
+  var roomy = line_of(zigzag(170)), tight = line_of(zigzag(150))
+  expect roomy.grow(14)
+  expect roomy.points[14..17] == [point(400, 170), point(360, 170), point(320, 170)]
+  expect not tight.grow(14)
+}
+
+test "an outside strand has room, unless dry ink or the margin hems it in" {
+  var open = line_of(hairpin(120))
+  var by_ink = line_of(hairpin(120), dry_ink: [link(0, -90, 300, -90)])
+  var by_margin = line_of(row(1900) + row(1780).reversed())
+  expect open.grow(2)
+  expect not by_ink.grow(2) and by_ink.grow(5)
   expect not by_margin.grow(2)
 }
 
