@@ -135,7 +135,9 @@ h1 {
   to { opacity: 0; scale: 2.2 }
 }
 
-.wet { fill: none; stroke: #f0b93c66; stroke-width: 190; stroke-linecap: round; stroke-linejoin: round }
+.halo, .wet { fill: none; stroke-linecap: round; stroke-linejoin: round }
+.halo { stroke: #f1d389; stroke-width: 270 }
+.wet { stroke: #5fc4d666; stroke-width: 200 }
 
 /* The tools */
 

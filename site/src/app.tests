@@ -363,3 +363,15 @@ test "on a phone the sheet stands upright, and every control is in view" {
     }
   }
 }
+
+test "the halo marks the initial, apart from what's been stroked, and is saved with it" {
+  tab = open_with_dash()
+  expect (tab.attribute(css(".halo"), "d") else "").starts_with("M-2000 0L-1920 0L")
+  slide(tab, spot(-400, 0), spot(400, 0))
+  tab.pointer_up()
+  wait(2s)
+  halo = tab.attribute(css(".halo"), "d") else panic("there's no halo")
+  expect halo.split('M').list()[1..].size == 2
+  tab.click("Save drawing")
+  expect saved_paths(tab.downloads()[0].text(), "ruling")[1] == halo
+}

@@ -9,18 +9,19 @@ import ./sheet { Sheet }
 
 pub const desk_color = "#173537"
 pub const paper_color = "#f8f0de"
-pub const margin_color = "#cf6a5a"
-pub const margin_thickness = 14
 
 const longest_side_in_pixels = 2400.0
 
 pub data Stroke { path: Text, color: Text }
 
+// A mark that's made with a round pen, on the sheet and under the ink.
+pub data Mark { path: Text, color: Text, width: Int }
+
 pub data Drawing {
   camera: Camera,
   pixels: Point,
   sheet: Sheet,
-  margin: Text,
+  ruling: List<Mark>,
   gilding: List<Stroke>,
   writing: List<Stroke>,
   ribbon: List<Stroke>,
@@ -33,7 +34,10 @@ pub fn Drawing.of(scene: Scene, ink: Ink) -> Drawing {
     camera,
     pixels: (camera.size * (longest_side_in_pixels / max(camera.size.x, camera.size.y))).rounded(),
     sheet: scene.sheet,
-    margin: scene.panels.map(panel => panel.path).join(""),
+    ruling: [
+      Mark { path: scene.panels.map(panel => panel.path).join(""), color: "#cf6a5a", width: 14 },
+      Mark { path: scene.halo_path, color: "rgba(241,211,137,{scene.halo_opacity()})", width: 270 },
+    ],
     gilding: spilled.map(piece => stroke(piece.path, inks.gold(piece.along))),
     writing: scene.dry_paths.map(path => stroke(path, ink.color(0.0))),
     ribbon: scene.pieces.map(piece => stroke(piece.path, ink.color(piece.along))),
@@ -58,12 +62,16 @@ pub fn Drawing.svg(self) -> Text {
     <rect x="{corner.x}" y="{corner.y}" width="{size.x}" height="{size.y}" fill="{desk_color}"/>
     {layer("gilding", @gilding)}
     <path d="{@outline()}" fill="{paper_color}"/>
-    <path id="margin" d="{@margin}" stroke="{margin_color}" stroke-width="{margin_thickness}"/>
+    <g id="ruling">{@ruling.map(mark => mark.html())}</g>
     <g clip-path="url(#sheet)">{layer("writing", @writing)}{layer("ribbon", @ribbon)}</g>
     </svg>
     """
 
   svg.xml()
+}
+
+fn Mark.html(self) -> Html {
+  "<path d=\"{@path}\" stroke=\"{@color}\" stroke-width=\"{@width}\"/>"
 }
 
 fn layer(name: Str, strokes: [Stroke]) -> Html {

@@ -42,6 +42,7 @@ pub view Picture() {
     <Gilding pieces={desk.scene.pieces}/>
     <Area class="paper" bounds={desk.scene.sheet.inset(0)}/>
     <Margin panels={desk.scene.panels}/>
+    <path class="halo" d={desk.scene.halo_path} stroke-opacity={desk.scene.halo_opacity()}/>
     <path class="wet" d={desk.scene.wet_path}/>
     <Writing/>
     <g clip-path="url(#sheet)"><Ribbon pieces={desk.scene.pieces}/></g>

@@ -3,7 +3,7 @@ import browser
 import widgets/toasts
 import ./calligraphy { nib_matrix, nib_width }
 import ./desk
-import ./drawing { Drawing, Stroke, desk_color, margin_color, margin_thickness, paper_color }
+import ./drawing { Drawing, Stroke, desk_color, paper_color }
 
 pub action save() {
   restart if running
@@ -40,9 +40,12 @@ fn paint(pen: OffscreenCanvasRenderingContext2D, drawing: Drawing) {
   pen.fill_style = paper_color
   pen.fill(Path2D(drawing.outline()))
   pen.clip(Path2D(drawing.outline()))
-  pen.stroke_style = margin_color
-  pen.line_width = margin_thickness
-  pen.stroke(Path2D(drawing.margin))
+  for mark in drawing.ruling {
+    pen.stroke_style = mark.color
+    pen.line_width = mark.width
+    pen.stroke(Path2D(mark.path))
+  }
+
   paint_with_nib(pen, drawing.writing + drawing.ribbon)
 }
 

@@ -6,6 +6,7 @@ import ./geometry { Bounds, Link, Point, links_of }
 import ./hand { Grip }
 import ./margin { Margin }
 import ./sheet { Sheet, margin_width }
+import ./springs { Bead }
 import ./squash { Ruler }
 import ./vector { Vector }
 
@@ -30,7 +31,8 @@ pub data Scene {
   pieces: List<Piece> = [],
   links: Int = 0,
   tail: Point? = none,
-  wet_path: Text = "",  // The parts that are growing because they've been stroked.
+  halo_path: Text = "",  // What's left of the initial, which would be lost among the curls.
+  wet_path: Text = "",   // The parts that are growing because they've been stroked.
   pins: List<Point> = [],
   tears: List<Tear> = [],
   prop: Prop? = none,
@@ -70,7 +72,8 @@ fn Scene.show(edit self, flourish: Flourish) {
   )
   @pieces = calligraphy.pieces(points, @sheet)
   @links = points.size - 1
-  @wet_path = wet_path(flourish)
+  @halo_path = halo_path(flourish)
+  @wet_path = path_along(flourish, bead => bead.vigor > 0.3)
   @pins = flourish.beads.filter(bead => bead.pin != :absent).map(bead => bead.at.rounded())
   @tears = flourish.tears.map(torn => Tear { at: torn.middle(), degrees: outward(torn).degrees() })
 }
@@ -83,18 +86,24 @@ fn panel_of(link: Link, exact_strain: F64) -> Panel {
   Panel { path: "M{link.from.x} {link.from.y}Q{bow.x} {bow.y} {link.to.x} {link.to.y}", strain }
 }
 
-fn wet_path(flourish: Flourish) -> Text {
-  var path = "", was_wet = false
+// A path through each run of the line whose beads are of some kind.
+fn path_along(flourish: Flourish, is_included: fn(Bead) -> Bool) -> Text {
+  var path = "", command = "M"
   for at, point in flourish.line.points {
-    is_wet = flourish.beads[at].vigor > 0.3
-    if is_wet {
-      path.add("{if was_wet { "L" } else { "M" }}{point.x} {point.y}")
+    if is_included(flourish.beads[at]) {
+      path.add("{command}{point.x} {point.y}")
+      command = "L"
+    } else {
+      command = "M"
     }
-
-    was_wet = is_wet
   }
 
   path
+}
+
+fn halo_path(flourish: Flourish) -> Text {
+  dry = flourish.line.dry_ink.map(link => "M{link.from.x} {link.from.y}L{link.to.x} {link.to.y}")
+  dry.join("") + path_along(flourish, bead => bead.home is not none)
 }
 
 fn stage_of(doodle: Doodle) -> Stage {
@@ -110,3 +119,6 @@ pub fn Scene.is_running(self) -> Bool { @stage is :running | :spilling | :shut_i
 pub fn Scene.is_alive(self) -> Bool { @stage is not :blank | :written }
 pub fn Scene.can_flick(self) -> Bool { @stage is not :blank | :full_grown }
 pub fn Scene.has_ink(self) -> Bool { @is_alive() or not @dry_paths.is_empty() }
+
+// The halo deepens as the curls close in.
+pub fn Scene.halo_opacity(self) -> F64 { min(F64(@links / 100) / 16.0, 1.0) }

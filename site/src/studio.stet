@@ -35,7 +35,7 @@ export fn Studio.new(sheet: Sheet, seed: Int) -> Studio {
 
 // The page opens on a letter that has already been flicked, with a seed that was picked by eye.
 fn opening_doodle(sheet: Sheet) -> Doodle {
-  var doodle = Doodle(Letter.r.written_on(sheet), 17)
+  var doodle = Doodle(Letter.r.written_on(sheet), 14)
   doodle.flick(0.8)
   for _ in 0..480 { doodle.tick() }
   doodle.calm()
