@@ -375,3 +375,12 @@ test "the halo marks the initial, apart from what's been stroked, and is saved w
   tab.click("Save drawing")
   expect saved_paths(tab.downloads()[0].text(), "ruling")[1] == halo
 }
+
+test "a long scribble runs the pen dry, and can still be flicked" {
+  tab = open_sheet()
+  write(tab, List.filled_by(14, i => spot(F64(i % 2) * 6000.0 - 3000.0, F64(i) * 300.0 - 2000.0)))
+  write(tab, [spot(0, 2300), spot(900, 2300)])
+  expect advice(tab).starts_with("The pen has run dry.") and tab.count(css(".writing path")) == 1
+  choose(tab, "Flick")
+  expect gauge(tab).starts_with("1.6") and tab.is_visible("Calm")
+}

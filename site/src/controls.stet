@@ -80,8 +80,9 @@ view ToolButton(tool: Tool) {
 }
 
 table advice(stage: Stage, tool: Tool) -> Str {
-  :blank      | _       => "Write your initial on the sheet, in as many strokes as you like."
+  :blank      | _       => "Write your initial on the sheet. Its last stroke will come alive."
   :written    | _       => "Add another stroke, or flick the ringed tail to bring this one to life."
+  :pen_dry    | _       => "The pen has run dry. Flick the ringed tail to bring it to life."
   :shut_in    | _       => "It's shut in, and has no room to grow."
   _           | :comb   => "Drag through the curls to comb them."
   _           | :pin    => "Tap the line to pin it. Drag a pin to move it, or tap it to take it out."

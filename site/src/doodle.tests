@@ -170,3 +170,13 @@ test "a hard yank on the tail sets it growing, and the letter springs back into 
     expect spots(doodle)[i].distance(spot(-3000.0 + 80.0 * F64(i), 0)) < 80.0
   }
 }
+
+test "at its size limit it can't be flicked, and a stroke ruffles it without marring the letter" {
+  var doodle = dash()
+  doodle.flourish = Flourish.of(doodle.sketch, limit: 76)
+  doodle.flick(1.0)
+  slide(edit doodle, :stroke, spot(0, -900), spot(0, 100))
+  expect spots(doodle).size == 76 and spots(doodle).any(at => at.y > 20.0)
+  expect not doodle.growth.is_running
+  expect doodle.flourish is some(flourish) and flourish.beads.all(bead => bead.home is not none)
+}

@@ -80,13 +80,19 @@ fn Hand.haul(self, edit flourish: Flourish, held: Size) {
   })
 }
 
-// Whatever the finger passes over is set free from the letter, and wants to grow.
+// Whatever the finger passes over is set free from the letter, and wants to grow. Once the line is
+// full grown, it's only ruffled.
 fn Hand.stroke(self, edit flourish: Flourish) {
+  can_grow = not flourish.line.is_full_grown()
   flourish.each_bead((_, edit bead) => {
     if @distance_from_sweep(bead.at) > finger_reach { return }
-    bead.home = none
-    bead.vigor = 1.0
-    bead.pull += (@velocity * 0.004).limited_to(0.05)
+    if can_grow {
+      bead.home = none
+      bead.vigor = 1.0
+      bead.pull += (@velocity * 0.004).limited_to(0.05)
+    } else {
+      bead.pull += (@velocity * 0.06).limited_to(0.8)
+    }
   })
 }
 

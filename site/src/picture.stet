@@ -10,6 +10,7 @@ import ./vector { Vector }
 
 // However small the picture is, a thing can be taken hold of from this many pixels away.
 const finger_pixels = 26.0
+const ring_radius = 190.0
 
 fn frame_of(event: PointerEvent) -> Vector { Vector { x: event.width, y: event.height } }
 
@@ -19,7 +20,8 @@ fn spot_of(event: PointerEvent) -> Vector {
 
 fn press(event: PointerEvent) {
   if event.button != 0 { return }
-  desk.press(event.id, spot_of(event), finger_pixels * desk.camera.units_per_pixel(frame_of(event)))
+  reach = finger_pixels * desk.camera.units_per_pixel(frame_of(event))
+  desk.press(event.id, spot_of(event), max(reach, ring_radius))
 }
 
 pub view Picture() {
@@ -120,8 +122,8 @@ view Stroke(path: Str, color: Color) {
 
 view Tail(at: Point) {
   <g class="tail" class.beckons={not desk.scene.is_running()} transform="translate({at.x} {at.y})">
-    <circle class="ripple" r="190"/>
-    <circle r="190"/>
+    <circle class="ripple" r={ring_radius}/>
+    <circle r={ring_radius}/>
     if not desk.has_been_flicked {
       <g
         class="label"

@@ -10,7 +10,7 @@ import ./springs { Bead }
 import ./squash { Ruler }
 import ./vector { Vector }
 
-pub type Stage = blank | written | resting | running | spilling | shut_in | full_grown
+pub type Stage = blank | written | pen_dry | resting | running | spilling | shut_in | full_grown
 
 // The tool that's in use, where it is and which way it points.
 pub data Prop { grip: Grip, at: Point, degrees: F64 }
@@ -107,8 +107,9 @@ fn halo_path(flourish: Flourish) -> Text {
 }
 
 fn stage_of(doodle: Doodle) -> Stage {
+  if doodle.sketch.living_stroke() is none { return :blank }
   flourish = doodle.flourish
-    else return if doodle.sketch.living_stroke() is none { :blank } else { :written }
+    else return if doodle.sketch.is_out_of_ink() { :pen_dry } else { :written }
   if flourish.line.is_full_grown() { return :full_grown }
   if doodle.growth.is_shut_in() { return :shut_in }
   if not doodle.growth.is_running { return :resting }
@@ -116,7 +117,7 @@ fn stage_of(doodle: Doodle) -> Stage {
 }
 
 pub fn Scene.is_running(self) -> Bool { @stage is :running | :spilling | :shut_in }
-pub fn Scene.is_alive(self) -> Bool { @stage is not :blank | :written }
+pub fn Scene.is_alive(self) -> Bool { @stage is not :blank | :written | :pen_dry }
 pub fn Scene.can_flick(self) -> Bool { @stage is not :blank | :full_grown }
 pub fn Scene.has_ink(self) -> Bool { @is_alive() or not @dry_paths.is_empty() }
 
