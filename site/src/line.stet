@@ -62,7 +62,7 @@ fn overstretched(links: [Link]) -> List<Int> {
 // This is none if the stroke is too short or too long, has a gap, or is on the margin.
 pub fn Line.of(stroke: [Point], dry_ink: [Link], margin: Margin, most_points: Size) -> Line? {
   claim if result is some(line) {
-    line.points == stroke and line.dry_ink == dry_ink and line.most_points == most_points
+    identical(line, Line { points: stroke, knots: line.knots, dry_ink, margin, most_points })
   }
 
   claim if result is some(line) {
@@ -175,6 +175,24 @@ pub fn Line.press_margin(edit self, loads: [Load]) -> Link? {
   claim (result is none) == (loads.sum() <= @margin.strength * loads.size)
   claim if result is none { @margin.panels == old @margin.panels }
   claim if result is some(torn) { margin.is_pressed_hardest(torn, old @margin.panels, loads) }
+  claim if result is some(torn) {
+    @margin.panels == (old @margin.panels).filter(panel => not margin.is_beside(panel, torn))
+  }
 
   @margin.bear(loads)
+}
+
+// The harm that mustn't happen, in a doodler's words. However the line has grown and moved since it
+// was written, any two pieces of it that meet are just as the pen left them.
+pub proof fn only_the_pen_makes_crossings(stroke: [Point], line: Line, earlier: Size, later: Size) {
+  require every knot in line.knots { links_of(stroke).has(knot) }
+  require earlier + 1 < later < line.points.size - 1
+
+  spec first = link_at(line.points, earlier)
+  spec second = link_at(line.points, later)
+  claim if first.meets(second) { links_of(stroke).has(first) and links_of(stroke).has(second) }
+
+  // The line's own claim covers this pair of links.
+  prove links_of(line.points)[earlier] == first and links_of(line.points)[later] == second
+  prove if first.meets(second) { line.knots.has(first) and line.knots.has(second) }
 }

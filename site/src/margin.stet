@@ -42,6 +42,9 @@ pub fn Margin.bear(edit self, loads: [Load]) -> Link? {
   claim if result is none { @panels == old @panels }
   claim if result is some(torn) { is_pressed_hardest(torn, old @panels, loads) }
   claim if result is some(torn) { not @panels.has(torn) }
+
+  // It never tears while every panel has a load that it could bear.
+  claim if every load in loads { load <= @strength } { result is none }
   claim if result is some(torn) {
     @panels == (old @panels).filter(panel => not is_beside(panel, torn))
   }
