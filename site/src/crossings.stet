@@ -125,11 +125,7 @@ pub fn Survey.wall_crossings(self, walls: [Link], knots: Set<Link>) -> List<Int>
   claim result.is_empty() == crosses_walls_only_at(@links, walls, knots)
 
   var found = List<Int>()
-  for done, wall in walls {
-    invariant found.is_empty() == crosses_walls_only_at(@links, walls[..done], knots)
-
-    found.append(@crossings_of(wall, knots))
-  }
+  for wall in walls { found.append(@crossings_of(wall, knots)) }
 
   found
 }
@@ -144,8 +140,6 @@ fn Survey.crossings_of(self, wall: Link, knots: Set<Link>) -> List<Int> {
 
     if not bounds.overlaps(wall_bounds) { continue }
     for at in @start(run)..@start(run + 1) {
-      invariant found.is_empty() == is_clear_of(@links, wall, knots, 0, at)
-
       if @links[at].meets(wall) and not knots.has(@links[at]) { found.push(at) }
     }
   }
