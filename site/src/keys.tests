@@ -1,0 +1,43 @@
+import test_tabs { css, wait }
+import ./sketch { spot }
+import ./visitor { choose, gauge, open_sheet, open_with_dash, slide, written_stroke }
+
+with test_tabs
+
+test "the keyboard alone can write a stroke, pin it, flick it and undo that" {
+  tab = open_sheet()
+  for key in ["f", "3", "ctrl+s"] { tab.press(key) }
+  tab.focus(css(".picture"))
+  tab.key_down("space")
+  for _ in 0..8 { tab.press("right") }
+  tab.key_up("space")
+  wait(100ms)
+  expect tab.downloads().is_empty() and tab.count(css(".ribbon path")) == 0
+  expect written_stroke(tab, 1).max_by(at => at.x) is some(end) and end.distance(spot(960, 0)) < 5.0
+
+  for key in ["3", "left", "left", "space", "f"] { tab.press(key) }
+  wait(1s)
+  expect tab.attribute(css(".pin"), "transform") == "translate(720 0)" and tab.is_visible("Calm")
+  tab.press("ctrl+z")
+  wait(100ms)
+  expect gauge(tab) == "0.02 m of 8 m" and tab.is_visible("Flick") and tab.count(css(".pin")) == 1
+}
+
+test "a squash ends if the focus leaves while Space is down, or if the tool is changed" {
+  tab = open_with_dash()
+  choose(tab, "Squash")
+  tab.focus(css(".picture"))
+  tab.key_down("space")
+  wait(500ms)
+  expect tab.count(css(".ruler")) == 2
+  tab.focus("Save drawing")
+  wait(100ms)
+  expect tab.count(css(".ruler")) == 0 and tab.count(css(".cursor")) == 0
+  tab.key_up("space")
+
+  slide(tab, spot(0, 500), spot(0, 900))
+  expect tab.count(css(".ruler")) == 2
+  tab.press("2")
+  wait(100ms)
+  expect tab.count(css(".ruler")) == 0 and tab.count(css(".comb")) == 0
+}
