@@ -114,3 +114,9 @@ test "no run of clicks, keys and reloads makes the page fail" {
   set_time_limit(2m)
   open_tab("/").run_random_steps(40)
 }
+
+test "the gauge's bar shows 10 cm as an eightieth of the limit" {
+  tab = open_with_dash()
+  share = tab.bounding_box(css(".bar > span")).width / tab.bounding_box(css(".bar")).width
+  expect share.is_near(1.0 / 80.0, 0.001)
+}

@@ -83,3 +83,17 @@ test "a long scribble runs the pen dry, and can still be flicked" {
   choose(tab, "Flick")
   expect gauge(tab).starts_with("1.6") and tab.is_visible("Calm")
 }
+
+test "undoing a gesture on a running line leaves it calm, at the length that it had then" {
+  tab = open_sheet()
+  write(tab, [spot(-1000, 0), spot(10, 0)])
+  choose(tab, "Flick")
+  wait(1s)
+  length = gauge(tab)
+  write(tab, [spot(0, -2000)])
+  wait(1s)
+  expect gauge(tab) != length
+  choose(tab, "Undo")
+  wait(1s)
+  expect gauge(tab) == length and tab.is_visible("Flick")
+}

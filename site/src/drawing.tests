@@ -1,0 +1,14 @@
+import ./calligraphy { Piece }
+
+test "only the pieces that leave the sheet are gilded, and they go under the paper" {
+  pieces: List<Piece> = [
+    Piece { number: 0, path: "M1 1", along: 0.0, leaves_sheet: false },
+    Piece { number: 1, path: "M2 2", along: 1.0, leaves_sheet: true },
+  ]
+
+  drawing = Drawing.of(Scene { ..Scene.blank(sheet.portrait), pieces }, :peacock)
+  expect drawing.gilding == [Stroke { path: "M2 2", color: "rgb(251,231,176)" }]
+  expect drawing.ribbon.map(stroke => stroke.color) == ["rgb(22,26,56)", "rgb(196,46,92)"]
+  under_paper = drawing.svg().cut_text(paper_color).0
+  expect under_paper.contains("M2 2") and not under_paper.contains("M1 1")
+}
