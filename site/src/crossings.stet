@@ -29,6 +29,13 @@ pub spec fn is_clear(
   }
 }
 
+// Wherever a link folds back over the one before it, both are knots.
+pub spec fn folds_only_at(links: [Link], knots: Set<Link>) -> Bool {
+  every at in 1..links.size {
+    if links[at - 1].folds_onto(links[at]) { knots.has(links[at - 1]) and knots.has(links[at]) }
+  }
+}
+
 // Any link that meets one of the walls is a knot.
 pub spec fn crosses_walls_only_at(links: [Link], walls: [Link], knots: Set<Link>) -> Bool {
   every wall in walls { is_clear_of(links, wall, knots, 0, links.size) }
@@ -114,6 +121,21 @@ fn Survey.crossings_between(self, other: Size, run: Size, knots: Set<Link>) -> L
       if @links[earlier].meets(link) and not (knots.has(@links[earlier]) and knots.has(link)) {
         found.extend([earlier, later])
       }
+    }
+  }
+
+  found
+}
+
+// The positions of the links that lie folded over a neighbor, other than at the line's knots.
+pub fn Survey.folds(self, knots: Set<Link>) -> List<Int> {
+  claim result.is_empty() == folds_only_at(@links, knots)
+
+  var found = List<Int>()
+  for at in 1..@links.size {
+    (link, next) = (@links[at - 1], @links[at])
+    if link.folds_onto(next) and not (knots.has(link) and knots.has(next)) {
+      found.extend([at - 1, at])
     }
   }
 

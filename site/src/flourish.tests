@@ -20,6 +20,20 @@ test "a T's last stroke is tied where it crosses the first, and keeps its shape"
   expect flourish.line.points == points
 }
 
+// The corners are on a coarse grid, so strokes often retrace themselves and each other exactly.
+type Notch = Int where -2 <= it <= 2
+
+test "whatever the pen writes comes alive, even if it doubles back" (
+  first: [(Notch, Notch); 3],
+  last: [(Notch, Notch); 5],
+) {
+  spacing = each(85.0, 200.0, 2000.0)
+  sketch = written(
+    [first[..], last[..]].map(corners => corners.map(((x, y)) => spot(F64(x), F64(y)) * spacing))
+  )
+  expect (Flourish.of(sketch) is none) == (sketch.living_stroke() is none)
+}
+
 test "a link that's split swells, until the line is one link longer" {
   var flourish = alive([[spot(0, 0), spot(800, 0)]])
   flourish.each_bead((_, edit bead) => bead.home = none)

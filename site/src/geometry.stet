@@ -43,6 +43,14 @@ pub fn Link.meets(self, other: Link) -> Bool {
   @bounds().overlaps(other.bounds()) and @separates(other) and other.separates(self)
 }
 
+// Whether the next link, which starts where this one ends, runs straight back along it. A link with
+// no length has no direction, so it counts as a fold too.
+pub fn Link.folds_onto(self, next: Link) -> Bool {
+  (across, down) = (Int(@to.x) - @from.x, Int(@to.y) - @from.y)
+  (next_across, next_down) = (Int(next.to.x) - next.from.x, Int(next.to.y) - next.from.y)
+  across * next_down == down * next_across and across * next_across + down * next_down <= 0
+}
+
 // Whether the other link reaches the endless line that runs through this one.
 fn Link.separates(self, other: Link) -> Bool {
   (first, second) = (@side(other.from), @side(other.to))

@@ -19,6 +19,13 @@ test "links that pass close by don't meet" {
   expect not link(-farthest, -farthest, farthest, farthest - 1).meets(link(0, 0, 0, 9))
 }
 
+test "a link folds when it runs straight back, or has no length" {
+  expect link(0, 0, 20, 10).folds_onto(link(20, 10, 14, 7))
+  expect link(0, 0, 20, 10).folds_onto(link(20, 10, 20, 10))
+  expect not link(0, 0, 20, 10).folds_onto(link(20, 10, 14, 8))
+  expect not link(0, 0, 20, 10).folds_onto(link(20, 10, 26, 13))
+}
+
 test "the spots beside a link are square to it, however long it is" {
   expect link(0, 0, 80, 0).beside(1) == point(40, 70)
     and link(0, 0, 240, 0).beside(-1) == point(120, -70)

@@ -1,6 +1,6 @@
 // The line of ink that's drawn, and the rules that it keeps. The springs only make proposals. This
 // is the one place where the line changes, and it refuses whatever would break a rule.
-import ./crossings { Survey, crosses_itself_only_at, crosses_walls_only_at }
+import ./crossings { Survey, crosses_itself_only_at, crosses_walls_only_at, folds_only_at }
 import ./geometry { Link, Point, link_at, links_of }
 import ./margin { Load, Margin }
 
@@ -27,6 +27,7 @@ pub type Line {
 pub spec fn is_lawful(links: [Link], knots: Set<Link>, dry_ink: [Link], panels: [Link]) -> Bool {
   is_unbroken(links)
     and crosses_itself_only_at(links, knots)
+    and folds_only_at(links, knots)
     and crosses_walls_only_at(links, dry_ink, knots)
     and crosses_walls_only_at(links, panels, Set())
 }
@@ -44,6 +45,7 @@ fn faults(points: [Point], knots: Set<Link>, dry_ink: [Link], panels: [Link]) ->
   survey = Survey(links_of(points))
   overstretched(survey.links)
     + survey.self_crossings(knots)
+    + survey.folds(knots)
     + survey.wall_crossings(dry_ink, knots)
     + survey.wall_crossings(panels, Set())
 }
@@ -71,7 +73,9 @@ pub fn Line.of(stroke: [Point], dry_ink: [Link], margin: Margin, most_points: Si
 
   if not 2 <= stroke.size <= most_points { return none }
   survey = Survey(links_of(stroke))
-  crossed = Set.of(survey.self_crossings(Set()) + survey.wall_crossings(dry_ink, Set()))
+  crossed = Set.of(
+    survey.self_crossings(Set()) + survey.folds(Set()) + survey.wall_crossings(dry_ink, Set())
+  )
   var knots = Set<Link>()
   for at, link in survey.links {
     if crossed.has(at) { knots.add(link) }

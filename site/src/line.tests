@@ -42,6 +42,19 @@ test "a point that would cross the line stays behind, and the others still move"
   expect line.points[15] == point(320, 100) and line.points[19] == point(0, 130)
 }
 
+test "a link can't fold back flat over the one before it, though it may turn sharply" {
+  var line = line_of(row(0))
+  line.move_to(row(0)[..9] + [point(600, 0)])
+  expect line.points == row(0)
+  line.move_to(row(0)[..9] + [point(600, 1)])
+  expect line.points[9] == point(600, 1)
+}
+
+test "a fold that the pen wrote is a knot" {
+  line = line_of(row(0) + [point(680, 0)])
+  expect line.knots == Set.of([link(640, 0, 720, 0), link(720, 0, 680, 0)])
+}
+
 test "the line can't be pulled apart, or pushed through dry ink" {
   var line = line_of(row(0), dry_ink: [link(0, 50, 800, 50)])
   line.move_to(row(0)[..9] + [point(900, 0)])
