@@ -23,6 +23,18 @@ pub type Line {
 }
   claim 2 <= @points.size <= @most_points
   claim is_lawful(links_of(@points), @knots, @dry_ink, @margin.panels)
+  claim every method { @follows_from(old self) }
+
+// What lasts through any change to a line. The root stays where the pen came down, no point is
+// lost, and nothing becomes a knot, which would excuse a new crossing.
+pub spec fn Line.follows_from(self, earlier: Line) -> Bool {
+  @points[0] == earlier.points[0]
+    and @points.size >= earlier.points.size
+    and identical(@knots, earlier.knots)
+    and @dry_ink == earlier.dry_ink
+    and @most_points == earlier.most_points
+    and @margin.strength == earlier.margin.strength
+}
 
 pub spec fn is_lawful(links: [Link], knots: Set<Link>, dry_ink: [Link], panels: [Link]) -> Bool {
   is_unbroken(links)
@@ -93,10 +105,19 @@ pub fn Line.move_to(edit self, wanted: [Point]) {
   claim identical(self, Line { ..old self, points: @points })
   claim @points.size == wanted.size
   claim every at, point in @points { point == wanted[at] or point == (old @points)[at] }
-  claim if is_lawful(links_of(wanted), @knots, @dry_ink, @margin.panels) { @points == wanted }
+  claim if wanted[0] == @points[0]
+      and is_lawful(links_of(wanted), @knots, @dry_ink, @margin.panels) {
+    @points == wanted
+  }
 
   var next: List<Point> = wanted
+  next[0] = @points[0]
   for retreat in 0..most_retreats {
+    invariant if wanted[0] == @points[0]
+        and is_lawful(links_of(wanted), @knots, @dry_ink, @margin.panels) {
+      retreat == 0 and next == wanted
+    }
+
     found = faults(next, @knots, @dry_ink, @margin.panels)
     if found.is_empty() {
       @points = next

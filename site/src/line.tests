@@ -42,6 +42,15 @@ test "a point that would cross the line stays behind, and the others still move"
   expect line.points[15] == point(320, 100) and line.points[19] == point(0, 130)
 }
 
+test "the root stays put, so the line can't be carried off or swapped end for end" {
+  var line = line_of(row(0))
+  line.move_to(row(3000))
+  line.move_to(row(0).reversed())
+  expect line.points == row(0)
+  line.move_to(row(30))
+  expect line.points == [point(0, 0)] + row(30)[1..]
+}
+
 test "a link can't fold back flat over the one before it, though it may turn sharply" {
   var line = line_of(row(0))
   line.move_to(row(0)[..9] + [point(600, 0)])
@@ -97,7 +106,7 @@ test "an outside strand has room, unless dry ink or the margin hems it in" {
 test "at its size limit it stops growing, and still moves" {
   var line = line_of(row(0), most_points: 11)
   expect line.grow(0) and line.is_full_grown() and not line.grow(6)
-  moved = line.points.map(p => point(p.x, 30))
+  moved = line.points.map(p => point(p.x, min(p.x, 30)))
   line.move_to(moved)
   expect line.points == moved
 }
