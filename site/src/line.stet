@@ -1,8 +1,9 @@
 // The line of ink that's drawn, and the rules that it keeps. The springs only make proposals. This
 // is the one place where the line changes, and it refuses whatever would break a rule.
-import ./crossings { Survey, crosses_itself_only_at, crosses_walls_only_at, folds_only_at }
+import ./crossings { Survey, keeps_off_itself, keeps_off_walls, keeps_unfolded }
 import ./geometry { Link, Point, link_at, links_of }
 import ./margin { Load, Margin }
+import ./sweep { Sweep, sweeps_of }
 
 // A link is 2 mm long at rest, and can stretch to three times that.
 pub const link_length = 80
@@ -36,41 +37,96 @@ pub spec fn Line.follows_from(self, earlier: Line) -> Bool {
     and @margin.strength == earlier.margin.strength
 }
 
+// The rules for a line as it lies.
 pub spec fn is_lawful(links: [Link], knots: Set<Link>, dry_ink: [Link], panels: [Link]) -> Bool {
-  is_unbroken(links)
+  (every link in links { is_short(link) })
     and crosses_itself_only_at(links, knots)
     and folds_only_at(links, knots)
     and crosses_walls_only_at(links, dry_ink, knots)
     and crosses_walls_only_at(links, panels, Set())
 }
 
-pub spec fn is_unbroken(links: [Link]) -> Bool {
-  every link in links {
-    link.from.squared_distance(link.to) <= longest_link * longest_link
+pub fn is_short(link: Link) -> Bool {
+  link.from.squared_distance(link.to) <= longest_link * longest_link
+}
+
+// Wherever two links meet, other than neighbors, both are knots.
+pub spec fn crosses_itself_only_at(links: [Link], knots: Set<Link>) -> Bool {
+  every later in 0..links.size {
+    every earlier in 0..later - 1 {
+      if links[earlier].meets(links[later]) {
+        knots.has(links[earlier]) and knots.has(links[later])
+      }
+    }
   }
 }
 
-// The positions of the links that break a rule.
-fn faults(points: [Point], knots: Set<Link>, dry_ink: [Link], panels: [Link]) -> List<Int> {
-  claim result.is_empty() == is_lawful(links_of(points), knots, dry_ink, panels)
+// Wherever a link folds back over the one before it, both are knots.
+pub spec fn folds_only_at(links: [Link], knots: Set<Link>) -> Bool {
+  every at in 1..links.size {
+    if links[at - 1].folds_onto(links[at]) { knots.has(links[at - 1]) and knots.has(links[at]) }
+  }
+}
 
-  survey = Survey(links_of(points))
-  overstretched(survey.links)
+// Any link that meets one of the walls is a knot.
+pub spec fn crosses_walls_only_at(links: [Link], walls: [Link], knots: Set<Link>) -> Bool {
+  every wall in walls {
+    every link in links {
+      if link.meets(wall) { knots.has(link) }
+    }
+  }
+}
+
+// The same rules, for every moment of a move.
+pub spec fn is_lawful_move(
+  sweeps: [Sweep],
+  knots: Set<Link>,
+  dry_ink: [Link],
+  panels: [Link],
+) -> Bool {
+  (every sweep in sweeps { is_short(sweep.after) })
+    and keeps_off_itself(sweeps, knots)
+    and keeps_unfolded(sweeps, knots)
+    and keeps_off_walls(sweeps, dry_ink, knots)
+    and keeps_off_walls(sweeps, panels, Set())
+}
+
+// The positions of the links that break a rule on the way from one place to another.
+fn faults(
+  before: [Point],
+  after: [Point],
+  knots: Set<Link>,
+  dry_ink: [Link],
+  panels: [Link],
+) -> List<Int> {
+  require before.size == after.size
+  claim result.is_empty() == is_lawful_move(sweeps_of(before, after), knots, dry_ink, panels)
+
+  survey = Survey(sweeps_of(before, after))
+  overstretched(survey.sweeps)
     + survey.self_crossings(knots)
     + survey.folds(knots)
     + survey.wall_crossings(dry_ink, knots)
     + survey.wall_crossings(panels, Set())
 }
 
-fn overstretched(links: [Link]) -> List<Int> {
-  claim result.is_empty() == is_unbroken(links)
+fn overstretched(sweeps: [Sweep]) -> List<Int> {
+  claim result.is_empty() == every sweep in sweeps { is_short(sweep.after) }
 
   var found = List<Int>()
-  for at, link in links {
-    if link.from.squared_distance(link.to) > longest_link * longest_link { found.push(at) }
+  for at, sweep in sweeps {
+    if not is_short(sweep.after) { found.push(at) }
   }
 
   found
+}
+
+fn can_lie_at(points: [Point], knots: Set<Link>, dry_ink: [Link], panels: [Link]) -> Bool {
+  claim result == is_lawful(links_of(points), knots, dry_ink, panels)
+
+  proof a_lawful_move_ends_lawfully(points, points, knots, dry_ink, panels)
+  proof a_lawful_line_may_stay(points, knots, dry_ink, panels)
+  faults(points, points, knots, dry_ink, panels).is_empty()
 }
 
 // This is none if the stroke is too short or too long, has a gap, or is on the margin.
@@ -84,42 +140,45 @@ pub fn Line.of(stroke: [Point], dry_ink: [Link], margin: Margin, most_points: Si
   }
 
   if not 2 <= stroke.size <= most_points { return none }
-  survey = Survey(links_of(stroke))
+  survey = Survey(sweeps_of(stroke, stroke))
   crossed = Set.of(
     survey.self_crossings(Set()) + survey.folds(Set()) + survey.wall_crossings(dry_ink, Set())
   )
   var knots = Set<Link>()
-  for at, link in survey.links {
+  for at, link in links_of(stroke) {
     if crossed.has(at) { knots.add(link) }
   }
 
-  if not faults(stroke, knots, dry_ink, margin.panels).is_empty() { return none }
+  if not can_lie_at(stroke, knots, dry_ink, margin.panels) { return none }
   Line { points: stroke, knots, dry_ink, margin, most_points }
 }
 
 pub fn Line.is_full_grown(self) -> Bool { @points.size == @most_points }
 
+// Whether the line can get to these places without breaking a rule on the way.
+pub spec fn Line.may_move_to(self, places: [Point]) -> Bool {
+  places.size == @points.size
+    and places[0] == @points[0]
+    and is_lawful_move(sweeps_of(@points, places), @knots, @dry_ink, @margin.panels)
+}
+
 // Moves each point to where it's wanted, or else leaves it where it is.
 pub fn Line.move_to(edit self, wanted: [Point]) {
   require wanted.size == @points.size
   claim identical(self, Line { ..old self, points: @points })
-  claim @points.size == wanted.size
+  claim (old self).may_move_to(@points)
   claim every at, point in @points { point == wanted[at] or point == (old @points)[at] }
-  claim if wanted[0] == @points[0]
-      and is_lawful(links_of(wanted), @knots, @dry_ink, @margin.panels) {
-    @points == wanted
-  }
+  claim if (old self).may_move_to(wanted) { @points == wanted }
 
+  proof a_lawful_line_may_stay(@points, @knots, @dry_ink, @margin.panels)
   var next: List<Point> = wanted
   next[0] = @points[0]
   for retreat in 0..most_retreats {
-    invariant if wanted[0] == @points[0]
-        and is_lawful(links_of(wanted), @knots, @dry_ink, @margin.panels) {
-      retreat == 0 and next == wanted
-    }
+    invariant if @may_move_to(wanted) { retreat == 0 and next == wanted }
 
-    found = faults(next, @knots, @dry_ink, @margin.panels)
+    found = faults(@points, next, @knots, @dry_ink, @margin.panels)
     if found.is_empty() {
+      proof a_lawful_move_ends_lawfully(@points, next, @knots, @dry_ink, @margin.panels)
       @points = next
       return
     }
@@ -188,7 +247,7 @@ pub fn Line.grow(edit self, at: Size) -> Bool {
 
   var next = @points
   next.insert(at + 1, link.middle())
-  if not faults(next, @knots, @dry_ink, @margin.panels).is_empty() { return false }
+  if not can_lie_at(next, @knots, @dry_ink, @margin.panels) { return false }
   @points = next
   true
 }
@@ -220,4 +279,28 @@ pub proof fn only_the_pen_makes_crossings(stroke: [Point], line: Line, earlier: 
   // The line's own claim covers this pair of links.
   prove links_of(line.points)[earlier] == first and links_of(line.points)[later] == second
   prove if first.meets(second) { line.knots.has(first) and line.knots.has(second) }
+}
+
+proof fn a_lawful_move_ends_lawfully(
+  before: [Point],
+  after: [Point],
+  knots: Set<Link>,
+  dry_ink: [Link],
+  panels: [Link],
+) {
+  require before.size == after.size
+  claim if is_lawful_move(sweeps_of(before, after), knots, dry_ink, panels) {
+    is_lawful(links_of(after), knots, dry_ink, panels)
+  }
+}
+
+proof fn a_lawful_line_may_stay(
+  points: [Point],
+  knots: Set<Link>,
+  dry_ink: [Link],
+  panels: [Link],
+) {
+  claim if is_lawful(links_of(points), knots, dry_ink, panels) {
+    is_lawful_move(sweeps_of(points, points), knots, dry_ink, panels)
+  }
 }

@@ -71,6 +71,38 @@ test "the line can't be pulled apart, or pushed through dry ink" {
   expect line.points == row(0)
 }
 
+// The first row, with its last point somewhere else.
+fn tail_at(x: Coordinate, y: Coordinate) -> List<Point> { row(0)[..9] + [point(x, y)] }
+
+test "the tail can't hop over a dry dot, but it can go round" {
+  var line = line_of(row(0), dry_ink: [link(700, 20, 700, 20)])
+  line.move_to(tail_at(720, 60))
+  expect line.points == row(0)
+  for (x, y) in [(680, 0), (680, 60), (720, 60)] { line.move_to(tail_at(x, y)) }
+  expect line.points == tail_at(720, 60)
+}
+
+test "a strand can't hop over another, or swing through its own neighbor" {
+  hook = row(0) + [point(720, 40), point(640, 40), point(560, 40)]
+  var hooked = line_of(hook), barbed = line_of(tail_at(600, 30))
+  hooked.move_to(hook.map(p => point(p.x, -p.y)))
+  barbed.move_to(tail_at(600, -30))
+  expect hooked.points == hook and barbed.points == tail_at(600, 30)
+}
+
+test "a knot can't be slipped, even by a move that would leave no crossing" {
+  var line = line_of(row(0), dry_ink: [link(700, -9, 700, 9)])
+  line.move_to(tail_at(680, 0))
+  expect line.points == row(0)
+}
+
+test "strands that go the same way together may pass over where each other have been" {
+  var line = line_of(hairpin(20))
+  shifted = [point(0, 0)] + hairpin(20)[1..].map(p => point(p.x, p.y + 60))
+  line.move_to(shifted)
+  expect line.points == shifted
+}
+
 test "the line passes the margin only where that has torn" {
   var line = line_of(row(-1950)), outside = row(-1950)
   outside[3] = point(240, -2050)

@@ -3,7 +3,7 @@
 //
 // The tests here err on the safe side. They clear a move only if they find a direction that shows
 // it to be safe both before and after, since it's then safe at every moment between.
-import ./geometry { Bounds, Link, Point, farthest }
+import ./geometry { Bounds, Link, Point, farthest, link_at }
 
 part proofs/sweep
 
@@ -14,6 +14,17 @@ pub fn Sweep.still(link: Link) -> Sweep { Sweep { before: link, after: link } }
 pub fn Sweep.is_still(self) -> Bool { @before == @after }
 
 pub fn Sweep.bounds(self) -> Bounds { @before.bounds().joined(@after.bounds()) }
+
+// How each link of a line moves, when its points go from one set of places to another.
+pub fn sweeps_of(before: [Point], after: [Point]) -> List<Sweep> {
+  require before.size == after.size
+  claim result.size == max(before.size - 1, 0)
+  claim every at in 0..result.size {
+    result[at] == Sweep { before: link_at(before, at), after: link_at(after, at) }
+  }
+
+  List.filled_by(max(before.size - 1, 0), at => Sweep { before: link_at(before, at), after: link_at(after, at) })
+}
 
 type Offset = Int where -4 * farthest <= it <= 4 * farthest
 
