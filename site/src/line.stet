@@ -228,6 +228,16 @@ pub spec fn split(points: [Point], at: Size) -> [Point] {
   points[..at + 1] + [link_at(points, at).middle()] + points[at + 1..]
 }
 
+// A link's middle is rounded, so splitting it can bend it by a hair, and a dry dot may be in the
+// way.
+pub fn Line.may_bend(self, at: Size) -> Bool {
+  require at < @points.size - 1
+
+  link = link_at(@points, at)
+  sliver = Sweep { before: link, after: Link { from: link.middle(), to: link.to } }
+  not @dry_ink.any(wall => sliver.may_meet(Sweep.still(wall)))
+}
+
 // Lengthens the line by a link, which it does by splitting one in two. Returns false if it can't.
 pub fn Line.grow(edit self, at: Size) -> Bool {
   require at < @points.size - 1
@@ -237,6 +247,7 @@ pub fn Line.grow(edit self, at: Size) -> Bool {
   claim result
     == (old @points.size < @most_points
       and (old self).has_room(at)
+      and (old self).may_bend(at)
       and is_lawful(links_of(longer), @knots, @dry_ink, @margin.panels))
 
   if @is_full_grown() { return false }
@@ -245,6 +256,7 @@ pub fn Line.grow(edit self, at: Size) -> Bool {
     return false
   }
 
+  if not @may_bend(at) { return false }
   var next = @points
   next.insert(at + 1, link.middle())
   if not can_lie_at(next, @knots, @dry_ink, @margin.panels) { return false }

@@ -135,6 +135,13 @@ test "an outside strand has room, unless dry ink or the margin hems it in" {
   expect not by_margin.grow(2)
 }
 
+test "a link can't hop over a dry dot by growing, though its middle is rounded" {
+  slope = [point(0, 0), point(161, 150)]
+  var hopping = line_of(slope, dry_ink: [link(15, 14, 15, 14)])
+  var passing = line_of(slope, dry_ink: [link(14, 13, 14, 13)])
+  expect not hopping.grow(0) and passing.grow(0)
+}
+
 test "at its size limit it stops growing, and still moves" {
   var line = line_of(row(0), most_points: 11)
   expect line.grow(0) and line.is_full_grown() and not line.grow(6)
