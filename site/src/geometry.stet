@@ -1,4 +1,5 @@
 // Exact geometry on whole numbers, so that rounding can never hide a crossing.
+part proofs/geometry
 
 // A unit is a fortieth of a millimeter, and the middle of the sheet is at zero.
 pub const units_per_meter = 40_000
@@ -81,6 +82,23 @@ pub fn Bounds.joined(self, other: Bounds) -> Bounds {
 
 pub fn Bounds.is_near(self, point: Point, reach: Coordinate) -> Bool {
   @left - reach < point.x < @right + reach and @top - reach < point.y < @bottom + reach
+}
+
+// A point on the edge isn't inside.
+pub fn Bounds.has(self, point: Point) -> Bool {
+  @left < point.x < @right and @top < point.y < @bottom
+}
+
+// The four sides, clockwise from the top left corner.
+pub fn Bounds.sides(self) -> [Link; 4] {
+  (top_left, top_right) = (Point { x: @left, y: @top }, Point { x: @right, y: @top })
+  (bottom_left, bottom_right) = (Point { x: @left, y: @bottom }, Point { x: @right, y: @bottom })
+  [
+    Link { from: top_left, to: top_right },
+    Link { from: top_right, to: bottom_right },
+    Link { from: bottom_right, to: bottom_left },
+    Link { from: bottom_left, to: top_left },
+  ]
 }
 
 // The link that starts at this point of a line.

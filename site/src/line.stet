@@ -24,6 +24,7 @@ pub type Line {
 }
   claim 2 <= @points.size <= @most_points
   claim is_lawful(links_of(@points), @knots, @dry_ink, @margin.panels)
+  claim @margin.bounds.has(@points[0])
   claim every method { @follows_from(old self) }
 
 // What lasts through any change to a line. The root stays where the pen came down, no point is
@@ -35,6 +36,7 @@ pub spec fn Line.follows_from(self, earlier: Line) -> Bool {
     and @dry_ink == earlier.dry_ink
     and @most_points == earlier.most_points
     and @margin.strength == earlier.margin.strength
+    and @margin.bounds == earlier.margin.bounds
 }
 
 // The rules for a line as it lies.
@@ -129,7 +131,7 @@ fn can_lie_at(points: [Point], knots: Set<Link>, dry_ink: [Link], panels: [Link]
   faults(points, points, knots, dry_ink, panels).is_empty()
 }
 
-// This is none if the stroke is too short or too long, has a gap, or is on the margin.
+// This is none if the stroke is too short or too long, has a gap, or isn't inside the margin.
 pub fn Line.of(stroke: [Point], dry_ink: [Link], margin: Margin, most_points: Size) -> Line? {
   claim if result is some(line) {
     identical(line, Line { points: stroke, knots: line.knots, dry_ink, margin, most_points })
@@ -139,7 +141,7 @@ pub fn Line.of(stroke: [Point], dry_ink: [Link], margin: Margin, most_points: Si
     every knot in line.knots { links_of(stroke).has(knot) }
   }
 
-  if not 2 <= stroke.size <= most_points { return none }
+  if not (2 <= stroke.size <= most_points and margin.bounds.has(stroke[0])) { return none }
   survey = Survey(sweeps_of(stroke, stroke))
   crossed = Set.of(
     survey.self_crossings(Set()) + survey.folds(Set()) + survey.wall_crossings(dry_ink, Set())
@@ -269,6 +271,7 @@ pub fn Line.press_margin(edit self, loads: [Load]) -> Link? {
   require loads.size == @margin.panels.size
   claim identical(self, Line { ..old self, margin: @margin })
   claim (result is none) == (loads.sum() <= @margin.strength * loads.size)
+  claim @margin.is_whole == (old @margin.is_whole and result is none)
   claim if result is none { @margin.panels == old @margin.panels }
   claim if result is some(torn) { margin.is_pressed_hardest(torn, old @margin.panels, loads) }
   claim if result is some(torn) {
@@ -291,6 +294,16 @@ pub proof fn only_the_pen_makes_crossings(stroke: [Point], line: Line, earlier: 
   // The line's own claim covers this pair of links.
   prove links_of(line.points)[earlier] == first and links_of(line.points)[later] == second
   prove if first.meets(second) { line.knots.has(first) and line.knots.has(second) }
+}
+
+// No ink gets out while the margin is whole.
+pub proof fn nothing_spills_before_a_tear(line: Line, at: Size) {
+  require line.margin.is_whole, at < line.points.size
+  claim line.margin.bounds.has(line.points[at])
+
+  if at == 0 { return }
+  nothing_spills_before_a_tear(line, at - 1)
+  prove not margin.meets_any(links_of(line.points)[at - 1], line.margin.panels)
 }
 
 proof fn a_lawful_move_ends_lawfully(

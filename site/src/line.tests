@@ -18,10 +18,11 @@ fn looped() -> List<Point> {
   [point(0, 0), point(200, 0), point(200, 150), point(100, 150), point(100, -50)]
 }
 
-test "a stroke needs two points, no gaps, and a place off the margin" {
+test "a stroke needs two points, no gaps, and a place inside the margin" {
   expect Line.of([point(0, 0)], [], ruled(), 100) is none
   expect Line.of([point(0, 0), point(241, 0)], [], ruled(), 100) is none
   expect Line.of([point(1900, 0), point(2100, 0)], [], ruled(), 100) is none
+  expect Line.of(row(3000), [], ruled(), 100) is none
   expect Line.of(row(0), [], ruled(), 9) is none
 }
 

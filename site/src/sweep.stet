@@ -23,7 +23,10 @@ pub fn sweeps_of(before: [Point], after: [Point]) -> List<Sweep> {
     result[at] == Sweep { before: link_at(before, at), after: link_at(after, at) }
   }
 
-  List.filled_by(max(before.size - 1, 0), at => Sweep { before: link_at(before, at), after: link_at(after, at) })
+  List.filled_by(max(before.size - 1, 0), at => Sweep {
+    before: link_at(before, at),
+    after: link_at(after, at),
+  })
 }
 
 type Offset = Int where -4 * farthest <= it <= 4 * farthest
