@@ -3,7 +3,9 @@
 import ./crossings { Survey, keeps_off_itself, keeps_off_walls, keeps_unfolded }
 import ./geometry { Link, Point, link_at, links_of }
 import ./margin { Load, Margin }
-import ./sweep { Sweep, sweeps_of }
+import ./sweep { Share, Sweep, coincide, sweeps_of }
+
+part proofs/line
 
 // A link is 2 mm long at rest, and can stretch to three times that.
 pub const link_length = 80
@@ -281,8 +283,10 @@ pub fn Line.press_margin(edit self, loads: [Load]) -> Link? {
   @margin.bear(loads)
 }
 
-// The harm that mustn't happen, in a doodler's words. However the line has grown and moved since it
-// was written, any two pieces of it that meet are just as the pen left them.
+// These are the harms that mustn't happen, in a doodler's words.
+
+// However the line has grown and moved since it was written, any two pieces of it that meet are
+// just as the pen left them.
 pub proof fn only_the_pen_makes_crossings(stroke: [Point], line: Line, earlier: Size, later: Size) {
   require every knot in line.knots { links_of(stroke).has(knot) }
   require earlier + 1 < later < line.points.size - 1
@@ -306,26 +310,57 @@ pub proof fn nothing_spills_before_a_tear(line: Line, at: Size) {
   prove not margin.meets_any(links_of(line.points)[at - 1], line.margin.panels)
 }
 
-proof fn a_lawful_move_ends_lawfully(
-  before: [Point],
-  after: [Point],
-  knots: Set<Link>,
-  dry_ink: [Link],
-  panels: [Link],
+// At no moment of a move is a piece of the line in the same place as another, unless that's the
+// joint between two neighbors, or both are knots that stay as they are.
+pub proof fn no_strand_passes_through_another(
+  line: Line,
+  places: [Point],
+  earlier: Size,
+  on_earlier: Share,
+  later: Size,
+  on_later: Share,
+  moment: Share,
 ) {
-  require before.size == after.size
-  claim if is_lawful_move(sweeps_of(before, after), knots, dry_ink, panels) {
-    is_lawful(links_of(after), knots, dry_ink, panels)
+  require line.may_move_to(places), earlier < later < places.size - 1
+
+  spec first = sweeps_of(line.points, places)[earlier]
+  spec second = sweeps_of(line.points, places)[later]
+  spec is_joint =
+    later == earlier + 1 and on_earlier.done == on_earlier.whole and on_later.done == 0
+  claim if coincide(first, on_earlier, second, on_later, moment) and not is_joint {
+    first.after == first.before
+      and line.knots.has(first.before)
+      and second.after == second.before
+      and line.knots.has(second.before)
+  }
+
+  if not coincide(first, on_earlier, second, on_later, moment) { return }
+  sweep.no_meeting_is_missed(first, on_earlier, second, on_later, moment)
+  if later == earlier + 1 {
+    sweep.no_fold_is_missed(first, on_earlier, second, on_later, moment)
   }
 }
 
-proof fn a_lawful_line_may_stay(
-  points: [Point],
-  knots: Set<Link>,
-  dry_ink: [Link],
-  panels: [Link],
+// Nor is it ever on the margin, or on dry ink other than at such a knot.
+pub proof fn no_strand_passes_through_a_wall(
+  line: Line,
+  places: [Point],
+  at: Size,
+  on_link: Share,
+  wall: Link,
+  on_wall: Share,
+  moment: Share,
 ) {
-  claim if is_lawful(links_of(points), knots, dry_ink, panels) {
-    is_lawful_move(sweeps_of(points, points), knots, dry_ink, panels)
+  require line.may_move_to(places), at < places.size - 1
+
+  spec link = sweeps_of(line.points, places)[at]
+  spec touches = coincide(link, on_link, Sweep.still(wall), on_wall, moment)
+  claim if line.margin.panels.has(wall) { not touches }
+  claim if line.dry_ink.has(wall) and touches {
+    link.after == link.before and line.knots.has(link.before)
+  }
+
+  if touches {
+    sweep.no_meeting_is_missed(link, on_link, Sweep.still(wall), on_wall, moment)
   }
 }
