@@ -21,6 +21,17 @@ pub type Doodle {
   pub readonly squash: Squash? = none,
   quiet_ticks: Int = 0,
 }
+  // A squash keeps a place for each bead, so the line mustn't grow until it's over.
+  claim if @squash is some(squash) {
+    @flourish is some(flourish) and flourish.beads.size == squash.shape.size
+  }
+
+  // Once a line is alive, nothing that a doodler does puts another in its place.
+  claim every method {
+    if old @flourish is some(earlier) {
+      @flourish is some(flourish) and flourish.line.follows_from(earlier.line)
+    }
+  }
 
 pub fn Doodle.new(take sketch: Sketch, seed: Int) -> Doodle {
   Doodle { sketch, growth: Growth(seed) }
@@ -53,7 +64,7 @@ pub fn Doodle.calm(edit self) {
 
 // Puts a hand down. `reach` is how far from a thing it may be and still take hold of it.
 pub fn Doodle.press(edit self, tool: Tool, at: Vector, reach: F64) {
-  require @hand is none
+  proved require @hand is none
 
   if (tool == :stroke or @flourish is none)
       and @tail() is some(tail)

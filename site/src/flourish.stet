@@ -33,9 +33,20 @@ pub type Flourish {
   sheet: Sheet,
   fence: Fence,
 }
+  claim @beads.size == @line.points.size
+  claim @loads.size == @line.margin.panels.size
+  claim @tears.is_empty() == @line.margin.is_whole
+
+  // A tear numbers the panels afresh, and the fence has to count its pushes by the same numbers.
+  claim identical(@fence, Fence(@line.dry_ink, @line.margin.panels))
+  claim every method { @line.follows_from(old @line) }
 
 // This is none if nothing but dots has been written.
 pub fn Flourish.of(sketch: Sketch, limit: Size = most_points) -> Flourish? {
+  claim if result is some(flourish) {
+    flourish.line.most_points == limit and flourish.tears.is_empty()
+  }
+
   living = try sketch.living_stroke()
   var dry_ink = List<Link>()
   for number, stroke in sketch.strokes {
@@ -81,7 +92,7 @@ pub fn Flourish.set_free(edit self, at: Size) { @beads[at].home = none }
 pub fn Flourish.grow(edit self, at: Size, curl: F64) -> Bool {
   if not @line.grow(at) { return false }
   (before, after) = (@beads[at], @beads[at + 1])
-  @set_free(at)
+  @beads[at].home = none
   @beads[at].rest = before.rest / 2.0
   @beads.insert(at + 1, Bead {
     at: before.at.toward(after.at, 0.5),
@@ -96,6 +107,8 @@ pub fn Flourish.grow(edit self, at: Size, curl: F64) -> Bool {
 
 // `strain` multiplies the load on the margin.
 pub fn Flourish.tick(edit self, strain: F64 = 1.0) {
+  claim (old @line).may_move_to(@line.points)
+
   contacts = Contacts.find(@beads, @fence)
   var pushes = List.filled(@loads.size, 0.0)
   for _ in 0..steps_per_tick {
@@ -127,6 +140,8 @@ fn Flourish.ripen(edit self) {
 
 // A bead whose move is refused has run into something, and stops dead.
 fn Flourish.settle_with_line(edit self) {
+  claim (old @line).may_move_to(@line.points)
+
   wanted = @beads.map(bead => bead.at.rounded())
   @line.move_to(wanted)
   for at, point in @line.points {
@@ -139,6 +154,9 @@ fn Flourish.settle_with_line(edit self) {
 
 // The margin feels the average of the last half second or so, and not a passing knock.
 fn Flourish.load_margin(edit self, pushes: [F64]) {
+  proved require pushes.size == @loads.size
+  claim @line.points == old @line.points
+
   for at, push in pushes {
     load = F64(@loads[at]) * 0.96 + push / steps_per_tick * load_scale * 0.04
     @loads[at] = load.to_int_clamped(0, 1_000_000)
@@ -146,9 +164,9 @@ fn Flourish.load_margin(edit self, pushes: [F64]) {
 
   torn = @line.press_margin(@loads) else return
   @tears.push(torn)
-  @burst_through(torn)
   @loads = List.filled(@line.margin.panels.size, Load(0))
   @fence = Fence(@line.dry_ink, @line.margin.panels)
+  @burst_through(torn)
 }
 
 // What was straining against the margin is thrown out through the gap.

@@ -168,7 +168,7 @@ pub spec fn Line.may_move_to(self, places: [Point]) -> Bool {
 
 // Moves each point to where it's wanted, or else leaves it where it is.
 pub fn Line.move_to(edit self, wanted: [Point]) {
-  require wanted.size == @points.size
+  proved require wanted.size == @points.size
   claim identical(self, Line { ..old self, points: @points })
   claim (old self).may_move_to(@points)
   claim every at, point in @points { point == wanted[at] or point == (old @points)[at] }
@@ -270,7 +270,7 @@ pub fn Line.grow(edit self, at: Size) -> Bool {
 
 // Puts a load on each panel of the margin, and returns the one that gave way, if any did.
 pub fn Line.press_margin(edit self, loads: [Load]) -> Link? {
-  require loads.size == @margin.panels.size
+  proved require loads.size == @margin.panels.size
   claim identical(self, Line { ..old self, margin: @margin })
   claim (result is none) == (loads.sum() <= @margin.strength * loads.size)
   claim @margin.is_whole == (old @margin.is_whole and result is none)

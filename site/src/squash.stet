@@ -19,7 +19,7 @@ const least_pressing_ticks = 14
 const rebound_ticks = 70
 
 pub type Squash {
-  shape: List<Vector>,
+  pub readonly shape: List<Vector>,
   axis: Vector = Vector { y: 1.0 },
   squeeze: F64 = 0.0,
   pressed_ticks: Int = 0,
@@ -45,7 +45,7 @@ fn Squash.extent(self, direction: Vector) -> (F64, F64) {
 
 // `drag` is how far the hand has gone, or none once it's lifted. The flourish mustn't have grown.
 pub fn Squash.tick(edit self, edit flourish: Flourish, drag: Vector?) {
-  require flourish.beads.size == @shape.size
+  proved require flourish.beads.size == @shape.size
 
   if drag is not none or @pressed_ticks < least_pressing_ticks {
     @close_in(drag else Vector {})
