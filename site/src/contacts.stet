@@ -13,16 +13,26 @@ const hardness = 0.12
 // To the beads, dry ink and the margin are rows of posts. `panel` says which part of the margin.
 data Post { at: Vector, spacing: F64, panel: Size? }
 
-pub type Fence { posts: List<Post>, grid: Grid }
+pub type Fence { posts: List<Post>, grid: Grid, pub readonly panels: List<Link> }
+  claim @grid.size() == @posts.size
+  claim every post in @posts { post.is_within(@panels.size) }
+
+fn Post.is_within(self, panel_count: Size) -> Bool {
+  if @panel is some(panel) { panel < panel_count } else { true }
+}
 
 pub fn Fence.new(dry_ink: [Link], panels: [Link]) -> Fence {
-  var fence = Fence { posts: [], grid: Grid() }
+  claim result.panels == panels
+
+  var fence = Fence { posts: [], grid: Grid(), panels }
   for link in dry_ink { fence.add_posts(link, spacing, none) }
   for panel, link in panels { fence.add_posts(link, margin_spacing, panel) }
   fence
 }
 
 fn Fence.add_posts(edit self, link: Link, distance: F64, panel: Size?) {
+  proved require if panel is some(number) { number < @panels.size }
+
   (from, to) = (Vector.of(link.from), Vector.of(link.to))
   count = (from.distance(to) / 60.0).round().to_int_clamped(1, 1000)
   for i in 0..count {
@@ -36,10 +46,24 @@ data Pair { bead: Size, other: Size, spacing: F64 }
 data Lean { bead: Size, post: Post }
 
 // The things that are close enough to touch during one tick.
-pub type Contacts { pairs: List<Pair>, leans: List<Lean> }
+pub type Contacts {
+  pairs: List<Pair>,
+  leans: List<Lean>,
+  pub readonly bead_count: Size,
+  pub readonly panel_count: Size,
+}
+  claim every pair in @pairs { pair.other < pair.bead < @bead_count }
+  claim every lean in @leans {
+    lean.bead < @bead_count and lean.post.is_within(@panel_count)
+  }
 
 pub fn Contacts.find(beads: [Bead], fence: Fence) -> Contacts {
-  Contacts { pairs: find_pairs(beads), leans: find_leans(beads, fence) }
+  Contacts {
+    pairs: find_pairs(beads),
+    leans: find_leans(beads, fence),
+    bead_count: beads.size,
+    panel_count: fence.panels.size,
+  }
 }
 
 fn find_pairs(beads: [Bead]) -> List<Pair> {
@@ -91,6 +115,8 @@ fn as_written(wanted: F64, home: Vector?, other_home: Vector?) -> F64 {
 
 // This also adds each push on the margin to the load of its panel.
 pub fn Contacts.add_forces(self, edit beads: [Bead], edit loads: [F64]) {
+  proved require beads.size == @bead_count, loads.size == @panel_count
+
   for pair in @pairs {
     apart = beads[pair.bead].at - beads[pair.other].at
     if apart.dot(apart) >= pair.spacing * pair.spacing { continue }

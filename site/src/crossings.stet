@@ -84,10 +84,10 @@ pub fn Survey.new(take sweeps: List<Sweep>) -> Survey {
 fn Survey.start(self, run: Size) -> Size { min(run * run_size, @sweeps.size) }
 
 // The positions of the links that may meet the line itself, other than at its knots.
-pub fn Survey.self_crossings(self, knots: Set<Link>) -> List<Int> {
+pub fn Survey.self_crossings(self, knots: Set<Link>) -> List<Size> {
   claim result.is_empty() == keeps_off_itself(@sweeps, knots)
 
-  var found = List<Int>()
+  var found = List<Size>()
   for run in 0..@runs.size {
     invariant found.is_empty() == is_clear(@sweeps, knots, 0, @sweeps.size, 0, @start(run))
 
@@ -97,11 +97,11 @@ pub fn Survey.self_crossings(self, knots: Set<Link>) -> List<Int> {
   found
 }
 
-fn Survey.crossings_in(self, run: Size, knots: Set<Link>) -> List<Int> {
+fn Survey.crossings_in(self, run: Size, knots: Set<Link>) -> List<Size> {
   require run < @runs.size
   claim result.is_empty() == is_clear(@sweeps, knots, 0, @sweeps.size, @start(run), @start(run + 1))
 
-  var found = List<Int>()
+  var found = List<Size>()
   for other in 0..run + 1 {
     invariant found.is_empty()
       == is_clear(@sweeps, knots, 0, @start(other), @start(run), @start(run + 1))
@@ -112,13 +112,13 @@ fn Survey.crossings_in(self, run: Size, knots: Set<Link>) -> List<Int> {
   found
 }
 
-fn Survey.crossings_between(self, other: Size, run: Size, knots: Set<Link>) -> List<Int> {
+fn Survey.crossings_between(self, other: Size, run: Size, knots: Set<Link>) -> List<Size> {
   require other <= run < @runs.size
   spec low = @start(other)
   spec high = @start(other + 1)
   claim result.is_empty() == is_clear(@sweeps, knots, low, high, @start(run), @start(run + 1))
 
-  var found = List<Int>()
+  var found = List<Size>()
   for later in @start(run)..@start(run + 1) {
     invariant found.is_empty() == is_clear(@sweeps, knots, low, high, @start(run), later)
 
@@ -146,10 +146,10 @@ fn Survey.clash(self, earlier: Size, later: Size, knots: Set<Link>) -> Bool {
 }
 
 // The positions of the links that may fold over a neighbor, other than at the line's knots.
-pub fn Survey.folds(self, knots: Set<Link>) -> List<Int> {
+pub fn Survey.folds(self, knots: Set<Link>) -> List<Size> {
   claim result.is_empty() == keeps_unfolded(@sweeps, knots)
 
-  var found = List<Int>()
+  var found = List<Size>()
   for at in 1..@sweeps.size {
     (sweep, next) = (@sweeps[at - 1], @sweeps[at])
     if sweep.may_fold_onto(next) and not (is_tied(sweep, knots) and is_tied(next, knots)) {
@@ -161,21 +161,21 @@ pub fn Survey.folds(self, knots: Set<Link>) -> List<Int> {
 }
 
 // The positions of the links that may meet a wall and aren't tied.
-pub fn Survey.wall_crossings(self, walls: [Link], knots: Set<Link>) -> List<Int> {
+pub fn Survey.wall_crossings(self, walls: [Link], knots: Set<Link>) -> List<Size> {
   claim result.is_empty() == keeps_off_walls(@sweeps, walls, knots)
 
-  var found = List<Int>()
+  var found = List<Size>()
   for wall in walls { found.append(@crossings_of(wall, knots)) }
 
   found
 }
 
-fn Survey.crossings_of(self, wall: Link, knots: Set<Link>) -> List<Int> {
+fn Survey.crossings_of(self, wall: Link, knots: Set<Link>) -> List<Size> {
   claim result.is_empty() == is_clear_of(@sweeps, wall, knots, 0, @sweeps.size)
 
   standing = Sweep.still(wall)
   wall_bounds = standing.bounds()
-  var found = List<Int>()
+  var found = List<Size>()
   for run, bounds in @runs {
     invariant found.is_empty() == is_clear_of(@sweeps, wall, knots, 0, @start(run))
 

@@ -33,16 +33,18 @@ pub type Flourish {
   sheet: Sheet,
   fence: Fence,
 }
+  claim @line.most_points <= most_points
   claim @beads.size == @line.points.size
   claim @loads.size == @line.margin.panels.size
   claim @tears.is_empty() == @line.margin.is_whole
 
   // A tear numbers the panels afresh, and the fence has to count its pushes by the same numbers.
-  claim identical(@fence, Fence(@line.dry_ink, @line.margin.panels))
+  claim @fence.panels == @line.margin.panels
   claim every method { @line.follows_from(old @line) }
 
 // This is none if nothing but dots has been written.
 pub fn Flourish.of(sketch: Sketch, limit: Size = most_points) -> Flourish? {
+  require limit <= most_points
   claim if result is some(flourish) {
     flourish.line.most_points == limit and flourish.tears.is_empty()
   }
@@ -107,6 +109,7 @@ pub fn Flourish.grow(edit self, at: Size, curl: F64) -> Bool {
 
 // `strain` multiplies the load on the margin.
 pub fn Flourish.tick(edit self, strain: F64 = 1.0) {
+  claim never panics
   claim (old @line).may_move_to(@line.points)
 
   contacts = Contacts.find(@beads, @fence)

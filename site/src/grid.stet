@@ -7,10 +7,15 @@ pub const cell_size = 240.0
 // The grid wraps around, so distant cells may share a list.
 const columns = 64
 
-type Slot = Int where -1 <= it < 1_000_000
+type Slot = Int where -1 <= it
 
 // Each cell has a chain of spots, which begins at `first` and goes on through `next` until -1.
 pub type Grid { first: List<Slot>, next: List<Slot> }
+  claim @first.size == columns * columns
+  claim every slot in @first { slot < @next.size }
+  claim every slot in @next { slot < @next.size }
+
+pub fn Grid.size(self) -> Size { @next.size }
 
 pub fn Grid.new() -> Grid {
   Grid { first: List.filled(columns * columns, Slot(-1)), next: [] }

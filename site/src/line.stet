@@ -102,7 +102,7 @@ fn faults(
   knots: Set<Link>,
   dry_ink: [Link],
   panels: [Link],
-) -> List<Int> {
+) -> List<Size> {
   require before.size == after.size
   claim result.is_empty() == is_lawful_move(sweeps_of(before, after), knots, dry_ink, panels)
 
@@ -114,10 +114,10 @@ fn faults(
     + survey.wall_crossings(panels, Set())
 }
 
-fn overstretched(sweeps: [Sweep]) -> List<Int> {
+fn overstretched(sweeps: [Sweep]) -> List<Size> {
   claim result.is_empty() == every sweep in sweeps { is_short(sweep.after) }
 
-  var found = List<Int>()
+  var found = List<Size>()
   for at, sweep in sweeps {
     if not is_short(sweep.after) { found.push(at) }
   }

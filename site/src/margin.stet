@@ -1,7 +1,9 @@
 // The ruled margin, which holds the flourish in until the load on it is too much.
-import ./geometry { Bounds, Link, Point, links_of }
+import ./geometry { Bounds, Link, Point, farthest, links_of }
 
 pub const panel_length = 400
+
+const most_panels_per_side = 2 * farthest / panel_length
 
 // A tear takes out the panels whose middles are this near to that of the one that gave way.
 pub const tear_reach = 900
@@ -15,6 +17,7 @@ pub type Margin {
   pub readonly strength: Load,  // The average load that the panels can bear.
   pub readonly is_whole: Bool = true,
 }
+  claim @panels.size <= 4 * most_panels_per_side
   claim if @is_whole { encloses(@panels, @bounds) }
 
 // There's no way out but through a panel.
