@@ -21,6 +21,8 @@ pub type Doodle {
   pub readonly squash: Squash? = none,
   quiet_ticks: Int = 0,
 }
+  claim 0 <= @quiet_ticks <= sleeping_ticks
+
   // A squash keeps a place for each bead, so the line mustn't grow until it's over.
   claim if @squash is some(squash) {
     @flourish is some(flourish) and flourish.beads.size == squash.shape.size
@@ -102,6 +104,9 @@ pub fn Doodle.let_go(edit self) {
 }
 
 pub fn Doodle.tick(edit self) {
+  // That function counts the links that have grown, and nothing says that the count can't overflow.
+  claim never panics except [growth.Growth.grow]
+
   is_busy = @hand is not none or @growth.is_running
   @quiet_ticks = if is_busy { 0 } else { min(@quiet_ticks + 1, sleeping_ticks) }
 

@@ -92,6 +92,9 @@ pub fn Flourish.set_free(edit self, at: Size) { @beads[at].home = none }
 
 // Splits a link, whose halves then swell. Returns false if the line won't have it.
 pub fn Flourish.grow(edit self, at: Size, curl: F64) -> Bool {
+  require at < @beads.size - 1
+  claim @beads.size == old @beads.size + if result { 1 } else { 0 }
+
   if not @line.grow(at) { return false }
   (before, after) = (@beads[at], @beads[at + 1])
   @beads[at].home = none

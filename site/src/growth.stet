@@ -31,6 +31,7 @@ pub type Growth {
   pent_up: Int = 0,    // This rises at each tick that finds no room, and falls as the line grows.
   links_grown: Int = 0,
 }
+  claim 0 <= @pent_up <= 10 * ticks_per_second
 
 pub fn Growth.new(seed: Int) -> Growth { Growth { rng: random.new(seed) } }
 
@@ -117,6 +118,9 @@ fn Growth.grow_body(edit self, edit flourish: Flourish) {
 }
 
 fn free_if_taut(edit flourish: Flourish, at: Size) {
+  require at < flourish.beads.size - 1
+  claim flourish.beads.size == old flourish.beads.size
+
   bead = flourish.beads[at]
   if bead.home is none or bead.at.distance(flourish.beads[at + 1].at) < bead.rest + taut_stretch {
     return
@@ -126,6 +130,9 @@ fn free_if_taut(edit flourish: Flourish, at: Size) {
 }
 
 fn Growth.grow(edit self, edit flourish: Flourish, at: Size, curl: F64) -> Bool {
+  require at < flourish.beads.size - 1
+  claim flourish.beads.size == old flourish.beads.size + if result { 1 } else { 0 }
+
   if not flourish.grow(at, curl) { return false }
   @links_grown += 1
   if @links_grown % links_per_scroll == 0 { twist(edit flourish, at, @either_way()) }

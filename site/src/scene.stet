@@ -64,6 +64,8 @@ pub fn Scene.of(doodle: Doodle) -> Scene {
 }
 
 fn Scene.show(edit self, flourish: Flourish) {
+  claim never panics
+
   (points, margin) = (flourish.line.points, flourish.line.margin)
   for link in links_of(points) { @bounds = @bounds.joined(link.bounds()) }
   @panels = List.filled_by(

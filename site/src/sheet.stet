@@ -4,7 +4,9 @@ import ./vector { Vector }
 
 pub const margin_width = 400
 
-pub data Sheet { half_width: Coordinate, half_height: Coordinate }
+pub type HalfLength = Coordinate where it > 0
+
+pub data Sheet { half_width: HalfLength, half_height: HalfLength }
 
 // These are close to A5.
 pub const landscape = Sheet { half_width: 4200, half_height: 3000 }

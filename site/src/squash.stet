@@ -51,13 +51,15 @@ pub fn Squash.tick(edit self, edit flourish: Flourish, drag: Vector?) {
     @close_in(drag else Vector {})
     @press(edit flourish)
   } else {
-    @released_ticks += 1
+    @released_ticks = min(@released_ticks, rebound_ticks - 1) + 1
     @rebound(edit flourish)
   }
 }
 
 // The curls are left free to bulge sideways.
 fn Squash.press(self, edit flourish: Flourish) {
+  require flourish.beads.size == @shape.size
+
   (middle, _) = @extent(@axis)
   flourish.each_bead((at, edit bead) => {
     depth = middle + (@shape[at].dot(@axis) - middle) * (1.0 - @squeeze)
@@ -69,12 +71,14 @@ fn Squash.press(self, edit flourish: Flourish) {
 }
 
 fn Squash.rebound(self, edit flourish: Flourish) {
+  require flourish.beads.size == @shape.size
+
   stiffness = rebound_stiffness * (1.0 - F64(@released_ticks) / rebound_ticks)
   flourish.each_bead((at, edit bead) => bead.pull += (@shape[at] - bead.at) * stiffness)
 }
 
 fn Squash.close_in(edit self, drag: Vector) {
-  @pressed_ticks += 1
+  @pressed_ticks = min(@pressed_ticks, least_pressing_ticks - 1) + 1
   if drag.length() > 250.0 {
     // The rulers are alike, so they turn whichever way is shorter.
     wanted = if drag.dot(@axis) < 0.0 { -drag } else { drag }
