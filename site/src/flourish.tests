@@ -53,3 +53,38 @@ test "beads that are hauled at dry ink with great force stop short of it" {
   expect flourish.line.points.any(point => point.y > 200)
   expect rounded(flourish.beads.map(bead => bead.at)) == flourish.line.points
 }
+
+// The pushes that the fence counts on each panel, when one bead leans on the middle of this one.
+fn pushes_from_leaning_on(panel: Link, flourish: Flourish) -> List<F64> {
+  var beads = [Bead { at: Vector.of(panel.middle()) - outward(panel) * 100.0 }].list()
+  var pushes = List.filled(flourish.loads.size, 0.0)
+  Contacts.find(beads, flourish.fence).add_forces(edit beads, edit pushes)
+  pushes
+}
+
+test "however often the margin has torn, a push is counted on the panel that it's on" (
+  choices: [u8; 5],
+) {
+  var flourish = alive([[spot(0, 0), spot(800, 0)]])
+  intact = copy flourish.line.margin.panels
+  for choice in choices {
+    chosen = copy flourish.line.margin.panels[choice % flourish.loads.size]
+    flourish.load_margin(pushes_from_leaning_on(chosen, flourish).map(push => push * 1e6))
+    expect flourish.tears.last() == chosen and flourish.loads.all(load => load == 0)
+
+    // Where a panel has gone, there's nothing left to push on.
+    standing = flourish.line.margin.panels
+    for panel in intact {
+      pushes = pushes_from_leaning_on(panel, flourish)
+      expect pushes.map(push => push > 0.0) == standing.map(other => other == panel)
+    }
+  }
+}
+
+test "dry ink still pushes back after a tear" {
+  var flourish = alive([[spot(-900, 900), spot(1700, 900)], [spot(0, 0), spot(800, 0)]])
+  flourish.load_margin(List.filled(flourish.loads.size, 1e6))
+  var beads = [Bead { at: spot(400, 800) }].list(), pushes = List.filled(flourish.loads.size, 0.0)
+  Contacts.find(beads, flourish.fence).add_forces(edit beads, edit pushes)
+  expect flourish.tears.size == 1 and beads[0].force.y < -1.0 and pushes.sum() == 0.0
+}
