@@ -1,3 +1,4 @@
+import ./sheet { Sheet }
 import ./sketch { spot, written }
 
 fn run(edit doodle: Doodle, ticks: Int) {
@@ -179,4 +180,83 @@ test "at its size limit it can't be flicked, and a stroke ruffles it without mar
   expect spots(doodle).size == 76 and spots(doodle).any(at => at.y > 20.0)
   expect not doodle.growth.is_running
   expect doodle.flourish is some(flourish) and flourish.beads.all(bead => bead.home is not none)
+}
+
+pub fn living(doodle: Doodle) -> Flourish { doodle.flourish else panic("nothing is alive") }
+
+// On a scrap of paper, a line bursts at about half of this.
+pub const scrap_limit = 400
+
+// A stroke that's tied to another and has a dot beside it, run on a scrap until it has this many
+// points.
+pub fn grown_to(size: Size) -> Doodle {
+  scrap = Sheet { half_width: 1600, half_height: 1200 }
+  strokes: List<List<Vector>> = [
+    [spot(-780, -300), spot(-780, 300)],
+    [spot(-900, 0), spot(0, 0)],
+    [spot(500, 300)],
+  ]
+
+  var doodle = Doodle(written(strokes, on: scrap), 1)
+  doodle.flourish = Flourish.of(doodle.sketch, limit: scrap_limit)
+  doodle.flick(1.0)
+  for _ in 0..2000 {
+    if living(doodle).beads.size >= size { return doodle }
+    doodle.tick()
+  }
+
+  panic("it stopped growing")
+}
+
+// The line once it has burst and come to rest, either full grown or with some way to go.
+fn spilled(is_full_grown: Bool) -> Doodle {
+  var doodle = grown_to(if is_full_grown { scrap_limit } else { scrap_limit - 60 })
+  doodle.calm()
+  run(edit doodle, 600)
+  expect not living(doodle).tears.is_empty()
+  doodle
+}
+
+fn farthest_out(doodle: Doodle) -> Vector {
+  spots(doodle).max_by(at => at.length()) else panic("there's no line")
+}
+
+test "a line that has burst can be pinned on the desk and dragged by the pin, even at its limit" {
+  var doodle = spilled(each(false, true))
+  (place, size) = (farthest_out(doodle), spots(doodle).size)
+  expect not doodle.sketch.sheet.has(place)
+  tap(edit doodle, :pin, place)
+  slide(edit doodle, :comb, place, place * 1.5)
+  doodle.lift()
+  expect pinned(doodle) == [place]
+
+  further = place + place.unit() * 600.0
+  slide(edit doodle, :pin, place, further)
+  run(edit doodle, 60)
+  doodle.lift()
+  expect pinned(doodle).size == 1 and pinned(doodle)[0].distance(further) < 100.0
+  expect spots(doodle).has(pinned(doodle)[0]) and spots(doodle).size == size
+}
+
+test "a line that has burst can be squashed and springs back, even at its limit" {
+  var doodle = spilled(each(false, true))
+  (before, size) = (height(doodle), spots(doodle).size)
+  slide(edit doodle, :squash, spot(0, 0), spot(0, 2000))
+  run(edit doodle, 40)
+  expect height(doodle) < 0.75 * before
+
+  doodle.lift()
+  run(edit doodle, 70)
+  expect (height(doodle) - before).abs() < 0.05 * before
+  expect doodle.squash is none and spots(doodle).size == size
+}
+
+test "stroking a line that has burst takes it to its limit, and no further" {
+  var doodle = spilled(false)
+  for _ in 0..12 {
+    slide(edit doodle, :stroke, farthest_out(doodle), farthest_out(doodle) * 0.7)
+    doodle.lift()
+  }
+
+  expect spots(doodle).size == scrap_limit
 }
