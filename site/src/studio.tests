@@ -1,4 +1,7 @@
 import ./calligraphy { spots_on }
+import ./doodle { grown_to, living, scrap_limit }
+import ./flourish { Flourish }
+import ./geometry { Point }
 import ./growth { count_crossings }
 import ./sheet
 
@@ -44,4 +47,108 @@ test "whatever anyone does, the line that's shown is whole and gains no crossing
     expect every i in 1..shown.size { shown[i].distance(shown[i - 1]) < 245.0 }
     expect scene.links == flourish.beads.size - 1
   }
+}
+
+fn studio_with(take doodle: Doodle) -> Studio {
+  Studio { doodle, history: undo.History<Doodle>.new(max_steps: most_undos), seed: 1 }
+}
+
+table Start      | size: Size {
+  about_to_burst | 200
+  nearly_full    | scrap_limit - 10
+  full_grown     | scrap_limit
+}
+
+fn pins_in(flourish: Flourish) -> List<Point> {
+  flourish.beads.filter(bead => bead.pin == :pushed_in).map(bead => bead.at.rounded())
+}
+
+// Lets a third of a second pass, and looks at each tick of it.
+fn watch(edit studio: Studio) {
+  for _ in 0..20 {
+    before = living(studio.doodle)
+    scene = studio.play([], 1)
+    after = living(studio.doodle)
+    expect after.beads.map(bead => bead.at.rounded()) == after.line.points
+    expect pins_in(after) == pins_in(before) and pins_in(after).all(pin => scene.pins.has(pin))
+    expect before.beads.size <= scene.links + 1 <= scrap_limit
+    expect (scene.stage == :full_grown) == (scene.links + 1 == scrap_limit)
+    expect scene.panels.size == after.line.margin.panels.size
+    expect scene.tears.size == after.tears.size
+    if scene.tears.is_empty() {
+      expect after.line.points.all(point => point.x.abs() < 1200 and point.y.abs() < 800)
+    }
+  }
+}
+
+test "whatever anyone does around the burst and the limit, the rules hold and Undo goes back" (
+  start: Start,
+  turns: [(Tool, (Spot, Spot), (Spot, Spot), Move); 5],
+) {
+  set_time_limit(5m)
+  var studio = studio_with(grown_to(start.size)), earlier = List<Flourish>()
+
+  // Each turn holds a tool down for a while, and then does something else.
+  moves =
+    turns.flat_map(((tool, from, to, move)) => [Move.gesture(tool, from, to, false), move].list())
+  for move in moves {
+    before = living(studio.doodle)
+    for command in commands_for(move) {
+      scene = studio.play([command], 0)
+      match command {
+        :press(..) => if scene.prop is not none { earlier.push(before) }
+        :flick => earlier.push(before)
+        :undo => {
+          expected = earlier.pop() else before
+          expect living(studio.doodle).line == expected.line
+          expect living(studio.doodle).tears == expected.tears
+        }
+        else => {}
+      }
+
+      expect scene.can_undo == not earlier.is_empty()
+    }
+
+    watch(edit studio)
+    expect count_crossings(living(studio.doodle)) == 1
+  }
+}
+
+test "undoing the squash that burst the margin mends it, and it holds until it's burst again" {
+  var studio = studio_with(grown_to(170))
+  whole = studio.play([:calm], 300)
+  squashing: List<Command> = [:press(:squash, Vector {}, 250.0), :drag(Vector { x: 2000.0 })]
+  burst = studio.play(squashing, 180)
+  expect whole.tears.is_empty() and burst.tears.size == 1 and burst.panels.size < 20
+
+  mended = studio.play([:undo], 0)
+  expect mended.tears.is_empty() and mended.rulers.is_empty()
+  expect mended.panels == whole.panels and mended.pieces == whole.pieces
+  later = studio.play([], 300)
+  expect later.tears.is_empty() and later.pieces.all(piece => not piece.leaves_sheet)
+  expect studio.play(squashing, 180).tears.size == 1
+}
+
+test "undoing a flick takes a full grown line back inside its margin, from where it can grow again" {
+  set_time_limit(2m)
+  var studio = studio_with(grown_to(100))
+  small = studio.play([:calm], 60)
+  grown = studio.play([:flick], 900)
+  expect grown.stage == :full_grown and not grown.tears.is_empty()
+
+  undone = studio.play([:undo], 0)
+  expect undone.stage == :resting and undone.tears.is_empty()
+  expect undone.panels == small.panels and undone.pieces == small.pieces
+  regrown = studio.play([:flick], 900)
+  expect regrown.stage == :full_grown and not regrown.tears.is_empty()
+}
+
+test "Undo goes back 30 gestures, and no more" {
+  var studio = studio_with(Doodle(Sketch(sheet.landscape), 1))
+  for _ in 0..35 {
+    _ = studio.play([:press(:stroke, Vector {}, 250.0), :lift], 0)
+  }
+
+  for _ in 0..35 { _ = studio.play([:undo], 0) }
+  expect studio.play([], 0).dry_paths.size == 5
 }
