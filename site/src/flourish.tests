@@ -20,6 +20,15 @@ test "a T's last stroke is tied where it crosses the first, and keeps its shape"
   expect flourish.line.points == points
 }
 
+test "a dot stops the line, whether it was written before the living stroke or after it" {
+  (dot, dash) = ([spot(700, 100)].list(), [spot(0, 0), spot(800, 0)].list())
+  var flourish = alive(each([dot, dash], [dash, dot]))
+  expect flourish.line.dry_ink == [Link { from: dot[0].rounded(), to: dot[0].rounded() }]
+  flourish.each_bead((at, edit bead) => bead.at.y = min(F64(at) * 30.0, 200.0))
+  flourish.settle_with_line()
+  expect flourish.line.points[9].y == 0
+}
+
 // The corners are on a coarse grid, so strokes often retrace themselves and each other exactly.
 type Notch = Int where -2 <= it <= 2
 
@@ -79,6 +88,15 @@ test "however often the margin has torn, a push is counted on the panel that it'
       expect pushes.map(push => push > 0.0) == standing.map(other => other == panel)
     }
   }
+}
+
+test "a panel feels a steady push in full, forgets it slowly, and shares it with no other" {
+  var flourish = alive([[spot(0, 0), spot(800, 0)]])
+  pushes = List.filled_by(64, at => if at == 9 { 2.0 * steps_per_tick } else { 0.0 })
+  for _ in 0..300 { flourish.load_margin(pushes) }
+  expect 1950 < flourish.loads[9] <= 2000 and flourish.loads.count(load => load > 0) == 1
+  for _ in 0..17 { flourish.load_margin(List.filled(64, 0.0)) }
+  expect 950 < flourish.loads[9] <= 1000
 }
 
 test "dry ink still pushes back after a tear" {

@@ -136,6 +136,30 @@ test "an outside strand has room, unless dry ink or the margin hems it in" {
   expect not by_margin.grow(2)
 }
 
+test "a link stretches to 6 mm, and no further" {
+  var line = line_of(row(0))
+  line.move_to(tail_at(640 + 240, 0))
+  line.move_to(tail_at(640 + 240, 1))
+  expect line.points == tail_at(640 + 240, 0)
+}
+
+test "room begins just over 4 mm from other strands" {
+  // The middle of this link is 40 along from the nearest points of each row.
+  var roomy = line_of(zigzag(161)), tight = line_of(zigzag(160))
+  expect roomy.grow(14) and not tight.grow(14)
+}
+
+test "room begins 2 mm from dry ink, on any side" {
+  (x, y) = each((1, 0), (-1, 0), (0, 1), (0, -1))
+  gap = each(79, 80)
+
+  // The wall is square to the link, so it's as far from the spots beside it as from the middle.
+  var line = line_of([point(-x * 40, -y * 40), point(x * 40, y * 40)], dry_ink: [
+    link(x * gap - y * 200, y * gap - x * 200, x * gap + y * 200, y * gap + x * 200),
+  ])
+  expect line.grow(0) == (gap == 80)
+}
+
 test "a link can't hop over a dry dot by growing, though its middle is rounded" {
   slope = [point(0, 0), point(161, 150)]
   var hopping = line_of(slope, dry_ink: [link(15, 14, 15, 14)])

@@ -1,4 +1,5 @@
 import ./calligraphy { numbers_in }
+import ./doodle { grown_to, living }
 import ./sketch { spot, written }
 
 // Whether a panel's curve is further from the middle of the sheet than a straight one would be.
@@ -26,4 +27,14 @@ test "the margin is drawn straining, and then torn where it was drawn most strai
   gone = before.panels.filter(panel => not after.panels.map(start_of).has(start_of(panel)))
   expect gone.size == 5 and gone.any(panel => panel.strain == hardest) and hardest >= 1.0
   expect before.panels.all(panel => bows_outward(panel) == (panel.strain > 0.0))
+}
+
+test "after a tear, each panel that's left is drawn with its own strain" {
+  doodle = grown_to(300)
+  (flourish, scene) = (living(doodle), Scene.of(doodle))
+  expect scene.panels.size == 15 and scene.panels.any(panel => panel.strain > 0.0)
+  for at, panel in flourish.line.margin.panels {
+    expect start_of(scene.panels[at]) == "M{panel.from.x} {panel.from.y}"
+    expect scene.panels[at].strain == F64(min(flourish.loads[at] * 8 / 900, 16)) / 8.0
+  }
 }

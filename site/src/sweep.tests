@@ -42,3 +42,12 @@ test "links that are carried along together never get in each other's way" (
   expect a.may_meet(b) == a.before.meets(b.before)
   expect a.may_fold_onto(b) == a.before.folds_onto(b.before)
 }
+
+test "a move that's cleared can be made backward, and it doesn't matter which link is named first" (
+  places: [Ends; 4],
+) {
+  [a, later_a, b, later_b] = places.map(ends => shifted(ends, (0, 0)).before) else panic("no links")
+  may_meet = moving(a, later_a).may_meet(moving(b, later_b))
+  expect moving(later_a, a).may_meet(moving(later_b, b)) == may_meet
+  expect moving(b, later_b).may_meet(moving(a, later_a)) == may_meet
+}
