@@ -53,12 +53,16 @@ pub fn Growth.is_shut_in(self) -> Bool { @pent_up > 8 * ticks_per_second }
 pub fn Growth.strain(self) -> F64 { 1.0 + F64(@pent_up) / ticks_per_second }
 
 pub fn Growth.feed(edit self, edit flourish: Flourish) {
+  claim flourish.line.follows_from(old flourish.line)
+
   if flourish.line.is_full_grown() { return @calm() }
   @grow_where_stroked(edit flourish)
   if @is_running { @run(edit flourish) }
 }
 
 fn Growth.grow_where_stroked(edit self, edit flourish: Flourish) {
+  claim flourish.line.follows_from(old flourish.line)
+
   vigors = flourish.beads[..flourish.beads.size - 1].map(bead => bead.vigor)
   if not @rng.chance(min(vigors.sum() * stroked_pace, 1.0)) { return }
   for _ in 0..tries {
@@ -71,6 +75,8 @@ fn Growth.grow_where_stroked(edit self, edit flourish: Flourish) {
 }
 
 fn Growth.run(edit self, edit flourish: Flourish) {
+  claim flourish.line.follows_from(old flourish.line)
+
   size = flourish.beads.size
   if @rng.chance(tail_pace + surge_pace * @surge) { @grow_tail(edit flourish) }
   if @rng.chance(body_pace * min(F64(size) / grown_size, 1.0)) { @grow_body(edit flourish) }
@@ -89,6 +95,8 @@ fn free_last_written(edit flourish: Flourish) {
 }
 
 fn Growth.grow_tail(edit self, edit flourish: Flourish) {
+  claim flourish.line.follows_from(old flourish.line)
+
   tail = flourish.beads.size - 1
   flourish.set_free(tail)
   free_links = flourish.beads[max(tail - tail_links, 0) + 1..].count(bead => bead.home is none)
@@ -106,6 +114,8 @@ fn Growth.grow_tail(edit self, edit flourish: Flourish) {
 
 // The letter itself is spared, unless it's pulled taut, as an O is when it fills up from within.
 fn Growth.grow_body(edit self, edit flourish: Flourish) {
+  claim flourish.line.follows_from(old flourish.line)
+
   for _ in 0..tries {
     at = @rng.below(flourish.beads.size - 1)
 
