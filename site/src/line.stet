@@ -178,8 +178,6 @@ pub fn Line.move_to(edit self, wanted: [Point]) {
   var next: List<Point> = wanted
   next[0] = @points[0]
   for retreat in 0..most_retreats {
-    invariant if @may_move_to(wanted) { retreat == 0 and next == wanted }
-
     found = faults(@points, next, @knots, @dry_ink, @margin.panels)
     if found.is_empty() {
       proof a_lawful_move_ends_lawfully(@points, next, @knots, @dry_ink, @margin.panels)
@@ -307,7 +305,6 @@ pub proof fn nothing_spills_before_a_tear(line: Line, at: Size) {
 
   if at == 0 { return }
   nothing_spills_before_a_tear(line, at - 1)
-  prove not margin.meets_any(links_of(line.points)[at - 1], line.margin.panels)
 }
 
 // At no moment of a move is a piece of the line in the same place as another, unless that's the

@@ -13,18 +13,12 @@ pub proof fn a_way_out_meets_a_side(bounds: Bounds, link: Link) {
   spec right = bounds.right - link.from.x
   spec above = link.from.y - bounds.top
   spec below = bounds.bottom - link.from.y
-  prove link.side(sides[0].from) == -across * above + down * left
-  prove link.side(sides[1].from) == -across * above - down * right
-  prove link.side(sides[2].from) == across * below - down * right
-  prove link.side(sides[3].from) == across * below + down * left
   toward_a_corner(-across, -down, left, above, link.side(sides[0].from))
   toward_a_corner(across, -down, right, above, -link.side(sides[1].from))
   toward_a_corner(across, down, right, below, link.side(sides[2].from))
   toward_a_corner(-across, down, left, below, -link.side(sides[3].from))
-  prove cuts_level(link, sides[0])
-    or cuts_upright(link, sides[1])
-    or cuts_level(link, sides[2])
-    or cuts_upright(link, sides[3])
+
+  // Of the sides that the link goes beyond, it cuts the one that it reaches first.
   cutting_is_meeting(link, sides[0])
   cutting_is_meeting(link, sides[1])
   cutting_is_meeting(link, sides[2])
@@ -59,6 +53,7 @@ proof fn cutting_is_meeting(link: Link, wall: Link) {
   claim if cuts_level(link, wall) { link.meets(wall) }
   claim if cuts_upright(link, wall) { link.meets(wall) }
 
+  // If their bounds were apart, both ends of the wall would be on the same side of the link.
   off_to_one_side(link, wall.from)
   off_to_one_side(link, wall.to)
 }
@@ -84,10 +79,6 @@ proof fn off_to_one_side(link: Link, point: Point) {
         link.side(point) != 0 and (link.side(point) > 0) == (link.to.x > link.from.x)
       })
   }
-
-  prove link.side(point)
-    == (link.from.x - point.x) * (link.to.y - point.y)
-      - (link.from.y - point.y) * (link.to.x - point.x)
 }
 
 // A link goes `x` and `y` toward a corner, and `lean` says which of its two sides it reaches first.

@@ -29,6 +29,7 @@ proof fn orders_every_spot(way: Direction, a: Link, on_a: Share, b: Link, on_b: 
   require on_a.is_proper(), on_b.is_proper(), on_a.whole == on_b.whole
   claim if way.orders(a, b) { way.depth_on(a, on_a) < way.depth_on(b, on_b) }
 
+  // Each spot is between the ends of its own link.
   stays_between(on_a, way.depth(a.from), way.depth(a.to))
   stays_between(on_b, way.depth(b.from), way.depth(b.to))
 }
@@ -104,14 +105,4 @@ proof fn an_unfolded_joint_has_a_guide(link: Link, next: Link) {
   require not link.folds_onto(next)
   claim Direction.along(link).guides(Sweep.still(link), Sweep.still(next))
     or Direction.across_turn(link, next).guides(Sweep.still(link), Sweep.still(next))
-
-  spec ahead = Direction.along(link)
-  spec onward = Direction.along(next)
-  spec turn = ahead.x * onward.y - ahead.y * onward.x
-  spec across = Direction.across_turn(link, next)
-  prove across.gain(link) == -turn and across.gain(next) == -turn
-  prove ahead.gain(link) == ahead.x * ahead.x + ahead.y * ahead.y
-  prove ahead.gain(next) == ahead.x * onward.x + ahead.y * onward.y
-  prove turn != 0 or ahead.gain(next) > 0
-  prove if ahead.gain(next) > 0 { ahead.gain(link) > 0 }
 }
