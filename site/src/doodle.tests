@@ -123,6 +123,31 @@ test "a pin that's dragged takes the line with it, and one that's tapped comes o
   expect pinned(doodle) == [] and spots(doodle)[74].distance(spot(2920, 0)) < 10.0
 }
 
+test "a pin stays in if it's dragged back to where it was, or if a press on it is cut off" {
+  var doodle = dash()
+  tap(edit doodle, :pin, spot(40, 0))
+  if each(true, false) {
+    slide(edit doodle, :pin, spot(40, 0), spot(40, 600))
+    doodle.drag(spot(40, 0))
+    doodle.lift()
+  } else {
+    doodle.press(:pin, spot(40, 0), 200.0)
+    doodle.let_go()
+  }
+
+  expect pinned(doodle).size == 1
+}
+
+test "a slow tap pins a running line where it was pressed" {
+  var doodle = curls()
+  doodle.flick(1.0)
+  place = spots(doodle)[150]
+  doodle.press(:pin, place, 200.0)
+  run(edit doodle, 30)
+  doodle.lift()
+  expect pinned(doodle) == [place]
+}
+
 // This leaves out the part by the root, which is fixed to the paper.
 fn height(doodle: Doodle) -> F64 {
   heights = spots(doodle)[20..].map(at => at.y)
