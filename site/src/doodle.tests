@@ -148,6 +148,40 @@ test "a slow tap pins a running line where it was pressed" {
   expect pinned(doodle) == [place]
 }
 
+type Notch = Int where -1 <= it <= 1
+
+// A hand comes down on a pin or on the bare line, and waits a while at each of its stops.
+data PinGesture { is_on_pin: Bool, stops: [Notch; 2], is_slow: Bool, is_finished: Bool }
+
+test "a pin moves only if it's dragged, and comes out only if it's tapped" (
+  gestures: [PinGesture; 4],
+) {
+  set_time_limit(2m)
+  var doodle = dash()
+  doodle.flick(1.0)
+  run(edit doodle, 150)
+  for gesture in gestures {
+    before = pinned(doodle)
+    bare = spots(doodle).last_where(at => before.all(pin => pin.distance(at) > 300.0))
+      else panic("the line is all pins")
+    place = if gesture.is_on_pin and before.last() is some(pin) { pin } else { bare }
+    doodle.press(:pin, place, 200.0)
+    for stop in gesture.stops {
+      doodle.drag(place + spot(F64(stop) * 400.0, 0))
+      if gesture.is_slow { run(edit doodle, 15) }
+    }
+
+    if gesture.is_finished { doodle.lift() } else { doodle.let_go() }
+
+    (after, others) = (pinned(doodle), before.filter(pin => pin != place))
+    is_dragged = gesture.stops.any(stop => stop != 0)
+    comes_out = before.has(place) and gesture.is_finished and not is_dragged
+    expect others.all(pin => after.has(pin))
+    expect after.size == others.size + if comes_out { 0 } else { 1 }
+    expect is_dragged or comes_out or after.has(place)
+  }
+}
+
 // This leaves out the part by the root, which is fixed to the paper.
 fn height(doodle: Doodle) -> F64 {
   heights = spots(doodle)[20..].map(at => at.y)
