@@ -87,20 +87,20 @@ pub fn Doodle.drag(edit self, to: Vector) {
   if hand.grip is :pen { @sketch.draw_to(to) }
 }
 
-pub fn Doodle.lift(edit self) {
+pub fn Doodle.lift(edit self) { @end_gesture(is_finished: true) }
+
+// Ends a gesture that was interrupted, which neither flicks the tail nor takes a pin out.
+pub fn Doodle.let_go(edit self) { @end_gesture(is_finished: false) }
+
+fn Doodle.end_gesture(edit self, is_finished: Bool) {
   var hand = @hand.take() else return
   @quiet_ticks = 0
-  if edit @flourish is some(flourish) { hand.leave(edit flourish) }
+  if edit @flourish is some(flourish) { hand.leave(edit flourish, is_finished) }
   match hand.grip {
     :pen => @sketch.end_stroke()
-    :tail => @flick(hand.flick_strength())
+    :tail if is_finished => @flick(hand.flick_strength())
     else => {}
   }
-}
-
-// Ends a gesture that was interrupted. A tail that's dropped in this way isn't flicked.
-pub fn Doodle.let_go(edit self) {
-  if @hand?.grip is some(:tail) { @hand = none } else { @lift() }
 }
 
 pub fn Doodle.tick(edit self) {

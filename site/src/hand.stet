@@ -19,6 +19,7 @@ pub type Hand {
   start: Vector,
   reach: F64,      // How far from a thing it may be, and still take hold of it.
   before: Vector,  // Where it was at the last tick.
+  has_moved: Bool = false,  // It has been too far for a tap, even if it has come back since.
 }
 
 pub fn Hand.new(grip: Grip, at: Vector, reach: F64) -> Hand {
@@ -31,7 +32,7 @@ pub fn Hand.holding(tool: Tool, at: Vector, reach: F64, edit flourish: Flourish)
     :stroke => :finger
     :comb => :comb
     :squash => :rulers
-    :pin if pins.pull_out(edit flourish, at, reach) => :old_pin
+    :pin if pins.grasp(edit flourish, at, reach) => :old_pin
     :pin if pins.set_new(edit flourish, at, reach) => :new_pin
     :pin => return none
   }
@@ -39,7 +40,10 @@ pub fn Hand.holding(tool: Tool, at: Vector, reach: F64, edit flourish: Flourish)
   Hand(grip, at, reach)
 }
 
-pub fn Hand.move_to(edit self, spot: Vector) { @at = spot }
+pub fn Hand.move_to(edit self, spot: Vector) {
+  @at = spot
+  if @drag().length() > @reach / 3.0 { @has_moved = true }
+}
 
 pub fn Hand.touch(edit self, edit flourish: Flourish) {
   @velocity = @velocity.toward((@at - @before) / steps_per_tick, 0.4)
@@ -49,7 +53,7 @@ pub fn Hand.touch(edit self, edit flourish: Flourish) {
     :tail => @haul(edit flourish, flourish.beads.size - 1)
     :finger => @stroke(edit flourish)
     :comb => @comb(edit flourish)
-    :new_pin | :old_pin => if pins.in_hand(flourish) is some(held) and @has_moved() {
+    :new_pin | :old_pin => if @has_moved and pins.loosen(edit flourish) is some(held) {
       @haul(edit flourish, held)
     }
   }
@@ -58,14 +62,14 @@ pub fn Hand.touch(edit self, edit flourish: Flourish) {
 }
 
 pub fn Hand.drag(self) -> Vector { @at - @start }
-fn Hand.has_moved(self) -> Bool { @drag().length() > @reach / 3.0 }
 
-pub fn Hand.leave(edit self, edit flourish: Flourish) {
+pub fn Hand.leave(edit self, edit flourish: Flourish, is_finished: Bool) {
   // A quick gesture may begin and end between two ticks.
   @touch(edit flourish)
 
   // A tap on an old pin takes it away, and a drag only moves it.
-  pins.put_down(edit flourish, stays: @grip == :new_pin or @has_moved())
+  is_tap = is_finished and not @has_moved
+  pins.put_down(edit flourish, stays: @grip == :new_pin or not is_tap)
 }
 
 // Draws a bead toward the hand. Its neighbors come too, so that the ribbon isn't kinked.

@@ -1,10 +1,10 @@
-// A pin holds one bead still. It's in the hand between being picked up and being put down.
+// A pin holds one bead still, even under a hand, until that hand drags it.
 import ./flourish { Flourish }
 import ./springs { Bead }
 import ./vector { Vector }
 
-// Pulls out the nearest pin that's within reach, and returns false if there's none.
-pub fn pull_out(edit flourish: Flourish, at: Vector, reach: F64) -> Bool {
+// Takes hold of the nearest pin that's within reach, and returns false if there's none.
+pub fn grasp(edit flourish: Flourish, at: Vector, reach: F64) -> Bool {
   pick_up(edit flourish, at, reach, bead => bead.pin == :pushed_in)
 }
 
@@ -22,17 +22,19 @@ fn pick_up(edit flourish: Flourish, at: Vector, reach: F64, suits: fn(Bead) -> B
     }
   }
 
-  flourish.each_bead((number, edit bead) => if nearest == number { bead.pin = :in_hand })
+  flourish.each_bead((number, edit bead) => if nearest == number { bead.pin = :pressed })
   nearest is not none
 }
 
-pub fn in_hand(flourish: Flourish) -> Size? {
-  flourish.beads.find_where(bead => bead.pin == :in_hand)
+// Lets the pin that's in hand move, and returns its bead.
+pub fn loosen(edit flourish: Flourish) -> Size? {
+  flourish.each_bead((_, edit bead) => if bead.pin == :pressed { bead.pin = :dragged })
+  flourish.beads.find_where(bead => bead.pin == :dragged)
 }
 
 pub fn put_down(edit flourish: Flourish, stays: Bool) {
   flourish.each_bead((_, edit bead) => {
-    if bead.pin == :in_hand {
+    if bead.pin is :pressed | :dragged {
       bead.pin = if stays { :pushed_in } else { :absent }
     }
   })

@@ -16,7 +16,7 @@ const viscosity = 0.08
 // In one tick a bead goes less far than the gap that's kept between strands.
 const top_speed = 9.0
 
-pub type Pin = absent | in_hand | pushed_in
+pub type Pin = absent | pressed | dragged | pushed_in
 
 pub data Bead {
   at: Vector,
@@ -32,7 +32,7 @@ pub data Bead {
   pin: Pin = :absent,
 }
 
-pub fn Bead.is_stuck(self) -> Bool { @is_fixed or @pin == :pushed_in }
+pub fn Bead.is_stuck(self) -> Bool { @is_fixed or @pin is :pressed | :pushed_in }
 
 // Beads that are at rest in the shape of a stroke.
 pub fn beads_along(spots: [Vector]) -> List<Bead> {
