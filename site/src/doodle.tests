@@ -206,6 +206,18 @@ test "a squashed flourish flattens, springs back past its height, and settles cl
   expect (height(doodle) - before).abs() < 0.05 * before and doodle.squash is none
 }
 
+test "a flourish that's squashed by a run of quick taps springs back all the way" {
+  var doodle = curls()
+  before = height(doodle)
+  for _ in 0..6 {
+    tap(edit doodle, :squash, spot(0, 0))
+    run(edit doodle, 12)
+  }
+
+  run(edit doodle, 300)
+  expect (height(doodle) - before).abs() < 0.05 * before
+}
+
 test "growth waits during a squash, and goes on after it, even if it's done twice" {
   var doodle = curls()
   doodle.flick(1.0)
