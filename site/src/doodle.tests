@@ -218,6 +218,30 @@ test "a flourish that's squashed by a run of quick taps springs back all the way
   expect (height(doodle) - before).abs() < 0.05 * before
 }
 
+type Pause = Int where 0 <= it <= 40
+
+test "however squashes follow each other, the line springs back to where it was" (
+  squashes: [((Notch, Notch), Pause, Pause); 4],
+) {
+  set_time_limit(5m)
+  var doodle = curls()
+  before = spots(doodle)
+  for ((x, y), held, waited) in squashes {
+    doodle.press(:squash, spot(0, 0), 200.0)
+    doodle.drag(spot(F64(x), F64(y)) * 2000.0)
+    run(edit doodle, held)
+    doodle.lift()
+    run(edit doodle, waited)
+  }
+
+  while doodle.squash is not none { doodle.tick() }
+
+  // On average, each point is back within the space between two strands.
+  after = spots(doodle)
+  strays = List.filled_by(before.size, at => after[at].distance(before[at]))
+  expect strays.sum() / F64(before.size) < 215.0
+}
+
 test "growth waits during a squash, and goes on after it, even if it's done twice" {
   var doodle = curls()
   doodle.flick(1.0)
