@@ -75,7 +75,7 @@ pub fn Doodle.press(edit self, tool: Tool, at: Vector, reach: F64) {
     @hand = Hand(:tail, at, reach)
   } else if edit @flourish is some(flourish) {
     @hand = Hand.holding(tool, at, reach, edit flourish)
-    if tool == :squash { @squash = Squash(flourish) }
+    if tool == :squash { @squash = @squash?.again() else Squash(flourish) }
   } else if @sketch.begin_stroke(at) {
     @hand = Hand(:pen, at, reach)
   }

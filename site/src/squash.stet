@@ -30,6 +30,9 @@ pub fn Squash.new(flourish: Flourish) -> Squash {
   Squash { shape: flourish.beads.map(bead => bead.at) }
 }
 
+// A press that comes before the rebound is over still has the first shape to spring back to.
+pub fn Squash.again(self) -> Squash { Squash { shape: @shape } }
+
 pub fn Squash.is_over(self) -> Bool { @released_ticks >= rebound_ticks }
 
 // The middle of the shape in one direction, and how far it reaches to each side of that.
