@@ -256,6 +256,16 @@ test "growth waits during a squash, and goes on after it, even if it's done twic
   expect spots(doodle).size > size
 }
 
+test "a part that's stroked during the rebound lengthens once that's over" {
+  var doodle = dash()
+  tap(edit doodle, :squash, spot(0, 0))
+  run(edit doodle, 20)
+  slide(edit doodle, :stroke, spot(0, -500), spot(0, 500))
+  doodle.lift()
+  run(edit doodle, 200)
+  expect spots(doodle).size > 76 + 20
+}
+
 test "a hard yank on the tail sets it growing, and the letter springs back into shape" {
   var doodle = dash()
   slide(edit doodle, :stroke, spot(3000, 0), spot(4000, -3000))
