@@ -52,6 +52,12 @@ test "a part that's stroked lengthens and buckles, and the rest stays as it was 
   expect spots(doodle).size == after.size and doodle.is_asleep()
 }
 
+fn swipe(edit doodle: Doodle) {
+  doodle.press(:stroke, spot(0, -1000), 200.0)
+  doodle.drag(spot(0, 1000))
+  doodle.lift()
+}
+
 test "stroking bare paper grows nothing, but a swipe across the line between two ticks does" {
   var doodle = dash()
   slide(edit doodle, :stroke, spot(-500, 300), spot(500, 300))
@@ -59,9 +65,7 @@ test "stroking bare paper grows nothing, but a swipe across the line between two
   run(edit doodle, 100)
   expect spots(doodle).size == 76
 
-  doodle.press(:stroke, spot(0, -1000), 200.0)
-  doodle.drag(spot(0, 1000))
-  doodle.lift()
+  swipe(edit doodle)
   run(edit doodle, 100)
   expect spots(doodle).size > 76
 }
@@ -264,6 +268,26 @@ test "a part that's stroked during the rebound lengthens once that's over" {
   doodle.lift()
   run(edit doodle, 200)
   expect spots(doodle).size > 76 + 20
+}
+
+test "a swipe lengthens the line, whatever is done just before or after it" (
+  tool: Tool,
+  comes_first: Bool,
+  held: Pause,
+  waited: Pause,
+) {
+  var doodle = dash()
+  if not comes_first { swipe(edit doodle) }
+
+  // This is on bare paper, out of any tool's reach.
+  doodle.press(tool, spot(0, 2000), 200.0)
+  run(edit doodle, held)
+  doodle.lift()
+  run(edit doodle, waited)
+  if comes_first { swipe(edit doodle) }
+
+  run(edit doodle, 200)
+  expect spots(doodle).size > 76
 }
 
 test "a hard yank on the tail sets it growing, and the letter springs back into shape" {
