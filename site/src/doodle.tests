@@ -267,7 +267,7 @@ test "a part that's stroked during the rebound lengthens once that's over" {
   slide(edit doodle, :stroke, spot(0, -500), spot(0, 500))
   doodle.lift()
   run(edit doodle, 200)
-  expect spots(doodle).size > 76 + 20
+  expect spots(doodle).size > 76 + 10
 }
 
 test "a swipe lengthens the line, whatever is done just before or after it" (

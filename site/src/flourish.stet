@@ -22,9 +22,6 @@ const load_scale = 1000.0
 // A link that has just been split takes about a quarter of a second to reach its full length.
 const swelling = 2.5
 
-// A part that's been stroked goes on growing for a second.
-const wilting = 1.0 / ticks_per_second
-
 pub type Flourish {
   pub readonly line: Line,
   pub readonly beads: List<Bead>,  // One for each of the line's points.
@@ -133,7 +130,6 @@ fn Flourish.ripen(edit self) {
     nearby_curl = (@beads[max(at - 1, 0)].curl + @beads[min(at + 1, @beads.size - 1)].curl) / 2.0
     edit bead = @beads[at]
     bead.pull = homeward(bead.at, @sheet)
-    bead.vigor = max(bead.vigor - wilting, 0.0)
     bead.slack = max(bead.slack - 0.15, 0.0)
     if bead.home is none {
       bead.rest = min(bead.rest + swelling, link_length)

@@ -9,6 +9,9 @@ const body_pace = 0.95
 const grown_size = 400.0
 const stroked_pace = 0.06  // For each bead that's just been stroked.
 
+// A part that's been stroked goes on growing for a second, not counting any time that growth waits.
+const wilting = 1.0 / ticks_per_second
+
 // A crowded line is searched for room in this many places at each tick.
 const tries = 10
 
@@ -55,9 +58,14 @@ pub fn Growth.strain(self) -> F64 { 1.0 + F64(@pent_up) / ticks_per_second }
 pub fn Growth.feed(edit self, edit flourish: Flourish) {
   claim flourish.line.follows_from(old flourish.line)
 
-  if flourish.line.is_full_grown() { return @calm() }
-  @grow_where_stroked(edit flourish)
-  if @is_running { @run(edit flourish) }
+  if flourish.line.is_full_grown() {
+    @calm()
+  } else {
+    @grow_where_stroked(edit flourish)
+    if @is_running { @run(edit flourish) }
+  }
+
+  flourish.each_bead((_, edit bead) => bead.vigor = max(bead.vigor - wilting, 0.0))
 }
 
 fn Growth.grow_where_stroked(edit self, edit flourish: Flourish) {
