@@ -28,13 +28,22 @@ fn has_blot(flourish: Flourish) -> Bool {
   false
 }
 
-test "a full-grown letter that's squashed hard comes apart again, with no blot" {
+fn depth(doodle: Doodle, direction: Vector) -> F64 {
+  depths = living(doodle).beads.map(bead => bead.at.dot(direction))
+  (depths.max() else 0.0) - (depths.min() else 0.0)
+}
+
+test "a full-grown letter gives way to a hard squash from any side, and comes apart with no blot" {
   set_time_limit(10m)
-  var doodle = full_grown(:r)
-  doodle.press(:squash, spot(0, 0), 200.0)
-  doodle.drag(spot(2500, 0))
-  run(edit doodle, 160)
-  doodle.lift()
-  run(edit doodle, 300)
-  expect not has_blot(living(doodle))
+  grown = full_grown(each(Letter.r, Letter.t))
+  for direction in [spot(1, 0), spot(0, 1), spot(1, 1), spot(1, -1)] {
+    var doodle = copy grown
+    doodle.press(:squash, spot(0, 0), 200.0)
+    doodle.drag(direction * 2500.0)
+    run(edit doodle, 160)
+    expect depth(doodle, direction) < 0.8 * depth(grown, direction)
+    doodle.lift()
+    run(edit doodle, 300)
+    expect not has_blot(living(doodle))
+  }
 }
