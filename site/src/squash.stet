@@ -10,6 +10,9 @@ const pressing_stiffness = 0.005
 const rebound_stiffness = 0.0008
 const strongest_pull = 1.6
 
+// The pulls add up against the root and the pins, and more than this would lock strands together.
+const strongest_total_pull = 1600.0
+
 // These are shares of the flourish's width. Dragging further squeezes harder.
 const least_squeeze = 0.25
 const most_squeeze = 0.45
@@ -64,11 +67,10 @@ fn Squash.press(self, edit flourish: Flourish) {
   require flourish.beads.size == @shape.size
 
   (middle, _) = @extent(@axis)
+  most = min(strongest_pull, strongest_total_pull / F64(@shape.size))
   flourish.each_bead((at, edit bead) => {
     depth = middle + (@shape[at].dot(@axis) - middle) * (1.0 - @squeeze)
-    bead.pull += (@axis * ((depth - bead.at.dot(@axis)) * pressing_stiffness)).limited_to(
-      strongest_pull
-    )
+    bead.pull += (@axis * ((depth - bead.at.dot(@axis)) * pressing_stiffness)).limited_to(most)
     bead.slack = 1.0
   })
 }
