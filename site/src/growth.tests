@@ -111,3 +111,9 @@ test "an O whose tail ends inside it swells, and still bursts the margin" {
 
   expect flourish.tears.size == 1 and count_crossings(flourish) == 1
 }
+
+test "a straight stroke that doubles back at its end buckles, and isn't shut in" {
+  var flourish = alive([[spot(0, -1200), spot(0, 1200), spot(0, 0)]]), growth = flicked()
+  for _ in 0..15 * ticks_per_second { step(edit growth, edit flourish) }
+  expect flourish.beads.size > 150 and not growth.is_shut_in()
+}
