@@ -117,3 +117,28 @@ test "a straight stroke that doubles back at its end buckles, and isn't shut in"
   for _ in 0..15 * ticks_per_second { step(edit growth, edit flourish) }
   expect flourish.beads.size > 150 and not growth.is_shut_in()
 }
+
+type Way = Int where 0 <= it < 16
+type Ending = loose | retraced | scribbled | dotted
+
+test "a flicked stroke on an open sheet soon runs away, whichever way it goes and however it ends" (
+  way: Way,
+  ending: Ending,
+) {
+  set_time_limit(5m)
+  turn = (F64(way) * 22.5).to_radians()
+  end = spot(turn.cos(), turn.sin()) * 2000.0
+  strokes: List<List<Vector>> = match ending {
+    :loose => [[-end, end]]
+    :retraced => [[-end, end, -end * 0.2]]
+    :scribbled => [[-end, end].list() + List.filled_by(20, i => end * (0.7 + 0.3 * F64(i % 2)))]
+    :dotted => [[-end, end], [end]]
+  }
+
+  var flourish = alive(strokes), growth = flicked()
+  written_size = flourish.beads.size
+  for _ in 0..4 * ticks_per_second { step(edit growth, edit flourish) }
+  expect flourish.beads.size > written_size
+  for _ in 0..6 * ticks_per_second { step(edit growth, edit flourish) }
+  expect flourish.beads.size > written_size + 60 and not growth.is_shut_in()
+}
