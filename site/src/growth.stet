@@ -75,12 +75,12 @@ fn Growth.grow_where_stroked(edit self, edit flourish: Flourish) {
   if not @rng.chance(min(vigors.sum() * stroked_pace, 1.0)) { return }
   for _ in 0..tries {
     at = @rng.weighted(vigors) else return
-
-    // A perfectly straight line wouldn't know which way to buckle.
-    curl = flourish.beads[at].curl + (@rng.float() - 0.5) * 0.1
-    if @grow(edit flourish, at, curl) { return }
+    if @grow(edit flourish, at, flourish.beads[at].curl + @kink()) { return }
   }
 }
+
+// A perfectly straight line wouldn't know which way to buckle.
+fn Growth.kink(edit self) -> F64 { (@rng.float() - 0.5) * 0.1 }
 
 fn Growth.run(edit self, edit flourish: Flourish) {
   claim flourish.line.follows_from(old flourish.line)
@@ -93,13 +93,17 @@ fn Growth.run(edit self, edit flourish: Flourish) {
   @pent_up = (@pent_up + change).clamp(0, 10 * ticks_per_second)
 
   // If the tail is trapped, life creeps back up the letter in search of a way out.
-  if @pent_up > ticks_per_second and @rng.chance(0.3) { free_last_written(edit flourish) }
+  if @pent_up > ticks_per_second and @rng.chance(0.3) { free_last_written(edit flourish, @kink()) }
 }
 
-fn free_last_written(edit flourish: Flourish) {
-  if flourish.beads.find_last_where(bead => bead.home is not none) is some(at) {
-    flourish.set_free(at)
-  }
+// Knots can't grow, so it passes over any number of them at once.
+fn free_last_written(edit flourish: Flourish, kink: F64) {
+  last = flourish.beads.find_last_where(bead => bead.home is not none and not bead.is_fixed) else 0
+  flourish.each_bead((at, edit bead) => {
+    if at < last or bead.home is none { return }
+    bead.home = none
+    bead.curl += kink
+  })
 }
 
 fn Growth.grow_tail(edit self, edit flourish: Flourish) {
