@@ -106,3 +106,13 @@ test "dry ink still pushes back after a tear" {
   Contacts.find(beads, flourish.fence).add_forces(edit beads, edit pushes)
   expect flourish.tears.size == 1 and beads[0].force.y < -1.0 and pushes.sum() == 0.0
 }
+
+test "a wobble of the pen that left a link with no length doesn't grow more of them" {
+  wobble = [
+    spot(0, 0), spot(-60, -60), spot(0, 0), spot(-60, -60), spot(21, -60), spot(21, 21),
+    spot(-39, -39), spot(-99, -99), spot(-18, -99), spot(-99, -99), spot(-99, -18),
+  ]
+  var flourish = alive([wobble])
+  expect flourish.line.points[2] == flourish.line.points[3]
+  expect not flourish.grow(2, 0.0)
+}

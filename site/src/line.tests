@@ -174,3 +174,8 @@ test "at its size limit it stops growing, and still moves" {
   line.move_to(moved)
   expect line.points == moved
 }
+
+test "growth doesn't untie a fold, though the middle of its link is rounded" {
+  var line = line_of([point(0, 0), point(6, 3), point(2, 1)])
+  expect line.knots.size == 2 and not line.grow(0)
+}
