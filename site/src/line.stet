@@ -240,6 +240,17 @@ pub fn Line.may_bend(self, at: Size) -> Bool {
   not @dry_ink.any(wall => sliver.may_meet(Sweep.still(wall)))
 }
 
+// Whether a link touches no other ink at all, apart from its joints with its neighbors.
+pub spec fn lies_alone(links: [Link], at: Int, dry_ink: [Link]) -> Bool {
+  require 0 <= at < links.size
+
+  (every earlier in 0..at - 1 { not links[earlier].meets(links[at]) })
+    and (every later in at + 2..links.size { not links[at].meets(links[later]) })
+    and (at == 0 or not links[at - 1].folds_onto(links[at]))
+    and (at == links.size - 1 or not links[at].folds_onto(links[at + 1]))
+    and (every wall in dry_ink { not links[at].meets(wall) })
+}
+
 // Lengthens the line by a link, which it does by splitting one in two. Returns false if it can't.
 pub fn Line.grow(edit self, at: Size) -> Bool {
   require at < @points.size - 1
@@ -251,6 +262,11 @@ pub fn Line.grow(edit self, at: Size) -> Bool {
       and (old self).has_room(at)
       and (old self).may_bend(at)
       and is_lawful(links_of(longer), @knots, @dry_ink, @margin.panels))
+
+  // Growth neither unties a crossing nor adds one, even where the pen made one already.
+  claim if result { lies_alone(links_of(old @points), at, @dry_ink) }
+  claim if result { lies_alone(links_of(@points), at, @dry_ink) }
+  claim if result { lies_alone(links_of(@points), at + 1, @dry_ink) }
 
   if @is_full_grown() { return false }
   link = link_at(@points, at)
