@@ -17,8 +17,8 @@ pub type Hand {
   pub readonly velocity: Vector = Vector {},         // Its recent average, in units for each step.
   pub readonly heading: Vector = Vector { x: 1.0 },  // The way that it last moved.
   start: Vector,
-  reach: F64,      // How far from a thing it may be, and still take hold of it.
-  before: Vector,  // Where it was at the last tick.
+  reach: F64,               // How far from a thing it may be, and still take hold of it.
+  before: Vector,           // Where it was at the last tick.
   has_moved: Bool = false,  // It has been too far for a tap, even if it has come back since.
 }
 

@@ -240,6 +240,16 @@ pub fn Line.may_bend(self, at: Size) -> Bool {
   not @dry_ink.any(wall => sliver.may_meet(Sweep.still(wall)))
 }
 
+// Whether a link is a knot, or either of its halves would pass for one.
+pub fn Line.is_knotted(self, at: Size) -> Bool {
+  require at < @points.size - 1
+
+  link = link_at(@points, at)
+  @knots.has(link)
+    or @knots.has(Link { ..link, to: link.middle() })
+    or @knots.has(Link { ..link, from: link.middle() })
+}
+
 // Whether a link touches no other ink at all, apart from its joints with its neighbors.
 pub spec fn lies_alone(links: [Link], at: Int, dry_ink: [Link]) -> Bool {
   require 0 <= at < links.size
@@ -259,6 +269,7 @@ pub fn Line.grow(edit self, at: Size) -> Bool {
   claim if result { @points == longer } else { @points == old @points }
   claim result
     == (old @points.size < @most_points
+      and not (old self).is_knotted(at)
       and (old self).has_room(at)
       and (old self).may_bend(at)
       and is_lawful(links_of(longer), @knots, @dry_ink, @margin.panels))
@@ -268,7 +279,7 @@ pub fn Line.grow(edit self, at: Size) -> Bool {
   claim if result { lies_alone(links_of(@points), at, @dry_ink) }
   claim if result { lies_alone(links_of(@points), at + 1, @dry_ink) }
 
-  if @is_full_grown() { return false }
+  if @is_full_grown() or @is_knotted(at) { return false }
   link = link_at(@points, at)
   if [link.middle(), link.beside(1), link.beside(-1)].all(spot => @is_crowded(spot, at)) {
     return false
@@ -278,6 +289,9 @@ pub fn Line.grow(edit self, at: Size) -> Bool {
   var next = @points
   next.insert(at + 1, link.middle())
   if not can_lie_at(next, @knots, @dry_ink, @margin.panels) { return false }
+  proof only_knots_touch(@points, at, @knots, @dry_ink, @margin.panels)
+  proof only_knots_touch(next, at, @knots, @dry_ink, @margin.panels)
+  proof only_knots_touch(next, at + 1, @knots, @dry_ink, @margin.panels)
   @points = next
   true
 }
