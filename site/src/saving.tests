@@ -1,5 +1,7 @@
 import test_tabs { becomes_true, css, wait }
 import ./calligraphy { spots_on }
+import ./inks { Color }
+import ./pixels { Png }
 import ./sketch { spot }
 import ./visitor { choose, open_sheet, open_with_dash, ribbon, slide, write, written_stroke }
 
@@ -55,4 +57,20 @@ test "the halo marks the initial, apart from what's been stroked, and is saved w
   expect halo.split('M').list()[1..].size == 2
   tab.click("Save drawing")
   expect saved_paths(tab.downloads()[0].text(), "ruling")[1] == halo
+}
+
+test "the dot on an i is in the PNG" {
+  set_time_limit(2m)
+  tab = open_sheet()
+  write(tab, [spot(0, -500), spot(0, 1000)])
+  write(tab, [spot(0, -1000)])
+  tab.click("Save drawing")
+  tab.click("Get a PNG too")
+  expect becomes_true(5s, () => tab.downloads().size == 2)
+
+  // The drawing is 8,920 wide, in 2,400 pixels.
+  png = Png.of(tab.downloads()[1].body)
+  ink = Color { red: 22, green: 26, blue: 56 }
+  expect png.color_at(1200, 877) == ink and png.color_at(1300, 877) != ink
+  expect png.color_at(1200, 608) == ink
 }
