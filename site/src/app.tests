@@ -1,5 +1,6 @@
 import test_tabs { becomes_true, css, open_blank_tab, open_tab, wait }
 import ./calligraphy { numbers_in }
+import ./saving { expect_png_to_match_svg }
 import ./sketch { spot }
 import ./visitor {
   advice, choose, gauge, open_sheet, open_with_dash, ribbon, slide, write, written_stroke,
@@ -29,7 +30,7 @@ test "flicking the tail sets the last stroke growing, until it's calmed" {
   expect ribbon(tab).size - 2 == links and tab.is_enabled("Flick")
 }
 
-test "left to run, it bursts onto the desk, stays in view, stops at 8 m and can still be combed" {
+test "left to run, it bursts onto the desk, stays in view, stops at 8 m, and can be saved and combed" {
   set_time_limit(10m)
   tab = open_with_dash()
   tab.set_frame_rate(30)
@@ -57,6 +58,7 @@ test "left to run, it bursts onto the desk, stays in view, stops at 8 m and can 
   expect before.size == 4002
     and before.count(at => at.x.abs() > 4200.0 or at.y.abs() > 3000.0) > 800
   expect before.all(at => left < at.x < left + across and top < at.y < top + down)
+  expect_png_to_match_svg(tab)
 
   choose(tab, "Comb")
   farthest = before.max_by(at => at.length()) else panic("no line")

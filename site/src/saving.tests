@@ -1,5 +1,5 @@
-import test_tabs { becomes_true, css, wait }
-import ./calligraphy { spots_on }
+import test_tabs { BrowserTab, becomes_true, css, wait }
+import ./calligraphy { numbers_in, spots_on }
 import ./inks { Color }
 import ./pixels { Png }
 import ./sketch { spot }
@@ -7,10 +7,43 @@ import ./visitor { choose, open_sheet, open_with_dash, ribbon, slide, write, wri
 
 with test_tabs
 
-// The paths in one group of a saved drawing.
-fn saved_paths(svg: Str, group: Str) -> List<Text> {
+// Each value that an attribute has in some markup.
+fn values_of(attribute: Str, markup: Str) -> List<Text> {
+  markup.split_text(" {attribute}=\"").list()[1..].map(rest => Text(rest.cut('"').0))
+}
+
+fn saved_group(svg: Str, group: Str) -> Text {
   rest = svg.cut_text("<g id=\"{group}\"").1 else panic("the drawing has no {group}")
-  rest.cut_text("</g>").0.split_text(" d=\"").list()[1..].map(path => Text(path.cut('"').0))
+  rest.cut_text("</g>").0
+}
+
+fn saved_paths(svg: Str, group: Str) -> List<Text> { values_of("d", saved_group(svg, group)) }
+
+// Saves a landscape sheet both ways, and looks in the PNG for each spot of ink that the SVG has.
+pub fn expect_png_to_match_svg(tab: BrowserTab) {
+  tab.click("Save drawing")
+  tab.click("Get a PNG too")
+  expect becomes_true(5s, () => tab.downloads().size == 2)
+  (svg, png) = (tab.downloads()[0].text(), Png.of(tab.downloads()[1].body))
+  [left, top, width, _] = numbers_in(values_of("viewBox", svg)[0]) else panic("it has no view")
+  for group in ["writing", "ribbon", "gilding"] {
+    colors = values_of("stroke", saved_group(svg, group))
+    for number, path in saved_paths(svg, group) {
+      wanted = numbers_in(colors[number].replace("rgb(", "").replace(")", "").replace(",", " "))
+      for at in spots_on(path) {
+        // Gilding shows on the desk and ink on the paper, and a pixel at the edge has some of each.
+        outside = max(at.x.abs() - 4200.0, at.y.abs() - 3000.0)
+        if (if group == "gilding" { outside } else { -outside }) < 15.0 { continue }
+        pixel = ((at - spot(left, top)) * (2400.0 / width) - spot(0.5, 0.5)).rounded()
+        found = png.color_at(pixel.x, pixel.y)
+
+        // Where two pieces join, either one's color will do.
+        for i, level in [found.red, found.green, found.blue] {
+          expect (F64(level) - wanted[i]).abs() < 10.0
+        }
+      }
+    }
+  }
 }
 
 test "a saved drawing is the line as it was at that moment, and comes as a PNG too" {
@@ -73,4 +106,17 @@ test "the dot on an i is in the PNG" {
   ink = Color { red: 22, green: 26, blue: 56 }
   expect png.color_at(1200, 877) == ink and png.color_at(1300, 877) != ink
   expect png.color_at(1200, 608) == ink
+}
+
+test "the PNG has all the ink that the SVG has, however short a stroke is" {
+  set_time_limit(2m)
+  tab = open_sheet()
+  for links in 0..=5 {
+    start = spot(F64(links) * 900.0 - 3000.0, -1500)
+    write(tab, [start, start + spot(0.6, 0.8) * (F64(links) * 80.0 + 20.0)])
+  }
+
+  write(tab, [spot(-3000, 0), spot(0, 1500), spot(3000, 0)])
+  if each(false, true) { choose(tab, "Stroke") }
+  expect_png_to_match_svg(tab)
 }
