@@ -5,6 +5,7 @@
 import ./geometry { Point }
 import ./sheet { Sheet }
 import ./sketch { Sketch }
+import ./vector { Vector }
 
 pub const nib_width = 104
 pub const nib_matrix = [0.8, -0.6, 0.18, 0.24]
@@ -39,7 +40,11 @@ pub fn dry_paths(sketch: Sketch, is_alive: Bool) -> List<Text> {
   var paths = List<Text>()
   for number, stroke in sketch.strokes {
     if is_alive and sketch.living_stroke() == number { continue }
-    paths.push(curve(stroke.map(spot => spot.rounded()), 0, stroke.size))
+    var points = stroke.map(spot => spot.rounded())
+
+    // A canvas draws nothing for a path with no length, so a dot is given a hair of it.
+    if stroke.size == 1 { points.push((stroke[0] + Vector { y: 1.0 }).rounded()) }
+    paths.push(curve(points, 0, points.size))
   }
 
   paths

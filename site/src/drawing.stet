@@ -14,7 +14,7 @@ const longest_side_in_pixels = 2400.0
 
 pub data Stroke { path: Text, color: Text }
 
-// A mark that's made with a round pen, on the sheet and under the ink.
+// A mark that's made with a round pen, over the paper and under the ink.
 pub data Mark { path: Text, color: Text, width: Int }
 
 pub data Drawing {

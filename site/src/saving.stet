@@ -39,13 +39,13 @@ fn paint(pen: OffscreenCanvasRenderingContext2D, drawing: Drawing) {
 
   pen.fill_style = paper_color
   pen.fill(Path2D(drawing.outline()))
-  pen.clip(Path2D(drawing.outline()))
   for mark in drawing.ruling {
     pen.stroke_style = mark.color
     pen.line_width = mark.width
     pen.stroke(Path2D(mark.path))
   }
 
+  pen.clip(Path2D(drawing.outline()))
   paint_with_nib(pen, drawing.writing + drawing.ribbon)
 }
 
