@@ -1,7 +1,8 @@
+import ./alphabet { Letter }
 import ./sheet { Sheet }
 import ./sketch { spot, written }
 
-fn run(edit doodle: Doodle, ticks: Int) {
+pub fn run(edit doodle: Doodle, ticks: Int) {
   for _ in 0..ticks { doodle.tick() }
 }
 
@@ -388,4 +389,29 @@ test "stroking a line that has burst takes it to its limit, and no further" {
   }
 
   expect spots(doodle).size == scrap_limit
+}
+
+pub fn full_grown(letter: Letter) -> Doodle {
+  var doodle = Doodle(letter.written_on(sheet.landscape), 1)
+  doodle.flick(0.8)
+  while doodle.growth.is_running { doodle.tick() }
+  run(edit doodle, 200)
+  doodle
+}
+
+test "a pin that's dragged to the end of the desk comes out at a tap where it's shown" {
+  set_time_limit(10m)
+  var doodle = full_grown(:r)
+  place = spots(doodle).max_by(at => at.x) else panic("there's no line")
+  slide(edit doodle, :pin, place, spot(26_000, place.y))
+  run(edit doodle, 900)
+  for _ in 0..10 {
+    run(edit doodle, 25)
+    var dropped = copy doodle
+    dropped.lift()
+    shown = pinned(dropped)[0]
+    expect shown.x > 19_500.0
+    tap(edit dropped, :pin, shown)
+    expect pinned(dropped) == []
+  }
 }

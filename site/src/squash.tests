@@ -1,19 +1,6 @@
 import ./alphabet { Letter }
-import ./doodle { Doodle, living }
-import ./sheet
+import ./doodle { Doodle, full_grown, living, run }
 import ./sketch { spot }
-
-fn run(edit doodle: Doodle, ticks: Int) {
-  for _ in 0..ticks { doodle.tick() }
-}
-
-fn full_grown(letter: Letter) -> Doodle {
-  var doodle = Doodle(letter.written_on(sheet.landscape), 1)
-  doodle.flick(0.8)
-  while doodle.growth.is_running { doodle.tick() }
-  run(edit doodle, 200)
-  doodle
-}
 
 // Whether any strand that has grown lies within the nib's width of another.
 fn has_blot(flourish: Flourish) -> Bool {
