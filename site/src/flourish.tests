@@ -63,6 +63,27 @@ test "beads that are hauled at dry ink with great force stop short of it" {
   expect rounded(flourish.beads.map(bead => bead.at)) == flourish.line.points
 }
 
+test "every bead stays with its point, even when it's hauled past any end of the desk" {
+  (x, y) = each((1.0, 0.0), (-1.0, 0.0), (0.0, 1.0), (0.0, -1.0), (1.0, 1.0))
+  (way, vast) = (spot(x, y), Sheet { half_width: 20_000, half_height: 20_000 })
+  var flourish = alive([[way * 16_000.0, way * 19_400.0]], on: vast)
+
+  // The whole margin is torn away, from the first panel on.
+  while not flourish.loads.is_empty() {
+    flourish.load_margin(List.filled(flourish.loads.size, 1e6))
+  }
+
+  for _ in 0..200 {
+    flourish.each_bead((_, edit bead) => bead.pull = way * 2.0)
+    flourish.tick()
+    for at, point in flourish.line.points {
+      expect flourish.beads[at].at.distance(Vector.of(point)) < 1.0
+    }
+  }
+
+  expect flourish.line.points.any(point => max(point.x.abs(), point.y.abs()) == 20_000)
+}
+
 // The pushes that the fence counts on each panel, when one bead leans on the middle of this one.
 fn pushes_from_leaning_on(panel: Link, flourish: Flourish) -> List<F64> {
   var beads = [Bead { at: Vector.of(panel.middle()) - outward(panel) * 100.0 }].list()
