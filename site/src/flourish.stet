@@ -140,14 +140,14 @@ fn Flourish.ripen(edit self) {
   }
 }
 
-// A bead whose move is refused has run into something, and stops dead.
+// A bead whose point didn't follow it has run into something or off the desk, and stops dead.
 fn Flourish.settle_with_line(edit self) {
   claim (old @line).may_move_to(@line.points)
 
   wanted = @beads.map(bead => bead.at.rounded())
   @line.move_to(wanted)
   for at, point in @line.points {
-    if point != wanted[at] {
+    if point != wanted[at] or @beads[at].at.distance(Vector.of(point)) >= 1.0 {
       @beads[at].at = Vector.of(point)
       @beads[at].velocity = Vector {}
     }
