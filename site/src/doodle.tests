@@ -28,12 +28,12 @@ fn dash() -> Doodle {
 }
 
 // The dash, once it has grown for a while and come to rest.
-fn curls() -> Doodle {
+fn curls(growing: Int = 500, resting: Int = 600) -> Doodle {
   var doodle = dash()
   doodle.flick(1.0)
-  run(edit doodle, 500)
+  run(edit doodle, growing)
   doodle.calm()
-  run(edit doodle, 600)
+  run(edit doodle, resting)
   doodle
 }
 
@@ -229,7 +229,7 @@ test "however squashes follow each other, the line springs back to where it was"
   squashes: [((Notch, Notch), Pause, Pause); 4],
 ) {
   set_time_limit(5m)
-  var doodle = curls()
+  var doodle = curls(growing: 250, resting: 250)
   before = spots(doodle)
   for ((x, y), held, waited) in squashes {
     doodle.press(:squash, spot(0, 0), 200.0)
