@@ -1,6 +1,7 @@
 import test_tabs { BrowserTab, css, open_tab, wait }
 import ./sketch { spot }
-import ./visitor { choose, gauge, open_sheet, write, written_stroke }
+import ./vector { Vector }
+import ./visitor { choose, gauge, open_sheet, point_at, write, written_stroke }
 
 with test_tabs
 
@@ -41,4 +42,82 @@ test "a right click on the label doesn't flick the opening R" {
   tab.right_click(css(".label text"))
   wait(1s)
   expect gauge(tab) == "0.73 m of 8 m" and tab.is_visible("flick me") and tab.is_disabled("Undo")
+}
+
+type Device = mouse | finger | keys
+type Gesture = tap | shaky_tap | cut_off | drag | drag_and_return
+
+// These are steps of the arrow keys, from the middle of the label.
+type Across = Int where -3 <= it <= 3
+type Down = Int where -1 <= it <= 1
+
+// The cursor is at `from`, and both spots are whole steps from the middle of the sheet.
+fn steer(tab: BrowserTab, from: Vector, to: Vector) {
+  steps = ((to - from) / 120.0).rounded()
+  for _ in 0..steps.x.abs() {
+    tab.press(if steps.x < 0 { "left" } else { "right" })
+  }
+
+  for _ in 0..steps.y.abs() {
+    tab.press(if steps.y < 0 { "up" } else { "down" })
+  }
+}
+
+fn perform(tab: BrowserTab, device: Device, gesture: Gesture, at: Vector) {
+  stops: List<Vector> = match gesture {
+    :tap | :cut_off => []
+    :shaky_tap => [at + spot(30, 20)]
+    :drag => [at + spot(0, 600)]
+    :drag_and_return => [at + spot(0, 600), at]
+  }
+
+  picture = css(".picture")
+  match device {
+    :mouse => {
+      point_at(tab, at)
+      tab.pointer_down()
+      for stop in stops { point_at(tab, stop) }
+      if gesture == :cut_off { tab.press("1") }
+      tab.pointer_up()
+    }
+    :finger => {
+      tab.finger_down(picture, at.x, at.y)
+      for stop in stops { tab.finger_move(picture, stop.x, stop.y) }
+      if gesture == :cut_off { tab.cancel_touch() } else { tab.finger_up() }
+    }
+    :keys => {
+      tab.focus(picture)
+      steer(tab, Vector {}, at)
+      tab.key_down("space")
+      for i, stop in stops {
+        steer(tab, if i == 0 { at } else { stops[i - 1] }, stop)
+      }
+
+      if gesture == :cut_off { tab.focus("Save drawing") }
+      tab.key_up("space")
+    }
+  }
+
+  wait(200ms)
+}
+
+test "wherever the label is pressed and by whatever, only a drag of the pen leaves ink" (
+  is_alive: Bool,
+  device: Device,
+  gesture: Gesture,
+  across: Across,
+  down: Down,
+) {
+  set_time_limit(5m)
+  tab = open_with_l()
+  if is_alive { choose(tab, "Stroke") }
+  at = spot(F64(across - 4), F64(down + 11)) * 120.0
+  perform(tab, device, gesture, at)
+
+  writes = not is_alive and gesture is :drag | :drag_and_return
+  flicks = is_alive or gesture is :tap | :shaky_tap
+  strokes = tab.count(css(".writing path")) + min(tab.count(css(".ribbon path")), 1)
+  expect strokes == if writes { 2 } else { 1 }
+  expect tab.is_visible("Calm") == flicks
+  if writes { expect written_stroke(tab, 2)[0].distance(at) < 15.0 }
 }
