@@ -108,7 +108,6 @@ h1 {
 
 .tail { fill: #ecc67540; stroke: #c98a1c; stroke-width: 20; cursor: grab }
 .tail:not(.beckons) { opacity: 0.45 }
-.tool-pen .label { pointer-events: none }
 .tail rect { fill: var(--gold); stroke-width: 12 }
 .tail text { fill: #2a1c05; stroke: none; font: italic 240px var(--font-heading); text-anchor: middle }
 .tail .ripple { fill: none; opacity: 0 }

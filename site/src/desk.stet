@@ -2,8 +2,9 @@
 import ./alphabet { Letter }
 import ./camera { Camera }
 import ./flourish { ticks_per_second }
-import ./hand { Tool }
+import ./hand { Tool, is_too_far_for_a_tap }
 import ./inks { Ink }
+import ./label
 import ./scene { Scene }
 import ./sheet { Sheet }
 import ./studio { Command, Studio }
@@ -16,7 +17,10 @@ pub var tool = Tool.stroke
 pub var ink = Ink.peacock
 pub var camera = Camera.showing(@scene.bounds)
 
-// Until then, the tail has a label that says what to do with it.
+// The tail has a ring while the pen or the Stroke tool is in hand.
+pub live ringed_tail = if @tool == :stroke or not @scene.is_alive() { @scene.tail } else { none }
+
+// Until then, the ring has a label that says what to do with it.
 pub var has_been_flicked = false
 
 // These wait for the next frame.
@@ -24,6 +28,11 @@ var commands: List<Command> = []
 
 // The pointer that's down. Any other finger is ignored until it's lifted.
 var pointer: Int? = none
+
+// When the pen comes down on the label, its commands are held back in case that's only a tap.
+data LabelPress { at: Vector, reach: F64, held: List<Command> }
+
+var label_press: LabelPress? = none
 
 fn sheet_for_window() -> Sheet {
   (width, height) = Window.size()
@@ -66,15 +75,36 @@ task let_go_on_blur {
 pub fn press(id: Int, at: Vector, reach: F64) {
   if @pointer is some(other) and other != id { return }
   @pointer = id
-  @commands.push(:press(@tool, at, reach))
+  @label_press = none
+  if not is_on_label(at) {
+    @commands.push(:press(@tool, at, reach))
+  } else if @scene.is_alive() {
+    flick_or_calm()
+  } else {
+    @label_press = LabelPress { at, reach, held: [:press(@tool, at, reach)] }
+  }
+}
+
+fn is_on_label(at: Vector) -> Bool {
+  not @has_been_flicked and @ringed_tail is some(tail) and label.covers(at - Vector.of(tail))
 }
 
 pub fn drag(id: Int, to: Vector) {
-  if @pointer == id { @commands.push(:drag(to)) }
+  if @pointer != id { return }
+  edit pressed = @label_press else {
+    @commands.push(:drag(to))
+    return
+  }
+
+  pressed.held.push(:drag(to))
+  if is_too_far_for_a_tap(to - pressed.at, pressed.reach) {
+    @commands.extend(pressed.held)
+    @label_press = none
+  }
 }
 
 pub fn lift(id: Int) {
-  if @pointer == id { end_gesture_with(:lift) }
+  if @pointer == id { end_gesture_with(if @label_press is none { :lift } else { :flick }) }
 }
 
 pub fn cancel(id: Int) {
@@ -83,6 +113,7 @@ pub fn cancel(id: Int) {
 
 fn end_gesture_with(command: Command) {
   @pointer = none
+  @label_press = none
   @commands.push(command)
 }
 

@@ -42,8 +42,10 @@ pub fn Hand.holding(tool: Tool, at: Vector, reach: F64, edit flourish: Flourish)
 
 pub fn Hand.move_to(edit self, spot: Vector) {
   @at = spot
-  if @drag().length() > @reach / 3.0 { @has_moved = true }
+  if is_too_far_for_a_tap(@drag(), @reach) { @has_moved = true }
 }
+
+pub fn is_too_far_for_a_tap(drag: Vector, reach: F64) -> Bool { drag.length() > reach / 3.0 }
 
 pub fn Hand.touch(edit self, edit flourish: Flourish) {
   @velocity = @velocity.toward((@at - @before) / steps_per_tick, 0.4)
@@ -114,11 +116,7 @@ fn Hand.comb(self, edit flourish: Flourish) {
 }
 
 // A quick hand goes a long way in one tick, and touches all that it passes.
-fn Hand.distance_from_sweep(self, spot: Vector) -> F64 {
-  sweep = @at - @before
-  share = (spot - @before).dot(sweep) / max(sweep.dot(sweep), 1.0)
-  spot.distance(@before.toward(@at, share.clamp(0.0, 1.0)))
-}
+fn Hand.distance_from_sweep(self, spot: Vector) -> F64 { spot.distance_to_segment(@before, @at) }
 
 // From 0 to 1, how hard a flick it would be to let go now. Even a tap counts for something.
 pub fn Hand.flick_strength(self) -> F64 { min(0.55 + @velocity.length() / 30.0, 1.0) }

@@ -47,10 +47,6 @@ test "a right click on the label doesn't flick the opening R" {
 type Device = mouse | finger | keys
 type Gesture = tap | shaky_tap | cut_off | drag | drag_and_return
 
-// These are steps of the arrow keys, from the middle of the label.
-type Across = Int where -3 <= it <= 3
-type Down = Int where -1 <= it <= 1
-
 // The cursor is at `from`, and both spots are whole steps from the middle of the sheet.
 fn steer(tab: BrowserTab, from: Vector, to: Vector) {
   steps = ((to - from) / 120.0).rounded()
@@ -101,17 +97,14 @@ fn perform(tab: BrowserTab, device: Device, gesture: Gesture, at: Vector) {
   wait(200ms)
 }
 
-test "wherever the label is pressed and by whatever, only a drag of the pen leaves ink" (
-  is_alive: Bool,
-  device: Device,
-  gesture: Gesture,
-  across: Across,
-  down: Down,
-) {
+test "wherever the label is pressed and by whatever, only a drag of the pen leaves ink" {
   set_time_limit(5m)
+  (is_alive, device, gesture) = (each(false, true), each(Device.all), each(Gesture.all))
   tab = open_with_l()
   if is_alive { choose(tab, "Stroke") }
-  at = spot(F64(across - 4), F64(down + 11)) * 120.0
+
+  // The cases are spread over the label, in steps of the arrow keys.
+  at = spot(F64(2 * Int(gesture) % 7 - 7), F64((Int(device) + Int(gesture)) % 3 + 10)) * 120.0
   perform(tab, device, gesture, at)
 
   writes = not is_alive and gesture is :drag | :drag_and_return

@@ -4,6 +4,7 @@ import ./desk
 import ./geometry { Bounds, Point }
 import ./inks { Color }
 import ./keys
+import ./label { pill_left, pill_radius, pill_right, string_end, string_start }
 import ./props
 import ./scene { Panel }
 import ./vector { Vector }
@@ -49,9 +50,7 @@ pub view Picture() {
     <Writing/>
     <g clip-path="url(#sheet)"><Ribbon pieces={desk.scene.pieces}/></g>
     for number, tear in desk.scene.tears key number { <props.Shreds tear={tear}/> }
-    if desk.scene.tail is some(tail) and (desk.tool == :stroke or not desk.scene.is_alive()) {
-      <Tail at={tail}/>
-    }
+    if desk.ringed_tail is some(tail) { <Tail at={tail}/> }
     for number, at in desk.scene.pins key number { <props.Pin at={at}/> }
     for number, ruler in desk.scene.rulers key number { <props.Ruler ruler={ruler}/> }
     if desk.scene.prop is some(prop) { <props.Held prop={prop}/> }
@@ -124,18 +123,20 @@ view Tail(at: Point) {
   <g class="tail" class.beckons={not desk.scene.is_running()} transform="translate({at.x} {at.y})">
     <circle class="ripple" r={ring_radius}/>
     <circle r={ring_radius}/>
-    if not desk.has_been_flicked {
-      <g
-        class="label"
-        on.pointerdown={
-          event.stop_propagation()
-          desk.flick_or_calm()
-        }
-      >
-        <path d="M-170 85L-900 450"/>
-        <rect x="-1980" y="330" width="1120" height="360" rx="180"/>
-        <text x="-1420" y="585">"flick me"</text>
-      </g>
-    }
+    if not desk.has_been_flicked { <Label/> }
+  </g>
+}
+
+view Label() {
+  <g class="label">
+    <path d="M{string_start.x} {string_start.y}L{string_end.x} {string_end.y}"/>
+    <rect
+      x={pill_left.x - pill_radius}
+      y={pill_left.y - pill_radius}
+      width={pill_right.x - pill_left.x + 2.0 * pill_radius}
+      height={2.0 * pill_radius}
+      rx={pill_radius}
+    />
+    <text x={(pill_left.x + pill_right.x) / 2.0} y={pill_left.y + 75.0}>"flick me"</text>
   </g>
 }

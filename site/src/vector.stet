@@ -24,6 +24,12 @@ pub fn Vector.turned(self) -> Vector { Vector { x: -@y, y: @x } }
 
 pub fn Vector.toward(self, other: Vector, share: F64) -> Vector { self + (other - self) * share }
 
+pub fn Vector.distance_to_segment(self, from: Vector, to: Vector) -> F64 {
+  span = to - from
+  share = (self - from).dot(span) / max(span.dot(span), 1.0)
+  @distance(from.toward(to, share.clamp(0.0, 1.0)))
+}
+
 // The same direction at a length of one. Zero has no direction, and stays zero.
 pub fn Vector.unit(self) -> Vector { self / max(@length(), 1e-9) }
 
