@@ -104,7 +104,9 @@ pub fn drag(id: Int, to: Vector) {
 }
 
 pub fn lift(id: Int) {
-  if @pointer == id { end_gesture_with(if @label_press is none { :lift } else { :flick }) }
+  if @pointer == id {
+    end_gesture_with(if @label_press is none { :lift } else { :flick })
+  }
 }
 
 pub fn cancel(id: Int) {
