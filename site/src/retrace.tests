@@ -1,0 +1,48 @@
+import ./doodle { Doodle, living }
+import ./flourish { ticks_per_second }
+import ./growth { count_crossings }
+import ./sketch { spot, written }
+import ./vector { Vector }
+
+// One press of an arrow key moves the pen this far.
+const step = 120.0
+
+// Where the pen is after each step of these moves, which are counted in steps across and down.
+fn stepped(moves: [(Int, Int)]) -> List<Vector> {
+  var spots = [Vector {}].list()
+  for (across, down) in moves {
+    for _ in 0..max(across.abs(), down.abs()) {
+      spots.push(spots[spots.size - 1] + spot(F64(across), F64(down)).unit() * step)
+    }
+  }
+
+  spots
+}
+
+// It has to pass 1 m within 30 seconds, with no new crossing, and never be called shut in.
+fn expect_to_run_away(strokes: [List<Vector>], seed: Int) {
+  var doodle = Doodle(written(strokes), seed)
+  doodle.flick(0.8)
+  crossings = count_crossings(living(doodle))
+  for _ in 0..30 * ticks_per_second {
+    if living(doodle).beads.size > 501 { break }
+    doodle.tick()
+    expect not doodle.growth.is_shut_in()
+  }
+
+  expect living(doodle).beads.size > 501 and count_crossings(living(doodle)) == crossings
+}
+
+const stem = stepped([(0, 15)])
+
+const retraced_letters: List<List<List<Vector>>> = [
+  [stepped([(0, 15), (0, -15)])],
+  [stepped([(15, 0), (-15, 0), (15, 0)])],
+  [stem, stepped([(-8, 0), (16, 0), (-8, 0)])],
+  [stem, stem],
+]
+
+test "a retraced I, dash or T runs away, and so does a stroke that's over an earlier one" {
+  set_time_limit(2m)
+  expect_to_run_away(retraced_letters[each(0..4)], each(1, 2, 3))
+}
