@@ -46,3 +46,47 @@ test "a retraced I, dash or T runs away, and so does a stroke that's over an ear
   set_time_limit(2m)
   expect_to_run_away(retraced_letters[each(0..4)], each(1, 2, 3))
 }
+
+type Shape = dash | hook | box
+type Way = Int where 0 <= it < 16
+type Side = Int where 4 <= it <= 9
+
+// The pen goes over the shape again without being lifted, or in a new stroke from either end.
+type Pass = straight_back | from_the_start | from_the_end
+
+fn retraced(shape: Shape, way: Way, side: Side, passes: [Pass]) -> List<List<Vector>> {
+  corners: List<(Int, Int)> = match shape {
+    :dash => [(side, 0)]
+    :hook => [(side, 0), (0, side)]
+    :box => [(side, 0), (0, side), (-side, 0), (0, -side)]
+  }
+
+  turn = (F64(way) * 22.5).to_radians()
+  across = spot(turn.cos(), turn.sin())
+  track = stepped(corners).map(at => across * at.x + across.turned() * at.y)
+  var strokes = [copy track].list(), last = copy track
+  for pass in passes {
+    last = match pass {
+      :straight_back => last.reversed()
+      :from_the_start => track
+      :from_the_end => track.reversed()
+    }
+
+    if pass == :straight_back { strokes[strokes.size - 1].extend(last) } else { strokes.push(last) }
+  }
+
+  strokes
+}
+
+test "whatever is written two or three times over runs away, even a closed box" (
+  shape: Shape,
+  way: Way,
+  side: Side,
+  second: Pass,
+  third: Pass?,
+  seed: u8,
+) {
+  set_time_limit(5m)
+  passes: List<Pass> = if third is some(pass) { [second, pass] } else { [second] }
+  expect_to_run_away(retraced(shape, way, side, passes), seed)
+}
