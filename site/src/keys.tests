@@ -1,4 +1,4 @@
-import test_tabs { css, wait }
+import test_tabs { becomes_true, css, wait }
 import ./sketch { spot }
 import ./visitor { choose, gauge, open_sheet, open_with_dash, slide, written_stroke }
 
@@ -40,4 +40,17 @@ test "a squash ends if the focus leaves while Space is down, or if the tool is c
   tab.press("2")
   wait(100ms)
   expect tab.count(css(".ruler")) == 0 and tab.count(css(".comb")) == 0
+}
+
+test "an I that's written down and up with the arrow keys runs away" {
+  set_time_limit(2m)
+  tab = open_sheet()
+  tab.focus(css(".picture"))
+  tab.key_down("space")
+  for key in List.filled(15, "down") + List.filled(15, "up") { tab.press(key) }
+  tab.key_up("space")
+  wait(100ms)
+  expect written_stroke(tab, 1).all(at => at.x.abs() <= 20.0)
+  choose(tab, "Flick")
+  expect becomes_true(30s, () => gauge(tab).starts_with("1."))
 }

@@ -1,5 +1,6 @@
 // An initial as it's being written, before anything has come alive.
 import ./line { link_length }
+import ./retrace
 import ./sheet { Sheet }
 import ./vector { Vector }
 
@@ -33,7 +34,7 @@ pub fn Sketch.draw_to(edit self, pen: Vector) {
   }
 }
 
-// Rounds off the corners that a mouse leaves.
+// Rounds off the corners that a mouse leaves, and moves a retraced part aside.
 pub fn Sketch.end_stroke(edit self) {
   var stroke = @strokes.pop() else return
   for _ in 0..2 {
@@ -43,7 +44,7 @@ pub fn Sketch.end_stroke(edit self) {
     }
   }
 
-  @strokes.push(stroke)
+  @strokes.push(retrace.set_aside(stroke, @strokes))
 }
 
 // The stroke that will come alive is the last one that's more than a dot.
