@@ -177,6 +177,7 @@ h1 {
   }
 
   .toolbar > button { flex-basis: 0; font-size: 0.8rem }
+  .actions > button { align-self: stretch; justify-content: start; white-space: normal; line-height: 1.2 }
 
   /* It always has room for two lines, so that the sheet doesn't jump when it changes. */
   .advice { display: grid; align-content: center; min-height: 2.6em; font-size: 1rem }

@@ -104,6 +104,10 @@ pub view Actions() {
       <Icon name={icons.undo_2}/>
       <span>"Undo"</span>
     </button>
+    <button class="ghost" disabled={not desk.scene.can_redo} on.click={desk.redo()}>
+      <Icon name={icons.redo_2}/>
+      <span>"Redo"</span>
+    </button>
     <Letters/>
     <button on.click={desk.new_sheet()}>
       <Icon name={icons.pen_line}/>

@@ -125,6 +125,11 @@ pub fn flick_or_calm() {
 
 pub fn undo() { end_gesture_with(:undo) }
 
+// With nothing to redo, this mustn't cut off a gesture. The scene doesn't show an Undo that waits.
+pub fn redo() {
+  if @scene.can_redo or @commands.has(:undo) { end_gesture_with(:redo) }
+}
+
 pub fn new_sheet() {
   @tool = :stroke
   end_gesture_with(:new_sheet(sheet_for_window()))

@@ -10,7 +10,7 @@ const cursor_step = 120.0
 // No real pointer has this id.
 const cursor_id = -1
 
-type Shortcut = flick | choose(Tool) | undo | save
+type Shortcut = flick | choose(Tool) | undo | redo | save
 
 const commands: List<Command<Shortcut>> = [
   Command { id: :flick, label: "Flick or calm", keys: "f" },
@@ -19,6 +19,8 @@ const commands: List<Command<Shortcut>> = [
   Command { id: :choose(:pin), label: "Pin", keys: "3" },
   Command { id: :choose(:squash), label: "Squash", keys: "4" },
   Command { id: :undo, label: "Undo", keys: "mod+z" },
+  Command { id: :redo, label: "Redo", keys: "mod+shift+z" },
+  Command { id: :redo, label: "Redo", keys: "mod+y" },
   Command { id: :save, label: "Save drawing", keys: "mod+s" },
 ]
 
@@ -34,6 +36,7 @@ pub fn run_shortcut(event: KeyEvent) {
     :flick => if desk.scene.can_flick() { desk.flick_or_calm() }
     :choose(tool) => if desk.scene.stage != :blank { desk.choose_tool(tool) }
     :undo => desk.undo()
+    :redo => desk.redo()
     :save => if desk.scene.has_ink() { saving.save() }
   }
 }

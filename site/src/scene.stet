@@ -27,6 +27,7 @@ pub data Scene {
   stage: Stage = :blank,
   is_asleep: Bool = false,
   can_undo: Bool = false,
+  can_redo: Bool = false,
   dry_paths: List<Text> = [],
   pieces: List<Piece> = [],
   links: Int = 0,

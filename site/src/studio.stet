@@ -22,6 +22,7 @@ pub type Command =
   | flick
   | calm
   | undo
+  | redo
 
 pub unique type Studio { doodle: Doodle, history: undo.History<Doodle>, seed: Int }
 
@@ -46,8 +47,13 @@ fn opening_doodle(sheet: Sheet) -> Doodle {
 // Obeys the commands, lets some time pass, and returns what there is to see.
 export fn Studio.play(edit self, commands: [Command], ticks: Int) -> Scene {
   for command in commands { @obey(command) }
-  for _ in 0..ticks { @doodle.tick() }
-  Scene { ..Scene.of(@doodle), can_undo: @history.can_undo() }
+
+  // What Redo brings back is shown just as it was, before it has had time to settle.
+  if commands.last() is not some(:redo) {
+    for _ in 0..ticks { @doodle.tick() }
+  }
+
+  Scene { ..Scene.of(@doodle), can_undo: @history.can_undo(), can_redo: @history.can_redo() }
 }
 
 fn Studio.obey(edit self, command: Command) {
@@ -78,6 +84,7 @@ fn Studio.obey(edit self, command: Command) {
     }
     :calm => @doodle.calm()
     :undo => if @history.undo(edit @doodle) { @doodle.calm() }
+    :redo => if @history.redo(edit @doodle) { @doodle.calm() }
   }
 }
 
@@ -86,4 +93,18 @@ fn Studio.start(edit self, take sketch: Sketch) {
   @seed += 1
   before = replace(edit @doodle, Doodle(sketch, @seed))
   if not before.sketch.strokes.is_empty() { @history.record(before) }
+}
+
+// Nothing calls this. It shows that Undo and then Redo gives back the very doodle, whatever the
+// earlier one has settled into between them.
+pub fn Studio.undo_and_redo(edit self, take settled: Doodle) {
+  require @history.can_undo(), @doodle.hand is none
+  claim identical(@doodle.sketch, old @doodle.sketch)
+  claim identical(@doodle.flourish, old @doodle.flourish)
+  claim identical(@doodle.squash, old @doodle.squash)
+  claim not @doodle.growth.is_running and @history.can_undo()
+
+  @obey(:undo)
+  @doodle = settled
+  @obey(:redo)
 }

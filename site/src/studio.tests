@@ -152,3 +152,52 @@ test "Undo goes back 30 gestures, and no more" {
   for _ in 0..35 { _ = studio.play([:undo], 0) }
   expect studio.play([], 0).dry_paths.size == 5
 }
+
+type Turn = make(Move) | undo | redo | calm | new_sheet
+
+// All of a doodle that a doodler could tell apart, once it's calm.
+fn likeness(doodle: Doodle) -> (Sketch, Flourish?) { (doodle.sketch, doodle.flourish) }
+
+test "Undo and Redo agree with two plain lists of doodles" (is_burst: Bool, turns: [Turn; 16]) {
+  set_time_limit(5m)
+  var studio = studio_with(grown_to(if is_burst { 260 } else { 40 }))
+  var earlier = List<Doodle>(), later = List<Doodle>()
+  for turn in turns {
+    commands: List<Command> = match turn {
+      :make(move) => commands_for(move)
+      :undo => [:undo]
+      :redo => [:redo]
+      :calm => [:calm]
+      :new_sheet => [:new_sheet(studio.doodle.sketch.sheet)]
+    }
+
+    for command in commands {
+      var before = copy studio.doodle
+      if command is not :drag(_) | :lift { before.let_go() }
+      scene = studio.play([command], 0)
+      is_step = match command {
+        :press(..) => scene.prop is not none
+        :flick => true
+        :wake => before.flourish is none
+        :new_sheet(_) => not before.sketch.strokes.is_empty()
+        else => false
+      }
+
+      if is_step {
+        earlier.push(before)
+        later.clear()
+      } else if command is :undo | :redo {
+        wanted = if command == :undo { earlier.pop() } else { later.pop() }
+        expect likeness(studio.doodle) == likeness(wanted else before)
+        if wanted is not none {
+          expect not scene.is_running()
+          if command == :undo { later.push(before) } else { earlier.push(before) }
+        }
+      }
+
+      expect scene.can_undo == not earlier.is_empty() and scene.can_redo == not later.is_empty()
+    }
+
+    _ = studio.play([], 6)
+  }
+}
