@@ -1,4 +1,5 @@
 // The page's state, and all that changes it.
+import router
 import ./alphabet { Letter }
 import ./camera { Camera }
 import ./flourish { ticks_per_second }
@@ -8,6 +9,7 @@ import ./label
 import ./scene { Scene }
 import ./sheet { Sheet }
 import ./studio { Command, Studio }
+import ./unsaved
 import ./vector { Vector }
 
 const tick_ms = 1000.0 / ticks_per_second
@@ -33,6 +35,9 @@ var pointer: Int? = none
 data LabelPress { at: Vector, reach: F64, held: List<Command> }
 
 var label_press: LabelPress? = none
+
+// The revision of the scene that was last saved.
+var saved_revision: Int? = none
 
 fn sheet_for_window() -> Sheet {
   (width, height) = Window.size()
@@ -70,6 +75,14 @@ task let_go_on_blur {
     if @pointer is some(id) { cancel(id) }
   }
 }
+
+task ask_before_leaving {
+  run while unsaved.has_work_to_lose(@scene, @saved_revision, @commands)
+
+  await router.ask_before_leaving("Leave without saving your drawing?")
+}
+
+pub fn note_saved() { @saved_revision = unsaved.revision_saved_with(@scene) }
 
 // If the same pointer is pressed again, then its lifting was missed, and it starts afresh.
 pub fn press(id: Int, at: Vector, reach: F64) {

@@ -10,6 +10,7 @@ pub action save() {
 
   drawing = Drawing.of(desk.scene, desk.ink)
   Files.download(File([drawing.svg()], "flourish.svg", type: "image/svg+xml"))
+  desk.note_saved()
   if not await toasts.show_with_button("Saved as flourish.svg.", "Get a PNG too") { return }
   picture = await png_of(drawing) catch _ {
     toasts.show("This browser couldn't make a PNG.", kind: :error)

@@ -28,6 +28,7 @@ pub data Scene {
   is_asleep: Bool = false,
   can_undo: Bool = false,
   can_redo: Bool = false,
+  revision: Int? = none,  // This changes whenever work is done, and is none on an untouched sheet.
   dry_paths: List<Text> = [],
   pieces: List<Piece> = [],
   links: Int = 0,

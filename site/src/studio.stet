@@ -24,7 +24,13 @@ pub type Command =
   | undo
   | redo
 
-pub unique type Studio { doodle: Doodle, history: undo.History<Doodle>, seed: Int }
+pub unique type Studio {
+  doodle: Doodle,
+  history: undo.History<Doodle>,
+  seed: Int,
+  revision: Int = 0,      // This rises whenever work is done, and never falls.
+  is_fresh: Bool = true,  // No work has been done since the sheet was new.
+}
 
 export fn Studio.new(sheet: Sheet, seed: Int) -> Studio {
   Studio {
@@ -50,13 +56,46 @@ export fn Studio.play(edit self, commands: [Command], ticks: Int) -> Scene {
 
   // What Redo brings back is shown just as it was, before it has had time to settle.
   if commands.last() is not some(:redo) {
-    for _ in 0..ticks { @doodle.tick() }
+    for _ in 0..ticks { @tick() }
   }
 
-  Scene { ..Scene.of(@doodle), can_undo: @history.can_undo(), can_redo: @history.can_redo() }
+  Scene {
+    ..Scene.of(@doodle),
+    can_undo: @history.can_undo(),
+    can_redo: @history.can_redo(),
+    revision: if @is_fresh { none } else { @revision },
+  }
+}
+
+// Growing is work, and settling isn't.
+fn Studio.tick(edit self) {
+  claim @has_noted_work_since(old @revision)
+    or (identical(@doodle.sketch, old @doodle.sketch)
+      and @doodle.flourish?.line.points.size == old @doodle.flourish?.line.points.size)
+
+  size = @doodle.flourish?.beads.size
+  @doodle.tick()
+  if @doodle.flourish?.beads.size != size { @note_work() }
+}
+
+spec fn Studio.has_noted_work_since(self, revision: Int) -> Bool {
+  @revision > revision and not @is_fresh
+}
+
+fn Studio.note_work(edit self) {
+  @revision += 1
+  @is_fresh = false
 }
 
 fn Studio.obey(edit self, command: Command) {
+  // Between gestures, nothing but a new sheet changes the ink or the pins without counting as work.
+  claim if old @doodle.hand is none and command is not :new_sheet(_) | :borrow(..) {
+    @has_noted_work_since(old @revision)
+      or (@doodle.hand is none
+        and identical(@doodle.sketch, old @doodle.sketch)
+        and (old @doodle.flourish is none or identical(@doodle.flourish, old @doodle.flourish)))
+  }
+
   // Anything else interrupts the gesture that's under way.
   if command is not :drag(_) | :lift { @doodle.let_go() }
 
@@ -73,7 +112,10 @@ fn Studio.obey(edit self, command: Command) {
     :press(tool, at, reach) => {
       before = copy @doodle
       @doodle.press(tool, at, reach)
-      if @doodle.hand is not none { @history.record(before) }
+      if @doodle.hand is not none {
+        @history.record(before)
+        @note_work()
+      }
     }
     :drag(to) => @doodle.drag(to)
     :lift => @doodle.lift()
@@ -81,16 +123,24 @@ fn Studio.obey(edit self, command: Command) {
     :flick => {
       @history.record(@doodle)
       @doodle.flick(0.8)
+      @note_work()
     }
     :calm => @doodle.calm()
-    :undo => if @history.undo(edit @doodle) { @doodle.calm() }
-    :redo => if @history.redo(edit @doodle) { @doodle.calm() }
+    :undo => if @history.undo(edit @doodle) { @resume() }
+    :redo => if @history.redo(edit @doodle) { @resume() }
   }
+}
+
+// Takes up a doodle that has come out of the history.
+fn Studio.resume(edit self) {
+  @doodle.calm()
+  @note_work()
 }
 
 // Each sheet has its own seed, so the same letter never grows the same way twice.
 fn Studio.start(edit self, take sketch: Sketch) {
   @seed += 1
+  @is_fresh = true
   before = replace(edit @doodle, Doodle(sketch, @seed))
   if not before.sketch.strokes.is_empty() { @history.record(before) }
 }

@@ -4,6 +4,7 @@ import ./flourish { Flourish }
 import ./geometry { Point }
 import ./growth { count_crossings }
 import ./sheet
+import ./unsaved { has_work_to_lose, revision_saved_with }
 
 type Spot = Int where -4 <= it <= 4
 
@@ -155,6 +156,16 @@ test "Undo goes back 30 gestures, and no more" {
 
 type Turn = make(Move) | undo | redo | calm | new_sheet
 
+fn commands_of(turn: Turn, paper: Sheet) -> List<Command> {
+  match turn {
+    :make(move) => commands_for(move)
+    :undo => [:undo]
+    :redo => [:redo]
+    :calm => [:calm]
+    :new_sheet => [:new_sheet(paper)]
+  }
+}
+
 // All of a doodle that a doodler could tell apart, once it's calm.
 fn likeness(doodle: Doodle) -> (Sketch, Flourish?) { (doodle.sketch, doodle.flourish) }
 
@@ -163,15 +174,7 @@ test "Undo and Redo agree with two plain lists of doodles" (is_burst: Bool, turn
   var studio = studio_with(grown_to(if is_burst { 260 } else { 40 }))
   var earlier = List<Doodle>(), later = List<Doodle>()
   for turn in turns {
-    commands: List<Command> = match turn {
-      :make(move) => commands_for(move)
-      :undo => [:undo]
-      :redo => [:redo]
-      :calm => [:calm]
-      :new_sheet => [:new_sheet(studio.doodle.sketch.sheet)]
-    }
-
-    for command in commands {
+    for command in commands_of(turn, studio.doodle.sketch.sheet) {
       var before = copy studio.doodle
       if command is not :drag(_) | :lift { before.let_go() }
       scene = studio.play([command], 0)
@@ -199,5 +202,50 @@ test "Undo and Redo agree with two plain lists of doodles" (is_burst: Bool, turn
     }
 
     _ = studio.play([], 6)
+  }
+}
+
+// What a visitor does reaches the studio only at the next frame.
+type Event = take_turn(Turn) | borrow | frame | save
+
+// The strokes, the line's length and its pins. Neither waking nor settling changes these.
+fn handiwork(doodle: Doodle) -> (Sketch, Size, List<Point>) {
+  var woken = copy doodle
+  woken.wake()
+  (doodle.sketch, woken.flourish?.beads.size else 0, woken.flourish.map(pins_in) else [])
+}
+
+test "whatever anyone does, leaving asks unless the sheet is as it was saved or begun" (
+  events: [Event; 30],
+) {
+  set_time_limit(5m)
+  var studio = studio_with(Doodle(Letter.l.written_on(sheet.landscape), 1))
+  var scene = studio.play([], 0), waiting = List<Command>(), saved_revision: Int? = none
+  var safe = handiwork(studio.doodle)
+  for event in events.list() + [:frame] {
+    match event {
+      :take_turn(turn) => waiting.append(commands_of(turn, sheet.landscape))
+      :borrow => waiting.push(:borrow(:l, sheet.landscape))
+      :save => {
+        saved_revision = revision_saved_with(scene)
+        safe = handiwork(studio.doodle)
+        expect has_work_to_lose(scene, saved_revision, []) == (scene.prop is not none)
+      }
+      :frame => {
+        asks_early = has_work_to_lose(scene, saved_revision, waiting)
+        for command in replace(edit waiting, []) {
+          scene = studio.play([command], 0)
+          if command is :new_sheet(_) | :borrow(..) {
+            safe = handiwork(studio.doodle)
+            expect not has_work_to_lose(scene, saved_revision, [])
+          }
+        }
+
+        expect asks_early or not scene.has_ink() or handiwork(studio.doodle) == safe
+        scene = studio.play([], 10)
+        asks = has_work_to_lose(scene, saved_revision, [])
+        expect if scene.has_ink() { asks or handiwork(studio.doodle) == safe } else { not asks }
+      }
+    }
   }
 }
