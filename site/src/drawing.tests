@@ -12,3 +12,9 @@ test "only the pieces that leave the sheet are gilded, and they go under the pap
   under_paper = drawing.svg().cut_text(paper_color).0
   expect under_paper.contains("M2 2") and not under_paper.contains("M1 1")
 }
+
+test "the halo's color is one that SVG 1.1 has, and its opacity is given apart" {
+  scene = Scene { ..Scene.blank(sheet.landscape), links: 800, halo_path: "M1 1L2 2" }
+  svg = Drawing.of(scene, :peacock).svg()
+  expect not svg.contains("rgba(") and svg.contains(`stroke="#f1d389" stroke-opacity="0.5"`)
+}
