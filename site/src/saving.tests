@@ -1,16 +1,12 @@
 import test_tabs { BrowserTab, becomes_true, css, wait }
 import ./calligraphy { numbers_in, spots_on }
+import ./drawing { values_of }
 import ./inks { Color }
 import ./pixels { Png }
 import ./sketch { spot }
 import ./visitor { choose, open_sheet, open_with_dash, ribbon, slide, write, written_stroke }
 
 with test_tabs
-
-// Each value that an attribute has in some markup.
-fn values_of(attribute: Str, markup: Str) -> List<Text> {
-  markup.split_text(" {attribute}=\"").list()[1..].map(rest => Text(rest.cut('"').0))
-}
 
 fn saved_group(svg: Str, group: Str) -> Text {
   rest = svg.cut_text("<g id=\"{group}\"").1 else panic("the drawing has no {group}")
