@@ -14,8 +14,9 @@ const longest_side_in_pixels = 2400.0
 
 pub data Stroke { path: Text, color: Text }
 
-// A mark that's made with a round pen, over the paper and under the ink.
-pub data Mark { path: Text, color: Text, width: Int }
+// A mark that's made with a round pen, over the paper and under the ink. SVG 1.1 has no colors
+// with an opacity of their own.
+pub data Mark { path: Text, color: Text, opacity: F64 = 1.0, width: Int }
 
 pub data Drawing {
   camera: Camera,
@@ -36,7 +37,7 @@ pub fn Drawing.of(scene: Scene, ink: Ink) -> Drawing {
     sheet: scene.sheet,
     ruling: [
       Mark { path: scene.panels.map(panel => panel.path).join(""), color: "#cf6a5a", width: 14 },
-      Mark { path: scene.halo_path, color: "rgba(241,211,137,{scene.halo_opacity()})", width: 270 },
+      Mark { path: scene.halo_path, color: "#f1d389", opacity: scene.halo_opacity(), width: 270 },
     ],
     gilding: spilled.map(piece => stroke(piece.path, inks.gold(piece.along))),
     writing: scene.dry_paths.map(path => stroke(path, ink.color(0.0))),
@@ -71,7 +72,7 @@ pub fn Drawing.svg(self) -> Text {
 }
 
 fn Mark.html(self) -> Html {
-  "<path d=\"{@path}\" stroke=\"{@color}\" stroke-width=\"{@width}\"/>"
+  "<path d=\"{@path}\" stroke=\"{@color}\" stroke-opacity=\"{@opacity}\" stroke-width=\"{@width}\"/>"
 }
 
 fn layer(name: Str, strokes: [Stroke]) -> Html {

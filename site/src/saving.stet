@@ -42,10 +42,12 @@ fn paint(pen: OffscreenCanvasRenderingContext2D, drawing: Drawing) {
   pen.fill(Path2D(drawing.outline()))
   for mark in drawing.ruling {
     pen.stroke_style = mark.color
+    pen.global_alpha = mark.opacity
     pen.line_width = mark.width
     pen.stroke(Path2D(mark.path))
   }
 
+  pen.global_alpha = 1.0
   pen.clip(Path2D(drawing.outline()))
   paint_with_nib(pen, drawing.writing + drawing.ribbon)
 }
