@@ -3,7 +3,10 @@ import ./calligraphy { numbers_in, spots_on }
 import ./drawing { values_of }
 import ./inks { Color }
 import ./pixels { Png }
+import ./scene { Scene }
+import ./sheet
 import ./sketch { spot }
+import ./vector { Vector }
 import ./visitor { choose, open_sheet, open_with_dash, ribbon, slide, write, written_stroke }
 
 with test_tabs
@@ -15,23 +18,38 @@ fn saved_group(svg: Str, group: Str) -> Text {
 
 fn saved_paths(svg: Str, group: Str) -> List<Text> { values_of("d", saved_group(svg, group)) }
 
-// Saves a landscape sheet both ways, and looks in the PNG for each spot of ink that the SVG has.
-pub fn expect_png_to_match_svg(tab: BrowserTab) {
+type Saved { svg: Text, png: Png, corner: Vector, scale: F64 }
+
+// The sheet is a landscape one.
+fn save_both_ways(tab: BrowserTab) -> Saved {
   tab.click("Save drawing")
   tab.click("Get a PNG too")
   expect becomes_true(5s, () => tab.downloads().size == 2)
   (svg, png) = (tab.downloads()[0].text(), Png.of(tab.downloads()[1].body))
   [left, top, width, _] = numbers_in(values_of("viewBox", svg)[0]) else panic("it has no view")
+  Saved { svg, png, corner: spot(left, top), scale: 2400.0 / width }
+}
+
+fn Saved.png_color(self, at: Vector) -> Color {
+  pixel = ((at - @corner) * @scale - spot(0.5, 0.5)).rounded()
+  @png.color_at(pixel.x, pixel.y)
+}
+
+// How far off the paper a spot is. This is negative on it.
+fn beyond_paper(at: Vector) -> F64 { max(at.x.abs() - 4200.0, at.y.abs() - 3000.0) }
+
+// Saves the sheet both ways, and looks in the PNG for each spot of ink that the SVG has.
+pub fn expect_png_to_match_svg(tab: BrowserTab) {
+  saved = save_both_ways(tab)
   for group in ["writing", "ribbon", "gilding"] {
-    colors = values_of("stroke", saved_group(svg, group))
-    for number, path in saved_paths(svg, group) {
+    colors = values_of("stroke", saved_group(saved.svg, group))
+    for number, path in saved_paths(saved.svg, group) {
       wanted = numbers_in(colors[number].replace("rgb(", "").replace(")", "").replace(",", " "))
       for at in spots_on(path) {
         // Gilding shows on the desk and ink on the paper, and a pixel at the edge has some of each.
-        outside = max(at.x.abs() - 4200.0, at.y.abs() - 3000.0)
+        outside = beyond_paper(at)
         if (if group == "gilding" { outside } else { -outside }) < 15.0 { continue }
-        pixel = ((at - spot(left, top)) * (2400.0 / width) - spot(0.5, 0.5)).rounded()
-        found = png.color_at(pixel.x, pixel.y)
+        found = saved.png_color(at)
 
         // Where two pieces join, either one's color will do.
         for i, level in [found.red, found.green, found.blue] {
@@ -115,4 +133,107 @@ test "the PNG has all the ink that the SVG has, however short a stroke is" {
   write(tab, [spot(-3000, 0), spot(0, 1500), spot(3000, 0)])
   if each(false, true) { choose(tab, "Stroke") }
   expect_png_to_match_svg(tab)
+}
+
+// Each run of a path, as the spots that its numbers give.
+fn runs_of(path: Str) -> List<List<Vector>> {
+  path.split('M').list()[1..].map(run => {
+    numbers = numbers_in(run.replace("L", " ").replace("Q", " "))
+    List.filled_by(numbers.size / 2, at => spot(numbers[2 * at], numbers[2 * at + 1]))
+  })
+}
+
+fn distance_to(runs: [List<Vector>], at: Vector) -> F64 {
+  var least = F64.infinity()
+  for run in runs {
+    for i in 1..run.size {
+      least = min(least, at.distance_to_segment(run[i - 1], run[i]))
+    }
+  }
+
+  least
+}
+
+// Dry ink walls off a corner of the sheet, and the living stroke lines the margin there. So the
+// tear is beside a part that has its halo, which a pin then drags out onto the desk.
+fn open_with_halo_through_a_tear() -> BrowserTab {
+  tab = open_sheet()
+  write(tab, [spot(0, 2900), spot(0, -400), spot(4000, -400)])
+  write(tab, [spot(250, 2450), spot(3650, 2450), spot(3650, -150), spot(2400, 1000)])
+  choose(tab, "Flick")
+  expect becomes_true(30s, () => tab.count(css(".tear")) > 0)
+  choose(tab, "Calm")
+  choose(tab, "Pin")
+  wait(1s)
+
+  transform = tab.attribute(css(".tear"), "transform") else panic("there's no tear")
+  [x, y, degrees] = numbers_in(
+    transform.replace("translate(", "").replace("rotate(", "").replace(")", "")
+  ) else panic("the tear has no place")
+  (tear, outward) = (spot(x, y), spot(degrees.to_radians().cos(), degrees.to_radians().sin()))
+  haloed = runs_of(tab.attribute(css(".halo"), "d") else "").filter(run => run.size > 2)
+  nearest = haloed.flat_map(run => run).min_by(at => at.distance(tear)) else panic("no halo")
+  slide(tab, nearest, tear + outward * 700.0)
+  wait(3s)
+  tab.pointer_up()
+  wait(1s)
+  tab
+}
+
+fn expect_color(found: Color, under: [Int; 3], halo_opacity: F64) {
+  halo = [0xf1, 0xd3, 0x89]
+  for i, level in [found.red, found.green, found.blue] {
+    expect F64(level).is_near(F64(under[i]) + F64(halo[i] - under[i]) * halo_opacity, 3.0)
+  }
+}
+
+test "the PNG has the SVG's margin and tears, and its halo on both sides of the paper's edge" {
+  set_time_limit(5m)
+  (paper, desk, rule) = ([0xf8, 0xf0, 0xde], [0x17, 0x35, 0x37], [0xcf, 0x6a, 0x5a])
+  tab = open_with_halo_through_a_tear()
+  saved = save_both_ways(tab)
+  expect not saved.svg.contains("rgba(")
+
+  ruling = saved_group(saved.svg, "ruling")
+  [panels, halo] = values_of("d", ruling).map(runs_of) else panic("there should be two marks")
+  opacities = numbers_in(values_of("stroke-opacity", ruling).join(" "))
+  opacity = opacities[1]
+  expect values_of("stroke", ruling) == ["#cf6a5a", "#f1d389"]
+  expect opacities[0] == 1.0 and opacity >= 0.25
+  expect tab.attribute(css(".halo"), "stroke-opacity") == "{opacity}"
+  ink = (saved_paths(saved.svg, "ribbon") + saved_paths(saved.svg, "writing")).map(
+    path => spots_on(path)
+  )
+
+  // Each panel of a whole margin is looked for along its curve, wherever the view of it is clear.
+  var standing = 0, torn = 0
+  for whole in Scene.blank(sheet.landscape).panels.flat_map(panel => runs_of(panel.path)) {
+    panel = panels.first_where(run => run[0] == whole[0])
+    curve = panel else whole
+    (from, bow, to) = (curve[0], curve[1], curve[2])
+    for share in [0.1, 0.3, 0.5, 0.7, 0.9] {
+      at = from.toward(bow, share).toward(bow.toward(to, share), share)
+      from_halo = distance_to(halo, at)
+      if distance_to(ink, at) < 75.0 or 125.0 < from_halo < 145.0 { continue }
+      under = if panel is none { paper } else { rule }
+      expect_color(saved.png_color(at), under, if from_halo < 135.0 { opacity } else { 0.0 })
+      if panel is none { torn += 1 } else { standing += 1 }
+    }
+  }
+
+  expect standing > 250 and torn > 0
+
+  // The halo reaches 135 to each side of its line, and shows where there's no ink over it.
+  var on_paper = 0, on_desk = 0
+  for center in halo.flat_map(run => run).filter(at => beyond_paper(at) > -250.0) {
+    for at in [spot(100, 0), spot(0, 100), spot(-100, 0), spot(0, -100)].map(way => center + way) {
+      if distance_to(ink, at) < 75.0 or beyond_paper(at).abs() < 15.0 { continue }
+      if distance_to(panels, at) < 75.0 { continue }
+      is_on_paper = beyond_paper(at) < 0.0
+      expect_color(saved.png_color(at), if is_on_paper { paper } else { desk }, opacity)
+      if is_on_paper { on_paper += 1 } else { on_desk += 1 }
+    }
+  }
+
+  expect on_paper > 0 and on_desk > 0
 }
