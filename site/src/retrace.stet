@@ -74,8 +74,8 @@ fn goes_forward(part: [Vector]) -> Bool {
 fn links_facing_ink(part: [Vector], side: F64, ink: [Link]) -> Int {
   var count = 0
   for at in 1..part.size {
-    (spot, way) =
-      (part[at].toward(part[at - 1], 0.5), (part[at] - part[at - 1]).unit().turned() * side)
+    spot = part[at].toward(part[at - 1], 0.5)
+    way = (part[at] - part[at - 1]).unit().turned() * side
     view = Link {
       from: (spot + way * 2.0 * far_lane).rounded(),
       to: (spot + way * sight).rounded(),
