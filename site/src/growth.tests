@@ -118,6 +118,15 @@ test "a straight stroke that doubles back at its end buckles, and isn't shut in"
   expect flourish.beads.size > 150 and not growth.is_shut_in()
 }
 
+test "a straight stroke whose tail is tied down buckles, and isn't shut in" {
+  // A row of dots doesn't push it to either side, and ties its last few links.
+  dots = List.filled_by(10, i => [spot(0, 1160.0 - F64(i) * 80.0)].list())
+  var flourish = alive([[spot(0, -1200), spot(0, 1200)].list()].list() + dots), growth = flicked()
+  expect flourish.beads[flourish.beads.size - 1].is_fixed
+  for _ in 0..15 * ticks_per_second { step(edit growth, edit flourish) }
+  expect flourish.beads.size > 100 and not growth.is_shut_in()
+}
+
 type Way = Int where 0 <= it < 16
 type Ending = loose | retraced | scribbled | dotted
 
