@@ -41,6 +41,19 @@ pub fn Doodle.new(take sketch: Sketch, seed: Int) -> Doodle {
 
 pub fn Doodle.is_asleep(self) -> Bool { @quiet_ticks >= sleeping_ticks }
 
+pub fn Doodle.has_burst(self) -> Bool {
+  @flourish is some(flourish) and not flourish.line.margin.is_whole
+}
+
+// Whether a living line is growing, has a tool on it or is rebounding, and not just settling.
+pub fn Doodle.is_lively(self) -> Bool {
+  flourish = @flourish else return false
+  @growth.is_running
+    or @hand is not none
+    or @squash is not none
+    or flourish.beads.any(bead => bead.vigor > 0.0)
+}
+
 // Where the tail is, if it can be taken hold of.
 pub fn Doodle.tail(self) -> Vector? {
   if @flourish is some(flourish) { return flourish.tail() }

@@ -7,6 +7,7 @@ import ./hand { Tool }
 import ./scene { Scene }
 import ./sheet { Sheet }
 import ./sketch { Sketch }
+import ./timeline { Timeline }
 import ./vector { Vector }
 
 const most_undos = 30
@@ -24,10 +25,15 @@ pub type Command =
   | undo
   | redo
 
+// What Undo or Redo brings back.
+data Step { doodle: Doodle, timeline: Timeline }
+
 pub unique type Studio {
   doodle: Doodle,
-  history: undo.History<Doodle>,
+  timeline: Timeline = Timeline(),
+  history: undo.History<Step>,
   seed: Int,
+  snapshots_taken: Int = 0,
   revision: Int = 0,      // This rises whenever work is done, and never falls.
   is_fresh: Bool = true,  // No work has been done since the sheet was new.
 }
@@ -35,7 +41,7 @@ pub unique type Studio {
 export fn Studio.new(sheet: Sheet, seed: Int) -> Studio {
   Studio {
     doodle: opening_doodle(sheet),
-    history: undo.History<Doodle>.new(max_steps: most_undos),
+    history: undo.History<Step>.new(max_steps: most_undos),
     seed,
   }
 }
@@ -74,8 +80,21 @@ fn Studio.tick(edit self) {
       and @doodle.flourish?.line.points.size == old @doodle.flourish?.line.points.size)
 
   size = @doodle.flourish?.beads.size
+  is_due = @timeline.is_due() and @doodle.is_lively()
+  if is_due { @keep(@doodle) }
+
+  // Any tick may tear the margin, even at rest, and by then it's too late to take a copy.
+  whole = if is_due or @doodle.has_burst() { none } else { some(copy @doodle) }
   @doodle.tick()
+  if @doodle.has_burst() and take whole is some(last_whole) { @keep(last_whole) }
+
+  @timeline.tick()
   if @doodle.flourish?.beads.size != size { @note_work() }
+}
+
+fn Studio.keep(edit self, take moment: Doodle) {
+  @snapshots_taken += 1
+  @timeline.add(@snapshots_taken, moment)
 }
 
 spec fn Studio.has_noted_work_since(self, revision: Int) -> Bool {
@@ -106,33 +125,54 @@ fn Studio.obey(edit self, command: Command) {
       @doodle.calm()
     }
     :wake => if @doodle.flourish is none {
-      @history.record(@doodle)
+      @history.record(@present())
       @doodle.wake()
     }
     :press(tool, at, reach) => {
-      before = copy @doodle
-      @doodle.press(tool, at, reach)
-      if @doodle.hand is not none {
-        @history.record(before)
-        @note_work()
-      }
+      var pressed = copy @doodle
+      pressed.press(tool, at, reach)
+      if pressed.hand is not none { @go_on_with(pressed) }
     }
     :drag(to) => @doodle.drag(to)
     :lift => @doodle.lift()
     :let_go => {}
     :flick => {
-      @history.record(@doodle)
-      @doodle.flick(0.8)
-      @note_work()
+      var flicked = copy @doodle
+      flicked.flick(0.8)
+      @go_on_with(flicked)
     }
     :calm => @doodle.calm()
-    :undo => if @history.undo(edit @doodle) { @resume() }
-    :redo => if @history.redo(edit @doodle) { @resume() }
+    :undo => {
+      var step = @present()
+      if @history.undo(edit step) { @resume(step) }
+    }
+    :redo => {
+      var step = @present()
+      if @history.redo(edit step) { @resume(step) }
+    }
   }
 }
 
+fn Studio.present(self) -> Step { Step { doodle: @doodle, timeline: @timeline } }
+
+// Takes up a doodle that has just been flicked or touched, as a step for Undo.
+fn Studio.go_on_with(edit self, take touched: Doodle) {
+  @history.record(@present())
+  var before = replace(edit @doodle, touched)
+  if @timeline.moments.is_empty() and @doodle.flourish is not none {
+    // This may be the very touch that brings the stroke to life.
+    before.wake()
+    @keep(before)
+  }
+
+  @note_work()
+}
+
 // Takes up a doodle that has come out of the history.
-fn Studio.resume(edit self) {
+fn Studio.resume(edit self, take step: Step) {
+  Step { doodle, timeline } = take step
+  @doodle = doodle
+  @timeline = timeline
   @doodle.calm()
   @note_work()
 }
@@ -141,8 +181,9 @@ fn Studio.resume(edit self) {
 fn Studio.start(edit self, take sketch: Sketch) {
   @seed += 1
   @is_fresh = true
-  before = replace(edit @doodle, Doodle(sketch, @seed))
-  if not before.sketch.strokes.is_empty() { @history.record(before) }
+  if not @doodle.sketch.strokes.is_empty() { @history.record(@present()) }
+  @doodle = Doodle(sketch, @seed)
+  @timeline = Timeline()
 }
 
 // Nothing calls this. It shows that Undo and then Redo gives back the very doodle, whatever the
@@ -152,6 +193,7 @@ pub fn Studio.undo_and_redo(edit self, take settled: Doodle) {
   claim identical(@doodle.sketch, old @doodle.sketch)
   claim identical(@doodle.flourish, old @doodle.flourish)
   claim identical(@doodle.squash, old @doodle.squash)
+  claim identical(@timeline, old @timeline)
   claim not @doodle.growth.is_running and @history.can_undo()
 
   @obey(:undo)

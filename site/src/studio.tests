@@ -4,6 +4,7 @@ import ./flourish { Flourish }
 import ./geometry { Point }
 import ./growth { count_crossings }
 import ./sheet
+import ./sketch { spot, written }
 import ./unsaved { has_work_to_lose, revision_saved_with }
 
 type Spot = Int where -4 <= it <= 4
@@ -32,7 +33,7 @@ test "whatever anyone does, the line that's shown is whole and gains no crossing
   moves: [Move; 12],
 ) {
   scrap = Sketch(Sheet { half_width: 1600, half_height: 1200 })
-  var studio = Studio { doodle: Doodle(scrap, 1), history: undo.History<Doodle>.new(), seed: 1 }
+  var studio = Studio { doodle: Doodle(scrap, 1), history: undo.History<Step>.new(), seed: 1 }
   var crossings: Int? = none
   _ = studio.play(commands_for(:gesture(:stroke, (-2, -1), (2, 1), true)), 1)
   for move in moves {
@@ -51,7 +52,7 @@ test "whatever anyone does, the line that's shown is whole and gains no crossing
 }
 
 fn studio_with(take doodle: Doodle) -> Studio {
-  Studio { doodle, history: undo.History<Doodle>.new(max_steps: most_undos), seed: 1 }
+  Studio { doodle, history: undo.History<Step>.new(max_steps: most_undos), seed: 1 }
 }
 
 table Start      | size: Size {
@@ -247,5 +248,119 @@ test "whatever anyone does, leaving asks unless the sheet is as it was saved or 
         expect if scene.has_ink() { asks or handiwork(studio.doodle) == safe } else { not asks }
       }
     }
+  }
+}
+
+fn moments_of(studio: Studio) -> List<Flourish> {
+  studio.timeline.moments.map(moment => living(moment.doodle.value))
+}
+
+// A line of 50 links that hasn't come alive yet, and whose tail can be taken hold of.
+fn studio_with_dash() -> Studio {
+  var studio = studio_with(Doodle(written([[spot(-2000, 0), spot(2010, 0)]]), 1))
+  _ = studio.play([], 60)
+  studio
+}
+
+type FirstTouch = flick | tail | pin
+
+test "the first moment is the living line as it was written, and writing or waking keeps none" {
+  var studio = studio_with_dash()
+  writing: List<Command> = [:press(:stroke, spot(0, 900), 250.0), :drag(spot(900, 900))]
+  _ = studio.play(writing, 60)
+  _ = studio.play([:lift], 60)
+  as_written = Flourish.of(studio.doodle.sketch) else panic("nothing was written")
+  touch = each(FirstTouch.all)
+  if touch == :pin {
+    _ = studio.play([:wake, :press(:pin, spot(0, -2000), 250.0), :lift], 0)
+  }
+
+  expect moments_of(studio).is_empty()
+
+  command: Command = match touch {
+    :flick => :flick
+    :tail => :press(:stroke, spot(880, 900), 250.0)
+    :pin => :press(:pin, spot(400, 900), 250.0)
+  }
+
+  _ = studio.play([command], 5)
+  expect moments_of(studio) == [as_written]
+}
+
+// Lets time pass, and returns how many moments that added.
+fn moments_in(edit studio: Studio, commands: [Command], ticks: Int) -> Int {
+  before = studio.timeline.moments.size
+  _ = studio.play(commands, ticks)
+  studio.timeline.moments.size - before
+}
+
+test "each half second of growing, combing or rebounding adds a moment, and resting adds none" {
+  var studio = studio_with_dash()
+  expect moments_in(edit studio, [:flick], 0) == 1
+  for _ in 0..6 { expect moments_in(edit studio, [], 30) >= 1 }
+  expect moments_in(edit studio, [:calm], 900) == 0
+
+  _ = studio.play([:press(:comb, spot(0, 0), 250.0)], 0)
+  for _ in 0..4 { expect moments_in(edit studio, [], 30) >= 1 }
+  expect moments_in(edit studio, [:lift], 100) == 0
+
+  // The rebound, and the growth that follows a stroke, both outlast the hand.
+  for tool in [Tool.squash, Tool.stroke] {
+    _ = studio.play([:press(tool, spot(-1000, 0), 250.0)], 20)
+    expect moments_in(edit studio, [:lift], 30) >= 1 and moments_in(edit studio, [], 30) >= 1
+    _ = studio.play([], 20)
+    expect moments_in(edit studio, [], 300) == 0
+  }
+}
+
+// Plays until the margin tears, and returns the doodle from one tick earlier.
+fn play_to_burst(edit studio: Studio) -> Doodle {
+  for _ in 0..3000 {
+    before = copy studio.doodle
+    if not studio.play([], 1).tears.is_empty() { return before }
+  }
+
+  panic("it never burst")
+}
+
+test "the last instant with a whole margin is kept once, whenever the last moment was" {
+  set_time_limit(2m)
+  var studio = studio_with(grown_to(170))
+  for _ in 0..each(0..24) { studio.doodle.tick() }
+  last_whole = living(play_to_burst(edit studio))
+  _ = studio.play([], 60)
+  whole = moments_of(studio).filter(moment => moment.tears.is_empty())
+  expect whole.last() == last_whole and whole.count(moment => moment == last_whole) == 1
+}
+
+test "that instant is kept even if the line bursts as it settles" {
+  var rehearsal = studio_with(grown_to(170))
+  var studio = studio_with(play_to_burst(edit rehearsal))
+  _ = studio.play([:calm], 0)
+  last_whole = play_to_burst(edit studio)
+  expect not last_whole.is_lively() and moments_of(studio) == [living(last_whole)]
+}
+
+test "Undo and Redo bring a doodle back with its moments, and a new sheet has none" {
+  var studio = studio_with_dash()
+  _ = studio.play([:flick], 100)
+  early = moments_of(studio)
+  _ = studio.play([:press(:comb, spot(0, 0), 250.0)], 100)
+  late = moments_of(studio)
+  expect early.size == 5 and late.size == 9 and late[..5] == early
+
+  turns: List<(Command, List<Flourish>)> = [
+    (:new_sheet(sheet.landscape), []),
+    (:undo, late),
+    (:undo, early),
+    (:undo, []),
+    (:redo, early),
+    (:redo, late),
+    (:borrow(:k, sheet.landscape), []),
+  ]
+
+  for (command, expected) in turns {
+    _ = studio.play([command], 30)
+    expect moments_of(studio) == expected
   }
 }
