@@ -7,7 +7,7 @@ import ./hand { Tool }
 import ./scene { Scene }
 import ./sheet { Sheet }
 import ./sketch { Sketch }
-import ./timeline { Timeline }
+import ./timeline { Timeline, least_missed }
 import ./vector { Vector }
 
 const most_undos = 30
@@ -93,8 +93,34 @@ fn Studio.tick(edit self) {
 }
 
 fn Studio.keep(edit self, take moment: Doodle) {
+  var timelines = [@timeline].list()
+  each_timeline(edit @history, (edit timeline) => timelines.push(timeline))
+  if least_missed(timelines) is some(number) {
+    @timeline.forget(number)
+    each_timeline(edit @history, (edit timeline) => timeline.forget(number))
+  }
+
   @snapshots_taken += 1
   @timeline.add(@snapshots_taken, moment)
+}
+
+// A history only gives up a step in exchange for another. So this trades a blank one all the way to
+// each end, and back again.
+fn each_timeline(edit history: undo.History<Step>, visit: fn(edit Timeline)) {
+  var step = Step { doodle: Doodle(Sketch(sheet.landscape), 0), timeline: Timeline() }
+  var undone = 0, redone = 0
+  while history.undo(edit step) {
+    visit(edit step.timeline)
+    undone += 1
+  }
+
+  for _ in 0..undone { history.redo(edit step) }
+  while history.redo(edit step) {
+    visit(edit step.timeline)
+    redone += 1
+  }
+
+  for _ in 0..redone { history.undo(edit step) }
 }
 
 spec fn Studio.has_noted_work_since(self, revision: Int) -> Bool {

@@ -364,3 +364,82 @@ test "Undo and Redo bring a doodle back with its moments, and a new sheet has no
     expect moments_of(studio) == expected
   }
 }
+
+// The numbers of the moments of each doodle that Undo can bring back, and then of the present one.
+fn numbers_by_step(edit studio: Studio) -> List<List<Int>> {
+  var steps = [studio.timeline.moments.map(moment => moment.number)].list()
+  while studio.history.can_undo() {
+    _ = studio.play([:undo], 0)
+    steps.insert(0, studio.timeline.moments.map(moment => moment.number))
+  }
+
+  for _ in 1..steps.size { _ = studio.play([:redo], 0) }
+  steps
+}
+
+fn count_moments(edit studio: Studio) -> Int {
+  Set.of(numbers_by_step(edit studio).flat_map(numbers => numbers)).size
+}
+
+// Holds the comb on bare paper, for as long as it takes to keep this many more moments.
+fn linger(edit studio: Studio, moments: Int) {
+  _ = studio.play([:press(:comb, spot(0, 2500), 250.0)], 0)
+  goal = studio.snapshots_taken + moments
+  while studio.snapshots_taken < goal { studio.tick() }
+  _ = studio.play([:lift], 0)
+}
+
+test "300 moments are all kept, not counting those that nothing can bring back" {
+  set_time_limit(2m)
+  var studio = studio_with_dash()
+  _ = studio.play([:wake], 0)
+  linger(edit studio, 99)
+  linger(edit studio, 150)
+  _ = studio.play([:undo], 0)
+  linger(edit studio, 200)
+  expect moments_of(studio).size == 300
+  linger(edit studio, 1)
+  expect moments_of(studio).size == 300 and count_moments(edit studio) == 300
+}
+
+test "beyond 300, the older moments of every line thin out, but not its first or its last whole" {
+  set_time_limit(5m)
+  var studio = studio_with(grown_to(170))
+  first = living(studio.doodle)
+  _ = studio.play([:flick], 0)
+  last_whole = living(play_to_burst(edit studio))
+  _ = studio.play([], 240)
+  burst_moments = moments_of(studio).size
+
+  _ = studio.play([:new_sheet(sheet.landscape), :press(:stroke, spot(0, 0), 250.0)], 0)
+  _ = studio.play([:drag(spot(500, 0)), :lift, :wake], 0)
+  for _ in 0..20 {
+    linger(edit studio, 100)
+    expect count_moments(edit studio) <= 300
+  }
+
+  // The last 20 seconds are all there, and no gap is more than a tenth of the whole time.
+  numbers = studio.timeline.moments.map(moment => moment.number)
+  expect count_moments(edit studio) == 300
+  expect numbers[numbers.size - 50] == studio.snapshots_taken - 49
+  expect every at in 1..numbers.size { numbers[at] - numbers[at - 1] < 200 }
+
+  for _ in 0..23 { _ = studio.play([:undo], 0) }
+  expect moments_of(studio).size < burst_moments and moments_of(studio)[0] == first
+  expect moments_of(studio).last_where(moment => moment.tears.is_empty()) == last_whole
+}
+
+test "moments that only Redo can bring back count too, as when an undone line settles and bursts" {
+  set_time_limit(2m)
+  var rehearsal = studio_with(grown_to(170))
+  var studio = studio_with(play_to_burst(edit rehearsal))
+  _ = studio.play([:new_sheet(sheet.landscape), :press(:stroke, spot(0, 0), 250.0)], 0)
+  _ = studio.play([:drag(spot(500, 0)), :lift, :wake], 0)
+  linger(edit studio, 310)
+  for _ in 0..4 { _ = studio.play([:undo], 0) }
+  _ = play_to_burst(edit studio)
+  expect moments_of(studio).size == 1
+
+  for _ in 0..4 { _ = studio.play([:redo], 0) }
+  expect moments_of(studio).size == 299 and not studio.history.can_redo()
+}
