@@ -29,6 +29,9 @@ pub data Scene {
   can_undo: Bool = false,
   can_redo: Bool = false,
   revision: Int? = none,  // This changes whenever work is done, and is none on an untouched sheet.
+  has_burst: Bool = false,  // This is about the present doodle, even when it's wound back.
+  moments: Size = 0,
+  steps_back: Size = 0,  // How many moments it's wound back by.
   dry_paths: List<Text> = [],
   pieces: List<Piece> = [],
   links: Int = 0,
@@ -63,6 +66,13 @@ pub fn Scene.of(doodle: Doodle) -> Scene {
 
   if doodle.flourish is some(flourish) { scene.show(flourish) }
   scene
+}
+
+// An earlier moment stands still, and has no tool on it.
+pub fn Scene.of_moment(moment: Doodle) -> Scene {
+  scene = Scene.of(moment)
+  stage = if scene.is_running() { :resting } else { scene.stage }
+  Scene { ..scene, stage, is_asleep: true, wet_path: "", prop: none, rulers: [] }
 }
 
 fn Scene.show(edit self, flourish: Flourish) {
@@ -122,6 +132,7 @@ fn stage_of(doodle: Doodle) -> Stage {
 
 pub fn Scene.is_running(self) -> Bool { @stage is :running | :spilling | :shut_in }
 pub fn Scene.is_alive(self) -> Bool { @stage is not :blank | :written | :pen_dry }
+pub fn Scene.is_wound_back(self) -> Bool { @steps_back > 0 }
 pub fn Scene.can_flick(self) -> Bool { @stage is not :blank | :full_grown }
 pub fn Scene.has_ink(self) -> Bool { @is_alive() or not @dry_paths.is_empty() }
 

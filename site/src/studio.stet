@@ -7,7 +7,7 @@ import ./hand { Tool }
 import ./scene { Scene }
 import ./sheet { Sheet }
 import ./sketch { Sketch }
-import ./timeline { Timeline, least_missed }
+import ./timeline { Snapshot, Timeline, least_missed }
 import ./vector { Vector }
 
 const most_undos = 30
@@ -24,6 +24,8 @@ pub type Command =
   | calm
   | undo
   | redo
+  | wind(steps_back: Size)
+  | wind_to_burst
 
 // What Undo or Redo brings back.
 data Step { doodle: Doodle, timeline: Timeline }
@@ -31,12 +33,14 @@ data Step { doodle: Doodle, timeline: Timeline }
 pub unique type Studio {
   doodle: Doodle,
   timeline: Timeline = Timeline(),
+  steps_back: Size = 0,  // How many moments it's wound back by. The present waits unless this is 0.
   history: undo.History<Step>,
   seed: Int,
   snapshots_taken: Int = 0,
   revision: Int = 0,      // This rises whenever work is done, and never falls.
   is_fresh: Bool = true,  // No work has been done since the sheet was new.
 }
+  claim @steps_back <= @timeline.moments.size
 
 export fn Studio.new(sheet: Sheet, seed: Int) -> Studio {
   Studio {
@@ -60,17 +64,31 @@ fn opening_doodle(sheet: Sheet) -> Doodle {
 export fn Studio.play(edit self, commands: [Command], ticks: Int) -> Scene {
   for command in commands { @obey(command) }
 
-  // What Redo brings back is shown just as it was, before it has had time to settle.
-  if commands.last() is not some(:redo) {
+  // What Redo or winding comes back to is shown just as it was, before it has had time to settle.
+  if commands.last() is not some(:redo | :wind(_)) {
     for _ in 0..ticks { @tick() }
   }
 
+  shown = if @moment_shown() is some(moment) {
+    Scene.of_moment(moment.doodle)
+  } else {
+    Scene.of(@doodle)
+  }
+
   Scene {
-    ..Scene.of(@doodle),
+    ..shown,
     can_undo: @history.can_undo(),
     can_redo: @history.can_redo(),
     revision: if @is_fresh { none } else { @revision },
+    has_burst: @doodle.has_burst(),
+    moments: @timeline.moments.size,
+    steps_back: @steps_back,
   }
+}
+
+// This is none unless it's wound back.
+fn Studio.moment_shown(self) -> Snapshot? {
+  if @steps_back == 0 { none } else { @timeline.moments[@timeline.moments.size - @steps_back] }
 }
 
 // Growing is work, and settling isn't.
@@ -79,6 +97,7 @@ fn Studio.tick(edit self) {
     or (identical(@doodle.sketch, old @doodle.sketch)
       and @doodle.flourish?.line.points.size == old @doodle.flourish?.line.points.size)
 
+  if @steps_back > 0 { return }
   size = @doodle.flourish?.beads.size
   is_due = @timeline.is_due() and @doodle.is_lively()
   if is_due { @keep(@doodle) }
@@ -176,7 +195,19 @@ fn Studio.obey(edit self, command: Command) {
       var step = @present()
       if @history.redo(edit step) { @resume(step) }
     }
+    :wind(steps_back) => @wind(steps_back)
+    :wind_to_burst => if @doodle.has_burst() and @timeline.last_whole() is some(at) {
+      @wind(@timeline.moments.size - at)
+    }
   }
+}
+
+fn Studio.wind(edit self, steps_back: Size) {
+  // Calming a line that's asleep would wake it, and it would settle some more.
+  if @doodle.growth.is_running { @doodle.calm() }
+
+  // An Undo or a new sheet in the same frame may have left fewer moments than the slider showed.
+  @steps_back = min(steps_back, @timeline.moments.size)
 }
 
 fn Studio.present(self) -> Step { Step { doodle: @doodle, timeline: @timeline } }
@@ -184,6 +215,7 @@ fn Studio.present(self) -> Step { Step { doodle: @doodle, timeline: @timeline } 
 // Takes up a doodle that has just been flicked or touched, as a step for Undo.
 fn Studio.go_on_with(edit self, take touched: Doodle) {
   @history.record(@present())
+  @steps_back = 0
   var before = replace(edit @doodle, touched)
   if @timeline.moments.is_empty() and @doodle.flourish is not none {
     // This may be the very touch that brings the stroke to life.
@@ -197,6 +229,7 @@ fn Studio.go_on_with(edit self, take touched: Doodle) {
 // Takes up a doodle that has come out of the history.
 fn Studio.resume(edit self, take step: Step) {
   Step { doodle, timeline } = take step
+  @steps_back = 0
   @doodle = doodle
   @timeline = timeline
   @doodle.calm()
@@ -208,6 +241,7 @@ fn Studio.start(edit self, take sketch: Sketch) {
   @seed += 1
   @is_fresh = true
   if not @doodle.sketch.strokes.is_empty() { @history.record(@present()) }
+  @steps_back = 0
   @doodle = Doodle(sketch, @seed)
   @timeline = Timeline()
 }

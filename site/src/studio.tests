@@ -443,3 +443,107 @@ test "moments that only Redo can bring back count too, as when an undone line se
   for _ in 0..4 { _ = studio.play([:redo], 0) }
   expect moments_of(studio).size == 299 and not studio.history.can_redo()
 }
+
+// What a scene shows of the doodle itself, which is all that's saved, and its pins and tears.
+fn picture_of(scene: Scene) -> Scene {
+  Scene {
+    ..Scene.blank(scene.sheet),
+    bounds: scene.bounds,
+    panels: scene.panels,
+    dry_paths: scene.dry_paths,
+    pieces: scene.pieces,
+    links: scene.links,
+    halo_path: scene.halo_path,
+    pins: scene.pins,
+    tears: scene.tears,
+  }
+}
+
+test "each moment of the R's run is one that it had, in order and at most 10 cm apart" {
+  set_time_limit(10m)
+  var studio = Studio(sheet.landscape, 1)
+  var run = [studio.play([], 0)].list()
+  var scene = studio.play([:flick], 0)
+  while scene.stage != :full_grown {
+    scene = studio.play([], 1)
+    run.push(scene)
+  }
+
+  var tick = 0, links = run[0].links
+  for steps_back in reverse 0..=scene.moments {
+    shown = studio.play([:wind(steps_back)], 1)
+    while run[tick].links != shown.links or run[tick].pieces != shown.pieces { tick += 1 }
+    expect picture_of(shown) == picture_of(run[tick])
+    expect links <= shown.links <= links + 50 and (steps_back < scene.moments or tick == 0)
+    links = shown.links
+  }
+
+  expect links == 4000
+}
+
+test "a moment that's shown stays still, with no tool, while the present waits" {
+  var studio = studio_with(grown_to(120))
+  tool = each(Tool.all)
+  at = living(studio.doodle).beads[60].at
+  _ = studio.play([:press(tool, at, 250.0), :drag(at + spot(300, 300))], 24)
+  then = studio.play([], 0)
+  present = studio.play([], 10)
+  expect then.prop is not none and present.is_running() and present.pieces != then.pieces
+
+  for commands in [[Command.wind(1)].list(), [], [:wake], [:calm], [:drag(at), :lift]] {
+    shown = studio.play(commands, 200)
+    expect picture_of(shown) == picture_of(then) and shown.stage == :resting
+    expect shown.prop is none and shown.rulers.is_empty() and shown.steps_back == 1
+  }
+
+  back = studio.play([:wind(0)], 2)
+  expect back.pieces == present.pieces and back.pins == present.pins
+  expect back.prop is none and not back.is_running() and not back.is_wound_back()
+  expect back.revision == present.revision and back.moments == present.moments
+}
+
+test "winding doesn't wake a line that's asleep, and leaves Undo and Redo alone" {
+  var studio = studio_with_dash()
+  _ = studio.play([:flick], 100)
+  _ = studio.play([:flick, :undo], 600)
+  asleep = studio.play([], 0)
+  _ = studio.play([:wind(3)], 60)
+  expect studio.play([:wind(0)], 2) == asleep and asleep.is_asleep and asleep.can_redo
+  expect not studio.play([:undo], 0).can_undo
+}
+
+test "winding to the burst shows the tick before it, from anywhere, and only once there's been one" {
+  var studio = studio_with(grown_to(170))
+  expect not studio.play([:flick], 30).has_burst
+  expect studio.play([:wind_to_burst], 0).is_running()
+  last_whole = Scene.of(play_to_burst(edit studio))
+  moments = studio.play([], 120).moments
+  for steps_back in [0, 1, moments] {
+    shown = studio.play([:wind(steps_back), :wind_to_burst], 60)
+    expect picture_of(shown) == picture_of(last_whole) and shown.has_burst
+  }
+}
+
+test "Undo, Redo and a new sheet end the winding, and act on the present" {
+  var studio = studio_with_dash()
+  earlier = studio.play([:flick], 100)
+  present = studio.play([:flick], 100)
+  later = studio.play([:flick], 100)
+  _ = studio.play([:undo, :wind(2)], 0)
+  (command, expected) = each(
+    (Command.undo, earlier),
+    (Command.redo, later),
+    (Command.new_sheet(sheet.landscape), Scene.blank(sheet.landscape)),
+  )
+
+  scene = studio.play([command], 0)
+  expect picture_of(scene) == picture_of(expected) and not scene.is_wound_back()
+  back = studio.play([if command == :undo { :redo } else { :undo }], 0)
+  expect picture_of(back) == picture_of(present) and back.moments == present.moments
+}
+
+test "a slider that's a frame out of date can't wind past the first moment" {
+  var studio = studio_with_dash()
+  _ = studio.play([:flick], 100)
+  expect not studio.play([:undo, :wind(3)], 1).is_wound_back()
+}

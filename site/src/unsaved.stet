@@ -17,7 +17,7 @@ pub fn has_work_to_lose(scene: Scene, saved_revision: Int?, waiting: [Command]) 
       :new_sheet(_) | :borrow(..) => has_work = false
       :press(..) | :flick => has_work = true
       :undo | :redo => if has_steps { has_work = true }
-      :wake | :drag(_) | :lift | :let_go | :calm => {}
+      :wake | :drag(_) | :lift | :let_go | :calm | :wind(_) | :wind_to_burst => {}
     }
 
     if command is not :undo | :redo { has_steps = true }
