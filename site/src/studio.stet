@@ -174,7 +174,7 @@ fn Studio.obey(edit self, command: Command) {
       @doodle.wake()
     }
     :press(tool, at, reach) => {
-      var pressed = copy @doodle
+      var pressed = @doodle_to_touch()
       pressed.press(tool, at, reach)
       if pressed.hand is not none { @go_on_with(pressed) }
     }
@@ -182,7 +182,7 @@ fn Studio.obey(edit self, command: Command) {
     :lift => @doodle.lift()
     :let_go => {}
     :flick => {
-      var flicked = copy @doodle
+      var flicked = @doodle_to_touch()
       flicked.flick(0.8)
       @go_on_with(flicked)
     }
@@ -212,9 +212,19 @@ fn Studio.wind(edit self, steps_back: Size) {
 
 fn Studio.present(self) -> Step { Step { doodle: @doodle, timeline: @timeline } }
 
+// A flick or a tool acts on the moment that's shown, once its own gesture has been cut off.
+fn Studio.doodle_to_touch(self) -> Doodle {
+  moment = @moment_shown() else return @doodle
+  var doodle = moment.doodle.into_owned()
+  doodle.let_go()
+  doodle.calm()
+  doodle
+}
+
 // Takes up a doodle that has just been flicked or touched, as a step for Undo.
 fn Studio.go_on_with(edit self, take touched: Doodle) {
   @history.record(@present())
+  if @steps_back > 0 { @timeline.end_at(@timeline.moments.size - @steps_back) }
   @steps_back = 0
   var before = replace(edit @doodle, touched)
   if @timeline.moments.is_empty() and @doodle.flourish is not none {

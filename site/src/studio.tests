@@ -155,7 +155,8 @@ test "Undo goes back 30 gestures, and no more" {
   expect studio.play([], 0).dry_paths.size == 5
 }
 
-type Turn = make(Move) | undo | redo | calm | new_sheet
+type Steps = Size where it <= 3
+type Turn = make(Move) | undo | redo | calm | new_sheet | wind(Steps)
 
 fn commands_of(turn: Turn, paper: Sheet) -> List<Command> {
   match turn {
@@ -164,45 +165,83 @@ fn commands_of(turn: Turn, paper: Sheet) -> List<Command> {
     :redo => [:redo]
     :calm => [:calm]
     :new_sheet => [:new_sheet(paper)]
+    :wind(steps) => [:wind(steps)]
   }
 }
 
 // All of a doodle that a doodler could tell apart, once it's calm.
 fn likeness(doodle: Doodle) -> (Sketch, Flourish?) { (doodle.sketch, doodle.flourish) }
 
-test "Undo and Redo agree with two plain lists of doodles" (is_burst: Bool, turns: [Turn; 16]) {
+test "Undo, Redo and winding agree with plain lists of doodles and their moments" (
+  is_burst: Bool,
+  turns: [Turn; 20],
+) {
   set_time_limit(5m)
   var studio = studio_with(grown_to(if is_burst { 260 } else { 40 }))
-  var earlier = List<Doodle>(), later = List<Doodle>()
+  var earlier = List<(Doodle, List<Flourish>)>(), later = List<(Doodle, List<Flourish>)>()
+  var moments = List<Flourish>(), shown: Int? = none
   for turn in turns {
     for command in commands_of(turn, studio.doodle.sketch.sheet) {
       var before = copy studio.doodle
       if command is not :drag(_) | :lift { before.let_go() }
       scene = studio.play([command], 0)
+      is_touch = command == :flick or (command is :press(..) and scene.prop is not none)
       is_step = match command {
-        :press(..) => scene.prop is not none
-        :flick => true
         :wake => before.flourish is none
         :new_sheet(_) => not before.sketch.strokes.is_empty()
-        else => false
+        else => is_touch
       }
 
       if is_step {
-        earlier.push(before)
+        earlier.push((before, moments))
         later.clear()
-      } else if command is :undo | :redo {
+      }
+
+      if command is :undo | :redo {
         wanted = if command == :undo { earlier.pop() } else { later.pop() }
-        expect likeness(studio.doodle) == likeness(wanted else before)
-        if wanted is not none {
+        expect likeness(studio.doodle) == likeness(wanted?.0 else before)
+        if wanted is some((_, its_moments)) {
           expect not scene.is_running()
-          if command == :undo { later.push(before) } else { earlier.push(before) }
+          if command == :undo {
+            later.push((before, moments))
+          } else {
+            earlier.push((before, moments))
+          }
+
+          moments = its_moments
+          shown = none
         }
+      } else if command is :new_sheet(_) {
+        moments = []
+        shown = none
+      } else if command is :wind(steps) {
+        expect likeness(studio.doodle) == likeness(before) and not scene.is_running()
+        shown = if steps == 0 or moments.is_empty() { none } else { max(moments.size - steps, 0) }
+      } else if is_touch and shown is some(at) {
+        expect living(studio.doodle).line == moments[at].line
+        expect scene.is_running() == (command == :flick)
+        moments.truncate(at + 1)
+        shown = none
+      } else if is_touch and moments.is_empty() and scene.is_alive() {
+        before.wake()
+        moments.push(living(before))
+      } else if shown is not none {
+        expect likeness(studio.doodle) == likeness(before)
       }
 
       expect scene.can_undo == not earlier.is_empty() and scene.can_redo == not later.is_empty()
+      expect moments_of(studio) == moments and scene.is_wound_back() == (shown is not none)
+      if shown is some(at) {
+        expect scene.pieces == calligraphy.pieces(moments[at].line.points, scene.sheet)
+      }
     }
 
-    _ = studio.play([], 6)
+    for _ in 0..8 {
+      before = copy studio.doodle
+      studio.tick()
+      if shown is not none { expect likeness(studio.doodle) == likeness(before) }
+      if studio.timeline.moments.size > moments.size { moments.push(living(before)) }
+    }
   }
 }
 
@@ -227,6 +266,7 @@ test "whatever anyone does, leaving asks unless the sheet is as it was saved or 
     match event {
       :take_turn(turn) => waiting.append(commands_of(turn, sheet.landscape))
       :borrow => waiting.push(:borrow(:l, sheet.landscape))
+      :save if scene.is_wound_back() => {}
       :save => {
         saved_revision = revision_saved_with(scene)
         safe = handiwork(studio.doodle)
@@ -546,4 +586,69 @@ test "a slider that's a frame out of date can't wind past the first moment" {
   var studio = studio_with_dash()
   _ = studio.play([:flick], 100)
   expect not studio.play([:undo, :wind(3)], 1).is_wound_back()
+}
+
+test "a flick carries on from the moment that's shown, as one step that Undo takes back" {
+  set_time_limit(2m)
+  var studio = studio_with(grown_to(100))
+  grown = studio.play([:flick], 900)
+  last_whole = studio.play([:wind_to_burst], 0)
+  early = studio.play([:wind(grown.moments - 1)], 0)
+  expect grown.stage == :full_grown and early.can_flick() and early.tears.is_empty()
+
+  carried = studio.play([:flick], 0)
+  expect picture_of(carried) == picture_of(early) and carried.stage == :running
+  expect carried.moments == 2 and not carried.has_burst and carried.revision != grown.revision
+  regrown = studio.play([], 900)
+  expect regrown.stage == :full_grown and regrown.has_burst
+
+  undone = studio.play([:undo], 0)
+  expect picture_of(undone) == picture_of(grown) and undone.moments == grown.moments
+  expect picture_of(studio.play([:wind_to_burst], 0)) == picture_of(last_whole)
+  expect picture_of(studio.play([:redo], 0)) == picture_of(regrown)
+}
+
+test "a line that's carried on from just before the burst has a new last instant when it bursts" {
+  var studio = studio_with(grown_to(170))
+  _ = play_to_burst(edit studio)
+  expect not studio.play([:wind_to_burst, :flick], 0).has_burst
+  last_whole = Scene.of(play_to_burst(edit studio))
+  expect picture_of(studio.play([:wind_to_burst], 0)) == picture_of(last_whole)
+}
+
+test "a moment's own gesture is cut off, so it neither flicks the tail nor takes a pin out" {
+  var studio = studio_with_dash()
+  _ = studio.play([:wake, :press(:pin, spot(0, 0), 250.0), :lift], 1)
+  (tool, at) = each((Tool.pin, spot(0, 0)), (Tool.stroke, spot(2000, 0)))
+  _ = studio.play([:press(tool, at, 250.0)], 30)
+  _ = studio.play([:lift, :wind(1)], 0)
+
+  missed = studio.play([:press(:pin, spot(0, 1200), 250.0), :lift], 30)
+  expect missed.steps_back == 1 and missed.pins.size == 1
+  combed = studio.play([:press(:comb, spot(0, 2000), 250.0), :lift], 30)
+  expect not combed.is_wound_back() and combed.stage == :resting and combed.links == 50
+  expect pins_in(living(studio.doodle)) == [Point { x: 0, y: 0 }]
+}
+
+fn height_of(flourish: Flourish) -> Int {
+  heights = flourish.line.points.map(point => Int(point.y))
+  (heights.max() else 0) - (heights.min() else 0)
+}
+
+test "a squashed moment that's flicked rebounds before it grows, and gains no crossing" {
+  set_time_limit(2m)
+  var studio = Studio(sheet.landscape, 1)
+  _ = studio.play([:flick], 600)
+  _ = studio.play([:calm], 1)
+  unsquashed = living(studio.doodle)
+  held = studio.play([:press(:squash, spot(0, 0), 250.0), :drag(spot(0, 2500))], 120)
+  rested = studio.play([:lift], 600)
+  _ = studio.play([:wind(rested.moments - held.moments + 1), :flick], 0)
+  expect height_of(living(studio.doodle)) < height_of(unsquashed) * 3 / 4
+
+  rebounded = studio.play([], 70)
+  expect rebounded.links == held.links and rebounded.rulers.is_empty()
+  expect height_of(living(studio.doodle)) > height_of(unsquashed) * 9 / 10
+  expect studio.play([], 60).links > held.links + 20
+  expect count_crossings(living(studio.doodle)) == count_crossings(unsquashed)
 }

@@ -29,6 +29,14 @@ pub fn Timeline.add(edit self, number: Int, take doodle: Doodle) {
   @ticks_to_wait = ticks_between_moments
 }
 
+// Drops the moments that come after this one.
+pub fn Timeline.end_at(edit self, at: Size) {
+  require at < @moments.size
+
+  @moments.truncate(at + 1)
+  @ticks_to_wait = ticks_between_moments
+}
+
 // The position of the last moment that has a whole margin.
 pub fn Timeline.last_whole(self) -> Size? {
   @moments.find_last_where(moment => not moment.doodle.has_burst())
