@@ -73,7 +73,9 @@ h1 {
 
 .desk > footer { display: grid; justify-items: center; gap: 0.5rem; padding: 0 0.75rem 0.9rem }
 
-.toolbar {
+.trays { display: flex; justify-content: center; gap: 0.5rem; width: 100% }
+
+.toolbar, .winder {
   display: flex;
   align-items: center;
   gap: 0.25rem;
@@ -85,6 +87,11 @@ h1 {
 
 .toolbar .primary { min-width: 6rem; margin-inline-end: 0.35rem }
 .toolbar [aria-pressed="true"] { background: #ecc67529; color: var(--gold) }
+
+.winder { flex: 0 1 38rem; min-width: 0; padding-inline-start: 0.9rem }
+.winder label { display: flex; flex: 1; align-items: center; gap: 0.7rem; margin: 0; white-space: nowrap }
+.winder input { flex: 1; width: 0; height: 2rem; margin: 0; accent-color: var(--gold); touch-action: none }
+.winder label:has(:disabled) { color: #f8f0de80 }
 
 .advice { margin: 0; font: italic 1.1rem/1.3 var(--font-heading); text-align: center }
 
@@ -114,8 +121,8 @@ h1 {
 
 @media (prefers-reduced-motion: no-preference) {
   .tail.beckons .ripple { animation: ripple 1.6s ease-out 5 }
-  .shred { animation: fly 1.4s cubic-bezier(0.1, 0.8, 0.3, 1) }
-  .shock { animation: shock 0.7s ease-out }
+  .tear:not(.settled) .shred { animation: fly 1.4s cubic-bezier(0.1, 0.8, 0.3, 1) }
+  .tear:not(.settled) .shock { animation: shock 0.7s ease-out }
 }
 
 .shred, .shock { fill: none; stroke: #f0705a; stroke-width: 36; stroke-linecap: round; opacity: 0 }
@@ -155,7 +162,18 @@ h1 {
 
 /* Small screens */
 
-@media (width < 48rem) {
+/* The slider goes above the tools, and its words wrap to leave it as much room as they can. */
+@media (width < 62rem), (height < 30rem) and (orientation: landscape) {
+  .trays { flex-direction: column; gap: 0.25rem; max-width: 32rem }
+  .winder { flex: none; padding: 0 0.2rem 0 0.7rem }
+  .winder :is(label, button) { gap: 0.4rem; font-size: 0.75rem; line-height: 1.15; white-space: normal }
+  .winder span { width: min-content }
+  .winder input { height: 2.25rem }
+  .winder button { width: 4.2rem; height: 2.25rem; min-height: 0; padding: 0 0.3rem }
+  .winder svg { display: none }
+}
+
+@media (width < 48rem), (height < 30rem) and (orientation: landscape) {
   .desk > header { justify-content: space-between; gap: 0.5rem; padding: 0.6rem 0.6rem 0 }
   h1 { font-size: 1.25rem }
   .bar { width: 2rem }
@@ -163,7 +181,6 @@ h1 {
   .inks { display: grid; grid-template-columns: auto auto; margin-inline-end: 0 }
   .inks button { width: 1.6rem; height: 1.6rem; min-height: 0; padding: 0.2rem }
   .toasts { --toasts-inset: 7rem 0.6rem auto auto }
-  .toolbar { width: 100%; max-width: 28rem }
   .toolbar .primary { min-width: 0 }
 
   :is(.actions, .toolbar) > button {
@@ -187,9 +204,5 @@ h1 {
 @media (height < 30rem) and (orientation: landscape) {
   .desk { grid-template: auto minmax(0, 1fr) / minmax(0, 1fr) 20.5rem }
   .picture { grid-row: 1 / 3 }
-  .desk > header { gap: 0.5rem; padding: 0.6rem 0.6rem 0 }
   .desk > footer { align-content: end }
-  .actions, .toolbar { flex-wrap: wrap; justify-content: center }
-  h1 { font-size: 1.25rem }
-  .advice { font-size: 1rem }
 }

@@ -1,7 +1,7 @@
 import site
 import widgets/toasts
 import widgets/tooltips
-import ./controls { Actions, Advice, Gauge, Toolbar }
+import ./controls { Actions, Advice, Gauge, Toolbar, Winder }
 import ./keys
 import ./picture { Picture }
 
@@ -15,7 +15,10 @@ view Page() {
       <Actions/>
     </header>
     <Picture/>
-    <footer><Advice/><Toolbar/></footer>
+    <footer>
+      <Advice/>
+      <div class="trays"><Winder/><Toolbar/></div>
+    </footer>
     <toasts.ToastList/>
     <tooltips.Tooltips/>
   </main>

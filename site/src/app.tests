@@ -106,7 +106,7 @@ test "on a phone the sheet stands upright, and every control is in view" {
   expect paper.height > paper.width > 300.0
   for (width, height) in [(360, 720), (320, 640), (844, 390)] {
     tab.resize(width, height)
-    for box in tab.bounding_boxes(css(".desk :is(.actions, .toolbar) button")) {
+    for box in tab.bounding_boxes(css(".desk :is(.actions, .toolbar, .winder) button")) {
       expect box.x >= 0.0 and box.x + box.width <= F64(width) and box.y + box.height <= F64(height)
     }
   }

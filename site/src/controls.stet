@@ -25,6 +25,31 @@ pub view Gauge() {
   </p>
 }
 
+// The slider counts back from now, so its thumb stays at the right end as moments are added.
+pub view Winder() {
+  live first = -max(Int(desk.scene.moments), 1)
+  live length = meters(desk.scene.links).to_fixed(2)
+
+  <div class="winder">
+    <label>
+      <span>"Wind back"</span>
+      <input
+        type="range"
+        min={@first}
+        max="0"
+        value={-Int(desk.steps_back)}
+        aria-valuetext={if desk.scene.is_wound_back() { "Earlier, at {@length} m" } else { "Now" }}
+        disabled={desk.scene.moments == 0}
+        on.input={desk.wind_back(-value)}
+      />
+    </label>
+    <button class="ghost" disabled={not desk.scene.has_burst} on.click={desk.wind_to_burst()}>
+      <Icon name={icons.history}/>
+      "Before the burst"
+    </button>
+  </div>
+}
+
 pub view Toolbar() {
   <div class="toolbar">
     <button
@@ -93,8 +118,19 @@ table advice(stage: Stage, tool: Tool) -> Str {
   :full_grown | :stroke => "That's all the ink there is. You can still comb it, pin it and squash it."
 }
 
+table advice_when_wound_back(stage: Stage) -> Str {
+  :full_grown => "It's wound back. Use a tool on it to carry on from here."
+  else        => "It's wound back. Flick it or use a tool on it to carry on from here."
+}
+
 pub view Advice() {
-  <p class="advice" role="status">{advice(desk.scene.stage, desk.tool)}</p>
+  <p class="advice" role="status">
+    if desk.scene.is_wound_back() {
+      {advice_when_wound_back(desk.scene.stage)}
+    } else {
+      {advice(desk.scene.stage, desk.tool)}
+    }
+  </p>
 }
 
 pub view Actions() {

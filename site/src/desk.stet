@@ -25,8 +25,14 @@ pub live ringed_tail = if @tool == :stroke or not @scene.is_alive() { @scene.tai
 // Until then, the ring has a label that says what to do with it.
 pub var has_been_flicked = false
 
+// Winding shows this many tears without their shreds flying again.
+pub var settled_tears = 0
+
 // These wait for the next frame.
 var commands: List<Command> = []
+
+// The slider mustn't jump back while its last move waits.
+pub live steps_back = if @commands.last() is some(:wind(steps)) { steps } else { @scene.steps_back }
 
 // The pointer that's down. Any other finger is ignored until it's lifted.
 var pointer: Int? = none
@@ -59,11 +65,19 @@ task animate {
     if ticks == 0 { continue }
 
     @scene = studio.play(@commands, ticks)
+    has_wound = @commands.any(command => command is :wind(_) | :wind_to_burst)
     @commands = []
     if @scene.is_running() { @has_been_flicked = true }
 
-    // The view holds still under a hand.
-    if @pointer is none { @camera.follow(@scene.bounds) }
+    if has_wound {
+      @camera = Camera.showing(@scene.bounds)
+      @settled_tears = @scene.tears.size
+    } else {
+      // The view holds still under a hand.
+      if @pointer is none { @camera.follow(@scene.bounds) }
+      @settled_tears = min(@settled_tears, @scene.tears.size)
+    }
+
     if @scene.is_asleep { await until not @commands.is_empty() }
   }
 }
@@ -142,6 +156,9 @@ pub fn undo() { end_gesture_with(:undo) }
 pub fn redo() {
   if @scene.can_redo or @commands.has(:undo) { end_gesture_with(:redo) }
 }
+
+pub fn wind_back(steps: Size) { end_gesture_with(:wind(steps)) }
+pub fn wind_to_burst() { end_gesture_with(:wind_to_burst) }
 
 pub fn new_sheet() {
   @tool = :stroke

@@ -49,7 +49,9 @@ pub view Picture() {
     <path class="wet" d={desk.scene.wet_path}/>
     <Writing/>
     <g clip-path="url(#sheet)"><Ribbon pieces={desk.scene.pieces}/></g>
-    for number, tear in desk.scene.tears key number { <props.Shreds tear={tear}/> }
+    for number, tear in desk.scene.tears key number {
+      <props.Shreds tear={tear} is_settled={number < desk.settled_tears}/>
+    }
     if desk.ringed_tail is some(tail) { <Tail at={tail}/> }
     for number, at in desk.scene.pins key number { <props.Pin at={at}/> }
     for number, ruler in desk.scene.rulers key number { <props.Ruler ruler={ruler}/> }
@@ -121,7 +123,7 @@ view Stroke(path: Str, color: Color) {
 
 view Tail(at: Point) {
   <g class="tail" class.beckons={not desk.scene.is_running()} transform="translate({at.x} {at.y})">
-    <circle class="ripple" r={ring_radius}/>
+    if not desk.scene.is_wound_back() { <circle class="ripple" r={ring_radius}/> }
     <circle r={ring_radius}/>
     if not desk.has_been_flicked { <Label/> }
   </g>

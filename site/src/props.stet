@@ -43,8 +43,12 @@ pub view Ruler(ruler: squash.Ruler) {
 }
 
 // Scraps of the margin, which fly out and fade as it tears.
-pub view Shreds(tear: Tear) {
-  <g class="tear" transform="translate({tear.at.x} {tear.at.y}) rotate({tear.degrees})">
+pub view Shreds(tear: Tear, is_settled: Bool) {
+  <g
+    class="tear"
+    class.settled={is_settled}
+    transform="translate({tear.at.x} {tear.at.y}) rotate({tear.degrees})"
+  >
     <circle class="shock" r="1500"/>
     for shred in -7..=7 {
       <g transform="translate(0 {shred * 120}) rotate({shred * 7}) scale({1.0 + 0.4 * (F64(shred) * 2.4).sin()})">

@@ -65,3 +65,18 @@ pub fn slide(tab: BrowserTab, from: Vector, to: Vector) {
 }
 
 pub fn advice(tab: BrowserTab) -> Text { tab.texts(css(".advice"))[0] }
+
+pub const slider = "Wind back"
+
+pub fn wind(tab: BrowserTab, key: Str) {
+  tab.press_in(slider, key)
+  wait(50ms)
+}
+
+pub fn is_at_now(tab: BrowserTab) -> Bool {
+  is_at_right_end = tab.value(slider) == tab.attribute(slider, "max")
+  expect is_at_right_end == not advice(tab).starts_with("It's wound back.")
+  is_at_right_end
+}
+
+pub fn meters(tab: BrowserTab) -> F64 { gauge(tab).cut(' ').0.to_float() else panic("no length") }
