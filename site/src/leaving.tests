@@ -1,6 +1,6 @@
 import test_tabs { BrowserTab, open_blank_tab, open_tab, wait }
 import ./sketch { spot }
-import ./visitor { choose, open_sheet, point_at, ribbon, slide, write }
+import ./visitor { choose, open_sheet, point_at, ribbon, slide, wind, write }
 
 with test_tabs
 
@@ -112,4 +112,23 @@ test "a stroke that's saved halfway through still asks" {
   tab.pointer_up()
   wait(100ms)
   expect tab.downloads().size == 1 and reload_asks(tab)
+}
+
+type Look = save_earlier | save_now | wind_again | save_earlier_again | carry_on
+
+test "saving an earlier moment doesn't save the present, and winding isn't work but carrying on is" {
+  set_time_limit(5m)
+  tab = open_r()
+  tab.click("Flick")
+  wait(2s)
+  last = each(Look.all)
+  for look in Look.all[..Int(last) + 1] {
+    if look is :save_earlier | :wind_again { wind(tab, "home") }
+    if look == :save_now { wind(tab, "end") }
+    if look != :wind_again {
+      choose(tab, if look == :carry_on { "Flick" } else { "Save drawing" })
+    }
+  }
+
+  expect reload_asks(tab) == (last is :save_earlier | :carry_on)
 }

@@ -16,7 +16,7 @@ fn saved_group(svg: Str, group: Str) -> Text {
   rest.cut_text("</g>").0
 }
 
-fn saved_paths(svg: Str, group: Str) -> List<Text> { values_of("d", saved_group(svg, group)) }
+pub fn saved_paths(svg: Str, group: Str) -> List<Text> { values_of("d", saved_group(svg, group)) }
 
 type Saved { svg: Text, png: Png, corner: Vector, scale: F64 }
 

@@ -266,9 +266,13 @@ test "whatever anyone does, leaving asks unless the sheet is as it was saved or 
     match event {
       :take_turn(turn) => waiting.append(commands_of(turn, sheet.landscape))
       :borrow => waiting.push(:borrow(:l, sheet.landscape))
-      :save if scene.is_wound_back() => {}
+      :save if scene.is_wound_back() => {
+        asked = has_work_to_lose(scene, saved_revision, [])
+        saved_revision = revision_saved_with(scene, saved_revision)
+        expect has_work_to_lose(scene, saved_revision, []) == asked
+      }
       :save => {
-        saved_revision = revision_saved_with(scene)
+        saved_revision = revision_saved_with(scene, saved_revision)
         safe = handiwork(studio.doodle)
         expect has_work_to_lose(scene, saved_revision, []) == (scene.prop is not none)
       }

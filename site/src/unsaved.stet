@@ -2,8 +2,10 @@
 import ./scene { Scene }
 import ./studio { Command }
 
-// A gesture that's under way goes on after the save, so its revision isn't safe yet.
-pub fn revision_saved_with(scene: Scene) -> Int? {
+// A gesture that's under way goes on after the save, so its revision isn't safe yet. Saving an
+// earlier moment leaves the present as safe as it was.
+pub fn revision_saved_with(scene: Scene, saved_revision: Int?) -> Int? {
+  if scene.is_wound_back() { return saved_revision }
   if scene.prop is none { scene.revision } else { none }
 }
 

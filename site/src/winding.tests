@@ -1,4 +1,7 @@
 import test_tabs { BrowserTab, becomes_true, css, open_blank_tab, open_tab, wait }
+import ./calligraphy { spots_on }
+import ./drawing { values_of }
+import ./saving { expect_png_to_match_svg, saved_paths }
 import ./sketch { spot }
 import ./visitor {
   advice, choose, gauge, is_at_now, meters, open_with_dash, ribbon, slide, slider, wind, write,
@@ -193,4 +196,105 @@ test "in every window the controls are in view and off the sheet, and a finger c
     expect not box.overlaps(tab.bounding_box(css(".paper")))
     expect boxes[..number].all(other => not other.overlaps(box))
   }
+}
+
+fn is_whole(tab: BrowserTab) -> Bool {
+  tab.count(css(".margin path")) == 64 and tab.count(css(".tear")) == 0
+}
+
+fn expect_saved_as_shown(tab: BrowserTab, svg: Str) {
+  expect saved_paths(svg, "ribbon").flat_map(path => spots_on(path)[1..].list()) == ribbon(tab)[1..]
+  expect saved_paths(svg, "ruling")[1] == tab.attribute(css(".halo"), "d")
+  expect values_of("viewBox", svg)[0] == tab.attribute(css(".picture"), "viewBox")
+}
+
+// Returns the gauge's reading at the first tear.
+fn run_to_8_m(tab: BrowserTab) -> F64 {
+  tab.set_frame_rate(30)
+  expect becomes_true(40s, () => tab.count(css(".tear")) > 0)
+  at_tear = meters(tab)
+  wait(25s)
+  expect becomes_true(30s, () => meters(tab) == 8.0)
+  at_tear
+}
+
+test "a run to 8 m can be stepped through, saved from before the burst, and carried on from 2 m" {
+  set_time_limit(15m)
+  tab = flick_r_for(20s)
+  unburst_view = tab.attribute(css(".picture"), "viewBox")
+  expect tab.is_disabled(before_burst)
+  at_tear = run_to_8_m(tab)
+  tears = tab.count(css(".tear"))
+
+  wind(tab, "home")
+  expect gauge(tab) == "0.73 m of 8 m" and is_whole(tab)
+  while not is_at_now(tab) {
+    before = meters(tab)
+    wind(tab, "right")
+    expect before <= meters(tab) <= before + 0.101
+    expect tab.count(css(".tear:not(.settled)")) == 0
+  }
+
+  expect gauge(tab) == "8.00 m of 8 m" and tab.count(css(".tear.settled")) == tears
+  expect tab.attribute(css(".picture"), "viewBox") != unburst_view
+
+  choose(tab, before_burst)
+  filled = ribbon(tab)
+  expect is_whole(tab) and filled.all(at => at.x.abs() < 3800.0 and at.y.abs() < 2600.0)
+  expect meters(tab).is_near(at_tear, 0.021) and not is_at_now(tab)
+  expect tab.attribute(css(".picture"), "viewBox") == unburst_view
+  wait(15s)
+  expect ribbon(tab) == filled
+  choose(tab, "Ember ink")
+  expect_png_to_match_svg(tab)
+  svg = tab.downloads()[0].text()
+  expect_saved_as_shown(tab, svg)
+  expect saved_paths(svg, "ruling")[0].split('M').list()[1..].size == 64
+  expect saved_paths(svg, "gilding").is_empty() and svg.contains("rgb(42,18,16)")
+
+  while meters(tab) > 2.0 { wind(tab, "left") }
+  length = meters(tab)
+  choose(tab, "Flick")
+  expect length <= meters(tab) < length + 0.05 and is_at_now(tab)
+  wait(3s)
+  shorter = meters(tab)
+  expect shorter > length + 0.2 and is_whole(tab) and tab.is_disabled(before_burst)
+  choose(tab, "Undo")
+  expect gauge(tab) == "8.00 m of 8 m" and tab.count(css(".tear")) == tears
+  choose(tab, before_burst)
+  expect ribbon(tab) == filled
+  choose(tab, "Redo")
+  expect meters(tab) == shorter and is_whole(tab) and is_at_now(tab)
+}
+
+fn height(tab: BrowserTab) -> F64 {
+  heights = ribbon(tab).map(at => at.y)
+  (heights.max() else 0.0) - (heights.min() else 0.0)
+}
+
+test "a squashed moment stays squashed with no rulers, is saved so, and rebounds when it's flicked" {
+  set_time_limit(5m)
+  tab = flick_r_for(10s)
+  choose(tab, "Calm")
+  choose(tab, "Squash")
+  (tall, length) = (height(tab), gauge(tab))
+  slide(tab, spot(0, -1200), spot(0, 1300))
+  wait(1500ms)
+  expect tab.count(css(".ruler")) == 2
+  tab.pointer_up()
+  wait(10s)
+
+  // The rebound takes three moments.
+  for _ in 0..5 { wind(tab, "left") }
+  squashed = ribbon(tab)
+  wait(2s)
+  expect height(tab) < 0.75 * tall and ribbon(tab) == squashed and tab.count(css(".ruler")) == 0
+  tab.click("Save drawing")
+  expect_saved_as_shown(tab, tab.downloads()[0].text())
+
+  tab.click("Flick")
+  wait(1s)
+  expect height(tab) > 0.9 * tall and gauge(tab) == length and tab.count(css(".ruler")) == 0
+  wait(1s)
+  expect gauge(tab) != length
 }
