@@ -656,3 +656,26 @@ test "a squashed moment that's flicked rebounds before it grows, and gains no cr
   expect studio.play([], 60).links > held.links + 20
   expect count_crossings(living(studio.doodle)) == count_crossings(unsquashed)
 }
+
+test "two minutes of combing the full grown R leave its first moment and its last whole one" {
+  set_time_limit(15m)
+  var studio = Studio(sheet.landscape, 1)
+  first = studio.play([], 0)
+  _ = studio.play([:flick], 0)
+  last_whole = Scene.of(play_to_burst(edit studio))
+  while studio.play([], 60).stage != :full_grown {}
+
+  // These are more gestures than Undo can take back.
+  for sweep in 0..40 {
+    from = spot(F64(sweep) * 100.0 - 2000.0, -2000)
+    _ = studio.play([:press(:comb, from, 250.0)], 0)
+    for step in 1..=30 {
+      _ = studio.play([:drag(from + spot(0, F64(step) * 130.0))], 6)
+    }
+  }
+
+  combed = studio.play([:lift], 0)
+  expect combed.moments == 300 and studio.snapshots_taken > 400
+  expect picture_of(studio.play([:wind(300)], 1)) == picture_of(first)
+  expect picture_of(studio.play([:wind_to_burst], 1)) == picture_of(last_whole)
+}
