@@ -96,7 +96,9 @@ task ask_before_leaving {
   await router.ask_before_leaving("Leave without saving your drawing?")
 }
 
-pub fn note_saved() { @saved_revision = unsaved.revision_saved_with(@scene, @saved_revision) }
+pub fn note_saved() {
+  @saved_revision = unsaved.revision_saved_with(@scene, @saved_revision)
+}
 
 // If the same pointer is pressed again, then its lifting was missed, and it starts afresh.
 pub fn press(id: Int, at: Vector, reach: F64) {

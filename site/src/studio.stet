@@ -97,6 +97,22 @@ fn Studio.tick(edit self) {
     or (identical(@doodle.sketch, old @doodle.sketch)
       and @doodle.flourish?.line.points.size == old @doodle.flourish?.line.points.size)
 
+  // The present waits while it's wound back.
+  claim if old @steps_back > 0 { identical(self, old self) }
+
+  // A tick makes up no moment, and never loses the last instant with a whole margin.
+  claim every moment in @timeline.moments {
+    (old @timeline).has(moment.doodle) or identical(moment.doodle.value, old @doodle)
+  }
+
+  claim if @doodle.has_burst() and not (old @doodle).has_burst() {
+    @timeline.is_last_whole(old @doodle)
+  }
+
+  claim if (old @doodle).has_burst() and (old @timeline).last_whole() is some(at) {
+    @timeline.is_last_whole((old @timeline).moments[at].doodle)
+  }
+
   if @steps_back > 0 { return }
   size = @doodle.flourish?.beads.size
   is_due = @timeline.is_due() and @doodle.is_lively()
@@ -158,6 +174,20 @@ fn Studio.obey(edit self, command: Command) {
       or (@doodle.hand is none
         and identical(@doodle.sketch, old @doodle.sketch)
         and (old @doodle.flourish is none or identical(@doodle.flourish, old @doodle.flourish)))
+  }
+
+  // Winding only looks, once it has cut off any gesture and calmed the line.
+  claim if command is :wind(_) | :wind_to_burst {
+    identical(self, Studio { ..old self, doodle: @doodle, steps_back: @steps_back })
+      and identical(@doodle.flourish?.line, old @doodle.flourish?.line)
+  }
+
+  claim if command is :wind(_) { @doodle.hand is none and not @doodle.growth.is_running }
+
+  claim if command is :wind(_) | :wind_to_burst and old @doodle.hand is none {
+    identical(@doodle.flourish, old @doodle.flourish)
+      and identical(@doodle.squash, old @doodle.squash)
+      and (old @doodle.growth.is_running or identical(@doodle, old @doodle))
   }
 
   // Anything else interrupts the gesture that's under way.
@@ -269,4 +299,24 @@ pub fn Studio.undo_and_redo(edit self, take settled: Doodle) {
   @obey(:undo)
   @doodle = settled
   @obey(:redo)
+}
+
+// Nor does anything call this. It shows that a flick carries on with the very line of the moment
+// that's shown, and that one Undo gives back the present, whatever has grown between them.
+pub fn Studio.carry_on_and_undo(edit self, take grown: Doodle) -> Step {
+  require @steps_back > 0, @doodle.hand is none, @history.max_steps > 0
+  spec kept = old @timeline.moments[..@timeline.moments.size - @steps_back + 1]
+  claim identical(result.timeline.moments[..], kept)
+  claim if kept[kept.size - 1].doodle.flourish is some(flourish) {
+    result.doodle.flourish is some(carried) and identical(carried.line, flourish.line)
+  }
+
+  claim identical(@doodle.flourish, old @doodle.flourish) and identical(@timeline, old @timeline)
+  claim @steps_back == 0
+
+  @obey(:flick)
+  carried = @present()
+  @doodle = grown
+  @obey(:undo)
+  carried
 }

@@ -2,7 +2,7 @@
 import ./doodle { Doodle }
 
 // This counts the moments that Undo or Redo can bring back too, and each of them once.
-pub const most_moments = 300
+const most_moments = 300
 
 // This is 0.4 seconds, in which a running line gains less than 10 cm.
 const ticks_between_moments = 24
@@ -15,8 +15,27 @@ pub type Timeline {
   pub readonly moments: List<Snapshot> = [],  // From the first to the latest.
   ticks_to_wait: Size = 0,
 }
+  // A line never loses its first moment.
+  claim every method {
+    if old @moments.size > 0 {
+      @moments.size > 0 and identical(@moments[0], old @moments[0])
+    }
+  }
 
 pub fn Timeline.new() -> Timeline { Timeline {} }
+
+pub spec fn Timeline.has(self, doodle: Doodle) -> Bool {
+  any moment in @moments { identical(moment.doodle.value, doodle) }
+}
+
+// Whether this is the last of its moments that has a whole margin.
+pub spec fn Timeline.is_last_whole(self, doodle: Doodle) -> Bool {
+  any at in 0..@moments.size {
+    identical(@moments[at].doodle.value, doodle)
+      and not doodle.has_burst()
+      and every later in at + 1..@moments.size { @moments[later].doodle.has_burst() }
+  }
+}
 
 pub fn Timeline.is_due(self) -> Bool { @ticks_to_wait == 0 }
 
@@ -51,6 +70,9 @@ fn Timeline.landmarks(self) -> List<Int> {
 
 // This does nothing if the moment is a landmark, or isn't here.
 pub fn Timeline.forget(edit self, number: Int) {
+  claim every moment in @moments { (old self).has(moment.doodle) }
+  claim if (old self).last_whole() is some(at) { @is_last_whole(old @moments[at].doodle) }
+
   if @landmarks().has(number) { return }
   at = @moments.find_where(moment => moment.number == number) else return
   _ = @moments.remove(at)
