@@ -41,6 +41,7 @@ pub unique type Studio {
   is_fresh: Bool = true,  // No work has been done since the sheet was new.
 }
   claim @steps_back <= @timeline.moments.size
+  claim @steps_back == 0 or @doodle.hand is none
 
 export fn Studio.new(sheet: Sheet, seed: Int) -> Studio {
   Studio {
@@ -233,6 +234,8 @@ fn Studio.obey(edit self, command: Command) {
 }
 
 fn Studio.wind(edit self, steps_back: Size) {
+  proved require @doodle.hand is none
+
   // Calming a line that's asleep would wake it, and it would settle some more.
   if @doodle.growth.is_running { @doodle.calm() }
 
@@ -304,7 +307,7 @@ pub fn Studio.undo_and_redo(edit self, take settled: Doodle) {
 // Nor does anything call this. It shows that a flick carries on with the very line of the moment
 // that's shown, and that one Undo gives back the present, whatever has grown between them.
 pub fn Studio.carry_on_and_undo(edit self, take grown: Doodle) -> Step {
-  require @steps_back > 0, @doodle.hand is none, @history.max_steps > 0
+  require @steps_back > 0, @history.max_steps > 0
   spec kept = old @timeline.moments[..@timeline.moments.size - @steps_back + 1]
   claim identical(result.timeline.moments[..], kept)
   claim if kept[kept.size - 1].doodle.flourish is some(flourish) {
