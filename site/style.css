@@ -165,6 +165,7 @@ h1 {
 /* The slider goes above the tools, and its words wrap to leave it as much room as they can. */
 @media (width < 62rem), (height < 30rem) and (orientation: landscape) {
   .trays { flex-direction: column; gap: 0.25rem; max-width: 32rem }
+  .toolbar { justify-content: space-between }
   .winder { flex: none; padding: 0 0.2rem 0 0.7rem }
   .winder :is(label, button) { gap: 0.4rem; font-size: 0.75rem; line-height: 1.15; white-space: normal }
   .winder span { width: min-content }
