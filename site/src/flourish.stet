@@ -29,7 +29,9 @@ pub type Flourish {
   pub readonly tears: List<Link>,  // The panels that gave way, in order.
   sheet: Sheet,
   fence: Fence,
+  initial_ink: Size,  // How many links of dry ink there were when it came alive.
 }
+  claim @initial_ink <= @line.dry_ink.size
   claim @line.most_points <= most_points
   claim @beads.size == @line.points.size
   claim @loads.size == @line.margin.panels.size
@@ -61,6 +63,7 @@ pub fn Flourish.of(sketch: Sketch, limit: Size = most_points) -> Flourish? {
     tears: [],
     sheet: sketch.sheet,
     fence: Fence(dry_ink, margin.panels),
+    initial_ink: dry_ink.size,
     line,
   }
 }
@@ -86,6 +89,16 @@ pub fn Flourish.each_bead(edit self, change: fn(Size, edit Bead)) {
 }
 
 pub fn Flourish.set_free(edit self, at: Size) { @beads[at].home = none }
+
+// The dry ink that's been written since it came alive.
+pub fn Flourish.later_ink(self) -> [Link] { @line.dry_ink[@initial_ink..] }
+
+// Returns false if the line is in the way.
+pub fn Flourish.write(edit self, ink: Link) -> Bool {
+  if not @line.add_dry_ink(ink) { return false }
+  @fence.add_dry_ink(ink)
+  true
+}
 
 // Splits a link, whose halves then swell. Returns false if the line won't have it.
 pub fn Flourish.grow(edit self, at: Size, curl: F64) -> Bool {

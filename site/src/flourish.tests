@@ -128,6 +128,22 @@ test "dry ink still pushes back after a tear" {
   expect flourish.tears.size == 1 and beads[0].force.y < -1.0 and pushes.sum() == 0.0
 }
 
+test "ink that's written later pushes back just as the initial's does, before a tear and after it" {
+  dash = [spot(0, 0), spot(800, 0)].list()
+  var before = alive([[spot(0, 900), spot(800, 900)], dash]), after = alive([dash])
+  for ink in before.line.dry_ink { expect after.write(ink) }
+  expect before.later_ink().is_empty() and after.later_ink() == before.line.dry_ink
+  if each(false, true) { after.load_margin(List.filled(64, 1e6)) }
+
+  forces = [before, after].map(flourish => {
+    var beads = [Bead { at: spot(400, 800) }].list(), pushes = flourish.loads.map(_ => 0.0)
+    Contacts.find(beads, flourish.fence).add_forces(edit beads, edit pushes)
+    beads[0].force
+  })
+
+  expect forces[0].y < -1.0 and forces[1] == forces[0]
+}
+
 test "a wobble of the pen that left a link with no length doesn't grow more of them" {
   wobble = [
     spot(0, 0), spot(-60, -60), spot(0, 0), spot(-60, -60), spot(21, -60), spot(21, 21),

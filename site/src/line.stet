@@ -20,7 +20,7 @@ const most_retreats = 6
 pub type Line {
   pub readonly points: List<Point>,  // From where the pen came down to the tail.
   pub readonly knots: Set<Link>,     // The links that the pen wrote across other ink.
-  pub readonly dry_ink: List<Link>,  // The strokes that were written before it.
+  pub readonly dry_ink: List<Link>,  // The other strokes, from before it came alive or since.
   pub readonly margin: Margin,
   pub readonly most_points: Size,
 }
@@ -30,12 +30,13 @@ pub type Line {
   claim every method { @follows_from(old self) }
 
 // What lasts through any change to a line. The root stays where the pen came down, no point is
-// lost, and nothing becomes a knot, which would excuse a new crossing.
+// lost, nothing becomes a knot, which would excuse a new crossing, and dry ink stays where it is.
 pub spec fn Line.follows_from(self, earlier: Line) -> Bool {
   @points[0] == earlier.points[0]
     and @points.size >= earlier.points.size
     and identical(@knots, earlier.knots)
-    and @dry_ink == earlier.dry_ink
+    and @dry_ink.size >= earlier.dry_ink.size
+    and @dry_ink[..earlier.dry_ink.size] == earlier.dry_ink
     and @most_points == earlier.most_points
     and @margin.strength == earlier.margin.strength
     and @margin.bounds == earlier.margin.bounds
@@ -293,6 +294,17 @@ pub fn Line.grow(edit self, at: Size) -> Bool {
   proof only_knots_touch(next, at, @knots, @dry_ink, @margin.panels)
   proof only_knots_touch(next, at + 1, @knots, @dry_ink, @margin.panels)
   @points = next
+  true
+}
+
+// Adds a link of dry ink. Returns false if it would touch the line, even at a knot.
+pub fn Line.add_dry_ink(edit self, ink: Link) -> Bool {
+  claim identical(self, Line { ..old self, dry_ink: @dry_ink })
+  claim if result { @dry_ink == old @dry_ink + [ink] } else { @dry_ink == old @dry_ink }
+  claim result == every link in links_of(@points) { not link.meets(ink) }
+
+  if links_of(@points).any(link => link.meets(ink)) { return false }
+  @dry_ink.push(ink)
   true
 }
 

@@ -72,6 +72,20 @@ test "the line can't be pulled apart, or pushed through dry ink" {
   expect line.points == row(0)
 }
 
+test "dry ink that's added later stops the line too, and is refused if it would touch it" {
+  var line = line_of(row(0), dry_ink: [link(100, -9, 100, 9)])
+  for ink in [link(300, -9, 300, 9), link(400, 0, 400, 0), link(720, 0, 800, 0)] {
+    expect not line.add_dry_ink(ink)
+  }
+
+  // This one is across the knot.
+  expect not line.add_dry_ink(link(120, -9, 120, 9))
+  expect line.add_dry_ink(link(600, 1, 800, 1))
+  expect line.dry_ink == [link(100, -9, 100, 9), link(600, 1, 800, 1)] and line.knots.size == 1
+  line.move_to(tail_at(720, 60))
+  expect line.points == row(0)
+}
+
 // The first row, with its last point somewhere else.
 fn tail_at(x: Coordinate, y: Coordinate) -> List<Point> { row(0)[..9] + [point(x, y)] }
 

@@ -525,6 +525,19 @@ test "each moment of the R's run is one that it had, in order and at most 10 cm 
   expect links == 4000
 }
 
+// These figures were taken before there was a Pen tool.
+test "a doodle that Pen isn't used on grows exactly as it used to" {
+  set_time_limit(5m)
+  var studio = Studio(sheet.landscape, 1)
+  _ = studio.play([:flick], 900)
+  _ = studio.play([:press(:comb, Vector {}, 250.0), :drag(spot(900, 0))], 60)
+  scene = studio.play([:lift], 2400)
+  points = living(studio.doodle).line.points
+  expect scene.links == 3821 and scene.tears.size == 4 and scene.tail == Point { x: 1305, y: 374 }
+  expect points.sum(point => Int(point.x)) == 4_583_535
+  expect points.sum(point => Int(point.y)) == -6_672_840
+}
+
 test "a moment that's shown stays still, with no tool, while the present waits" {
   var studio = studio_with(grown_to(120))
   tool = each(Tool.all)
