@@ -15,7 +15,8 @@ pub type Sketch { pub readonly sheet: Sheet, pub readonly strokes: List<List<Vec
 
 pub fn Sketch.new(sheet: Sheet) -> Sketch { Sketch { sheet, strokes: [] } }
 
-pub fn Sketch.is_out_of_ink(self) -> Bool { @strokes.sum(stroke => stroke.size) >= pen_capacity }
+pub fn Sketch.ink_used(self) -> Int { @strokes.sum(stroke => stroke.size) }
+pub fn Sketch.is_out_of_ink(self) -> Bool { @ink_used() >= pen_capacity }
 
 // Returns false if there's no paper there, or no ink.
 pub fn Sketch.begin_stroke(edit self, at: Vector) -> Bool {

@@ -1,0 +1,81 @@
+import ./doodle { grown_to, living }
+import ./geometry { link }
+import ./growth { count_crossings }
+import ./sketch { spot, written }
+
+// A living line of 20 links, from (-800, 0) to (800, 0).
+fn dash() -> Sketch { written([[spot(-800, 0), spot(810, 0)]]) }
+
+fn woken(initial: Sketch) -> Flourish { Flourish.of(initial) else panic("nothing came alive") }
+
+fn write(corners: [Vector], initial: Sketch, edit flourish: Flourish) {
+  var nib = put_down(corners[0], initial, edit flourish) else return
+  for corner in corners { nib.draw_to(corner, initial, edit flourish) }
+}
+
+fn ink_from(corners: [Vector]) -> List<Link> {
+  var flourish = woken(dash())
+  write(corners, dash(), edit flourish)
+  flourish.later_ink()
+}
+
+test "a stroke is a dot and then a link for each 2 mm, and a tap is only the dot" {
+  dot = link(0, 500, 0, 500)
+  expect ink_from([spot(0, 500)]) == [dot]
+  expect ink_from([spot(0, 500), spot(0, 690)]) == [dot, link(0, 500, 0, 580), link(0, 580, 0, 660)]
+}
+
+test "it writes nothing from the desk, and stays inside the margin" {
+  expect ink_from([spot(4300, 0), spot(3000, 0)]) == []
+  expect ink_from([spot(4100, 2900)]) == [link(3650, 2450, 3650, 2450)]
+  expect ink_from([spot(3490, 0), spot(9000, 0)]).last() == link(3570, 0, 3650, 0)
+}
+
+test "it skips over the living line, and goes on from the other side" {
+  expect ink_from([spot(0, -120), spot(0, 120)])
+    == [link(0, -120, 0, -120), link(0, -120, 0, -40), link(0, 40, 0, 40), link(0, 40, 0, 120)]
+  expect ink_from([spot(0, -99), spot(0, 70)]) == [link(0, -99, 0, -99), link(0, 61, 0, 61)]
+}
+
+type Degrees = Int where 0 <= it < 360
+
+test "a tap on the living line makes a dot just beside it, whichever way the line runs" (
+  degrees: Degrees,
+) {
+  way = spot(F64(degrees).to_radians().cos(), F64(degrees).to_radians().sin())
+  initial = written([[way * -800.0, way * 800.0]])
+  var flourish = woken(initial)
+  write([Vector {}], initial, edit flourish)
+  [dot] = flourish.later_ink() else panic("there should be one dot")
+  expect Vector.of(dot.to).length() <= 30.0 and Vector.of(dot.to).cross(way).abs() >= 19.0
+}
+
+test "the initial and all later writing share 1.6 m of ink" {
+  var flourish = woken(dash())
+  scribble = List.filled_by(40, i => spot(F64(i % 2) * 3000.0, F64(i) * 50.0 + 200.0))
+  write(scribble, dash(), edit flourish)
+  expect flourish.later_ink().size == 800 - 21 and is_dry(dash(), flourish)
+  expect put_down(spot(0, -900), dash(), edit flourish) is none
+}
+
+type Notch = Int where -8 <= it <= 8
+
+test "any scribble through the curls keeps off them, and leaves them free to move" (
+  is_burst: Bool,
+  corners: [(Notch, Notch); 5],
+) {
+  set_time_limit(2m)
+  doodle = grown_to(if is_burst { 260 } else { 150 })
+  var flourish = living(doodle)
+  points = copy flourish.line.points
+  write(corners.map(((x, y)) => spot(F64(x) * 200.0, F64(y) * 150.0)), doodle.sketch, edit flourish)
+  expect flourish.line.points == points and not flourish.later_ink().is_empty()
+  expect flourish.later_ink().all(ink => ink.to.x.abs() <= 1050 and ink.to.y.abs() <= 650)
+
+  for _ in 0..30 {
+    before = copy flourish.line.points
+    expect count_crossings(flourish) == 1
+    flourish.tick()
+    expect flourish.line.points != before
+  }
+}
