@@ -2,7 +2,7 @@
 //
 // SVG only has a round pen. So a path is written in a space that's stretched across the nib, and is
 // drawn through `nib_transform`, which puts the path back and flattens the pen.
-import ./geometry { Point }
+import ./geometry { Link, Point }
 import ./sheet { Sheet }
 import ./sketch { Sketch }
 import ./vector { Vector }
@@ -40,14 +40,30 @@ pub fn dry_paths(sketch: Sketch, is_alive: Bool) -> List<Text> {
   var paths = List<Text>()
   for number, stroke in sketch.strokes {
     if is_alive and sketch.living_stroke() == number { continue }
-    var points = stroke.map(spot => spot.rounded())
-
-    // A canvas draws nothing for a path with no length, so a dot is given a hair of it.
-    if stroke.size == 1 { points.push((stroke[0] + Vector { y: 1.0 }).rounded()) }
-    paths.push(curve(points, 0, points.size))
+    paths.push(dry_path(stroke.map(spot => spot.rounded())))
   }
 
   paths
+}
+
+// A path for each stroke that's been written since. Each begins with a link that has no length.
+pub fn later_paths(ink: [Link]) -> List<Text> {
+  var strokes = List<List<Point>>()
+  for link in ink {
+    if link.from == link.to { strokes.push([]) }
+    strokes[strokes.size - 1].push(link.to)
+  }
+
+  strokes.map(points => dry_path(points))
+}
+
+fn dry_path(take points: List<Point>) -> Text {
+  // A canvas draws nothing for a path with no length, so a dot is given a hair of it.
+  if points.size == 1 {
+    points.push((Vector.of(points[0]) + Vector { y: 1.0 }).rounded())
+  }
+
+  curve(points, 0, points.size)
 }
 
 // The line is drawn in pieces, so that its color can change along it.

@@ -1,4 +1,4 @@
-import ./geometry { point }
+import ./geometry { link, point }
 import ./vector { Vector }
 
 // Reads a path as a browser would, and gives the places where its curves start and end.
@@ -35,4 +35,13 @@ test "the pieces join up, through the middle of every link from root to tail" (s
   }
 
   expect drawn[points.size].distance(Vector.of(points[points.size - 1])) < 2.0
+}
+
+test "later ink is drawn a stroke at a time, even where one begins at the end of another" {
+  ink = [link(0, 0, 0, 0), link(0, 0, 80, 0), link(80, 0, 80, 0), link(0, 90, 0, 90)]
+  expect later_paths(ink) == [
+    curve([point(0, 0), point(80, 0)], 0, 2),
+    curve([point(80, 0), point(80, 1)], 0, 2),
+    curve([point(0, 90), point(0, 91)], 0, 2),
+  ]
 }

@@ -76,6 +76,7 @@ table label(tool: Tool) -> Str {
   :comb   => "Comb"
   :pin    => "Pin"
   :squash => "Squash"
+  :pen    => "Pen"
 }
 
 table purpose(tool: Tool) -> Str {
@@ -83,6 +84,7 @@ table purpose(tool: Tool) -> Str {
   :comb   => "Sweep the curls along"
   :pin    => "Hold a spot still"
   :squash => "Squeeze it all"
+  :pen    => "Write on the sheet"
 }
 
 view ToolButton(tool: Tool) {
@@ -99,6 +101,7 @@ view ToolButton(tool: Tool) {
       :comb => <Icon name={icons.waves}/>
       :pin => <Icon name={icons.pin}/>
       :squash => <Icon name={icons.fold_vertical}/>
+      :pen => <Icon name={icons.pen_tool}/>
     }
     {label(tool)}
   </button>
@@ -108,6 +111,7 @@ table advice(stage: Stage, tool: Tool) -> Str {
   :blank      | _       => "Write your initial on the sheet. Its last stroke will come alive."
   :written    | _       => "Add another stroke, or flick the ringed tail to bring this one to life."
   :pen_dry    | _       => "The pen has run dry. Flick the ringed tail to bring it to life."
+  _           | :pen    => "Drag to write, or tap for a dot. The curls will go around it."
   :shut_in    | _       => "It's shut in, and has no room to grow."
   _           | :comb   => "Drag through the curls to comb them."
   _           | :pin    => "Tap the line to pin it. Drag a pin to move it, or tap it to take it out."
@@ -127,6 +131,8 @@ pub view Advice() {
   <p class="advice" role="status">
     if desk.scene.is_wound_back() {
       {advice_when_wound_back(desk.scene.stage)}
+    } else if desk.tool == :pen and desk.scene.is_alive() and desk.scene.is_pen_dry {
+      "The pen has run dry."
     } else {
       {advice(desk.scene.stage, desk.tool)}
     }

@@ -19,7 +19,7 @@ pub var tool = Tool.stroke
 pub var ink = Ink.peacock
 pub var camera = Camera.showing(@scene.bounds)
 
-// The tail has a ring while the pen or the Stroke tool is in hand.
+// The tail has a ring until the line is alive, and then while the Stroke tool is in hand.
 pub live ringed_tail = if @tool == :stroke or not @scene.is_alive() { @scene.tail } else { none }
 
 // Until then, the ring has a label that says what to do with it.

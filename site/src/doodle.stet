@@ -2,6 +2,7 @@
 import ./flourish { Flourish, ticks_per_second }
 import ./growth { Growth }
 import ./hand { Hand, Tool }
+import ./pen { Nib }
 import ./sketch { Sketch }
 import ./squash { Squash }
 import ./vector { Vector }
@@ -14,11 +15,12 @@ const drowsy_ticks = 4 * ticks_per_second
 const sleeping_ticks = 10 * ticks_per_second
 
 pub type Doodle {
-  pub readonly sketch: Sketch,
+  pub readonly sketch: Sketch,  // The initial. What's written once it's alive is in the flourish.
   pub readonly flourish: Flourish? = none,  // This is none until the last stroke has come alive.
   pub readonly growth: Growth,
   pub readonly hand: Hand? = none,
   pub readonly squash: Squash? = none,
+  nib: Nib? = none,  // This is none unless the pen is writing beside a living line.
   quiet_ticks: Int = 0,
 }
   claim 0 <= @quiet_ticks <= sleeping_ticks
@@ -54,6 +56,10 @@ pub fn Doodle.is_lively(self) -> Bool {
     or flourish.beads.any(bead => bead.vigor > 0.0)
 }
 
+pub fn Doodle.is_pen_dry(self) -> Bool {
+  if @flourish is some(flourish) { pen.is_dry(@sketch, flourish) } else { @sketch.is_out_of_ink() }
+}
+
 // Where the tail is, if it can be taken hold of.
 pub fn Doodle.tail(self) -> Vector? {
   if @flourish is some(flourish) { return flourish.tail() }
@@ -87,6 +93,11 @@ pub fn Doodle.press(edit self, tool: Tool, at: Vector, reach: F64) {
     @wake()
     @hand = Hand(:tail, at, reach)
   } else if edit @flourish is some(flourish) {
+    if tool == :pen {
+      @nib = pen.put_down(at, @sketch, edit flourish)
+      if @nib is none { return }
+    }
+
     @hand = Hand.holding(tool, at, reach, edit flourish)
     if tool == :squash { @squash = @squash?.again() else Squash(flourish) }
   } else if @sketch.begin_stroke(at) {
@@ -97,7 +108,9 @@ pub fn Doodle.press(edit self, tool: Tool, at: Vector, reach: F64) {
 pub fn Doodle.drag(edit self, to: Vector) {
   edit hand = @hand else return
   hand.move_to(to)
-  if hand.grip is :pen { @sketch.draw_to(to) }
+  if hand.grip is not :pen { return }
+  edit flourish = @flourish else return @sketch.draw_to(to)
+  if edit @nib is some(nib) { nib.draw_to(to, @sketch, edit flourish) }
 }
 
 pub fn Doodle.lift(edit self) { @end_gesture(is_finished: true) }
@@ -107,10 +120,11 @@ pub fn Doodle.let_go(edit self) { @end_gesture(is_finished: false) }
 
 fn Doodle.end_gesture(edit self, is_finished: Bool) {
   var hand = @hand.take() else return
+  @nib = none
   @quiet_ticks = 0
   if edit @flourish is some(flourish) { hand.leave(edit flourish, is_finished) }
   match hand.grip {
-    :pen => @sketch.end_stroke()
+    :pen if @flourish is none => @sketch.end_stroke()
     :tail if is_finished => @flick(hand.flick_strength())
     else => {}
   }

@@ -4,7 +4,7 @@ import ./pins
 import ./springs { steps_per_tick }
 import ./vector { Vector }
 
-pub type Tool = stroke | comb | pin | squash
+pub type Tool = stroke | comb | pin | squash | pen
 
 pub type Grip = pen | tail | finger | comb | new_pin | old_pin | rulers
 
@@ -32,6 +32,7 @@ pub fn Hand.holding(tool: Tool, at: Vector, reach: F64, edit flourish: Flourish)
     :stroke => :finger
     :comb => :comb
     :squash => :rulers
+    :pen => :pen
     :pin if pins.grasp(edit flourish, at, reach) => :old_pin
     :pin if pins.set_new(edit flourish, at, reach) => :new_pin
     :pin => return none

@@ -18,6 +18,7 @@ const commands: List<Command<Shortcut>> = [
   Command { id: :choose(:comb), label: "Comb", keys: "2" },
   Command { id: :choose(:pin), label: "Pin", keys: "3" },
   Command { id: :choose(:squash), label: "Squash", keys: "4" },
+  Command { id: :choose(:pen), label: "Pen", keys: "5" },
   Command { id: :undo, label: "Undo", keys: "mod+z" },
   Command { id: :redo, label: "Redo", keys: "mod+shift+z" },
   Command { id: :redo, label: "Redo", keys: "mod+y" },

@@ -4,13 +4,13 @@ import ./visitor { choose, open_sheet, point_at, ribbon, slide, wind, write }
 
 with test_tabs
 
-fn open_r() -> BrowserTab {
+pub fn open_r() -> BrowserTab {
   tab = open_tab("/")
   wait(100ms)
   tab
 }
 
-fn reload_asks(tab: BrowserTab) -> Bool {
+pub fn reload_asks(tab: BrowserTab) -> Bool {
   tab.reload()
   tab.browser_messages() == ["Leave site?"]
 }

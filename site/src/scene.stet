@@ -26,6 +26,7 @@ pub data Scene {
   panels: List<Panel>,
   stage: Stage = :blank,
   is_asleep: Bool = false,
+  is_pen_dry: Bool = false,
   can_undo: Bool = false,
   can_redo: Bool = false,
   revision: Int? = none,  // This changes whenever work is done, and is none on an untouched sheet.
@@ -54,6 +55,7 @@ pub fn Scene.of(doodle: Doodle) -> Scene {
     ..Scene.blank(doodle.sketch.sheet),
     stage: stage_of(doodle),
     is_asleep: doodle.is_asleep(),
+    is_pen_dry: doodle.is_pen_dry(),
     dry_paths: calligraphy.dry_paths(doodle.sketch, is_alive: doodle.flourish is not none),
     tail: doodle.tail().map(tail => tail.rounded()),
     prop: doodle.hand.map(hand => Prop {
@@ -64,7 +66,11 @@ pub fn Scene.of(doodle: Doodle) -> Scene {
     rulers: doodle.squash?.rulers() else [],
   }
 
-  if doodle.flourish is some(flourish) { scene.show(flourish) }
+  if doodle.flourish is some(flourish) {
+    scene.dry_paths += calligraphy.later_paths(flourish.later_ink())
+    scene.show(flourish)
+  }
+
   scene
 }
 

@@ -1,0 +1,117 @@
+// The Pen tool, on the page.
+import test_tabs { BrowserTab, css, wait }
+import ./leaving { open_r, reload_asks }
+import ./sketch { spot }
+import ./vector { Vector }
+import ./visitor { advice, choose, gauge, meters, point_at, ribbon, slide, write, written_stroke }
+
+with test_tabs
+
+// This is 2.5 cm from the top and the right of the margin, where the opening R leaves bare paper.
+const corner = spot(2800, -1600)
+const dash_start = corner - spot(600, 0)
+const dash_end = corner + spot(600, 0)
+
+const pen_advice = "Drag to write, or tap for a dot. The curls will go around it."
+
+fn chosen_tools(tab: BrowserTab) -> List<Text> { tab.texts(css(`.toolbar [aria-pressed="true"]`)) }
+
+// The dry strokes that are shown, apart from the first, which is the stem of the R or the K.
+fn writing(tab: BrowserTab) -> List<List<Vector>> {
+  List.filled_by(tab.count(css(".writing path")) - 1, at => written_stroke(tab, at + 2))
+}
+
+// The ink trails the pen by up to 2 mm.
+fn runs_along(stroke: [Vector], from: Vector, to: Vector) -> Bool {
+  stroke[0].distance(from) < 15.0
+    and stroke[stroke.size - 1].distance(to) < 95.0
+    and stroke.all(at => at.distance_to_segment(from, to) < 15.0)
+}
+
+test "Pen writes a dash and a dot beside the R, and each is a step for Undo" {
+  set_time_limit(2m)
+  tab = open_r()
+  expect tab.is_visible(css(".tail")) and chosen_tools(tab) == ["Stroke"]
+  tab.press("5")
+  wait(100ms)
+  expect chosen_tools(tab) == ["Pen"] and not tab.is_visible(css(".tail"))
+  expect advice(tab) == pen_advice and tab.is_disabled("Undo")
+
+  slide(tab, dash_start, dash_end)
+  [dash] = writing(tab) else panic("the dash doesn't show")
+  expect runs_along(dash, dash_start, dash_end)
+  tab.pointer_up()
+  wait(1s)
+  expect writing(tab) == [dash] and gauge(tab) == "0.73 m of 8 m" and tab.is_visible("Flick")
+
+  write(tab, [corner + spot(0, 600)])
+  dot = writing(tab)[1]
+  expect dot.all(at => at.distance(corner + spot(0, 600)) < 15.0)
+  choose(tab, "Undo")
+  expect writing(tab) == [dash]
+  choose(tab, "Undo")
+  expect writing(tab) == [] and tab.is_disabled("Undo")
+  choose(tab, "Redo")
+  choose(tab, "Redo")
+  expect writing(tab) == [dash, dot]
+}
+
+test "a reload asks after writing, but not after choosing Pen and pressing on the desk" {
+  tab = open_r()
+  choose(tab, "Pen")
+  start = each(dash_start, spot(4350, -1600))
+  write(tab, [start, dash_end])
+  has_written = start == dash_start
+  expect tab.is_enabled("Undo") == has_written and writing(tab).is_empty() != has_written
+  expect reload_asks(tab) == has_written
+}
+
+test "a running line goes on growing while Pen writes, and a stroke that's cut off is kept" {
+  set_time_limit(2m)
+  tab = open_r()
+  root = ribbon(tab)[0]
+  tab.click("Flick")
+  choose(tab, "Pen")
+  before = meters(tab)
+  slide(tab, dash_start, corner)
+  during = meters(tab)
+  expect during > before and tab.is_visible("Calm")
+
+  is_cut_off = each(false, true)
+  if is_cut_off { tab.press("2") }
+  point_at(tab, dash_end)
+  wait(100ms)
+  expect tab.count(css(".comb")) == 0
+  tab.pointer_up()
+  wait(1s)
+  [dash] = writing(tab) else panic("there should be one stroke")
+  expect runs_along(dash, dash_start, if is_cut_off { corner } else { dash_end })
+  expect meters(tab) > during and tab.is_visible("Calm") and ribbon(tab)[0] == root
+}
+
+fn write_upright(tab: BrowserTab, number: Int) {
+  x = 3600.0 - 80.0 * F64(number - 1)
+  write(tab, [spot(x, -2400), spot(x, 2400)])
+}
+
+test "the pen runs dry at 1.6 m with the initial, and Undo gives its ink back" {
+  set_time_limit(2m)
+  tab = open_r()
+  choose(tab, "Pen")
+  for number in 1..=10 { write_upright(tab, number) }
+  expect advice(tab) == pen_advice and writing(tab).size == 10
+  expect runs_along(writing(tab)[9], spot(2880, -2400), spot(2880, 2400))
+
+  for number in 11..=13 { write_upright(tab, number) }
+  lines = writing(tab)
+  write(tab, [spot(2200, -2000)])
+  expect advice(tab) == "The pen has run dry." and lines.size == 12 and writing(tab) == lines
+  choose(tab, "Comb")
+  expect advice(tab) == "Drag through the curls to comb them."
+
+  choose(tab, "Pen")
+  choose(tab, "Undo")
+  expect writing(tab) == lines[..11] and advice(tab) == pen_advice
+  write(tab, [spot(2200, -2000)])
+  expect writing(tab).size == 12 and gauge(tab) == "0.73 m of 8 m"
+}
