@@ -92,8 +92,8 @@ view ToolButton(tool: Tool) {
     class="ghost"
     data-tip={purpose(tool)}
     data-tip-keys="{Int(tool) + 1}"
-    aria-pressed={desk.scene.is_alive() and desk.tool == tool}
-    disabled={desk.scene.stage == :blank}
+    aria-pressed={desk.tool_in_hand == tool}
+    disabled={desk.scene.stage == :blank and tool != :pen}
     on.click={desk.choose_tool(tool)}
   >
     match tool {

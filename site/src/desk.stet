@@ -19,10 +19,13 @@ pub var tool = Tool.stroke
 pub var ink = Ink.peacock
 pub var camera = Camera.showing(@scene.bounds)
 
+// Until a line is alive, the pen is in hand, and `tool` waits its turn.
+pub live tool_in_hand = if @scene.is_alive() { @tool } else { Tool.pen }
+
 // The tail has a ring until the line is alive, and then while the Stroke tool is in hand.
 pub live ringed_tail = if @tool == :stroke or not @scene.is_alive() { @scene.tail } else { none }
 
-// Until then, the ring has a label that says what to do with it.
+// Until the first flick, the ring has a label that says what to do with it.
 pub var has_been_flicked = false
 
 // Winding shows this many tears without their shreds flying again.
@@ -33,6 +36,9 @@ var commands: List<Command> = []
 
 // The slider mustn't jump back while its last move waits.
 pub live steps_back = if @commands.last() is some(:wind(steps)) { steps } else { @scene.steps_back }
+
+// The scene doesn't show a line that will come alive at the next frame.
+live has_living_line = @scene.is_alive() or @commands.any(command => command is :wake | :flick)
 
 // The pointer that's down. Any other finger is ignored until it's lifted.
 var pointer: Int? = none
@@ -105,6 +111,7 @@ pub fn press(id: Int, at: Vector, reach: F64) {
   if @pointer is some(other) and other != id { return }
   @pointer = id
   @label_press = none
+  ready_stroke_tool()
   if not is_on_label(at) {
     @commands.push(:press(@tool, at, reach))
   } else if @scene.is_alive() {
@@ -112,6 +119,11 @@ pub fn press(id: Int, at: Vector, reach: F64) {
   } else {
     @label_press = LabelPress { at, reach, held: [:press(@tool, at, reach)] }
   }
+}
+
+// A line never comes alive with Pen in hand, even if that was chosen before an Undo.
+fn ready_stroke_tool() {
+  if @tool == :pen and not @has_living_line { @tool = :stroke }
 }
 
 fn is_on_label(at: Vector) -> Bool {
@@ -149,6 +161,7 @@ fn end_gesture_with(command: Command) {
 }
 
 pub fn flick_or_calm() {
+  ready_stroke_tool()
   end_gesture_with(if @scene.is_running() { :calm } else { :flick })
 }
 
@@ -172,10 +185,11 @@ pub fn borrow(letter: Letter) {
   end_gesture_with(:borrow(letter, sheet_for_window()))
 }
 
-// Picking up a tool puts down the pen, and the last stroke comes alive.
+// Picking up any other tool puts down the pen, and the last stroke comes alive.
 pub fn choose_tool(chosen: Tool) {
+  if chosen == :pen and not @has_living_line { return }
   @tool = chosen
-  end_gesture_with(:wake)
+  end_gesture_with(if chosen == :pen { :let_go } else { :wake })
 }
 
 pub fn choose_ink(chosen: Ink) { @ink = chosen }

@@ -27,7 +27,7 @@ fn press(event: PointerEvent) {
 
 pub view Picture() {
   <svg
-    class="picture tool-{if desk.scene.is_alive() { desk.tool.name } else { "pen" }}"
+    class="picture tool-{desk.tool_in_hand.name}"
     viewBox={desk.camera.view_box()}
     role="application"
     aria-label="The sheet. The arrow keys move a cursor, and Space presses it down."

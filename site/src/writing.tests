@@ -3,7 +3,9 @@ import test_tabs { BrowserTab, css, wait }
 import ./leaving { open_r, reload_asks }
 import ./sketch { spot }
 import ./vector { Vector }
-import ./visitor { advice, choose, gauge, meters, point_at, ribbon, slide, write, written_stroke }
+import ./visitor {
+  advice, choose, gauge, meters, open_sheet, point_at, ribbon, slide, write, written_stroke,
+}
 
 with test_tabs
 
@@ -114,4 +116,77 @@ test "the pen runs dry at 1.6 m with the initial, and Undo gives its ink back" {
   expect writing(tab) == lines[..11] and advice(tab) == pen_advice
   write(tab, [spot(2200, -2000)])
   expect writing(tab).size == 12 and gauge(tab) == "0.73 m of 8 m"
+}
+
+fn borrow_k(tab: BrowserTab) {
+  tab.click("Borrow a letter")
+  choose(tab, "K")
+}
+
+test "until a line is alive, Pen shows as chosen, and choosing it changes nothing" {
+  set_time_limit(2m)
+  tab = open_sheet()
+  expect chosen_tools(tab) == ["Pen"] and tab.is_enabled("Pen") and tab.is_disabled("Comb")
+  write(tab, [spot(-2000, -1200), spot(-2000, 800), spot(-900, 800)])
+  choose(tab, "Pen")
+
+  // It doesn't even cut off a stroke.
+  slide(tab, spot(0, 0), spot(600, 0))
+  tab.press("5")
+  point_at(tab, spot(1220, 0))
+  tab.pointer_up()
+  wait(1s)
+  expect tab.count(css(".ribbon path")) == 0 and chosen_tools(tab) == ["Pen"]
+  expect advice(tab).starts_with("Add another stroke")
+  expect runs_along(written_stroke(tab, 2), spot(0, 0), spot(1220, 0))
+  expect tab.bounding_box(css(".tail circle:not(.ripple)"))
+    .overlaps(tab.bounding_box(css(".writing path:nth-child(2)")))
+
+  choose(tab, "Flick")
+  wait(1s)
+  expect chosen_tools(tab) == ["Stroke"] and tab.count(css(".writing path")) == 1
+  expect ribbon(tab)[0].distance(spot(0, 0)) < 15.0 and meters(tab) > 0.05
+}
+
+test "a box that's drawn beside a borrowed K stays dry, and the K grows" {
+  set_time_limit(2m)
+  tab = open_r()
+  borrow_k(tab)
+  root = written_stroke(tab, 2)[0]
+  tab.click("Comb")
+  wait(each(0s, 100ms))
+  choose(tab, "Pen")
+  length = meters(tab)
+  write(
+    tab,
+    [(-1, -1), (1, -1), (1, 1), (-1, 1), (-1, -1)].map(
+      ((x, y)) => corner + spot(F64(x), F64(y)) * 400.0
+    ),
+  )
+  [box] = writing(tab) else panic("there should be one stroke")
+  expect box.size > 35 and meters(tab) == length
+
+  choose(tab, "Flick")
+  wait(3s)
+  expect writing(tab) == [box] and ribbon(tab)[0] == root and meters(tab) > length + 0.1
+  expect chosen_tools(tab) == ["Pen"]
+}
+
+type Revival = redo | button | tail
+
+test "after an Undo to before it was alive, Redo keeps Pen chosen, and a flick takes up Stroke" {
+  set_time_limit(2m)
+  tab = open_r()
+  borrow_k(tab)
+  for button in ["Comb", "Pen", "Undo"] { choose(tab, button) }
+  expect chosen_tools(tab) == ["Pen"] and tab.is_visible(css(".tail"))
+  revival = each(Revival.all)
+  match revival {
+    :redo => choose(tab, "Redo")
+    :button => choose(tab, "Flick")
+    :tail => write(tab, [written_stroke(tab, 2).last() else panic("no tail")])
+  }
+
+  expect chosen_tools(tab) == [if revival == :redo { "Pen" } else { "Stroke" }]
+  expect writing(tab) == [] and tab.is_visible("Calm") == (revival != :redo)
 }
