@@ -163,8 +163,8 @@ h1 {
 /* Small screens */
 
 /* The slider goes above the tools, and its words wrap to leave it as much room as they can. */
-@media (width < 62rem), (height < 30rem) and (orientation: landscape) {
-  .trays { flex-direction: column; gap: 0.25rem; max-width: 32rem }
+@media (width < 68rem), (height < 30rem) and (orientation: landscape) {
+  .trays { flex-direction: column; gap: 0.25rem; max-width: 38rem }
   .toolbar { justify-content: space-between }
   .winder { flex: none; padding: 0 0.2rem 0 0.7rem }
   .winder :is(label, button) { gap: 0.4rem; font-size: 0.75rem; line-height: 1.15; white-space: normal }
@@ -194,7 +194,7 @@ h1 {
     white-space: nowrap;
   }
 
-  .toolbar > button { flex-basis: 0; font-size: 0.8rem }
+  .toolbar > button { flex-basis: 0; min-width: min-content; font-size: 0.8rem }
   .actions > button { align-self: stretch; justify-content: start; white-space: normal; line-height: 1.2 }
 
   /* It always has room for two lines, so that the sheet doesn't jump when it changes. */

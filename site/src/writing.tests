@@ -1,10 +1,10 @@
 // The Pen tool, on the page.
-import test_tabs { BrowserTab, css, wait }
+import test_tabs { BrowserTab, css, open_blank_tab, wait }
 import ./leaving { open_r, reload_asks }
 import ./sketch { spot }
 import ./vector { Vector }
 import ./visitor {
-  advice, choose, gauge, meters, open_sheet, point_at, ribbon, slide, write, written_stroke,
+  advice, choose, gauge, meters, open_sheet, point_at, ribbon, slide, slider, write, written_stroke,
 }
 
 with test_tabs
@@ -189,4 +189,42 @@ test "after an Undo to before it was alive, Redo keeps Pen chosen, and a flick t
 
   expect chosen_tools(tab) == [if revival == :redo { "Pen" } else { "Stroke" }]
   expect writing(tab) == [] and tab.is_visible("Calm") == (revival != :redo)
+}
+
+test "in every window the five tools are in view and off the sheet, and a finger or keys can write" {
+  set_time_limit(2m)
+  (width, height) = each((320, 640), (844, 390), (1280, 800), (820, 1180), (1090, 800))
+  tab = open_blank_tab()
+  tab.add_touch_screen()
+  tab.resize(width, height)
+  tab.visit("/")
+  wait(100ms)
+  tab.tap("Pen")
+  wait(100ms)
+  expect tab.texts(css(".toolbar button")) == ["Flick", "Stroke", "Comb", "Pin", "Squash", "Pen"]
+  tray = tab.bounding_box(css(".toolbar"))
+  for box in tab.bounding_boxes(css(".toolbar button")) {
+    expect tray.x < box.x and box.x + box.width < tray.x + tray.width and box.width > 36.0
+  }
+
+  for box in [tray, tab.bounding_box(slider)] {
+    expect 0.0 <= box.x and box.x + box.width <= F64(width) and box.width > 150.0
+    expect 0.0 <= box.y and box.y + box.height <= F64(height)
+    expect not box.overlaps(tab.bounding_box(css(".paper")))
+  }
+
+  // The bottom left of either sheet is bare.
+  picture = css(".picture")
+  tab.finger_down(picture, -2400.0, 2300.0)
+  tab.finger_move(picture, -1400.0, 2300.0)
+  tab.finger_up()
+  tab.focus(picture)
+  for key in List.filled(20, "left") + List.filled(16, "down") { tab.press(key) }
+  tab.key_down("space")
+  for _ in 0..8 { tab.press("right") }
+  tab.key_up("space")
+  wait(100ms)
+  [by_finger, by_keys] = writing(tab) else panic("there should be two strokes")
+  expect runs_along(by_finger, spot(-2400, 2300), spot(-1400, 2300))
+  expect runs_along(by_keys, spot(-2400, 1920), spot(-1440, 1920))
 }
