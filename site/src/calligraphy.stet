@@ -4,7 +4,7 @@
 // drawn through `nib_transform`, which puts the path back and flattens the pen.
 import ./geometry { Link, Point }
 import ./sheet { Sheet }
-import ./sketch { Sketch }
+import ./sketch { Sketch, rounded_off }
 import ./vector { Vector }
 
 pub const nib_width = 104
@@ -40,29 +40,29 @@ pub fn dry_paths(sketch: Sketch, is_alive: Bool) -> List<Text> {
   var paths = List<Text>()
   for number, stroke in sketch.strokes {
     if is_alive and sketch.living_stroke() == number { continue }
-    paths.push(dry_path(stroke.map(spot => spot.rounded())))
+    paths.push(dry_path(stroke))
   }
 
   paths
 }
 
 // A path for each stroke that's been written since. Each begins with a link that has no length.
+// That ink may never move, so its corners are only rounded off here.
 pub fn later_paths(ink: [Link]) -> List<Text> {
-  var strokes = List<List<Point>>()
+  var strokes = List<List<Vector>>()
   for link in ink {
     if link.from == link.to { strokes.push([]) }
-    strokes[strokes.size - 1].push(link.to)
+    strokes[strokes.size - 1].push(Vector.of(link.to))
   }
 
-  strokes.map(points => dry_path(points))
+  strokes.map(stroke => dry_path(rounded_off(stroke)))
 }
 
-fn dry_path(take points: List<Point>) -> Text {
-  // A canvas draws nothing for a path with no length, so a dot is given a hair of it.
-  if points.size == 1 {
-    points.push((Vector.of(points[0]) + Vector { y: 1.0 }).rounded())
-  }
+fn dry_path(stroke: [Vector]) -> Text {
+  var points = stroke.map(spot => spot.rounded())
 
+  // A canvas draws nothing for a path with no length, so a dot is given a hair of it.
+  if stroke.size == 1 { points.push((stroke[0] + Vector { y: 1.0 }).rounded()) }
   curve(points, 0, points.size)
 }
 

@@ -1,3 +1,4 @@
+import ./calligraphy { dry_paths, later_paths, spots_on }
 import ./doodle { grown_to, living }
 import ./geometry { link }
 import ./growth { count_crossings }
@@ -23,6 +24,14 @@ test "a stroke is a dot and then a link for each 2 mm, and a tap is only the dot
   dot = link(0, 500, 0, 500)
   expect ink_from([spot(0, 500)]) == [dot]
   expect ink_from([spot(0, 500), spot(0, 690)]) == [dot, link(0, 500, 0, 580), link(0, 580, 0, 660)]
+}
+
+test "a stroke is drawn as it would have been if it were part of the initial" {
+  corners = [spot(0, 500), spot(300, 1500), spot(600, 500), spot(1400, 520)].list()
+  later = spots_on(later_paths(ink_from(corners))[0])
+  initial = spots_on(dry_paths(written([corners]), is_alive: false)[0])
+  expect later.size == initial.size
+  for at in 0..later.size { expect later[at].distance(initial[at]) < 3.0 }
 }
 
 test "it writes nothing from the desk, and stays inside the margin" {

@@ -35,9 +35,14 @@ pub fn Sketch.draw_to(edit self, pen: Vector) {
   }
 }
 
-// Rounds off the corners that a mouse leaves, and moves a retraced part aside.
+// Rounds off the stroke, and moves a retraced part aside.
 pub fn Sketch.end_stroke(edit self) {
-  var stroke = @strokes.pop() else return
+  stroke = @strokes.pop() else return
+  @strokes.push(retrace.set_aside(rounded_off(stroke), @strokes))
+}
+
+// The same stroke, without the corners that a mouse leaves.
+pub fn rounded_off(take stroke: List<Vector>) -> List<Vector> {
   for _ in 0..2 {
     rough = copy stroke
     for i in 1..stroke.size - 1 {
@@ -45,7 +50,7 @@ pub fn Sketch.end_stroke(edit self) {
     }
   }
 
-  @strokes.push(retrace.set_aside(stroke, @strokes))
+  stroke
 }
 
 // The stroke that will come alive is the last one that's more than a dot.
