@@ -11,7 +11,7 @@ import ./visitor { choose, open_sheet, open_with_dash, ribbon, slide, write, wri
 
 with test_tabs
 
-fn saved_group(svg: Str, group: Str) -> Text {
+pub fn saved_group(svg: Str, group: Str) -> Text {
   rest = svg.cut_text("<g id=\"{group}\"").1 else panic("the drawing has no {group}")
   rest.cut_text("</g>").0
 }

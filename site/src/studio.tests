@@ -68,9 +68,10 @@ fn pins_in(flourish: Flourish) -> List<Point> {
 // Lets a third of a second pass, and looks at each tick of it.
 fn watch(edit studio: Studio) {
   for _ in 0..20 {
-    before = living(studio.doodle)
+    (before, writing) = (living(studio.doodle), Scene.of(studio.doodle).dry_paths)
     scene = studio.play([], 1)
     after = living(studio.doodle)
+    expect scene.dry_paths == writing
     expect after.beads.map(bead => bead.at.rounded()) == after.line.points
     expect pins_in(after) == pins_in(before) and pins_in(after).all(pin => scene.pins.has(pin))
     expect before.beads.size <= scene.links + 1 <= scrap_limit
@@ -156,11 +157,20 @@ test "Undo goes back 30 gestures, and no more" {
 }
 
 type Steps = Size where it <= 3
-type Turn = make(Move) | undo | redo | calm | new_sheet | wind(Steps)
+
+type Turn =
+  | make(Move)
+  | write((Spot, Spot), (Spot, Spot))
+  | undo
+  | redo
+  | calm
+  | new_sheet
+  | wind(Steps)
 
 fn commands_of(turn: Turn, paper: Sheet) -> List<Command> {
   match turn {
     :make(move) => commands_for(move)
+    :write(from, to) => commands_for(:gesture(:pen, from, to, true))
     :undo => [:undo]
     :redo => [:redo]
     :calm => [:calm]
@@ -218,7 +228,14 @@ test "Undo, Redo and winding agree with plain lists of doodles and their moments
         expect likeness(studio.doodle) == likeness(before) and not scene.is_running()
         shown = if steps == 0 or moments.is_empty() { none } else { max(moments.size - steps, 0) }
       } else if is_touch and shown is some(at) {
-        expect living(studio.doodle).line == moments[at].line
+        // The pen makes its dot as it comes down.
+        var carried = copy moments[at]
+        if command is :press(:pen, ..) {
+          dot = living(studio.doodle).later_ink().last() else panic("there's no dot")
+          expect dot.from == dot.to and carried.write(dot)
+        }
+
+        expect living(studio.doodle).line == carried.line
         expect scene.is_running() == (command == :flick)
         moments.truncate(at + 1)
         shown = none
@@ -248,21 +265,25 @@ test "Undo, Redo and winding agree with plain lists of doodles and their moments
 // What a visitor does reaches the studio only at the next frame.
 type Event = take_turn(Turn) | borrow | frame | save
 
-// The strokes, the line's length and its pins. Neither waking nor settling changes these.
-fn handiwork(doodle: Doodle) -> (Sketch, Size, List<Point>) {
+// The strokes, the line's length, its pins and how much has been written beside it. Neither waking
+// nor settling changes these.
+fn handiwork(doodle: Doodle) -> (Sketch, Size, List<Point>, Size) {
   var woken = copy doodle
   woken.wake()
-  (doodle.sketch, woken.flourish?.beads.size else 0, woken.flourish.map(pins_in) else [])
+  flourish = woken.flourish else return (doodle.sketch, 0, [], 0)
+  (doodle.sketch, flourish.beads.size, pins_in(flourish), flourish.later_ink().size)
 }
 
 test "whatever anyone does, leaving asks unless the sheet is as it was saved or begun" (
+  begins_wound_back: Bool,
   events: [Event; 30],
 ) {
   set_time_limit(5m)
   var studio = studio_with(Doodle(Letter.l.written_on(sheet.landscape), 1))
   var scene = studio.play([], 0), waiting = List<Command>(), saved_revision: Int? = none
   var safe = handiwork(studio.doodle)
-  for event in events.list() + [:frame] {
+  winding: List<Event> = [:take_turn(:make(:flick)), :frame, :take_turn(:wind(1)), :frame]
+  for event in (if begins_wound_back { winding } else { [] }) + events.list() + [:frame] {
     match event {
       :take_turn(turn) => waiting.append(commands_of(turn, sheet.landscape))
       :borrow => waiting.push(:borrow(:l, sheet.landscape))
@@ -645,6 +666,55 @@ test "a moment's own gesture is cut off, so it neither flicks the tail nor takes
   combed = studio.play([:press(:comb, spot(0, 2000), 250.0), :lift], 30)
   expect not combed.is_wound_back() and combed.stage == :resting and combed.links == 50
   expect pins_in(living(studio.doodle)) == [Point { x: 0, y: 0 }]
+}
+
+test "a moment from the middle of a stroke has just that much of it, and carries on without more" {
+  var studio = studio_with_dash()
+  half = studio.play([:wake, :press(:pen, spot(0, 900), 250.0), :drag(spot(400, 900))], 30)
+  whole = studio.play([:drag(spot(800, 900)), :lift], 30)
+  expect whole.dry_paths != half.dry_paths and whole.moments == 2
+  expect studio.play([:wind(2)], 1).dry_paths.is_empty()
+  expect studio.play([:wind(1)], 1).dry_paths == half.dry_paths
+
+  carried = studio.play([:flick, :drag(spot(400, 2000)), :lift], 30)
+  expect carried.dry_paths == half.dry_paths and carried.is_running()
+  expect studio.play([:undo], 0).dry_paths == whole.dry_paths
+}
+
+test "each moment has the ink that was left then, and a dry pen leaves it wound back" {
+  var studio = studio_with_dash()
+  scribble = List.filled_by(30, i => Command.drag(spot(F64(i % 2) * 3000.0, 900.0 + F64(i) * 50.0)))
+  _ = studio.play([:wake, :press(:pen, spot(0, 900), 250.0)], 0)
+  _ = studio.play(scribble, 30)
+  tap: List<Command> = [:press(:pen, spot(0, -900), 250.0), :lift]
+  dry = studio.play([:lift, :wind(1)], 1)
+  expect dry.is_pen_dry and dry.is_wound_back() and studio.play(tap, 1) == dry
+
+  expect not studio.play([:wind(2)], 1).is_pen_dry
+  dotted = studio.play(tap, 1)
+  expect dotted.dry_paths.size == 1 and not dotted.is_wound_back() and not dotted.is_pen_dry
+}
+
+test "an R that's written through still bursts, reaches 8 m and can be written on, with no new crossing" {
+  set_time_limit(10m)
+  var studio = Studio(sheet.landscape, 1)
+  opening = living(studio.doodle)
+  _ = studio.play([:flick, :press(:pen, spot(-3000, 300), 250.0)], 0)
+  for step in 1..=50 {
+    _ = studio.play([:drag(spot(F64(step) * 100.0 - 3000.0, 300))], 1)
+  }
+
+  written = studio.play([:lift], 0)
+  expect written.dry_paths.size > 4 and written.is_running()
+
+  grown = studio.play([], 5000)
+  expect grown.stage == :full_grown and grown.has_burst and grown.dry_paths == written.dry_paths
+  ink = living(studio.doodle).later_ink().size
+  _ = studio.play([:press(:pen, spot(-3000, -900), 250.0), :drag(spot(9000, -900)), :lift], 60)
+  flourish = living(studio.doodle)
+  expect flourish.later_ink().size > ink + 50 and flourish.later_ink().all(link => link.to.x < 3800)
+  expect flourish.line.knots == opening.line.knots
+  expect count_crossings(flourish) == count_crossings(opening)
 }
 
 fn height_of(flourish: Flourish) -> Int {

@@ -209,7 +209,7 @@ fn expect_saved_as_shown(tab: BrowserTab, svg: Str) {
 }
 
 // Returns the gauge's reading at the first tear.
-fn run_to_8_m(tab: BrowserTab) -> F64 {
+pub fn run_to_8_m(tab: BrowserTab) -> F64 {
   tab.set_frame_rate(30)
   expect becomes_true(40s, () => tab.count(css(".tear")) > 0)
   at_tear = meters(tab)

@@ -1,11 +1,16 @@
 // The Pen tool, on the page.
 import test_tabs { BrowserTab, css, open_blank_tab, wait }
+import ./calligraphy { numbers_in, spots_on }
+import ./drawing { values_of }
 import ./leaving { open_r, reload_asks }
+import ./saving { expect_png_to_match_svg, saved_group, saved_paths }
 import ./sketch { spot }
 import ./vector { Vector }
 import ./visitor {
-  advice, choose, gauge, meters, open_sheet, point_at, ribbon, slide, slider, write, written_stroke,
+  advice, choose, gauge, is_at_now, meters, open_sheet, point_at, ribbon, slide, slider, wind,
+  write, written_stroke,
 }
+import ./winding { run_to_8_m }
 
 with test_tabs
 
@@ -66,6 +71,60 @@ test "a reload asks after writing, but not after choosing Pen and pressing on th
   has_written = start == dash_start
   expect tab.is_enabled("Undo") == has_written and writing(tab).is_empty() != has_written
   expect reload_asks(tab) == has_written
+}
+
+fn saved_writing(svg: Str) -> List<List<Vector>> {
+  saved_paths(svg, "writing")[1..].map(path => spots_on(path))
+}
+
+test "a ring stays put and bare through a run to 8 m, is saved, and goes when it's wound back" {
+  set_time_limit(15m)
+  tab = open_r()
+  choose(tab, "Pen")
+  write(tab, List.filled_by(39, i => {
+    angle = (F64(i) * 10.0).to_radians()
+    corner + spot(angle.cos(), angle.sin()) * 600.0
+  }))
+
+  [ring] = writing(tab) else panic("there should be one stroke")
+  choose(tab, "Flick")
+  _ = run_to_8_m(tab)
+  expect ribbon(tab).any(at => at.distance(corner) < 900.0)
+
+  // The halo has a piece for each of the ring's links.
+  halo = (tab.attribute(css(".halo"), "d") else "").split('M').list()[1..].filter(piece => {
+    [x, y] = numbers_in(piece.cut('L').0) else panic("not a point")
+    spot(x, y).distance(corner).is_near(600.0, 20.0)
+  })
+
+  expect halo.size == ring.size - 1 and tab.attribute(css(".halo"), "stroke-opacity") == "1"
+  for tool in ["Comb", "Squash"] {
+    expect writing(tab) == [ring] and ribbon(tab).all(at => at.distance(corner) > 590.0)
+    choose(tab, tool)
+    slide(tab, spot(1000, 0), corner)
+    tab.pointer_up()
+    wait(2s)
+  }
+
+  expect writing(tab) == [ring] and ribbon(tab).all(at => at.distance(corner) > 590.0)
+  choose(tab, "Ember ink")
+  expect_png_to_match_svg(tab)
+  svg = tab.downloads()[0].text()
+  expect saved_writing(svg) == [ring]
+  expect values_of("stroke", saved_group(svg, "writing")) == ["rgb(42,18,16)", "rgb(42,18,16)"]
+
+  choose(tab, "Before the burst")
+  expect writing(tab) == [ring] and not is_at_now(tab)
+  wind(tab, "home")
+  choose(tab, "Save drawing")
+  expect writing(tab) == [] and saved_writing(tab.downloads()[2].text()) == []
+  choose(tab, "Pen")
+  expect not is_at_now(tab)
+  write(tab, [dash_start, dash_end])
+  [dash] = writing(tab) else panic("there should be one stroke")
+  expect runs_along(dash, dash_start, dash_end) and is_at_now(tab)
+  choose(tab, "Undo")
+  expect gauge(tab) == "8.00 m of 8 m" and writing(tab) == [ring]
 }
 
 test "a running line goes on growing while Pen writes, and a stroke that's cut off is kept" {
