@@ -37,6 +37,15 @@ pub type Doodle {
     }
   }
 
+  // Nor does the initial change then, and only a pen in hand adds to the writing.
+  claim every method {
+    if old @flourish is some(earlier) and @flourish is some(flourish) {
+      identical(@sketch, old @sketch)
+        and flourish.initial_ink == earlier.initial_ink
+        and (flourish.line.dry_ink == earlier.line.dry_ink or @hand?.grip == :pen)
+    }
+  }
+
 pub fn Doodle.new(take sketch: Sketch, seed: Int) -> Doodle {
   Doodle { sketch, growth: Growth(seed) }
 }
@@ -86,6 +95,13 @@ pub fn Doodle.calm(edit self) {
 // Puts a hand down. `reach` is how far from a thing it may be and still take hold of it.
 pub fn Doodle.press(edit self, tool: Tool, at: Vector, reach: F64) {
   proved require @hand is none
+  claim identical(@growth, old @growth)
+  claim if tool == :pen and old @flourish is some(earlier) {
+    @flourish is some(flourish)
+      and pen.has_only_written(earlier, flourish, @sketch)
+      and (@hand is none) == (not @sketch.sheet.has(at) or (old self).is_pen_dry())
+      and (@hand is not none or identical(flourish, earlier))
+  }
 
   if (tool == :stroke or @flourish is none)
       and @tail() is some(tail)
@@ -106,6 +122,11 @@ pub fn Doodle.press(edit self, tool: Tool, at: Vector, reach: F64) {
 }
 
 pub fn Doodle.drag(edit self, to: Vector) {
+  claim identical(@growth, old @growth)
+  claim if old @flourish is some(earlier) {
+    @flourish is some(flourish) and pen.has_only_written(earlier, flourish, @sketch)
+  }
+
   edit hand = @hand else return
   hand.move_to(to)
   if hand.grip is not :pen { return }
@@ -133,6 +154,7 @@ fn Doodle.end_gesture(edit self, is_finished: Bool) {
 pub fn Doodle.tick(edit self) {
   // That function counts the links that have grown, and nothing says that the count can't overflow.
   claim never panics except [growth.Growth.grow]
+  claim @flourish?.line.dry_ink == old @flourish?.line.dry_ink
 
   is_busy = @hand is not none or @growth.is_running
   @quiet_ticks = if is_busy { 0 } else { min(@quiet_ticks + 1, sleeping_ticks) }

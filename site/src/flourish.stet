@@ -29,7 +29,7 @@ pub type Flourish {
   pub readonly tears: List<Link>,  // The panels that gave way, in order.
   sheet: Sheet,
   fence: Fence,
-  initial_ink: Size,  // How many links of dry ink there were when it came alive.
+  pub readonly initial_ink: Size,  // How many links of dry ink there were when it came alive.
 }
   claim @initial_ink <= @line.dry_ink.size
   claim @line.most_points <= most_points

@@ -403,3 +403,9 @@ pub proof fn no_strand_passes_through_a_wall(
     sweep.no_meeting_is_missed(link, on_link, Sweep.still(wall), on_wall, moment)
   }
 }
+
+// So a piece of the line that's off some writing stays off it, even if that piece is a knot.
+pub proof fn no_move_lands_on_writing(line: Line, places: [Point], at: Size, ink: Link) {
+  require line.may_move_to(places), at < places.size - 1, line.dry_ink.has(ink)
+  claim if link_at(places, at).meets(ink) { link_at(line.points, at).meets(ink) }
+}

@@ -26,8 +26,24 @@ pub fn is_dry(initial: Sketch, flourish: Flourish) -> Bool {
   initial.ink_used() + flourish.later_ink().size >= pen_capacity
 }
 
+// All that the pen may do. It leaves the line as it lies, and any ink that it adds is within the
+// 1.6 m and touches no part of the line.
+pub spec fn has_only_written(before: Flourish, after: Flourish, initial: Sketch) -> Bool {
+  after.line.follows_from(before.line)
+    and after.line.points == before.line.points
+    and identical(after.line.margin, before.line.margin)
+    and identical(after.beads, before.beads)
+    and after.initial_ink == before.initial_ink
+    and every at in before.line.dry_ink.size..after.line.dry_ink.size {
+      initial.ink_used() + at - after.initial_ink < pen_capacity
+        and every link in links_of(after.line.points) { not link.meets(after.line.dry_ink[at]) }
+    }
+}
+
 // Begins a stroke. This is none if there's no paper there, or no ink.
 pub fn put_down(at: Vector, initial: Sketch, edit flourish: Flourish) -> Nib? {
+  claim has_only_written(old flourish, flourish, initial)
+
   if not initial.sheet.has(at) or is_dry(initial, flourish) { return none }
   var nib = Nib { at: initial.sheet.nearest_writable(at) }
   for spot in nudges.map(nudge => initial.sheet.nearest_writable(nib.at + nudge)) {
@@ -39,6 +55,8 @@ pub fn put_down(at: Vector, initial: Sketch, edit flourish: Flourish) -> Nib? {
 }
 
 pub fn Nib.draw_to(edit self, hand: Vector, initial: Sketch, edit flourish: Flourish) {
+  claim has_only_written(old flourish, flourish, initial)
+
   target = initial.sheet.nearest_writable(hand)
   while not is_dry(initial, flourish) and @at.distance(target) >= link_length {
     @step_to(@at + (target - @at).unit() * link_length, edit flourish)
