@@ -25,12 +25,10 @@ pub fn Fence.new(dry_ink: [Link], panels: [Link]) -> Fence {
   claim result.panels == panels
 
   var fence = Fence { posts: [], grid: Grid(), panels }
-  for link in dry_ink { fence.add_dry_ink(link) }
+  for link in dry_ink { fence.add_posts(link, spacing, none) }
   for panel, link in panels { fence.add_posts(link, margin_spacing, panel) }
   fence
 }
-
-pub fn Fence.add_dry_ink(edit self, link: Link) { @add_posts(link, spacing, none) }
 
 fn Fence.add_posts(edit self, link: Link, distance: F64, panel: Size?) {
   proved require if panel is some(number) { number < @panels.size }

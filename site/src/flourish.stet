@@ -28,7 +28,7 @@ pub type Flourish {
   pub readonly loads: List<Load>,  // The recent load on each panel of the margin.
   pub readonly tears: List<Link>,  // The panels that gave way, in order.
   sheet: Sheet,
-  fence: Fence,
+  fence: Frozen<Fence>,            // Moments share this, since it's large and seldom changes.
   pub readonly initial_ink: Size,  // How many links of dry ink there were when it came alive.
 }
   claim @initial_ink <= @line.dry_ink.size
@@ -62,7 +62,7 @@ pub fn Flourish.of(sketch: Sketch, limit: Size = most_points) -> Flourish? {
     loads: List.filled(margin.panels.size, Load(0)),
     tears: [],
     sheet: sketch.sheet,
-    fence: Fence(dry_ink, margin.panels),
+    fence: Frozen.of(Fence(dry_ink, margin.panels)),
     initial_ink: dry_ink.size,
     line,
   }
@@ -96,7 +96,7 @@ pub fn Flourish.later_ink(self) -> [Link] { @line.dry_ink[@initial_ink..] }
 // Returns false if the line is in the way.
 pub fn Flourish.write(edit self, ink: Link) -> Bool {
   if not @line.add_dry_ink(ink) { return false }
-  @fence.add_dry_ink(ink)
+  @fence = Frozen.of(Fence(@line.dry_ink, @line.margin.panels))
   true
 }
 
@@ -180,7 +180,7 @@ fn Flourish.load_margin(edit self, pushes: [F64]) {
   torn = @line.press_margin(@loads) else return
   @tears.push(torn)
   @loads = List.filled(@line.margin.panels.size, Load(0))
-  @fence = Fence(@line.dry_ink, @line.margin.panels)
+  @fence = Frozen.of(Fence(@line.dry_ink, @line.margin.panels))
   @burst_through(torn)
 }
 
