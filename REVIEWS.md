@@ -6,7 +6,8 @@
 Undo and Redo, winding and carrying on, both kinds of saved file, leaving with and without work, two
 fingers, dense scribbles, and 24 window sizes with and without touch. In tests that aren't
 committed: all 26 letters, 24 awkward initials and pieces of writing, and 24 random sessions of 120
-steps. I saw no panic, no lost doodle that README.md rules out, and no breach of a proved rule.
+steps. I saw no panic, and no work was lost except as README.md allows. Two saved 8 m lines, one of
+them dragged far by a pin, were measured apart from the program, and are unbroken and uncrossed.
 
 ### Bugs
 
@@ -23,7 +24,7 @@ steps. I saw no panic, no lost doodle that README.md rules out, and no breach of
 README.md allows each of these.
 
 1. **Should a name that's written through the curls stay in pieces?** Flick the opening R, calm it
-   at 3.7 m, and write "HI" 7 cm high among the curls with Pen. The four strokes became 29 pieces,
+   at 3.7 m, and write "Hi" 7 cm high among the curls with Pen. The four strokes became 29 pieces,
    most of them 2 to 4 mm long, with the curls running between them. The advice says "The curls will
    go around it", but the gaps are there for good.
 2. **Should you be able to sign the sheet from Before the burst?** Press it after a burst, choose
