@@ -165,3 +165,14 @@ test "a line that a closed box walls in against the margin gets out by bursting 
   for _ in 0..20 * ticks_per_second { doodle.tick() }
   expect living(doodle).beads.size > links_per_meter and not doodle.growth.is_shut_in()
 }
+
+test "a stroke in the border that's beside another, or crosses it, stays as it's written" {
+  (paper, edge) = (each(sheet.landscape, sheet.portrait), each(Edge.all))
+  dash = standing(:dash, 2.5, paper, edge, in_border)
+  other = each(standing(:dash, 2.5, paper, edge, 0.45 * cm), [
+    by_edge(paper, edge, 0.0, 4.0 * cm),
+    by_edge(paper, edge, 0.0, in_border),
+  ])
+
+  expect written([other, dash], on: paper).strokes[1] == written([dash], on: paper).strokes[0]
+}

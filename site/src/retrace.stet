@@ -1,6 +1,8 @@
 // Ink that lies exactly along earlier ink would be all knots, and could never grow. So the pen puts
 // it in a lane to one side, by much less than the nib's width.
 import ./geometry { Link, links_of }
+import ./rooms { Rooms }
+import ./sheet { Sheet }
 import ./vector { Vector }
 
 // A second pass takes the near lane, and a third the far one, which is within half a millimeter.
@@ -14,9 +16,12 @@ const hair = 1.0
 const sight = 11_000.0
 
 // The same stroke, but with each part that retraces itself or an earlier one moved aside.
-pub fn set_aside(stroke: [Vector], earlier: [List<Vector>]) -> List<Vector> {
+pub fn set_aside(stroke: [Vector], earlier: [List<Vector>], sheet: Sheet) -> List<Vector> {
   claim result.size == stroke.size
 
+  // A line that has no way out does better to burst the margin than to be led into a trap.
+  rooms = Rooms(sheet, earlier)
+  has_way_out = rooms.has_way_out(stroke)
   var ink = earlier.flat_map(spots => links_of(spots.map(spot => spot.rounded())))
   var placed: List<Vector> = stroke, retraced_to = 0, side = 1.0
   for at in 1..stroke.size {
@@ -27,7 +32,11 @@ pub fn set_aside(stroke: [Vector], earlier: [List<Vector>]) -> List<Vector> {
     }
 
     if at <= retraced_to {
-      aside = (stroke[min(at + 1, retraced_to)] - stroke[at - 1]).unit().turned() * side
+      right = (stroke[min(at + 1, retraced_to)] - stroke[at - 1]).unit().turned()
+
+      // It changes lanes, at the cost of a knot, sooner than be shut out of the sheet.
+      if has_way_out and rooms.is_cramped(stroke[at], right * side) { side = -side }
+      aside = right * side
       is_taken = is_inked(stroke[at] + aside * near_lane, ink, near_lane / 2.0)
       placed[at] += aside * if is_taken { far_lane } else { near_lane }
     }

@@ -38,7 +38,7 @@ pub fn Sketch.draw_to(edit self, pen: Vector) {
 // Rounds off the stroke, and moves a retraced part aside.
 pub fn Sketch.end_stroke(edit self) {
   stroke = @strokes.pop() else return
-  @strokes.push(retrace.set_aside(rounded_off(stroke), @strokes))
+  @strokes.push(retrace.set_aside(rounded_off(stroke), @strokes, @sheet))
 }
 
 // The same stroke, without the corners that a mouse leaves.
