@@ -1,0 +1,70 @@
+// Stroke and Comb gestures that begin on bare paper, or on the desk.
+import test_tabs { BrowserTab, css, wait }
+import ./leaving { open_r, reload_asks }
+import ./sketch { spot }
+import ./visitor { choose, gauge, is_at_now, meters, ribbon, slide, slider, wind, write }
+
+with test_tabs
+
+// These are 1.5 cm to the right of the sheet, and 2.5 cm from both the top and the right margin.
+const on_desk = spot(4800, 0)
+const corner = spot(2800, -1600)
+
+fn miss_with_both_tools(tab: BrowserTab) {
+  for tool in ["Stroke", "Comb"] {
+    choose(tab, tool)
+    write(tab, [on_desk])
+    write(tab, [corner])
+  }
+
+  slide(tab, corner, corner + spot(0, 800))
+  expect tab.is_visible(css(".comb"))
+  tab.pointer_up()
+  wait(100ms)
+  expect tab.count(css(".comb")) == 0
+}
+
+// Returns the length that it grew to.
+fn flick_for_four_seconds(tab: BrowserTab) -> F64 {
+  tab.click("Flick")
+  wait(4s)
+  choose(tab, "Calm")
+  expect meters(tab).is_near(1.3, 0.1)
+  meters(tab)
+}
+
+test "gestures that touch nothing keep Redo" {
+  set_time_limit(2m)
+  tab = open_r()
+  grown = flick_for_four_seconds(tab)
+  choose(tab, "Undo")
+  miss_with_both_tools(tab)
+  expect gauge(tab) == "0.73 m of 8 m" and tab.is_disabled("Undo")
+  choose(tab, "Redo")
+  expect meters(tab) == grown
+}
+
+test "gestures that touch nothing leave nothing to undo, wind back or ask about" {
+  tab = open_r()
+  miss_with_both_tools(tab)
+  expect tab.is_disabled("Undo") and tab.is_disabled(slider) and not reload_asks(tab)
+}
+
+test "a stroke leaves it wound back until it reaches the line, and is then one step" {
+  set_time_limit(2m)
+  tab = open_r()
+  grown = flick_for_four_seconds(tab)
+  wind(tab, "home")
+  write(tab, [corner])
+  expect not is_at_now(tab)
+  wind(tab, "end")
+  expect meters(tab) == grown
+
+  wind(tab, "home")
+  slide(tab, corner, ribbon(tab)[200])
+  tab.pointer_up()
+  wait(1s)
+  expect is_at_now(tab) and 0.73 < meters(tab) < 1.0
+  choose(tab, "Undo")
+  expect meters(tab) == grown
+}
