@@ -262,6 +262,79 @@ test "Undo, Redo and winding agree with plain lists of doodles and their moments
   }
 }
 
+// A living line with any past, which may leave it running, wound back or with something to redo.
+fn studio_after(turns: [Turn]) -> Studio {
+  var studio = studio_with(grown_to(40))
+  for turn in [Turn.make(:flick)] + turns.filter(turn => turn != :new_sheet) {
+    _ = studio.play(commands_of(turn, studio.doodle.sketch.sheet), 12)
+  }
+
+  _ = studio.play([:let_go], 0)
+  studio
+}
+
+// A spot on the desk that's far from any line on a scrap.
+fn far_off(at: (Spot, Spot)) -> Vector { place(at) + spot(7000, 0) }
+
+// Where Redo and Undo can take it, and what it shows there.
+fn expect_same_history(edit studio: Studio, edit twin: Studio) {
+  for command in List.filled(3, Command.redo) + List.filled(9, Command.undo) {
+    expect picture_of(studio.play([command], 0)) == picture_of(twin.play([command], 0))
+    expect moments_of(studio) == moments_of(twin)
+  }
+}
+
+test "a stroke or a comb that never touches the line is as if it hadn't been made" (
+  turns: [Turn; 5],
+  is_comb: Bool,
+  stops: [((Spot, Spot), Steps); 3],
+  is_finished: Bool,
+) {
+  set_time_limit(5m)
+  var studio = studio_after(turns), twin = studio_after(turns)
+  for number, (at, pause) in stops {
+    command: Command = if number > 0 {
+      :drag(far_off(at))
+    } else {
+      :press(if is_comb { :comb } else { :stroke }, far_off(at), 250.0)
+    }
+
+    (scene, untouched) = (studio.play([command], 10 * pause), twin.play([], 10 * pause))
+    expect scene.prop?.at == far_off(at).rounded()
+    expect Scene { ..scene, prop: none, is_asleep: untouched.is_asleep } == untouched
+    expect revision_saved_with(scene, none) == revision_saved_with(untouched, none)
+  }
+
+  expect studio.play([if is_finished { :lift } else { :let_go }], 30) == twin.play([], 30)
+  expect_same_history(edit studio, edit twin)
+}
+
+test "a stroke or a comb that reaches the line is one step, wherever it began" (
+  turns: [Turn; 5],
+  is_comb: Bool,
+  from: (Spot, Spot),
+  pauses: [Steps; 3],
+  is_finished: Bool,
+) {
+  set_time_limit(5m)
+  var studio = studio_after(turns), twin = studio_after(turns)
+  (before, root) = (copy studio.doodle, living(studio.doodle).beads[0].at)
+  pressed = studio.play([:press(if is_comb { :comb } else { :stroke }, far_off(from), 250.0)], 0)
+  _ = studio.play([], 10 * pauses[0])
+  saved = revision_saved_with(pressed, pressed.revision)
+  expect has_work_to_lose(pressed, saved, [:drag(root)])
+  _ = studio.play([:drag(root)], 10 * pauses[1])
+  _ = studio.play([:drag(far_off(from))], 10 * pauses[2])
+  touched = studio.play([if is_finished { :lift } else { :let_go }], 0)
+  expect not touched.is_wound_back() and not touched.can_redo
+  expect has_work_to_lose(touched, saved, [])
+
+  _ = studio.play([:undo], 0)
+  expect likeness(studio.doodle) == likeness(before) and moments_of(studio) == moments_of(twin)
+  _ = twin.play([:wind(0)], 0)
+  expect picture_of(studio.play([:undo], 0)) == picture_of(twin.play([:undo], 0))
+}
+
 // What a visitor does reaches the studio only at the next frame.
 type Event = take_turn(Turn) | borrow | frame | save
 
