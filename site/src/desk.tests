@@ -90,7 +90,7 @@ test "undoing a gesture on a running line leaves it calm, at the length that it 
   choose(tab, "Flick")
   wait(1s)
   length = gauge(tab)
-  write(tab, [spot(0, -2000)])
+  write(tab, [spot(-900, 0)])
   wait(1s)
   expect gauge(tab) != length
   choose(tab, "Undo")

@@ -121,6 +121,17 @@ pub fn Doodle.press(edit self, tool: Tool, at: Vector, reach: F64) {
   }
 }
 
+pub fn Doodle.is_missed_by(self, hand: Hand) -> Bool {
+  @flourish is some(flourish) and hand.misses(flourish)
+}
+
+// Takes on a hand that came down on bare paper, and has now reached the line.
+pub fn Doodle.receive(edit self, take hand: Hand) {
+  proved require @hand is none
+
+  @hand = hand
+}
+
 pub fn Doodle.drag(edit self, to: Vector) {
   claim identical(@growth, old @growth)
   claim if old @flourish is some(earlier) {

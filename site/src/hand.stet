@@ -48,9 +48,28 @@ pub fn Hand.move_to(edit self, spot: Vector) {
 
 pub fn is_too_far_for_a_tap(drag: Vector, reach: F64) -> Bool { drag.length() > reach / 3.0 }
 
-pub fn Hand.touch(edit self, edit flourish: Flourish) {
+// Whether it's a finger or a comb that has passed no part of the line since the last tick.
+pub fn Hand.misses(self, flourish: Flourish) -> Bool {
+  match @grip {
+    :finger => flourish.beads.all(bead => @distance_from_sweep(bead.at) > finger_reach)
+    :comb => flourish.beads.all(bead => @distance_from_sweep(bead.at) >= comb_reach)
+    else => false
+  }
+}
+
+// A tick in which it misses the line.
+pub fn Hand.glide(edit self) {
+  @gather_speed()
+  @before = @at
+}
+
+fn Hand.gather_speed(edit self) {
   @velocity = @velocity.toward((@at - @before) / steps_per_tick, 0.4)
   @heading = (@heading + @velocity * 0.05).unit()
+}
+
+pub fn Hand.touch(edit self, edit flourish: Flourish) {
+  @gather_speed()
   match @grip {
     :pen | :rulers => {}
     :tail => @haul(edit flourish, flourish.beads.size - 1)

@@ -3,7 +3,7 @@ import ./calligraphy { Piece }
 import ./doodle { Doodle }
 import ./flourish { Flourish, outward }
 import ./geometry { Bounds, Link, Point, links_of }
-import ./hand { Grip }
+import ./hand { Grip, Hand }
 import ./margin { Margin }
 import ./sheet { Sheet, margin_width }
 import ./springs { Bead }
@@ -14,6 +14,10 @@ pub type Stage = blank | written | pen_dry | resting | running | spilling | shut
 
 // The tool that's in use, where it is and which way it points.
 pub data Prop { grip: Grip, at: Point, degrees: F64 }
+
+pub fn Prop.of(hand: Hand) -> Prop {
+  Prop { grip: hand.grip, at: hand.at.rounded(), degrees: hand.heading.degrees() }
+}
 
 // A panel of the margin. `strain` is 1 at the load that the margin can bear on average.
 pub data Panel { path: Text, strain: F64 }
@@ -42,6 +46,7 @@ pub data Scene {
   pins: List<Point> = [],
   tears: List<Tear> = [],
   prop: Prop? = none,
+  is_approaching: Bool = false,  // The prop has yet to touch the line.
   rulers: List<Ruler> = [],
 }
 
@@ -58,11 +63,7 @@ pub fn Scene.of(doodle: Doodle) -> Scene {
     is_pen_dry: doodle.is_pen_dry(),
     dry_paths: calligraphy.dry_paths(doodle.sketch, is_alive: doodle.flourish is not none),
     tail: doodle.tail().map(tail => tail.rounded()),
-    prop: doodle.hand.map(hand => Prop {
-      grip: hand.grip,
-      at: hand.at.rounded(),
-      degrees: hand.heading.degrees(),
-    }),
+    prop: doodle.hand.map(hand => Prop.of(hand)),
     rulers: doodle.squash?.rulers() else [],
   }
 

@@ -3,8 +3,8 @@
 import extra/undo
 import ./alphabet { Letter }
 import ./doodle { Doodle }
-import ./hand { Tool }
-import ./scene { Scene }
+import ./hand { Hand, Tool }
+import ./scene { Prop, Scene }
 import ./sheet { Sheet }
 import ./sketch { Sketch }
 import ./timeline { Snapshot, Timeline, least_missed }
@@ -30,10 +30,15 @@ pub type Command =
 // What Undo or Redo brings back.
 data Step { doodle: Doodle, timeline: Timeline }
 
+// A finger or a comb that's down, but has yet to touch the line. The doodle knows nothing of it
+// until it does, and then Undo goes back to how things were when it came down.
+data Approach { hand: Hand, before: Step }
+
 pub unique type Studio {
   doodle: Doodle,
   timeline: Timeline = Timeline(),
   steps_back: Size = 0,  // How many moments it's wound back by. The present waits unless this is 0.
+  approach: Approach? = none,
   history: undo.History<Step>,
   seed: Int,
   snapshots_taken: Int = 0,
@@ -42,6 +47,7 @@ pub unique type Studio {
 }
   claim @steps_back <= @timeline.moments.size
   claim @steps_back == 0 or @doodle.hand is none
+  claim @approach is none or @doodle.hand is none
 
 export fn Studio.new(sheet: Sheet, seed: Int) -> Studio {
   Studio {
@@ -67,13 +73,23 @@ export fn Studio.play(edit self, commands: [Command], ticks: Int) -> Scene {
 
   // What Redo or winding comes back to is shown just as it was, before it has had time to settle.
   if commands.last() is not some(:redo | :wind(_)) {
-    for _ in 0..ticks { @tick() }
+    for _ in 0..ticks {
+      @tick()
+
+      // The line may come to a hand that's holding still.
+      if edit @approach is some(approach) { approach.hand.glide() }
+      @make_contact()
+    }
   }
 
-  shown = if @moment_shown() is some(moment) {
+  var shown = if @moment_shown() is some(moment) {
     Scene.of_moment(moment.doodle)
   } else {
     Scene.of(@doodle)
+  }
+
+  if @approach is some(approach) {
+    shown = Scene { ..shown, prop: Prop.of(approach.hand), is_approaching: true, is_asleep: false }
   }
 
   Scene {
@@ -131,8 +147,10 @@ fn Studio.tick(edit self) {
 fn Studio.keep(edit self, take moment: Doodle) {
   var timelines = [@timeline].list()
   each_timeline(edit @history, (edit timeline) => timelines.push(timeline))
+  if @approach is some(approach) { timelines.push(approach.before.timeline) }
   if least_missed(timelines) is some(number) {
     @timeline.forget(number)
+    if edit @approach is some(approach) { approach.before.timeline.forget(number) }
     each_timeline(edit @history, (edit timeline) => timeline.forget(number))
   }
 
@@ -163,6 +181,12 @@ spec fn Studio.has_noted_work_since(self, revision: Int) -> Bool {
   @revision > revision and not @is_fresh
 }
 
+// Either the hand has changed nothing at all, or it hasn't missed and counts as work.
+spec fn Studio.has_missed_or_touched(self, before: Studio) -> Bool {
+  hand = @doodle.hand else return identical(self, Studio { ..before, approach: @approach })
+  not @doodle.is_missed_by(hand) and @has_noted_work_since(before.revision)
+}
+
 fn Studio.note_work(edit self) {
   @revision += 1
   @is_fresh = false
@@ -177,9 +201,13 @@ fn Studio.obey(edit self, command: Command) {
         and (old @doodle.flourish is none or identical(@doodle.flourish, old @doodle.flourish)))
   }
 
+  claim if command is :press(..) | :drag(_) | :lift and old @doodle.hand is none {
+    @has_missed_or_touched(old self)
+  }
+
   // Winding only looks, once it has cut off any gesture and calmed the line.
   claim if command is :wind(_) | :wind_to_burst {
-    identical(self, Studio { ..old self, doodle: @doodle, steps_back: @steps_back })
+    identical(self, Studio { ..old self, doodle: @doodle, steps_back: @steps_back, approach: none })
       and identical(@doodle.flourish?.line, old @doodle.flourish?.line)
   }
 
@@ -193,6 +221,7 @@ fn Studio.obey(edit self, command: Command) {
 
   // Anything else interrupts the gesture that's under way.
   if command is not :drag(_) | :lift { @doodle.let_go() }
+  if command is not :drag(_) { @approach = none }
 
   match command {
     :new_sheet(sheet) => @start(Sketch(sheet))
@@ -207,15 +236,24 @@ fn Studio.obey(edit self, command: Command) {
     :press(tool, at, reach) => {
       var pressed = @doodle_to_touch()
       pressed.press(tool, at, reach)
-      if pressed.hand is not none { @go_on_with(pressed) }
+      hand = pressed.hand else return
+      if pressed.is_missed_by(hand) {
+        @approach = Approach { hand, before: @present() }
+      } else {
+        @go_on_with(pressed, @present())
+      }
     }
-    :drag(to) => @doodle.drag(to)
+    :drag(to) => {
+      @doodle.drag(to)
+      if edit @approach is some(approach) { approach.hand.move_to(to) }
+      @make_contact()
+    }
     :lift => @doodle.lift()
     :let_go => {}
     :flick => {
       var flicked = @doodle_to_touch()
       flicked.flick(0.8)
-      @go_on_with(flicked)
+      @go_on_with(flicked, @present())
     }
     :calm => @doodle.calm()
     :undo => {
@@ -254,9 +292,23 @@ fn Studio.doodle_to_touch(self) -> Doodle {
   doodle
 }
 
-// Takes up a doodle that has just been flicked or touched, as a step for Undo.
-fn Studio.go_on_with(edit self, take touched: Doodle) {
-  @history.record(@present())
+// If a hand that was approaching the line has reached it, this begins its gesture.
+fn Studio.make_contact(edit self) {
+  claim if old @doodle.hand is none { @has_missed_or_touched(old self) }
+
+  hand = @approach?.hand else return
+  var touched = @doodle_to_touch()
+  if not touched.is_missed_by(hand) and @approach.take() is some(approach) {
+    touched.receive(approach.hand)
+    @go_on_with(touched, approach.before)
+  }
+}
+
+// Takes up a doodle that has just been flicked or touched, as a step that Undo takes back.
+fn Studio.go_on_with(edit self, take touched: Doodle, take step: Step) {
+  proved require @approach is none
+
+  @history.record(step)
   if @steps_back > 0 { @timeline.end_at(@timeline.moments.size - @steps_back) }
   @steps_back = 0
   var before = replace(edit @doodle, touched)
@@ -271,6 +323,8 @@ fn Studio.go_on_with(edit self, take touched: Doodle) {
 
 // Takes up a doodle that has come out of the history.
 fn Studio.resume(edit self, take step: Step) {
+  proved require @approach is none
+
   Step { doodle, timeline } = take step
   @steps_back = 0
   @doodle = doodle

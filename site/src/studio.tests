@@ -3,6 +3,7 @@ import ./doodle { grown_to, living, scrap_limit }
 import ./flourish { Flourish }
 import ./geometry { Point }
 import ./growth { count_crossings }
+import ./hand { Grip }
 import ./sheet
 import ./sketch { spot, written }
 import ./unsaved { has_work_to_lose, revision_saved_with }
@@ -91,6 +92,9 @@ test "whatever anyone does around the burst and the limit, the rules hold and Un
   set_time_limit(5m)
   var studio = studio_with(grown_to(start.size)), earlier = List<Flourish>()
 
+  // This is the line as it was at the last press, until that gesture has touched it.
+  var at_press: Flourish? = none
+
   // Each turn holds a tool down for a while, and then does something else.
   moves =
     turns.flat_map(((tool, from, to, move)) => [Move.gesture(tool, from, to, false), move].list())
@@ -99,7 +103,7 @@ test "whatever anyone does around the burst and the limit, the rules hold and Un
     for command in commands_for(move) {
       scene = studio.play([command], 0)
       match command {
-        :press(..) => if scene.prop is not none { earlier.push(before) }
+        :press(..) => at_press = before
         :flick => earlier.push(before)
         :undo => {
           expected = earlier.pop() else before
@@ -109,10 +113,12 @@ test "whatever anyone does around the burst and the limit, the rules hold and Un
         else => {}
       }
 
+      if studio.doodle.hand is not none and at_press.take() is some(line) { earlier.push(line) }
       expect scene.can_undo == not earlier.is_empty()
     }
 
     watch(edit studio)
+    if studio.doodle.hand is not none and at_press.take() is some(line) { earlier.push(line) }
     expect count_crossings(living(studio.doodle)) == 1
   }
 }
@@ -182,6 +188,16 @@ fn commands_of(turn: Turn, paper: Sheet) -> List<Command> {
 // All of a doodle that a doodler could tell apart, once it's calm.
 fn likeness(doodle: Doodle) -> (Sketch, Flourish?) { (doodle.sketch, doodle.flourish) }
 
+// Whether a tool counts on its way between two spots. A finger reaches 5.75 mm, and a comb 18.75.
+fn counts(grip: Grip, from: Vector, to: Vector, line: Flourish) -> Bool {
+  gaps = line.beads.map(bead => bead.at.distance_to_segment(from, to))
+  match grip {
+    :finger => gaps.any(gap => gap <= 230.0)
+    :comb => gaps.any(gap => gap < 750.0)
+    else => true
+  }
+}
+
 test "Undo, Redo and winding agree with plain lists of doodles and their moments" (
   is_burst: Bool,
   turns: [Turn; 20],
@@ -191,11 +207,20 @@ test "Undo, Redo and winding agree with plain lists of doodles and their moments
   var earlier = List<(Doodle, List<Flourish>)>(), later = List<(Doodle, List<Flourish>)>()
   var moments = List<Flourish>(), shown: Int? = none
   for turn in turns {
+    var missed_at: Vector? = none
     for command in commands_of(turn, studio.doodle.sketch.sheet) {
       var before = copy studio.doodle
       if command is not :drag(_) | :lift { before.let_go() }
       scene = studio.play([command], 0)
-      is_touch = command == :flick or (command is :press(..) and scene.prop is not none)
+      line = if shown is some(at) { some(moments[at]) } else { before.flourish }
+      is_touch = match (command, scene.prop?.grip, line) {
+        (:flick, _, _) | (:press(..), some(_), none) => true
+        (:press(_, at, _), some(grip), some(it)) => counts(grip, at, at, it)
+        (:drag(to), some(grip), some(it)) => missed_at is some(from) and counts(grip, from, to, it)
+        else => false
+      }
+
+      if command is :press(_, at, _) and not is_touch { missed_at = at }
       is_step = match command {
         :wake => before.flourish is none
         :new_sheet(_) => not before.sketch.strokes.is_empty()
@@ -301,7 +326,8 @@ test "a stroke or a comb that never touches the line is as if it hadn't been mad
 
     (scene, untouched) = (studio.play([command], 10 * pause), twin.play([], 10 * pause))
     expect scene.prop?.at == far_off(at).rounded()
-    expect Scene { ..scene, prop: none, is_asleep: untouched.is_asleep } == untouched
+    expect Scene { ..scene, prop: none, is_approaching: false, is_asleep: untouched.is_asleep }
+      == untouched
     expect revision_saved_with(scene, none) == revision_saved_with(untouched, none)
   }
 
@@ -333,6 +359,43 @@ test "a stroke or a comb that reaches the line is one step, wherever it began" (
   expect likeness(studio.doodle) == likeness(before) and moments_of(studio) == moments_of(twin)
   _ = twin.play([:wind(0)], 0)
   expect picture_of(studio.play([:undo], 0)) == picture_of(twin.play([:undo], 0))
+}
+
+test "a tool counts from just within its reach, and Squash from anywhere" {
+  var studio = studio_with_dash()
+  _ = studio.play([:wake, :flick, :undo], 0)
+  (tool, gap, is_step) = each(
+    (Tool.stroke, 225.0, true),
+    (Tool.stroke, 235.0, false),
+    (Tool.comb, 745.0, true),
+    (Tool.comb, 755.0, false),
+    (Tool.squash, 9000.0, true),
+  )
+
+  scene = studio.play([:press(tool, spot(0, gap), 250.0), :lift], 5)
+  expect scene.can_redo == not is_step and (scene.moments > 0) == is_step
+}
+
+test "a line that grows into a hand that's holding still is touched, and that can be undone" {
+  var studio = studio_with(grown_to(40))
+  before = living(studio.doodle)
+  (tool, at) = each((Tool.stroke, spot(1100, -700)), (Tool.comb, spot(1700, -700)))
+  waiting = studio.play([:press(tool, at, 250.0)], 1)
+  expect waiting.is_approaching and not waiting.can_undo
+  reached = studio.play([], 400)
+  expect not reached.is_approaching and reached.prop is not none
+  _ = studio.play([:lift, :undo], 0)
+  expect living(studio.doodle) == before and not studio.history.can_undo()
+}
+
+test "a hand that waits off a running line doesn't hold on to moments that are thinned out" {
+  set_time_limit(2m)
+  var studio = studio_with_dash()
+  _ = studio.play([:wake], 0)
+  linger(edit studio, 300)
+  _ = studio.play([:flick, :press(:comb, spot(9000, 0), 250.0)], 240)
+  _ = studio.play([:drag(spot(-2000, 0)), :lift], 0)
+  expect count_moments(edit studio) == 300
 }
 
 // What a visitor does reaches the studio only at the next frame.
@@ -368,7 +431,7 @@ test "whatever anyone does, leaving asks unless the sheet is as it was saved or 
       :save => {
         saved_revision = revision_saved_with(scene, saved_revision)
         safe = handiwork(studio.doodle)
-        expect has_work_to_lose(scene, saved_revision, []) == (scene.prop is not none)
+        expect has_work_to_lose(scene, saved_revision, []) == (studio.doodle.hand is not none)
       }
       :frame => {
         asks_early = has_work_to_lose(scene, saved_revision, waiting)
@@ -519,9 +582,9 @@ fn count_moments(edit studio: Studio) -> Int {
   Set.of(numbers_by_step(edit studio).flat_map(numbers => numbers)).size
 }
 
-// Holds the comb on bare paper, for as long as it takes to keep this many more moments.
+// Holds the comb still on the line, for as long as it takes to keep this many more moments.
 fn linger(edit studio: Studio, moments: Int) {
-  _ = studio.play([:press(:comb, spot(0, 2500), 250.0)], 0)
+  _ = studio.play([:press(:comb, spot(0, 0), 250.0)], 0)
   goal = studio.snapshots_taken + moments
   while studio.snapshots_taken < goal { studio.tick() }
   _ = studio.play([:lift], 0)
@@ -617,6 +680,25 @@ test "each moment of the R's run is one that it had, in order and at most 10 cm 
   }
 
   expect links == 4000
+}
+
+// These figures were taken when a gesture counted from its press.
+test "a stroke or a comb that begins on bare paper moves the line exactly as it used to" {
+  set_time_limit(2m)
+  var studio = Studio(sheet.landscape, 1)
+  _ = studio.play([:flick], 60)
+  for tool in [Tool.stroke, Tool.comb] {
+    _ = studio.play([:press(tool, spot(3600, -2400), 250.0)], 20)
+    for step in 1..=40 {
+      _ = studio.play([:drag(spot(3600, -2400).toward(spot(0, 900), F64(step) / 40.0))], 1)
+    }
+
+    _ = studio.play([:lift], 60)
+  }
+
+  points = living(studio.doodle).line.points
+  expect (points.size, points.sum(point => Int(point.x)), points.sum(point => Int(point.y)))
+    == (781, -3972, 465_982)
 }
 
 // These figures were taken before there was a Pen tool.
@@ -736,7 +818,7 @@ test "a moment's own gesture is cut off, so it neither flicks the tail nor takes
 
   missed = studio.play([:press(:pin, spot(0, 1200), 250.0), :lift], 30)
   expect missed.steps_back == 1 and missed.pins.size == 1
-  combed = studio.play([:press(:comb, spot(0, 2000), 250.0), :lift], 30)
+  combed = studio.play([:press(:comb, spot(0, 700), 250.0), :lift], 30)
   expect not combed.is_wound_back() and combed.stage == :resting and combed.links == 50
   expect pins_in(living(studio.doodle)) == [Point { x: 0, y: 0 }]
 }

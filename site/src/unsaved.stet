@@ -2,11 +2,12 @@
 import ./scene { Scene }
 import ./studio { Command }
 
-// A gesture that's under way goes on after the save, so its revision isn't safe yet. Saving an
-// earlier moment leaves the present as safe as it was.
+// A gesture that's under way goes on after the save, so its revision isn't safe yet. One that has
+// touched nothing gets a new revision if it does. Saving an earlier moment leaves the present as
+// safe as it was.
 pub fn revision_saved_with(scene: Scene, saved_revision: Int?) -> Int? {
   if scene.is_wound_back() { return saved_revision }
-  if scene.prop is none { scene.revision } else { none }
+  if scene.prop is none or scene.is_approaching { scene.revision } else { none }
 }
 
 // The page can be left between two frames, so this allows for the commands that the scene doesn't
@@ -19,7 +20,8 @@ pub fn has_work_to_lose(scene: Scene, saved_revision: Int?, waiting: [Command]) 
       :new_sheet(_) | :borrow(..) => has_work = false
       :press(..) | :flick => has_work = true
       :undo | :redo => if has_steps { has_work = true }
-      :wake | :drag(_) | :lift | :let_go | :calm | :wind(_) | :wind_to_burst => {}
+      :drag(_) => if scene.is_approaching { has_work = true }
+      :wake | :lift | :let_go | :calm | :wind(_) | :wind_to_burst => {}
     }
 
     if command is not :undo | :redo { has_steps = true }
