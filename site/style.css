@@ -54,7 +54,7 @@ h1 {
 .bar { width: 6rem; height: 4px; border-radius: 2px; overflow: hidden; background: #ffffff26 }
 .bar > span { display: block; height: 100%; background: var(--gold) }
 
-.actions { display: flex; align-items: center; gap: 0.35rem; margin-inline-start: auto }
+.actions { display: flex; flex-wrap: wrap; align-items: center; gap: 0.35rem; margin-inline-start: auto }
 
 .actions > button:not(.ghost) { border: 1px solid #ffffff26; background: #09161780 }
 .actions > button:not(.ghost, :disabled):hover { background: #ffffff1a }
@@ -174,11 +174,16 @@ h1 {
   .winder svg { display: none }
 }
 
+/* Buttons are larger on a touch screen, and would take two rows on an upright tablet. */
+@media (48rem <= width < 54rem) and (height >= 30rem) and (pointer: coarse) {
+  .actions > button { padding-inline: 0.55rem; font-size: 0.875rem }
+}
+
 @media (width < 48rem), (height < 30rem) and (orientation: landscape) {
   .desk > header { justify-content: space-between; gap: 0.5rem; padding: 0.6rem 0.6rem 0 }
   h1 { font-size: 1.25rem }
   .bar { width: 2rem }
-  .actions { width: 100%; gap: 0.25rem }
+  .actions { flex-wrap: nowrap; width: 100%; gap: 0.25rem }
   .inks { display: grid; grid-template-columns: auto auto; margin-inline-end: 0 }
   .inks button { width: 1.6rem; height: 1.6rem; min-height: 0; padding: 0.2rem }
   .toasts { --toasts-inset: 7rem 0.6rem auto auto }
@@ -201,9 +206,10 @@ h1 {
   .advice { display: grid; align-content: center; min-height: 2.6em; font-size: 1rem }
 }
 
-/* On a phone that's held sideways, the controls go beside the sheet. */
+/* On a phone that's held sideways, the controls go beside the sheet. A picture with no width at all
+   would be drawn at full size, over them. */
 @media (height < 30rem) and (orientation: landscape) {
-  .desk { grid-template: auto minmax(0, 1fr) / minmax(0, 1fr) 20.5rem }
+  .desk { grid-template: auto minmax(0, 1fr) / minmax(1px, 1fr) minmax(0, 20.5rem) }
   .picture { grid-row: 1 / 3 }
   .desk > footer { align-content: end }
 }

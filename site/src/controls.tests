@@ -34,11 +34,11 @@ test "on an upright tablet every control is in view and off the sheet, and Save 
 
 test "every control is in view and off the sheet at any width from 320 px, with touch or without" {
   set_time_limit(10m)
-  (height, has_touch) = (each(320, 480, 1024), each(true, false))
+  (height, has_touch) = (each(300, 480, 1024), each(true, false))
   tab = open_window(320, height, has_touch: has_touch)
 
   // The style sheet changes its layout only at whole rems, which these steps land on.
-  for width in 320..=1440 by 8 {
+  for width in 320..=1440 by 16 {
     tab.resize(width, height)
     expect_controls_in_view(tab, width, height)
   }
