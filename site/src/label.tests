@@ -1,4 +1,5 @@
 import test_tabs { BrowserTab, css, open_tab, wait }
+import ./controls { every_control, open_window }
 import ./sketch { spot }
 import ./vector { Vector }
 import ./visitor { choose, gauge, open_sheet, point_at, write, written_stroke }
@@ -113,4 +114,54 @@ test "wherever the label is pressed and by whatever, only a drag of the pen leav
   expect strokes == if writes { 2 } else { 1 }
   expect tab.is_visible("Calm") == flicks
   if writes { expect written_stroke(tab, 2)[0].distance(at) < 15.0 }
+}
+
+// Writes from the middle of the sheet to a spot, with a finger, and waits for the label.
+fn open_with_stroke_to(width: Int, height: Int, end: Vector) -> BrowserTab {
+  tab = open_window(width, height)
+  choose(tab, "Write your own")
+  tab.finger_down(css(".picture"), 0.0, 0.0)
+  tab.finger_move(css(".picture"), end.x, end.y)
+  tab.finger_up()
+  wait(1s)
+  tab
+}
+
+fn expect_label_in_view(tab: BrowserTab, width: Int, height: Int) {
+  others =
+    tab.bounding_boxes(css(every_control)) + tab.bounding_boxes(css(".tail > circle:not(.ripple)"))
+  for box in tab.bounding_boxes(css(".label :is(rect, text)")) {
+    expect 0.0 <= box.x and box.x + box.width <= F64(width)
+    expect 0.0 <= box.y and box.y + box.height <= F64(height)
+    expect others.size == 18 and others.all(other => not other.overlaps(box))
+  }
+}
+
+test "on a phone the label is in view from each corner, where a tap flicks and a drag writes" {
+  set_time_limit(5m)
+  (width, height) = each((390, 844), (844, 390), (320, 640))
+  reach = if width < height { spot(2600, 3800) } else { spot(3800, 2600) }
+  tab = open_with_stroke_to(width, height, spot(each(-reach.x, reach.x), each(-reach.y, reach.y)))
+  expect tab.is_visible("flick me")
+  expect_label_in_view(tab, width, height)
+
+  middle = middle_of_label(tab)
+  tab.finger_down(css(".picture"), middle.x, middle.y)
+  tab.finger_move(css(".picture"), 0.0, middle.y / 2.0)
+  tab.finger_up()
+  wait(100ms)
+  expect tab.count(css(".writing path")) == 2 and not tab.is_visible("Calm")
+
+  choose(tab, "Undo")
+  tab.tap(css(".label text"))
+  wait(100ms)
+  expect tab.count(css(".writing path")) == 0 and tab.is_visible("Calm")
+}
+
+// Where the label's pill is shown, as a spot on the desk.
+fn middle_of_label(tab: BrowserTab) -> Vector {
+  (pill, paper) = (tab.bounding_box(css(".label rect")), tab.bounding_box(css(".paper")))
+  across = pill.x + pill.width / 2.0 - paper.x - paper.width / 2.0
+  down = pill.y + pill.height / 2.0 - paper.y - paper.height / 2.0
+  spot(across, down) * (8400.0 / max(paper.width, paper.height))
 }
