@@ -165,3 +165,20 @@ fn middle_of_label(tab: BrowserTab) -> Vector {
   down = pill.y + pill.height / 2.0 - paper.y - paper.height / 2.0
   spot(across, down) * (8400.0 / max(paper.width, paper.height))
 }
+
+test "wherever a stroke ends, the whole label is in view and clear of the ring and the controls" {
+  set_time_limit(5m)
+  (width, height) = each((360, 700), (844, 390))
+  reach = if width < height { spot(2900, 4100) } else { spot(4100, 2900) }
+  tab = open_window(width, height)
+  tab.set_frame_rate(30)
+  for across in -3..=3 {
+    for down in [-1.0, 0.3, 1.0] {
+      choose(tab, "Write your own")
+      write(tab, [Vector {}, spot(reach.x * F64(across) / 3.0, reach.y * down)])
+      wait(700ms)
+      expect tab.is_visible("flick me")
+      expect_label_in_view(tab, width, height)
+    }
+  }
+}
