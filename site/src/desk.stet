@@ -5,7 +5,7 @@ import ./camera { Camera }
 import ./flourish { ticks_per_second }
 import ./hand { Tool, is_too_far_for_a_tap }
 import ./inks { Ink }
-import ./label
+import ./label { Label }
 import ./scene { Scene }
 import ./sheet { Sheet }
 import ./studio { Command, Studio }
@@ -26,7 +26,12 @@ pub live tool_in_hand = if @scene.is_alive() { @tool } else { Tool.pen }
 pub live ringed_tail = if @tool == :stroke or not @scene.is_alive() { @scene.tail } else { none }
 
 // Until the first flick, the ring has a label that says what to do with it.
-pub var has_been_flicked = false
+var has_been_flicked = false
+pub live tail_label = if @ringed_tail is some(tail) and not @has_been_flicked {
+  some(Label.hung_from(Vector.of(tail), @camera))
+} else {
+  none
+}
 
 // Winding shows this many tears without their shreds flying again.
 pub var settled_tears = 0
@@ -127,7 +132,7 @@ fn ready_stroke_tool() {
 }
 
 fn is_on_label(at: Vector) -> Bool {
-  not @has_been_flicked and @ringed_tail is some(tail) and label.covers(at - Vector.of(tail))
+  @ringed_tail is some(tail) and @tail_label is some(shown) and shown.covers(at - Vector.of(tail))
 }
 
 pub fn drag(id: Int, to: Vector) {

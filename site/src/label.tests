@@ -1,5 +1,7 @@
 import test_tabs { BrowserTab, css, open_tab, wait }
 import ./controls { every_control, open_window }
+import ./geometry { Bounds }
+import ./sheet
 import ./sketch { spot }
 import ./vector { Vector }
 import ./visitor { choose, gauge, open_sheet, point_at, write, written_stroke }
@@ -180,5 +182,22 @@ test "wherever a stroke ends, the whole label is in view and clear of the ring a
       expect tab.is_visible("flick me")
       expect_label_in_view(tab, width, height)
     }
+  }
+}
+
+// A living tail may be dragged off the sheet before the first flick, and the view then follows it.
+type Offset = Int where -9000 <= it <= 9000
+
+test "the label is in view wherever the tail is, even on the desk" (
+  x: Offset,
+  y: Offset,
+  is_tall: Bool,
+) {
+  paper = if is_tall { sheet.portrait } else { sheet.landscape }
+  camera = Camera.showing(paper.inset(0).joined(Bounds { left: x, top: y, right: x, bottom: y }))
+  tail = spot(F64(x), F64(y))
+  pill = tail + Label.hung_from(tail, camera).pill
+  for corner in [pill - spot(570, 190), pill + spot(570, 190)] {
+    expect camera.nearest_in_view(corner) == corner
   }
 }

@@ -4,7 +4,7 @@ import ./desk
 import ./geometry { Bounds, Point }
 import ./inks { Color }
 import ./keys
-import ./label { pill_left, pill_radius, pill_right, string_end, string_start }
+import ./label { Label, pill_radius, pill_reach }
 import ./props
 import ./scene { Panel }
 import ./vector { Vector }
@@ -125,20 +125,20 @@ view Tail(at: Point) {
   <g class="tail" class.beckons={not desk.scene.is_running()} transform="translate({at.x} {at.y})">
     if not desk.scene.is_wound_back() { <circle class="ripple" r={ring_radius}/> }
     <circle r={ring_radius}/>
-    if not desk.has_been_flicked { <Label/> }
+    if desk.tail_label is some(label) { <FlickMe label={label}/> }
   </g>
 }
 
-view Label() {
+view FlickMe(label: Label) {
   <g class="label">
-    <path d="M{string_start.x} {string_start.y}L{string_end.x} {string_end.y}"/>
+    <path d="M{label.string_start.x} {label.string_start.y}L{label.string_end.x} {label.string_end.y}"/>
     <rect
-      x={pill_left.x - pill_radius}
-      y={pill_left.y - pill_radius}
-      width={pill_right.x - pill_left.x + 2.0 * pill_radius}
+      x={label.pill.x - pill_reach - pill_radius}
+      y={label.pill.y - pill_radius}
+      width={2.0 * (pill_reach + pill_radius)}
       height={2.0 * pill_radius}
       rx={pill_radius}
     />
-    <text x={(pill_left.x + pill_right.x) / 2.0} y={pill_left.y + 75.0}>"flick me"</text>
+    <text x={label.pill.x} y={label.pill.y + 75.0}>"flick me"</text>
   </g>
 }
