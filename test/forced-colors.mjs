@@ -9,6 +9,8 @@ import { tmpdir } from "node:os";
 import { extname, join } from "node:path";
 
 const tools = ["Stroke", "Comb", "Pin", "Squash", "Pen"];
+const button = ":is(.actions, .toolbar, .winder) > button:enabled";
+const allToRead = `h1, .gauge, .advice, .winder span, ${button}, ${button} svg`;
 const types = { ".html": "text/html", ".css": "text/css", ".js": "text/javascript", ".wasm": "application/wasm" };
 
 const server = createServer((request, response) => {
@@ -121,6 +123,12 @@ try {
       await choose(tool);
       const when = `in ${scheme} forced colors, with ${tool} chosen`;
       await expectReadable(`${buttonOf(tool)}, ${buttonOf(tool)} svg`, 2, when);
+
+      // Nor may anything else be faint, with the mouse on that tool or off it.
+      await expectReadable(allToRead, 22, when);
+      await mouse("mouseMoved", { x: 0, y: 0, button: "none" });
+      await settledSpot(".desk");
+      await expectReadable(allToRead, 22, when);
 
       const [chosen] = await colorsOf(buttonOf(tool));
       for (const other of await colorsOf(`.toolbar [aria-pressed="false"]`)) {
