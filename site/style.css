@@ -88,6 +88,11 @@ h1 {
 .toolbar .primary { min-width: 6rem; margin-inline-end: 0.35rem }
 .toolbar [aria-pressed="true"] { background: #ecc67529; color: var(--gold) }
 
+/* The look keeps a high-contrast theme from recoloring a pressed button, which would leave it gold. */
+@media (forced-colors: active) {
+  .toolbar [aria-pressed="true"] { background: Highlight; color: HighlightText }
+}
+
 .winder { flex: 0 1 38rem; min-width: 0; padding-inline-start: 0.9rem }
 .winder label { display: flex; flex: 1; align-items: center; gap: 0.7rem; margin: 0; white-space: nowrap }
 .winder input { flex: 1; width: 0; height: 2rem; margin: 0; accent-color: var(--gold); touch-action: none }
