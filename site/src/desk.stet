@@ -27,6 +27,8 @@ pub live ringed_tail = if @tool == :stroke or not @scene.is_alive() { @scene.tai
 
 // Until the first flick, the ring has a label that says what to do with it.
 var has_been_flicked = false
+
+// The picture shows it there, and a press finds it there.
 pub live tail_label = if @ringed_tail is some(tail) and not @has_been_flicked {
   some(Label.hung_from(Vector.of(tail), @camera))
 } else {
