@@ -122,3 +122,26 @@ test "the gauge's bar shows 10 cm as an eightieth of the limit" {
   share = tab.bounding_box(css(".bar > span")).width / tab.bounding_box(css(".bar")).width
   expect share.is_near(1.0 / 80.0, 0.001)
 }
+
+test "a line that's boxed in is called shut in with any tool but Pen, until it's calmed" {
+  set_time_limit(5m)
+  tab = open_sheet()
+  write(tab, [spot(-600, -400), spot(400, -400), spot(400, 400), spot(-400, 400), spot(-400, -600)])
+  write(tab, [spot(-200, 0), spot(210, 0)])
+  choose(tab, "Flick")
+  wait(40s)
+  expect tab.count(css(".margin path")) == 64
+  expect advice(tab) == "It's shut in, and has no room to grow."
+  for tool in ["Comb", "Pin", "Squash"] {
+    choose(tab, tool)
+    expect advice(tab) == "It's shut in, and has no room to grow."
+  }
+
+  choose(tab, "Pen")
+  expect advice(tab) == "Drag to write, or tap for a dot. The curls will go around it."
+  choose(tab, "Calm")
+  choose(tab, "Pin")
+  expect advice(tab) == "Tap the line to pin it. Drag a pin to move it, or tap it to take it out."
+  choose(tab, "Squash")
+  expect advice(tab) == "Press to squash it all, and drag to squeeze harder. Then let go."
+}

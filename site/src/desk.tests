@@ -97,3 +97,19 @@ test "undoing a gesture on a running line leaves it calm, at the length that it 
   wait(1s)
   expect gauge(tab) == length and tab.is_visible("Flick")
 }
+
+test "dashes over each other in a border lie 0.225 mm and 0.45 mm further into the sheet" {
+  (border, inward) = each((2800.0, -1.0), (-2800.0, 1.0))
+  tab = open_sheet()
+  dash = [spot(-1000, border), spot(1000, border)].list()
+  for corners in [dash, dash.reversed(), dash] { write(tab, corners) }
+
+  // A millimeter is 40 units.
+  depths = [1, 2, 3].map(number => {
+    middle = written_stroke(tab, number).min_by(at => at.x.abs()) else panic("it has no middle")
+    middle.y * inward / 40.0
+  })
+
+  expect (depths[1] - depths[0]).is_near(0.225, 0.03)
+  expect (depths[2] - depths[0]).is_near(0.45, 0.03)
+}

@@ -1,4 +1,5 @@
-import test_tabs { becomes_true, css, wait }
+import test_tabs { BrowserTab, becomes_true, css, wait }
+import ./leaving { open_r }
 import ./sketch { spot }
 import ./visitor { choose, gauge, open_sheet, open_with_dash, slide, written_stroke }
 
@@ -53,4 +54,20 @@ test "an I that's written down and up with the arrow keys runs away" {
   expect written_stroke(tab, 1).all(at => at.x.abs() <= 20.0)
   choose(tab, "Flick")
   expect becomes_true(30s, () => gauge(tab).starts_with("1."))
+}
+
+fn cursor_x(tab: BrowserTab) -> F64 {
+  path = tab.attribute(css(".cursor"), "d") else panic("there's no cursor")
+  path.replace("M", "").cut(' ').0.to_float() else panic("the cursor has no place")
+}
+
+test "the cursor stops 6.5 mm past the paper's edge, and comes back from there" {
+  (edge, mm) = (4200.0, 40.0)
+  tab = open_r()
+  tab.focus(css(".picture"))
+  for _ in 0..50 { tab.press("right") }
+  expect cursor_x(tab) == edge + 6.5 * mm
+  tab.press("left")
+  wait(100ms)
+  expect cursor_x(tab) == edge + 3.5 * mm and tab.is_disabled("Undo")
 }

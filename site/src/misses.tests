@@ -2,7 +2,7 @@
 import test_tabs { BrowserTab, css, wait }
 import ./leaving { open_r, reload_asks }
 import ./sketch { spot }
-import ./visitor { choose, gauge, is_at_now, meters, ribbon, slide, slider, wind, write }
+import ./visitor { choose, gauge, is_at_now, meters, point_at, ribbon, slide, slider, wind, write }
 
 with test_tabs
 
@@ -66,5 +66,27 @@ test "a stroke leaves it wound back until it reaches the line, and is then one s
   wait(1s)
   expect is_at_now(tab) and 0.73 < meters(tab) < 1.0
   choose(tab, "Undo")
+  expect meters(tab) == grown
+}
+
+test "Undo takes away a comb that has touched nothing, and the rest of that drag does nothing" {
+  set_time_limit(2m)
+  tab = open_r()
+  grown = flick_for_four_seconds(tab)
+  choose(tab, "Comb")
+  point_at(tab, on_desk)
+  tab.pointer_down()
+  wait(100ms)
+  expect tab.is_visible(css(".comb"))
+  tab.press("ctrl+z")
+  wait(100ms)
+  expect tab.count(css(".comb")) == 0 and gauge(tab) == "0.73 m of 8 m"
+
+  point_at(tab, ribbon(tab)[200])
+  wait(100ms)
+  tab.pointer_up()
+  wait(100ms)
+  expect tab.is_disabled("Undo")
+  choose(tab, "Redo")
   expect meters(tab) == grown
 }

@@ -83,3 +83,18 @@ test "either shortcut redoes, even before the Undo has been shown" {
   wait(100ms)
   expect written_stroke(tab, 1) == stroke and tab.is_disabled("Redo")
 }
+
+test "replacing a blank sheet isn't a step, so Redo outlasts it" {
+  tab = open_sheet()
+  write(tab, [spot(-1000, 0), spot(1000, 0)])
+  dash = written_stroke(tab, 1)
+  choose(tab, "Undo")
+  choose(tab, "Write your own")
+  expect tab.count(css(".ink path")) == 0 and tab.is_enabled("Redo")
+  choose(tab, "Redo")
+  expect written_stroke(tab, 1) == dash
+
+  choose(tab, "Undo")
+  choose(tab, "Undo")
+  expect gauge(tab) == "0.73 m of 8 m" and tab.is_disabled("Undo")
+}

@@ -1,13 +1,15 @@
 import test_tabs { BrowserTab, becomes_true, css, wait }
 import ./calligraphy { numbers_in, spots_on }
+import ./controls { open_window }
 import ./drawing { values_of }
 import ./inks { Color }
+import ./leaving { open_r }
 import ./pixels { Png }
 import ./scene { Scene }
 import ./sheet
 import ./sketch { spot }
 import ./vector { Vector }
-import ./visitor { choose, open_sheet, open_with_dash, ribbon, slide, write, written_stroke }
+import ./visitor { choose, gauge, open_sheet, open_with_dash, ribbon, slide, write, written_stroke }
 
 with test_tabs
 
@@ -236,4 +238,41 @@ test "the PNG has the SVG's margin and tears, and its halo on both sides of the 
   }
 
   expect on_paper > 0 and on_desk > 0
+}
+
+fn sheet_size(tab: BrowserTab) -> Text {
+  ["width", "height"].map(side => tab.attribute(css(".paper"), side) else "").join(" by ")
+}
+
+test "only a new sheet takes the window's shape, and a tall one is saved tall" {
+  set_time_limit(2m)
+  (wide, tall) = ("8400 by 6000", "6000 by 8400")
+  tab = open_window(1280, 800, has_touch: false)
+  tab.resize(390, 844)
+  wait(1s)
+  expect sheet_size(tab) == wide
+
+  tab.click("Borrow a letter")
+  choose(tab, "K")
+  expect sheet_size(tab) == tall
+  tab.click("Save drawing")
+  tab.click("Get a PNG too")
+  expect becomes_true(5s, () => tab.downloads().size == 2)
+  png = tab.downloads()[1].body
+  expect png.be32(16) == 1754 and png.be32(20) == 2400
+
+  choose(tab, "Undo")
+  expect gauge(tab) == "0.73 m of 8 m" and sheet_size(tab) == wide
+}
+
+test "Fern and Soot color the R's stem on the page and in the SVG, and aren't steps for Undo" {
+  tab = open_r()
+  for number, (ink, levels) in [("Fern ink", "17 35 29"), ("Soot ink", "22 21 26")] {
+    choose(tab, ink)
+    choose(tab, "Save drawing")
+    saved = saved_group(tab.downloads()[number].text(), "writing")
+    expect tab.attribute(css(".writing path"), "stroke") == "rgb({levels})"
+    expect values_of("stroke", saved) == ["rgb({levels.replace(" ", ",")})"]
+    expect tab.is_disabled("Undo")
+  }
 }

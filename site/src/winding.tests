@@ -298,3 +298,19 @@ test "a squashed moment stays squashed with no rulers, is saved so, and rebounds
   wait(1s)
   expect gauge(tab) != length
 }
+
+test "a moment at 8 m can't be flicked, and a tool carries on from it" {
+  set_time_limit(15m)
+  tab = flick_r_for(20s)
+  _ = run_to_8_m(tab)
+  choose(tab, "Comb")
+  slide(tab, ribbon(tab)[2000], ribbon(tab)[2000] + spot(600, 0))
+  wait(1s)
+  tab.pointer_up()
+  wind(tab, "left")
+  expect gauge(tab) == "8.00 m of 8 m" and tab.is_disabled("Flick")
+  expect advice(tab) == "It's wound back. Use a tool on it to carry on from here."
+
+  write(tab, [ribbon(tab)[2000]])
+  expect is_at_now(tab) and gauge(tab) == "8.00 m of 8 m"
+}
