@@ -37,7 +37,7 @@ pub view Winder() {
         type="range"
         min={@first}
         max="0"
-        value={-Int(desk.steps_back)}
+        value={-Int(desk.moments_back)}
         aria-valuetext={if desk.scene.is_wound_back() { "Earlier, at {@length} m" } else { "Now" }}
         disabled={desk.scene.moments == 0}
         on.input={desk.wind_back(-value)}

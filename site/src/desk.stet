@@ -42,7 +42,7 @@ pub var settled_tears = 0
 var commands: List<Command> = []
 
 // The slider mustn't jump back while its last move waits.
-pub live steps_back = if @commands.last() is some(:wind(steps)) { steps } else { @scene.steps_back }
+pub live moments_back = if @commands.last() is some(:wind(to)) { to } else { @scene.moments_back }
 
 // The scene doesn't show a line that will come alive at the next frame.
 live has_living_line = @scene.is_alive() or @commands.any(command => command is :wake | :flick)
@@ -179,7 +179,7 @@ pub fn redo() {
   if @scene.can_redo or @commands.has(:undo) { end_gesture_with(:redo) }
 }
 
-pub fn wind_back(steps: Size) { end_gesture_with(:wind(steps)) }
+pub fn wind_back(moments: Size) { end_gesture_with(:wind(moments)) }
 pub fn wind_to_burst() { end_gesture_with(:wind_to_burst) }
 
 pub fn new_sheet() {

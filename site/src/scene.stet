@@ -36,7 +36,7 @@ pub data Scene {
   revision: Int? = none,  // This changes whenever work is done, and is none on an untouched sheet.
   has_burst: Bool = false,  // This is about the present doodle, even when it's wound back.
   moments: Size = 0,
-  steps_back: Size = 0,  // How many moments it's wound back by.
+  moments_back: Size = 0,  // How far it's wound back.
   dry_paths: List<Text> = [],
   pieces: List<Piece> = [],
   links: Int = 0,
@@ -139,7 +139,7 @@ fn stage_of(doodle: Doodle) -> Stage {
 
 pub fn Scene.is_running(self) -> Bool { @stage is :running | :spilling | :shut_in }
 pub fn Scene.is_alive(self) -> Bool { @stage is not :blank | :written | :pen_dry }
-pub fn Scene.is_wound_back(self) -> Bool { @steps_back > 0 }
+pub fn Scene.is_wound_back(self) -> Bool { @moments_back > 0 }
 pub fn Scene.can_flick(self) -> Bool { @stage is not :blank | :full_grown }
 pub fn Scene.has_ink(self) -> Bool { @is_alive() or not @dry_paths.is_empty() }
 

@@ -7,7 +7,7 @@ import ./hand { Hand, Tool }
 import ./scene { Prop, Scene }
 import ./sheet { Sheet }
 import ./sketch { Sketch }
-import ./timeline { Snapshot, Timeline, least_missed }
+import ./timeline { Moment, Timeline, least_missed }
 import ./vector { Vector }
 
 const most_undos = 30
@@ -24,7 +24,7 @@ pub type Command =
   | calm
   | undo
   | redo
-  | wind(steps_back: Size)
+  | wind(moments_back: Size)
   | wind_to_burst
 
 // What Undo or Redo brings back.
@@ -37,16 +37,16 @@ data Approach { hand: Hand, before: Step }
 pub unique type Studio {
   doodle: Doodle,
   timeline: Timeline = Timeline(),
-  steps_back: Size = 0,  // How many moments it's wound back by. The present waits unless this is 0.
+  moments_back: Size = 0,  // How far it's wound back. The present waits unless this is 0.
   approach: Approach? = none,
   history: undo.History<Step>,
   seed: Int,
-  snapshots_taken: Int = 0,
+  moments_taken: Int = 0,
   revision: Int = 0,      // This rises whenever work is done, and never falls.
   is_fresh: Bool = true,  // No work has been done since the sheet was new.
 }
-  claim @steps_back <= @timeline.moments.size
-  claim @steps_back == 0 or @doodle.hand is none
+  claim @moments_back <= @timeline.moments.size
+  claim @moments_back == 0 or @doodle.hand is none
   claim @approach is none or @doodle.hand is none
 
 export fn Studio.new(sheet: Sheet, seed: Int) -> Studio {
@@ -99,13 +99,13 @@ export fn Studio.play(edit self, commands: [Command], ticks: Int) -> Scene {
     revision: if @is_fresh { none } else { @revision },
     has_burst: @doodle.has_burst(),
     moments: @timeline.moments.size,
-    steps_back: @steps_back,
+    moments_back: @moments_back,
   }
 }
 
 // This is none unless it's wound back.
-fn Studio.moment_shown(self) -> Snapshot? {
-  if @steps_back == 0 { none } else { @timeline.moments[@timeline.moments.size - @steps_back] }
+fn Studio.moment_shown(self) -> Moment? {
+  if @moments_back == 0 { none } else { @timeline.moments[@timeline.moments.size - @moments_back] }
 }
 
 // Growing is work, and settling isn't.
@@ -115,7 +115,7 @@ fn Studio.tick(edit self) {
       and @doodle.flourish?.line.points.size == old @doodle.flourish?.line.points.size)
 
   // The present waits while it's wound back.
-  claim if old @steps_back > 0 { identical(self, old self) }
+  claim if old @moments_back > 0 { identical(self, old self) }
 
   // A tick makes up no moment, and never loses the last instant with a whole margin.
   claim every moment in @timeline.moments {
@@ -130,7 +130,7 @@ fn Studio.tick(edit self) {
     @timeline.is_last_whole((old @timeline).moments[at].doodle)
   }
 
-  if @steps_back > 0 { return }
+  if @moments_back > 0 { return }
   size = @doodle.flourish?.beads.size
   is_due = @timeline.is_due() and @doodle.is_lively()
   if is_due { @keep(@doodle) }
@@ -154,8 +154,8 @@ fn Studio.keep(edit self, take moment: Doodle) {
     each_timeline(edit @history, (edit timeline) => timeline.forget(number))
   }
 
-  @snapshots_taken += 1
-  @timeline.add(@snapshots_taken, moment)
+  @moments_taken += 1
+  @timeline.add(@moments_taken, moment)
 }
 
 // A history only gives up a step in exchange for another. So this trades a blank one all the way to
@@ -207,8 +207,12 @@ fn Studio.obey(edit self, command: Command) {
 
   // Winding only looks, once it has cut off any gesture and calmed the line.
   claim if command is :wind(_) | :wind_to_burst {
-    identical(self, Studio { ..old self, doodle: @doodle, steps_back: @steps_back, approach: none })
-      and identical(@doodle.flourish?.line, old @doodle.flourish?.line)
+    identical(self, Studio {
+      ..old self,
+      doodle: @doodle,
+      moments_back: @moments_back,
+      approach: none,
+    }) and identical(@doodle.flourish?.line, old @doodle.flourish?.line)
   }
 
   claim if command is :wind(_) { @doodle.hand is none and not @doodle.growth.is_running }
@@ -264,21 +268,21 @@ fn Studio.obey(edit self, command: Command) {
       var step = @present()
       if @history.redo(edit step) { @resume(step) }
     }
-    :wind(steps_back) => @wind(steps_back)
+    :wind(moments_back) => @wind(moments_back)
     :wind_to_burst => if @doodle.has_burst() and @timeline.last_whole() is some(at) {
       @wind(@timeline.moments.size - at)
     }
   }
 }
 
-fn Studio.wind(edit self, steps_back: Size) {
+fn Studio.wind(edit self, moments_back: Size) {
   proved require @doodle.hand is none
 
   // Calming a line that's asleep would wake it, and it would settle some more.
   if @doodle.growth.is_running { @doodle.calm() }
 
   // An Undo or a new sheet in the same frame may have left fewer moments than the slider showed.
-  @steps_back = min(steps_back, @timeline.moments.size)
+  @moments_back = min(moments_back, @timeline.moments.size)
 }
 
 fn Studio.present(self) -> Step { Step { doodle: @doodle, timeline: @timeline } }
@@ -309,8 +313,8 @@ fn Studio.go_on_with(edit self, take touched: Doodle, take step: Step) {
   proved require @approach is none
 
   @history.record(step)
-  if @steps_back > 0 { @timeline.end_at(@timeline.moments.size - @steps_back) }
-  @steps_back = 0
+  if @moments_back > 0 { @timeline.end_at(@timeline.moments.size - @moments_back) }
+  @moments_back = 0
   var before = replace(edit @doodle, touched)
   if @timeline.moments.is_empty() and @doodle.flourish is not none {
     // This may be the very touch that brings the stroke to life.
@@ -326,7 +330,7 @@ fn Studio.resume(edit self, take step: Step) {
   proved require @approach is none
 
   Step { doodle, timeline } = take step
-  @steps_back = 0
+  @moments_back = 0
   @doodle = doodle
   @timeline = timeline
   @doodle.calm()
@@ -338,7 +342,7 @@ fn Studio.start(edit self, take sketch: Sketch) {
   @seed += 1
   @is_fresh = true
   if not @doodle.sketch.strokes.is_empty() { @history.record(@present()) }
-  @steps_back = 0
+  @moments_back = 0
   @doodle = Doodle(sketch, @seed)
   @timeline = Timeline()
 }
@@ -361,15 +365,15 @@ pub fn Studio.undo_and_redo(edit self, take settled: Doodle) {
 // Nor does anything call this. It shows that a flick carries on with the very line of the moment
 // that's shown, and that one Undo gives back the present, whatever has grown between them.
 pub fn Studio.carry_on_and_undo(edit self, take grown: Doodle) -> Step {
-  require @steps_back > 0, @history.max_steps > 0
-  spec kept = old @timeline.moments[..@timeline.moments.size - @steps_back + 1]
+  require @moments_back > 0, @history.max_steps > 0
+  spec kept = old @timeline.moments[..@timeline.moments.size - @moments_back + 1]
   claim identical(result.timeline.moments[..], kept)
   claim if kept[kept.size - 1].doodle.flourish is some(flourish) {
     result.doodle.flourish is some(carried) and identical(carried.line, flourish.line)
   }
 
   claim identical(@doodle.flourish, old @doodle.flourish) and identical(@timeline, old @timeline)
-  claim @steps_back == 0
+  claim @moments_back == 0
 
   @obey(:flick)
   carried = @present()

@@ -162,7 +162,7 @@ test "Undo goes back 30 gestures, and no more" {
   expect studio.play([], 0).dry_paths.size == 5
 }
 
-type Steps = Size where it <= 3
+type Few = Size where it <= 3
 
 type Turn =
   | make(Move)
@@ -171,7 +171,7 @@ type Turn =
   | redo
   | calm
   | new_sheet
-  | wind(Steps)
+  | wind(Few)
 
 fn commands_of(turn: Turn, paper: Sheet) -> List<Command> {
   match turn {
@@ -181,7 +181,7 @@ fn commands_of(turn: Turn, paper: Sheet) -> List<Command> {
     :redo => [:redo]
     :calm => [:calm]
     :new_sheet => [:new_sheet(paper)]
-    :wind(steps) => [:wind(steps)]
+    :wind(back) => [:wind(back)]
   }
 }
 
@@ -249,9 +249,9 @@ test "Undo, Redo and winding agree with plain lists of doodles and their moments
       } else if command is :new_sheet(_) {
         moments = []
         shown = none
-      } else if command is :wind(steps) {
+      } else if command is :wind(back) {
         expect likeness(studio.doodle) == likeness(before) and not scene.is_running()
-        shown = if steps == 0 or moments.is_empty() { none } else { max(moments.size - steps, 0) }
+        shown = if back == 0 or moments.is_empty() { none } else { max(moments.size - back, 0) }
       } else if is_touch and shown is some(at) {
         // The pen makes its dot as it comes down.
         var carried = copy moments[at]
@@ -312,7 +312,7 @@ fn expect_same_history(edit studio: Studio, edit twin: Studio) {
 test "a stroke or a comb that never touches the line is as if it hadn't been made" (
   turns: [Turn; 5],
   is_comb: Bool,
-  stops: [((Spot, Spot), Steps); 3],
+  stops: [((Spot, Spot), Few); 3],
   is_finished: Bool,
 ) {
   set_time_limit(5m)
@@ -339,7 +339,7 @@ test "a stroke or a comb that reaches the line is one step, wherever it began" (
   turns: [Turn; 5],
   is_comb: Bool,
   from: (Spot, Spot),
-  pauses: [Steps; 3],
+  pauses: [Few; 3],
   is_finished: Bool,
 ) {
   set_time_limit(5m)
@@ -585,8 +585,8 @@ fn count_moments(edit studio: Studio) -> Int {
 // Holds the comb still on the line, for as long as it takes to keep this many more moments.
 fn linger(edit studio: Studio, moments: Int) {
   _ = studio.play([:press(:comb, spot(0, 0), 250.0)], 0)
-  goal = studio.snapshots_taken + moments
-  while studio.snapshots_taken < goal { studio.tick() }
+  goal = studio.moments_taken + moments
+  while studio.moments_taken < goal { studio.tick() }
   _ = studio.play([:lift], 0)
 }
 
@@ -622,7 +622,7 @@ test "beyond 300, the older moments of every line thin out, but not its first or
   // The last 20 seconds are all there, and no gap is more than a tenth of the whole time.
   numbers = studio.timeline.moments.map(moment => moment.number)
   expect count_moments(edit studio) == 300
-  expect numbers[numbers.size - 50] == studio.snapshots_taken - 49
+  expect numbers[numbers.size - 50] == studio.moments_taken - 49
   expect every at in 1..numbers.size { numbers[at] - numbers[at - 1] < 200 }
 
   for _ in 0..23 { _ = studio.play([:undo], 0) }
@@ -671,11 +671,11 @@ test "each moment of the R's run is one that it had, in order and at most 10 cm 
   }
 
   var tick = 0, links = run[0].links
-  for steps_back in reverse 0..=scene.moments {
-    shown = studio.play([:wind(steps_back)], 1)
+  for moments_back in reverse 0..=scene.moments {
+    shown = studio.play([:wind(moments_back)], 1)
     while run[tick].links != shown.links or run[tick].pieces != shown.pieces { tick += 1 }
     expect picture_of(shown) == picture_of(run[tick])
-    expect links <= shown.links <= links + 50 and (steps_back < scene.moments or tick == 0)
+    expect links <= shown.links <= links + 50 and (moments_back < scene.moments or tick == 0)
     links = shown.links
   }
 
@@ -726,7 +726,7 @@ test "a moment that's shown stays still, with no tool, while the present waits" 
   for commands in [[Command.wind(1)].list(), [], [:wake], [:calm], [:drag(at), :lift]] {
     shown = studio.play(commands, 200)
     expect picture_of(shown) == picture_of(then) and shown.stage == :resting
-    expect shown.prop is none and shown.rulers.is_empty() and shown.steps_back == 1
+    expect shown.prop is none and shown.rulers.is_empty() and shown.moments_back == 1
   }
 
   back = studio.play([:wind(0)], 2)
@@ -751,8 +751,8 @@ test "winding to the burst shows the tick before it, from anywhere, and only onc
   expect studio.play([:wind_to_burst], 0).is_running()
   last_whole = Scene.of(play_to_burst(edit studio))
   moments = studio.play([], 120).moments
-  for steps_back in [0, 1, moments] {
-    shown = studio.play([:wind(steps_back), :wind_to_burst], 60)
+  for moments_back in [0, 1, moments] {
+    shown = studio.play([:wind(moments_back), :wind_to_burst], 60)
     expect picture_of(shown) == picture_of(last_whole) and shown.has_burst
   }
 }
@@ -817,7 +817,7 @@ test "a moment's own gesture is cut off, so it neither flicks the tail nor takes
   _ = studio.play([:lift, :wind(1)], 0)
 
   missed = studio.play([:press(:pin, spot(0, 1200), 250.0), :lift], 30)
-  expect missed.steps_back == 1 and missed.pins.size == 1
+  expect missed.moments_back == 1 and missed.pins.size == 1
   combed = studio.play([:press(:comb, spot(0, 700), 250.0), :lift], 30)
   expect not combed.is_wound_back() and combed.stage == :resting and combed.links == 50
   expect pins_in(living(studio.doodle)) == [Point { x: 0, y: 0 }]
@@ -913,7 +913,7 @@ test "two minutes of combing the full grown R leave its first moment and its las
   }
 
   combed = studio.play([:lift], 0)
-  expect combed.moments == 300 and studio.snapshots_taken > 400
+  expect combed.moments == 300 and studio.moments_taken > 400
   expect picture_of(studio.play([:wind(300)], 1)) == picture_of(first)
   expect picture_of(studio.play([:wind_to_burst], 1)) == picture_of(last_whole)
 }

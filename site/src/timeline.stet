@@ -9,10 +9,10 @@ const ticks_between_moments = 24
 
 // The whole doodle at one moment. Undo's steps share these with the present, and know them by their
 // numbers, which rise as they're taken.
-pub data Snapshot { number: Int, doodle: Frozen<Doodle> }
+pub data Moment { number: Int, doodle: Frozen<Doodle> }
 
 pub type Timeline {
-  pub readonly moments: List<Snapshot> = [],  // From the first to the latest.
+  pub readonly moments: List<Moment> = [],  // From the first to the latest.
   ticks_to_wait: Size = 0,
 }
   // A line never loses its first moment.
@@ -44,7 +44,7 @@ pub fn Timeline.tick(edit self) {
 }
 
 pub fn Timeline.add(edit self, number: Int, take doodle: Doodle) {
-  @moments.push(Snapshot { number, doodle: Frozen.of(doodle) })
+  @moments.push(Moment { number, doodle: Frozen.of(doodle) })
   @ticks_to_wait = ticks_between_moments
 }
 
