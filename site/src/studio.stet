@@ -1,16 +1,14 @@
 // The part of the page that runs as Wasm, where a tick is several times as fast as in JavaScript.
 // The doodle stays in here. The page sends it commands, and gets back a scene to draw.
-import extra/undo
 import ./alphabet { Letter }
 import ./doodle { Doodle }
 import ./hand { Hand, Tool }
+import ./history { History, Step }
 import ./scene { Prop, Scene }
 import ./sheet { Sheet }
 import ./sketch { Sketch }
-import ./timeline { Moment, Timeline, least_missed }
+import ./timeline { Moment, Timeline }
 import ./vector { Vector }
-
-const most_undos = 30
 
 pub type Command =
   | new_sheet(Sheet)
@@ -27,19 +25,12 @@ pub type Command =
   | wind(moments_back: Size)
   | wind_to_burst
 
-// What Undo or Redo brings back.
-data Step { doodle: Doodle, timeline: Timeline }
-
-// A finger or a comb that's down, but has yet to touch the line. The doodle knows nothing of it
-// until it does, and then Undo goes back to how things were when it came down.
-data Approach { hand: Hand, before: Step }
-
 pub unique type Studio {
   doodle: Doodle,
   timeline: Timeline = Timeline(),
   moments_back: Size = 0,  // How far it's wound back. The present waits unless this is 0.
-  approach: Approach? = none,
-  history: undo.History<Step>,
+  approach: Hand? = none,  // A finger or a comb that's down, but has yet to touch the line.
+  history: History = History(),
   seed: Int,
   moments_taken: Int = 0,
   revision: Int = 0,      // This rises whenever work is done, and never falls.
@@ -50,11 +41,7 @@ pub unique type Studio {
   claim @approach is none or @doodle.hand is none
 
 export fn Studio.new(sheet: Sheet, seed: Int) -> Studio {
-  Studio {
-    doodle: opening_doodle(sheet),
-    history: undo.History<Step>.new(max_steps: most_undos),
-    seed,
-  }
+  Studio { doodle: opening_doodle(sheet), seed }
 }
 
 // The page opens on a letter that has already been flicked, with a seed that was picked by eye.
@@ -77,7 +64,7 @@ export fn Studio.play(edit self, commands: [Command], ticks: Int) -> Scene {
       @tick()
 
       // The line may come to a hand that's holding still.
-      if edit @approach is some(approach) { approach.hand.glide() }
+      if edit @approach is some(approach) { approach.glide() }
       @make_contact()
     }
   }
@@ -89,7 +76,7 @@ export fn Studio.play(edit self, commands: [Command], ticks: Int) -> Scene {
   }
 
   if @approach is some(approach) {
-    shown = Scene { ..shown, prop: Prop.of(approach.hand), is_approaching: true, is_asleep: false }
+    shown = Scene { ..shown, prop: Prop.of(approach), is_approaching: true, is_asleep: false }
   }
 
   Scene {
@@ -145,36 +132,9 @@ fn Studio.tick(edit self) {
 }
 
 fn Studio.keep(edit self, take moment: Doodle) {
-  var timelines = [@timeline].list()
-  each_timeline(edit @history, (edit timeline) => timelines.push(timeline))
-  if @approach is some(approach) { timelines.push(approach.before.timeline) }
-  if least_missed(timelines) is some(number) {
-    @timeline.forget(number)
-    if edit @approach is some(approach) { approach.before.timeline.forget(number) }
-    each_timeline(edit @history, (edit timeline) => timeline.forget(number))
-  }
-
+  @history.make_room(edit @timeline)
   @moments_taken += 1
   @timeline.add(@moments_taken, moment)
-}
-
-// A history only gives up a step in exchange for another. So this trades a blank one all the way to
-// each end, and back again.
-fn each_timeline(edit history: undo.History<Step>, visit: fn(edit Timeline)) {
-  var step = Step { doodle: Doodle(Sketch(sheet.landscape), 0), timeline: Timeline() }
-  var undone = 0, redone = 0
-  while history.undo(edit step) {
-    visit(edit step.timeline)
-    undone += 1
-  }
-
-  for _ in 0..undone { history.redo(edit step) }
-  while history.redo(edit step) {
-    visit(edit step.timeline)
-    redone += 1
-  }
-
-  for _ in 0..redone { history.undo(edit step) }
 }
 
 spec fn Studio.has_noted_work_since(self, revision: Int) -> Bool {
@@ -183,7 +143,10 @@ spec fn Studio.has_noted_work_since(self, revision: Int) -> Bool {
 
 // Either the hand has changed nothing at all, or it hasn't missed and counts as work.
 spec fn Studio.has_missed_or_touched(self, before: Studio) -> Bool {
-  hand = @doodle.hand else return identical(self, Studio { ..before, approach: @approach })
+  hand = @doodle.hand
+    else return identical(self, Studio { ..before, approach: @approach, history: @history })
+      and @history.has_steps_of(before.history)
+
   not @doodle.is_missed_by(hand) and @has_noted_work_since(before.revision)
 }
 
@@ -212,7 +175,10 @@ fn Studio.obey(edit self, command: Command) {
       doodle: @doodle,
       moments_back: @moments_back,
       approach: none,
-    }) and identical(@doodle.flourish?.line, old @doodle.flourish?.line)
+      history: @history,
+    })
+      and @history.has_steps_of(old @history)
+      and identical(@doodle.flourish?.line, old @doodle.flourish?.line)
   }
 
   claim if command is :wind(_) { @doodle.hand is none and not @doodle.growth.is_running }
@@ -225,7 +191,10 @@ fn Studio.obey(edit self, command: Command) {
 
   // Anything else interrupts the gesture that's under way.
   if command is not :drag(_) | :lift { @doodle.let_go() }
-  if command is not :drag(_) { @approach = none }
+  if command is not :drag(_) {
+    @approach = none
+    _ = @history.take_bookmark()
+  }
 
   match command {
     :new_sheet(sheet) => @start(Sketch(sheet))
@@ -242,14 +211,15 @@ fn Studio.obey(edit self, command: Command) {
       pressed.press(tool, at, reach)
       hand = pressed.hand else return
       if pressed.is_missed_by(hand) {
-        @approach = Approach { hand, before: @present() }
+        @approach = hand
+        @history.set_bookmark(@present())
       } else {
-        @go_on_with(pressed, @present())
+        @go_on_with(pressed)
       }
     }
     :drag(to) => {
       @doodle.drag(to)
-      if edit @approach is some(approach) { approach.hand.move_to(to) }
+      if edit @approach is some(approach) { approach.move_to(to) }
       @make_contact()
     }
     :lift => @doodle.lift()
@@ -257,17 +227,11 @@ fn Studio.obey(edit self, command: Command) {
     :flick => {
       var flicked = @doodle_to_touch()
       flicked.flick(0.8)
-      @go_on_with(flicked, @present())
+      @go_on_with(flicked)
     }
     :calm => @doodle.calm()
-    :undo => {
-      var step = @present()
-      if @history.undo(edit step) { @resume(step) }
-    }
-    :redo => {
-      var step = @present()
-      if @history.redo(edit step) { @resume(step) }
-    }
+    :undo => if @history.undo(@present()) is some(step) { @resume(step) }
+    :redo => if @history.redo(@present()) is some(step) { @resume(step) }
     :wind(moments_back) => @wind(moments_back)
     :wind_to_burst => if @doodle.has_burst() and @timeline.last_whole() is some(at) {
       @wind(@timeline.moments.size - at)
@@ -300,18 +264,19 @@ fn Studio.doodle_to_touch(self) -> Doodle {
 fn Studio.make_contact(edit self) {
   claim if old @doodle.hand is none { @has_missed_or_touched(old self) }
 
-  hand = @approach?.hand else return
+  hand = @approach else return
   var touched = @doodle_to_touch()
   if not touched.is_missed_by(hand) and @approach.take() is some(approach) {
-    touched.receive(approach.hand)
-    @go_on_with(touched, approach.before)
+    touched.receive(approach)
+    @go_on_with(touched)
   }
 }
 
 // Takes up a doodle that has just been flicked or touched, as a step that Undo takes back.
-fn Studio.go_on_with(edit self, take touched: Doodle, take step: Step) {
+fn Studio.go_on_with(edit self, take touched: Doodle) {
   proved require @approach is none
 
+  step = @history.take_bookmark() else @present()
   @history.record(step)
   if @moments_back > 0 { @timeline.end_at(@timeline.moments.size - @moments_back) }
   @moments_back = 0
@@ -365,7 +330,7 @@ pub fn Studio.undo_and_redo(edit self, take settled: Doodle) {
 // Nor does anything call this. It shows that a flick carries on with the very line of the moment
 // that's shown, and that one Undo gives back the present, whatever has grown between them.
 pub fn Studio.carry_on_and_undo(edit self, take grown: Doodle) -> Step {
-  require @moments_back > 0, @history.max_steps > 0
+  require @moments_back > 0
   spec kept = old @timeline.moments[..@timeline.moments.size - @moments_back + 1]
   claim identical(result.timeline.moments[..], kept)
   claim if kept[kept.size - 1].doodle.flourish is some(flourish) {

@@ -34,7 +34,7 @@ test "whatever anyone does, the line that's shown is whole and gains no crossing
   moves: [Move; 12],
 ) {
   scrap = Sketch(Sheet { half_width: 1600, half_height: 1200 })
-  var studio = Studio { doodle: Doodle(scrap, 1), history: undo.History<Step>.new(), seed: 1 }
+  var studio = Studio { doodle: Doodle(scrap, 1), seed: 1 }
   var crossings: Int? = none
   _ = studio.play(commands_for(:gesture(:stroke, (-2, -1), (2, 1), true)), 1)
   for move in moves {
@@ -52,9 +52,7 @@ test "whatever anyone does, the line that's shown is whole and gains no crossing
   }
 }
 
-fn studio_with(take doodle: Doodle) -> Studio {
-  Studio { doodle, history: undo.History<Step>.new(max_steps: most_undos), seed: 1 }
-}
+fn studio_with(take doodle: Doodle) -> Studio { Studio { doodle, seed: 1 } }
 
 table Start      | size: Size {
   about_to_burst | 200
