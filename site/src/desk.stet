@@ -7,8 +7,9 @@ import ./hand { Tool, is_too_far_for_a_tap }
 import ./inks { Ink }
 import ./label { Label }
 import ./scene { Scene }
+import ./session { Command }
 import ./sheet { Sheet }
-import ./studio { Command, Studio }
+import ./studio { Studio }
 import ./unsaved
 import ./vector { Vector }
 

@@ -3,10 +3,16 @@ import ./doodle { grown_to, living, scrap_limit }
 import ./flourish { Flourish }
 import ./geometry { Point }
 import ./growth { count_crossings }
-import ./hand { Grip }
-import ./sheet
-import ./sketch { spot, written }
+import ./hand { Grip, Tool }
+import ./sketch { Sketch, spot, written }
 import ./unsaved { has_work_to_lose, revision_saved_with }
+import ./vector { Vector }
+
+fn studio_with(take doodle: Doodle) -> Studio { Studio { session: Session(doodle, 1) } }
+
+// These are the present doodle and its line, even when it's wound back.
+fn Studio.doodle(self) -> read Doodle { @session.doodle }
+fn Studio.line(self) -> Flourish { living(@doodle()) }
 
 type Spot = Int where -4 <= it <= 4
 
@@ -34,12 +40,12 @@ test "whatever anyone does, the line that's shown is whole and gains no crossing
   moves: [Move; 12],
 ) {
   scrap = Sketch(Sheet { half_width: 1600, half_height: 1200 })
-  var studio = Studio { doodle: Doodle(scrap, 1), seed: 1 }
+  var studio = studio_with(Doodle(scrap, 1))
   var crossings: Int? = none
   _ = studio.play(commands_for(:gesture(:stroke, (-2, -1), (2, 1), true)), 1)
   for move in moves {
     scene = studio.play(commands_for(move), 12)
-    flourish = studio.doodle.flourish else {
+    flourish = studio.doodle().flourish else {
       crossings = none
       continue
     }
@@ -51,8 +57,6 @@ test "whatever anyone does, the line that's shown is whole and gains no crossing
     expect scene.links == flourish.beads.size - 1
   }
 }
-
-fn studio_with(take doodle: Doodle) -> Studio { Studio { doodle, seed: 1 } }
 
 table Start      | size: Size {
   about_to_burst | 200
@@ -67,9 +71,9 @@ fn pins_in(flourish: Flourish) -> List<Point> {
 // Lets a third of a second pass, and looks at each tick of it.
 fn watch(edit studio: Studio) {
   for _ in 0..20 {
-    (before, writing) = (living(studio.doodle), Scene.of(studio.doodle).dry_paths)
+    (before, writing) = (studio.line(), Scene.of(studio.doodle()).dry_paths)
     scene = studio.play([], 1)
-    after = living(studio.doodle)
+    after = studio.line()
     expect scene.dry_paths == writing
     expect after.beads.map(bead => bead.at.rounded()) == after.line.points
     expect pins_in(after) == pins_in(before) and pins_in(after).all(pin => scene.pins.has(pin))
@@ -97,7 +101,7 @@ test "whatever anyone does around the burst and the limit, the rules hold and Un
   moves =
     turns.flat_map(((tool, from, to, move)) => [Move.gesture(tool, from, to, false), move].list())
   for move in moves {
-    before = living(studio.doodle)
+    before = studio.line()
     for command in commands_for(move) {
       scene = studio.play([command], 0)
       match command {
@@ -105,19 +109,19 @@ test "whatever anyone does around the burst and the limit, the rules hold and Un
         :flick => earlier.push(before)
         :undo => {
           expected = earlier.pop() else before
-          expect living(studio.doodle).line == expected.line
-          expect living(studio.doodle).tears == expected.tears
+          expect studio.line().line == expected.line
+          expect studio.line().tears == expected.tears
         }
         else => {}
       }
 
-      if studio.doodle.hand is not none and at_press.take() is some(line) { earlier.push(line) }
+      if studio.doodle().hand is not none and at_press.take() is some(line) { earlier.push(line) }
       expect scene.can_undo == not earlier.is_empty()
     }
 
     watch(edit studio)
-    if studio.doodle.hand is not none and at_press.take() is some(line) { earlier.push(line) }
-    expect count_crossings(living(studio.doodle)) == 1
+    if studio.doodle().hand is not none and at_press.take() is some(line) { earlier.push(line) }
+    expect count_crossings(studio.line()) == 1
   }
 }
 
@@ -206,8 +210,8 @@ test "Undo, Redo and winding agree with plain lists of doodles and their moments
   var moments = List<Flourish>(), shown: Int? = none
   for turn in turns {
     var missed_at: Vector? = none
-    for command in commands_of(turn, studio.doodle.sketch.sheet) {
-      var before = copy studio.doodle
+    for command in commands_of(turn, studio.doodle().sketch.sheet) {
+      var before = copy studio.doodle()
       if command is not :drag(_) | :lift { before.let_go() }
       scene = studio.play([command], 0)
       line = if shown is some(at) { some(moments[at]) } else { before.flourish }
@@ -232,7 +236,7 @@ test "Undo, Redo and winding agree with plain lists of doodles and their moments
 
       if command is :undo | :redo {
         wanted = if command == :undo { earlier.pop() } else { later.pop() }
-        expect likeness(studio.doodle) == likeness(wanted?.0 else before)
+        expect likeness(studio.doodle()) == likeness(wanted?.0 else before)
         if wanted is some((_, its_moments)) {
           expect not scene.is_running()
           if command == :undo {
@@ -248,17 +252,17 @@ test "Undo, Redo and winding agree with plain lists of doodles and their moments
         moments = []
         shown = none
       } else if command is :wind(back) {
-        expect likeness(studio.doodle) == likeness(before) and not scene.is_running()
+        expect likeness(studio.doodle()) == likeness(before) and not scene.is_running()
         shown = if back == 0 or moments.is_empty() { none } else { max(moments.size - back, 0) }
       } else if is_touch and shown is some(at) {
         // The pen makes its dot as it comes down.
         var carried = copy moments[at]
         if command is :press(:pen, ..) {
-          dot = living(studio.doodle).later_ink().last() else panic("there's no dot")
+          dot = studio.line().later_ink().last() else panic("there's no dot")
           expect dot.from == dot.to and carried.write(dot)
         }
 
-        expect living(studio.doodle).line == carried.line
+        expect studio.line().line == carried.line
         expect scene.is_running() == (command == :flick)
         moments.truncate(at + 1)
         shown = none
@@ -266,7 +270,7 @@ test "Undo, Redo and winding agree with plain lists of doodles and their moments
         before.wake()
         moments.push(living(before))
       } else if shown is not none {
-        expect likeness(studio.doodle) == likeness(before)
+        expect likeness(studio.doodle()) == likeness(before)
       }
 
       expect scene.can_undo == not earlier.is_empty() and scene.can_redo == not later.is_empty()
@@ -277,10 +281,10 @@ test "Undo, Redo and winding agree with plain lists of doodles and their moments
     }
 
     for _ in 0..8 {
-      before = copy studio.doodle
-      studio.tick()
-      if shown is not none { expect likeness(studio.doodle) == likeness(before) }
-      if studio.timeline.moments.size > moments.size { moments.push(living(before)) }
+      before = copy studio.doodle()
+      studio.session.tick()
+      if shown is not none { expect likeness(studio.doodle()) == likeness(before) }
+      if studio.session.timeline.moments.size > moments.size { moments.push(living(before)) }
     }
   }
 }
@@ -289,7 +293,7 @@ test "Undo, Redo and winding agree with plain lists of doodles and their moments
 fn studio_after(turns: [Turn]) -> Studio {
   var studio = studio_with(grown_to(40))
   for turn in [Turn.make(:flick)] + turns.filter(turn => turn != :new_sheet) {
-    _ = studio.play(commands_of(turn, studio.doodle.sketch.sheet), 12)
+    _ = studio.play(commands_of(turn, studio.doodle().sketch.sheet), 12)
   }
 
   _ = studio.play([:let_go], 0)
@@ -342,7 +346,7 @@ test "a stroke or a comb that reaches the line is one step, wherever it began" (
 ) {
   set_time_limit(5m)
   var studio = studio_after(turns), twin = studio_after(turns)
-  (before, root) = (copy studio.doodle, living(studio.doodle).beads[0].at)
+  (before, root) = (copy studio.doodle(), studio.line().beads[0].at)
   pressed = studio.play([:press(if is_comb { :comb } else { :stroke }, far_off(from), 250.0)], 0)
   _ = studio.play([], 10 * pauses[0])
   saved = revision_saved_with(pressed, pressed.revision)
@@ -354,7 +358,7 @@ test "a stroke or a comb that reaches the line is one step, wherever it began" (
   expect has_work_to_lose(touched, saved, [])
 
   _ = studio.play([:undo], 0)
-  expect likeness(studio.doodle) == likeness(before) and moments_of(studio) == moments_of(twin)
+  expect likeness(studio.doodle()) == likeness(before) and moments_of(studio) == moments_of(twin)
   _ = twin.play([:wind(0)], 0)
   expect picture_of(studio.play([:undo], 0)) == picture_of(twin.play([:undo], 0))
 }
@@ -376,14 +380,14 @@ test "a tool counts from just within its reach, and Squash from anywhere" {
 
 test "a line that grows into a hand that's holding still is touched, and that can be undone" {
   var studio = studio_with(grown_to(40))
-  before = living(studio.doodle)
+  before = studio.line()
   (tool, at) = each((Tool.stroke, spot(1100, -700)), (Tool.comb, spot(1700, -700)))
   waiting = studio.play([:press(tool, at, 250.0)], 1)
   expect waiting.is_approaching and not waiting.can_undo
   reached = studio.play([], 400)
   expect not reached.is_approaching and reached.prop is not none
   _ = studio.play([:lift, :undo], 0)
-  expect living(studio.doodle) == before and not studio.history.can_undo()
+  expect studio.line() == before and not studio.session.history.can_undo()
 }
 
 test "a hand that waits off a running line doesn't hold on to moments that are thinned out" {
@@ -415,7 +419,7 @@ test "whatever anyone does, leaving asks unless the sheet is as it was saved or 
   set_time_limit(5m)
   var studio = studio_with(Doodle(Letter.l.written_on(sheet.landscape), 1))
   var scene = studio.play([], 0), waiting = List<Command>(), saved_revision: Int? = none
-  var safe = handiwork(studio.doodle)
+  var safe = handiwork(studio.doodle())
   winding: List<Event> = [:take_turn(:make(:flick)), :frame, :take_turn(:wind(1)), :frame]
   for event in (if begins_wound_back { winding } else { [] }) + events.list() + [:frame] {
     match event {
@@ -428,30 +432,30 @@ test "whatever anyone does, leaving asks unless the sheet is as it was saved or 
       }
       :save => {
         saved_revision = revision_saved_with(scene, saved_revision)
-        safe = handiwork(studio.doodle)
-        expect has_work_to_lose(scene, saved_revision, []) == (studio.doodle.hand is not none)
+        safe = handiwork(studio.doodle())
+        expect has_work_to_lose(scene, saved_revision, []) == (studio.doodle().hand is not none)
       }
       :frame => {
         asks_early = has_work_to_lose(scene, saved_revision, waiting)
         for command in replace(edit waiting, []) {
           scene = studio.play([command], 0)
           if command is :new_sheet(_) | :borrow(..) {
-            safe = handiwork(studio.doodle)
+            safe = handiwork(studio.doodle())
             expect not has_work_to_lose(scene, saved_revision, [])
           }
         }
 
-        expect asks_early or not scene.has_ink() or handiwork(studio.doodle) == safe
+        expect asks_early or not scene.has_ink() or handiwork(studio.doodle()) == safe
         scene = studio.play([], 10)
         asks = has_work_to_lose(scene, saved_revision, [])
-        expect if scene.has_ink() { asks or handiwork(studio.doodle) == safe } else { not asks }
+        expect if scene.has_ink() { asks or handiwork(studio.doodle()) == safe } else { not asks }
       }
     }
   }
 }
 
 fn moments_of(studio: Studio) -> List<Flourish> {
-  studio.timeline.moments.map(moment => living(moment.doodle.value))
+  studio.session.timeline.moments.map(moment => living(moment.doodle.value))
 }
 
 // A line of 50 links that hasn't come alive yet, and whose tail can be taken hold of.
@@ -468,7 +472,7 @@ test "the first moment is the living line as it was written, and writing or waki
   writing: List<Command> = [:press(:stroke, spot(0, 900), 250.0), :drag(spot(900, 900))]
   _ = studio.play(writing, 60)
   _ = studio.play([:lift], 60)
-  as_written = Flourish.of(studio.doodle.sketch) else panic("nothing was written")
+  as_written = Flourish.of(studio.doodle().sketch) else panic("nothing was written")
   touch = each(FirstTouch.all)
   if touch == :pin {
     _ = studio.play([:wake, :press(:pin, spot(0, -2000), 250.0), :lift], 0)
@@ -488,9 +492,9 @@ test "the first moment is the living line as it was written, and writing or waki
 
 // Lets time pass, and returns how many moments that added.
 fn moments_in(edit studio: Studio, commands: [Command], ticks: Int) -> Int {
-  before = studio.timeline.moments.size
+  before = studio.session.timeline.moments.size
   _ = studio.play(commands, ticks)
-  studio.timeline.moments.size - before
+  studio.session.timeline.moments.size - before
 }
 
 test "each half second of growing, combing or rebounding adds a moment, and resting adds none" {
@@ -515,7 +519,7 @@ test "each half second of growing, combing or rebounding adds a moment, and rest
 // Plays until the margin tears, and returns the doodle from one tick earlier.
 fn play_to_burst(edit studio: Studio) -> Doodle {
   for _ in 0..3000 {
-    before = copy studio.doodle
+    before = copy studio.doodle()
     if not studio.play([], 1).tears.is_empty() { return before }
   }
 
@@ -524,8 +528,9 @@ fn play_to_burst(edit studio: Studio) -> Doodle {
 
 test "the last instant with a whole margin is kept once, whenever the last moment was" {
   set_time_limit(2m)
-  var studio = studio_with(grown_to(170))
-  for _ in 0..each(0..24) { studio.doodle.tick() }
+  var doodle = grown_to(170)
+  for _ in 0..each(0..24) { doodle.tick() }
+  var studio = studio_with(doodle)
   last_whole = living(play_to_burst(edit studio))
   _ = studio.play([], 60)
   whole = moments_of(studio).filter(moment => moment.tears.is_empty())
@@ -566,10 +571,10 @@ test "Undo and Redo bring a doodle back with its moments, and a new sheet has no
 
 // The numbers of the moments of each doodle that Undo can bring back, and then of the present one.
 fn numbers_by_step(edit studio: Studio) -> List<List<Int>> {
-  var steps = [studio.timeline.moments.map(moment => moment.number)].list()
-  while studio.history.can_undo() {
+  var steps = [studio.session.timeline.moments.map(moment => moment.number)].list()
+  while studio.session.history.can_undo() {
     _ = studio.play([:undo], 0)
-    steps.insert(0, studio.timeline.moments.map(moment => moment.number))
+    steps.insert(0, studio.session.timeline.moments.map(moment => moment.number))
   }
 
   for _ in 1..steps.size { _ = studio.play([:redo], 0) }
@@ -583,8 +588,8 @@ fn count_moments(edit studio: Studio) -> Int {
 // Holds the comb still on the line, for as long as it takes to keep this many more moments.
 fn linger(edit studio: Studio, moments: Int) {
   _ = studio.play([:press(:comb, spot(0, 0), 250.0)], 0)
-  goal = studio.moments_taken + moments
-  while studio.moments_taken < goal { studio.tick() }
+  goal = studio.session.moments_taken + moments
+  while studio.session.moments_taken < goal { studio.session.tick() }
   _ = studio.play([:lift], 0)
 }
 
@@ -604,7 +609,7 @@ test "300 moments are all kept, not counting those that nothing can bring back" 
 test "beyond 300, the older moments of every line thin out, but not its first or its last whole" {
   set_time_limit(5m)
   var studio = studio_with(grown_to(170))
-  first = living(studio.doodle)
+  first = studio.line()
   _ = studio.play([:flick], 0)
   last_whole = living(play_to_burst(edit studio))
   _ = studio.play([], 240)
@@ -618,9 +623,9 @@ test "beyond 300, the older moments of every line thin out, but not its first or
   }
 
   // The last 20 seconds are all there, and no gap is more than a tenth of the whole time.
-  numbers = studio.timeline.moments.map(moment => moment.number)
+  numbers = studio.session.timeline.moments.map(moment => moment.number)
   expect count_moments(edit studio) == 300
-  expect numbers[numbers.size - 50] == studio.moments_taken - 49
+  expect numbers[numbers.size - 50] == studio.session.moments_taken - 49
   expect every at in 1..numbers.size { numbers[at] - numbers[at - 1] < 200 }
 
   for _ in 0..23 { _ = studio.play([:undo], 0) }
@@ -640,7 +645,7 @@ test "moments that only Redo can bring back count too, as when an undone line se
   expect moments_of(studio).size == 1
 
   for _ in 0..4 { _ = studio.play([:redo], 0) }
-  expect moments_of(studio).size == 299 and not studio.history.can_redo()
+  expect moments_of(studio).size == 299 and not studio.session.history.can_redo()
 }
 
 // What a scene shows of the doodle itself, which is all that's saved, and its pins and tears.
@@ -694,7 +699,7 @@ test "a stroke or a comb that begins on bare paper moves the line exactly as it 
     _ = studio.play([:lift], 60)
   }
 
-  points = living(studio.doodle).line.points
+  points = studio.line().line.points
   expect (points.size, points.sum(point => Int(point.x)), points.sum(point => Int(point.y)))
     == (781, -3972, 465_982)
 }
@@ -706,7 +711,7 @@ test "a doodle that Pen isn't used on grows exactly as it used to" {
   _ = studio.play([:flick], 900)
   _ = studio.play([:press(:comb, Vector {}, 250.0), :drag(spot(900, 0))], 60)
   scene = studio.play([:lift], 2400)
-  points = living(studio.doodle).line.points
+  points = studio.line().line.points
   expect scene.links == 3821 and scene.tears.size == 4 and scene.tail == Point { x: 1305, y: 374 }
   expect points.sum(point => Int(point.x)) == 4_583_535
   expect points.sum(point => Int(point.y)) == -6_672_840
@@ -715,7 +720,7 @@ test "a doodle that Pen isn't used on grows exactly as it used to" {
 test "a moment that's shown stays still, with no tool, while the present waits" {
   var studio = studio_with(grown_to(120))
   tool = each(Tool.all)
-  at = living(studio.doodle).beads[60].at
+  at = studio.line().beads[60].at
   _ = studio.play([:press(tool, at, 250.0), :drag(at + spot(300, 300))], 24)
   then = studio.play([], 0)
   present = studio.play([], 10)
@@ -818,7 +823,7 @@ test "a moment's own gesture is cut off, so it neither flicks the tail nor takes
   expect missed.moments_back == 1 and missed.pins.size == 1
   combed = studio.play([:press(:comb, spot(0, 700), 250.0), :lift], 30)
   expect not combed.is_wound_back() and combed.stage == :resting and combed.links == 50
-  expect pins_in(living(studio.doodle)) == [Point { x: 0, y: 0 }]
+  expect pins_in(studio.line()) == [Point { x: 0, y: 0 }]
 }
 
 test "a moment from the middle of a stroke has just that much of it, and carries on without more" {
@@ -851,7 +856,7 @@ test "each moment has the ink that was left then, and a dry pen leaves it wound 
 test "an R that's written through still bursts, reaches 8 m and can be written on, with no new crossing" {
   set_time_limit(10m)
   var studio = Studio(sheet.landscape, 1)
-  opening = living(studio.doodle)
+  opening = studio.line()
   _ = studio.play([:flick, :press(:pen, spot(-3000, 300), 250.0)], 0)
   for step in 1..=50 {
     _ = studio.play([:drag(spot(F64(step) * 100.0 - 3000.0, 300))], 1)
@@ -862,9 +867,9 @@ test "an R that's written through still bursts, reaches 8 m and can be written o
 
   grown = studio.play([], 5000)
   expect grown.stage == :full_grown and grown.has_burst and grown.dry_paths == written.dry_paths
-  ink = living(studio.doodle).later_ink().size
+  ink = studio.line().later_ink().size
   _ = studio.play([:press(:pen, spot(-3000, -900), 250.0), :drag(spot(9000, -900)), :lift], 60)
-  flourish = living(studio.doodle)
+  flourish = studio.line()
   expect flourish.later_ink().size > ink + 50 and flourish.later_ink().all(link => link.to.x < 3800)
   expect flourish.line.knots == opening.line.knots
   expect count_crossings(flourish) == count_crossings(opening)
@@ -880,17 +885,17 @@ test "a squashed moment that's flicked rebounds before it grows, and gains no cr
   var studio = Studio(sheet.landscape, 1)
   _ = studio.play([:flick], 600)
   _ = studio.play([:calm], 1)
-  unsquashed = living(studio.doodle)
+  unsquashed = studio.line()
   held = studio.play([:press(:squash, spot(0, 0), 250.0), :drag(spot(0, 2500))], 120)
   rested = studio.play([:lift], 600)
   _ = studio.play([:wind(rested.moments - held.moments + 1), :flick], 0)
-  expect height_of(living(studio.doodle)) < height_of(unsquashed) * 3 / 4
+  expect height_of(studio.line()) < height_of(unsquashed) * 3 / 4
 
   rebounded = studio.play([], 70)
   expect rebounded.links == held.links and rebounded.rulers.is_empty()
-  expect height_of(living(studio.doodle)) > height_of(unsquashed) * 9 / 10
+  expect height_of(studio.line()) > height_of(unsquashed) * 9 / 10
   expect studio.play([], 60).links > held.links + 20
-  expect count_crossings(living(studio.doodle)) == count_crossings(unsquashed)
+  expect count_crossings(studio.line()) == count_crossings(unsquashed)
 }
 
 test "two minutes of combing the full grown R leave its first moment and its last whole one" {
@@ -911,7 +916,7 @@ test "two minutes of combing the full grown R leave its first moment and its las
   }
 
   combed = studio.play([:lift], 0)
-  expect combed.moments == 300 and studio.moments_taken > 400
+  expect combed.moments == 300 and studio.session.moments_taken > 400
   expect picture_of(studio.play([:wind(300)], 1)) == picture_of(first)
   expect picture_of(studio.play([:wind_to_burst], 1)) == picture_of(last_whole)
 }

@@ -1,6 +1,6 @@
 // Whether leaving the page would lose anything.
 import ./scene { Scene }
-import ./studio { Command }
+import ./session { Command }
 
 // A gesture that's under way goes on after the save, so its revision isn't safe yet. One that has
 // touched nothing gets a new revision if it does. Saving an earlier moment leaves the present as
