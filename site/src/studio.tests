@@ -4,14 +4,17 @@ import ./flourish { Flourish }
 import ./geometry { Point }
 import ./growth { count_crossings }
 import ./hand { Grip, Tool }
+import ./journal { Journal }
 import ./sketch { Sketch, spot, written }
 import ./unsaved { has_work_to_lose, revision_saved_with }
 import ./vector { Vector }
 
 fn studio_with(take doodle: Doodle) -> Studio { Studio { session: Session(doodle, 1) } }
 
+fn Studio.journal(self) -> read Journal { @session.journal }
+
 // These are the present doodle and its line, even when it's wound back.
-fn Studio.doodle(self) -> read Doodle { @session.doodle }
+fn Studio.doodle(self) -> read Doodle { @session.journal.doodle }
 fn Studio.line(self) -> Flourish { living(@doodle()) }
 
 type Spot = Int where -4 <= it <= 4
@@ -284,7 +287,7 @@ test "Undo, Redo and winding agree with plain lists of doodles and their moments
       before = copy studio.doodle()
       studio.session.tick()
       if shown is not none { expect likeness(studio.doodle()) == likeness(before) }
-      if studio.session.timeline.moments.size > moments.size { moments.push(living(before)) }
+      if studio.journal().timeline.moments.size > moments.size { moments.push(living(before)) }
     }
   }
 }
@@ -387,7 +390,7 @@ test "a line that grows into a hand that's holding still is touched, and that ca
   reached = studio.play([], 400)
   expect not reached.is_approaching and reached.prop is not none
   _ = studio.play([:lift, :undo], 0)
-  expect studio.line() == before and not studio.session.history.can_undo()
+  expect studio.line() == before and not studio.journal().history.can_undo()
 }
 
 test "a hand that waits off a running line doesn't hold on to moments that are thinned out" {
@@ -455,7 +458,7 @@ test "whatever anyone does, leaving asks unless the sheet is as it was saved or 
 }
 
 fn moments_of(studio: Studio) -> List<Flourish> {
-  studio.session.timeline.moments.map(moment => living(moment.doodle.value))
+  studio.journal().timeline.moments.map(moment => living(moment.doodle.value))
 }
 
 // A line of 50 links that hasn't come alive yet, and whose tail can be taken hold of.
@@ -492,9 +495,9 @@ test "the first moment is the living line as it was written, and writing or waki
 
 // Lets time pass, and returns how many moments that added.
 fn moments_in(edit studio: Studio, commands: [Command], ticks: Int) -> Int {
-  before = studio.session.timeline.moments.size
+  before = studio.journal().timeline.moments.size
   _ = studio.play(commands, ticks)
-  studio.session.timeline.moments.size - before
+  studio.journal().timeline.moments.size - before
 }
 
 test "each half second of growing, combing or rebounding adds a moment, and resting adds none" {
@@ -571,10 +574,10 @@ test "Undo and Redo bring a doodle back with its moments, and a new sheet has no
 
 // The numbers of the moments of each doodle that Undo can bring back, and then of the present one.
 fn numbers_by_step(edit studio: Studio) -> List<List<Int>> {
-  var steps = [studio.session.timeline.moments.map(moment => moment.number)].list()
-  while studio.session.history.can_undo() {
+  var steps = [studio.journal().timeline.moments.map(moment => moment.number)].list()
+  while studio.journal().history.can_undo() {
     _ = studio.play([:undo], 0)
-    steps.insert(0, studio.session.timeline.moments.map(moment => moment.number))
+    steps.insert(0, studio.journal().timeline.moments.map(moment => moment.number))
   }
 
   for _ in 1..steps.size { _ = studio.play([:redo], 0) }
@@ -588,8 +591,8 @@ fn count_moments(edit studio: Studio) -> Int {
 // Holds the comb still on the line, for as long as it takes to keep this many more moments.
 fn linger(edit studio: Studio, moments: Int) {
   _ = studio.play([:press(:comb, spot(0, 0), 250.0)], 0)
-  goal = studio.session.moments_taken + moments
-  while studio.session.moments_taken < goal { studio.session.tick() }
+  goal = studio.journal().moments_taken + moments
+  while studio.journal().moments_taken < goal { studio.session.tick() }
   _ = studio.play([:lift], 0)
 }
 
@@ -623,9 +626,9 @@ test "beyond 300, the older moments of every line thin out, but not its first or
   }
 
   // The last 20 seconds are all there, and no gap is more than a tenth of the whole time.
-  numbers = studio.session.timeline.moments.map(moment => moment.number)
+  numbers = studio.journal().timeline.moments.map(moment => moment.number)
   expect count_moments(edit studio) == 300
-  expect numbers[numbers.size - 50] == studio.session.moments_taken - 49
+  expect numbers[numbers.size - 50] == studio.journal().moments_taken - 49
   expect every at in 1..numbers.size { numbers[at] - numbers[at - 1] < 200 }
 
   for _ in 0..23 { _ = studio.play([:undo], 0) }
@@ -645,7 +648,7 @@ test "moments that only Redo can bring back count too, as when an undone line se
   expect moments_of(studio).size == 1
 
   for _ in 0..4 { _ = studio.play([:redo], 0) }
-  expect moments_of(studio).size == 299 and not studio.session.history.can_redo()
+  expect moments_of(studio).size == 299 and not studio.journal().history.can_redo()
 }
 
 // What a scene shows of the doodle itself, which is all that's saved, and its pins and tears.
@@ -916,7 +919,7 @@ test "two minutes of combing the full grown R leave its first moment and its las
   }
 
   combed = studio.play([:lift], 0)
-  expect combed.moments == 300 and studio.session.moments_taken > 400
+  expect combed.moments == 300 and studio.journal().moments_taken > 400
   expect picture_of(studio.play([:wind(300)], 1)) == picture_of(first)
   expect picture_of(studio.play([:wind_to_burst], 1)) == picture_of(last_whole)
 }

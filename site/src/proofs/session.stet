@@ -10,7 +10,8 @@ fn Session.after(take self, command: Command) -> Session? {
 
 // This stands for any settling or growing between two commands, as long as it keeps no new moment.
 spec fn Session.has_only_changed_doodle(self, before: Session) -> Bool {
-  identical(self, Session { ..before, doodle: @doodle })
+  identical(self, Session { ..before, journal: @journal })
+    and @journal.has_only_changed_doodle(before.journal)
 }
 
 // Undo and then Redo gives back the very doodle, whatever the earlier one has settled into.
@@ -20,26 +21,27 @@ pub proof fn redo_gives_back_what_was_undone(
   settled: Session,
   redone: Session,
 ) {
-  require before.history.can_undo(), before.doodle.hand is none
+  require before.journal.history.can_undo(), before.journal.doodle.hand is none
   require identical(before.after(:undo), some(undone))
   require settled.has_only_changed_doodle(undone)
   require identical(settled.after(:redo), some(redone))
-  claim identical(redone.doodle.sketch, before.doodle.sketch)
-  claim identical(redone.doodle.flourish, before.doodle.flourish)
-  claim identical(redone.doodle.squash, before.doodle.squash)
-  claim identical(redone.timeline, before.timeline)
-  claim not redone.doodle.growth.is_running and redone.history.can_undo()
+  claim identical(redone.journal.doodle.sketch, before.journal.doodle.sketch)
+  claim identical(redone.journal.doodle.flourish, before.journal.doodle.flourish)
+  claim identical(redone.journal.doodle.squash, before.journal.doodle.squash)
+  claim identical(redone.journal.timeline, before.journal.timeline)
+  claim not redone.journal.doodle.growth.is_running and redone.journal.history.can_undo()
 }
 
 // A flick carries on with the very line of the moment that's shown, and drops just the later ones.
 pub proof fn a_flick_carries_on_from_the_moment_shown(before: Session, carried: Session) {
-  require before.moments_back > 0
+  require before.journal.moments_back > 0
   require identical(before.after(:flick), some(carried))
 
-  spec kept = before.timeline.moments[..before.timeline.moments.size - before.moments_back + 1]
-  claim identical(carried.timeline.moments[..], kept)
+  spec moments = before.journal.timeline.moments
+  spec kept = moments[..moments.size - before.journal.moments_back + 1]
+  claim identical(carried.journal.timeline.moments[..], kept)
   claim if kept[kept.size - 1].doodle.flourish is some(shown) {
-    carried.doodle.flourish is some(flourish) and identical(flourish.line, shown.line)
+    carried.journal.doodle.flourish is some(flourish) and identical(flourish.line, shown.line)
   }
 }
 
@@ -50,10 +52,10 @@ pub proof fn undo_gives_back_what_was_wound_back_from(
   grown: Session,
   undone: Session,
 ) {
-  require before.moments_back > 0
+  require before.journal.moments_back > 0
   require identical(before.after(:flick), some(carried))
   require grown.has_only_changed_doodle(carried)
   require identical(grown.after(:undo), some(undone))
-  claim identical(undone.doodle.flourish, before.doodle.flourish)
-  claim identical(undone.timeline, before.timeline) and undone.moments_back == 0
+  claim identical(undone.journal.doodle.flourish, before.journal.doodle.flourish)
+  claim identical(undone.journal.timeline, before.journal.timeline) and undone.journal.moments_back == 0
 }
