@@ -22,8 +22,12 @@ pub fn Journal.new(take doodle: Doodle) -> Journal { Journal { doodle } }
 // Nothing has changed but the doodle and how far it's wound back. A bookmark is no change, since it
 // isn't a step yet.
 pub spec fn Journal.has_past_of(self, before: Journal) -> Bool {
-  identical(self, Journal { ..before, doodle: @doodle, moments_back: @moments_back, history: @history })
-    and @history.has_steps_of(before.history)
+  identical(self, Journal {
+    ..before,
+    doodle: @doodle,
+    moments_back: @moments_back,
+    history: @history,
+  }) and @history.has_steps_of(before.history)
 }
 
 pub spec fn Journal.has_only_changed_doodle(self, before: Journal) -> Bool {
@@ -114,6 +118,8 @@ pub fn Journal.wake(edit self) {
 }
 
 pub fn Journal.flick(edit self) {
+  proved require @history.bookmark is none
+
   var flicked = @doodle_to_touch()
   flicked.flick(0.8)
   @go_on_with(flicked)
@@ -157,14 +163,20 @@ pub fn Journal.end_gesture(edit self, is_finished: Bool) {
 }
 
 pub fn Journal.undo(edit self) {
+  proved require @history.bookmark is none
+
   if @history.undo(@present()) is some(step) { @resume(step) }
 }
 
 pub fn Journal.redo(edit self) {
+  proved require @history.bookmark is none
+
   if @history.redo(@present()) is some(step) { @resume(step) }
 }
 
 fn Journal.resume(edit self, take step: Step) {
+  proved require @history.bookmark is none
+
   Step { doodle, timeline } = take step
   @moments_back = 0
   @doodle = doodle

@@ -28,10 +28,7 @@ export fn Studio.play(edit self, commands: [Command], ticks: Int) -> Scene {
 
   // What Redo or winding comes back to is shown just as it was, before it has had time to settle.
   if commands.last() is not some(:redo | :wind(_)) {
-    for _ in 0..ticks {
-      @session.tick()
-      @session.glide()
-    }
+    for _ in 0..ticks { @session.tick() }
   }
 
   @session.scene()

@@ -211,6 +211,9 @@ test "Undo, Redo and winding agree with plain lists of doodles and their moments
   var studio = studio_with(grown_to(if is_burst { 260 } else { 40 }))
   var earlier = List<(Doodle, List<Flourish>)>(), later = List<(Doodle, List<Flourish>)>()
   var moments = List<Flourish>(), shown: Int? = none
+
+  // This is a hand that has touched nothing yet, and what Undo will go back to if it does.
+  var waiting: (Grip, Vector, (Doodle, List<Flourish>))? = none
   for turn in turns {
     var missed_at: Vector? = none
     for command in commands_of(turn, studio.doodle().sketch.sheet) {
@@ -226,6 +229,12 @@ test "Undo, Redo and winding agree with plain lists of doodles and their moments
       }
 
       if command is :press(_, at, _) and not is_touch { missed_at = at }
+      waiting = match (command, scene.prop?.grip) {
+        (:press(_, at, _) | :drag(at), some(grip)) if missed_at is not none and not is_touch =>
+          (grip, at, (before, moments))
+        else => none
+      }
+
       is_step = match command {
         :wake => before.flourish is none
         :new_sheet(_) => not before.sketch.strokes.is_empty()
@@ -288,6 +297,13 @@ test "Undo, Redo and winding agree with plain lists of doodles and their moments
       studio.session.tick()
       if shown is not none { expect likeness(studio.doodle()) == likeness(before) }
       if studio.journal().timeline.moments.size > moments.size { moments.push(living(before)) }
+      if shown is none
+          and waiting is some((grip, at, step))
+          and counts(grip, at, at, studio.line()) {
+        earlier.push(step)
+        later.clear()
+        waiting = none
+      }
     }
   }
 }

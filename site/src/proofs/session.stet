@@ -57,5 +57,6 @@ pub proof fn undo_gives_back_what_was_wound_back_from(
   require grown.has_only_changed_doodle(carried)
   require identical(grown.after(:undo), some(undone))
   claim identical(undone.journal.doodle.flourish, before.journal.doodle.flourish)
-  claim identical(undone.journal.timeline, before.journal.timeline) and undone.journal.moments_back == 0
+  claim identical(undone.journal.timeline, before.journal.timeline)
+    and undone.journal.moments_back == 0
 }
