@@ -3,44 +3,26 @@ import ./doodle { grown_to, living, scrap_limit }
 import ./flourish { Flourish }
 import ./geometry { Point }
 import ./growth { count_crossings }
-import ./hand { Grip, Tool }
+import ./hand { Tool }
 import ./journal { Journal }
+import ./moves { Few, Move, PlainMove, Spot, commands_for, place }
 import ./sketch { Sketch, spot, written }
 import ./unsaved { has_work_to_lose, revision_saved_with }
 import ./vector { Vector }
 
-fn studio_with(take doodle: Doodle) -> Studio { Studio { session: Session(doodle, 1) } }
+pub fn studio_with(take doodle: Doodle) -> Studio { Studio { session: Session(doodle, 1) } }
 
-fn Studio.journal(self) -> read Journal { @session.journal }
+// This is quicker than `play`, which also makes a scene.
+pub fn pass_tick(edit studio: Studio) { studio.session.tick() }
+
+pub fn journal_of(studio: Studio) -> read Journal { studio.session.journal }
 
 // These are the present doodle and its line, even when it's wound back.
-fn Studio.doodle(self) -> read Doodle { @session.journal.doodle }
-fn Studio.line(self) -> Flourish { living(@doodle()) }
-
-type Spot = Int where -4 <= it <= 4
-
-type Move =
-  | gesture(tool: Tool, from: (Spot, Spot), to: (Spot, Spot), is_finished: Bool)
-  | wake
-  | flick
-  | undo
-  | wait
-
-fn place(spot: (Spot, Spot)) -> Vector { Vector { x: F64(spot.0), y: F64(spot.1) } * 330.0 }
-
-fn commands_for(move: Move) -> List<Command> {
-  match move {
-    :gesture(tool, from, to, true) => [:press(tool, place(from), 250.0), :drag(place(to)), :lift]
-    :gesture(tool, from, to, false) => [:press(tool, place(from), 250.0), :drag(place(to))]
-    :wake => [:wake]
-    :flick => [:flick]
-    :undo => [:undo]
-    :wait => []
-  }
-}
+pub fn doodle_of(studio: Studio) -> read Doodle { studio.session.journal.doodle }
+pub fn line_of(studio: Studio) -> Flourish { living(doodle_of(studio)) }
 
 test "whatever anyone does, the line that's shown is whole and gains no crossing" (
-  moves: [Move; 12],
+  moves: [PlainMove; 12],
 ) {
   scrap = Sketch(Sheet { half_width: 1600, half_height: 1200 })
   var studio = studio_with(Doodle(scrap, 1))
@@ -48,7 +30,7 @@ test "whatever anyone does, the line that's shown is whole and gains no crossing
   _ = studio.play(commands_for(:gesture(:stroke, (-2, -1), (2, 1), true)), 1)
   for move in moves {
     scene = studio.play(commands_for(move), 12)
-    flourish = studio.doodle().flourish else {
+    flourish = doodle_of(studio).flourish else {
       crossings = none
       continue
     }
@@ -74,9 +56,9 @@ fn pins_in(flourish: Flourish) -> List<Point> {
 // Lets a third of a second pass, and looks at each tick of it.
 fn watch(edit studio: Studio) {
   for _ in 0..20 {
-    (before, writing) = (studio.line(), Scene.of(studio.doodle()).dry_paths)
+    (before, writing) = (line_of(studio), Scene.of(doodle_of(studio)).dry_paths)
     scene = studio.play([], 1)
-    after = studio.line()
+    after = line_of(studio)
     expect scene.dry_paths == writing
     expect after.beads.map(bead => bead.at.rounded()) == after.line.points
     expect pins_in(after) == pins_in(before) and pins_in(after).all(pin => scene.pins.has(pin))
@@ -92,7 +74,7 @@ fn watch(edit studio: Studio) {
 
 test "whatever anyone does around the burst and the limit, the rules hold and Undo goes back" (
   start: Start,
-  turns: [(Tool, (Spot, Spot), (Spot, Spot), Move); 5],
+  turns: [(Tool, Spot, Spot, PlainMove); 5],
 ) {
   set_time_limit(5m)
   var studio = studio_with(grown_to(start.size)), earlier = List<Flourish>()
@@ -104,7 +86,7 @@ test "whatever anyone does around the burst and the limit, the rules hold and Un
   moves =
     turns.flat_map(((tool, from, to, move)) => [Move.gesture(tool, from, to, false), move].list())
   for move in moves {
-    before = studio.line()
+    before = line_of(studio)
     for command in commands_for(move) {
       scene = studio.play([command], 0)
       match command {
@@ -112,19 +94,19 @@ test "whatever anyone does around the burst and the limit, the rules hold and Un
         :flick => earlier.push(before)
         :undo => {
           expected = earlier.pop() else before
-          expect studio.line().line == expected.line
-          expect studio.line().tears == expected.tears
+          expect line_of(studio).line == expected.line
+          expect line_of(studio).tears == expected.tears
         }
         else => {}
       }
 
-      if studio.doodle().hand is not none and at_press.take() is some(line) { earlier.push(line) }
+      if doodle_of(studio).hand is not none and at_press.take() is some(line) { earlier.push(line) }
       expect scene.can_undo == not earlier.is_empty()
     }
 
     watch(edit studio)
-    if studio.doodle().hand is not none and at_press.take() is some(line) { earlier.push(line) }
-    expect count_crossings(studio.line()) == 1
+    if doodle_of(studio).hand is not none and at_press.take() is some(line) { earlier.push(line) }
+    expect count_crossings(line_of(studio)) == 1
   }
 }
 
@@ -167,152 +149,14 @@ test "Undo goes back 30 gestures, and no more" {
   expect studio.play([], 0).dry_paths.size == 5
 }
 
-type Few = Size where it <= 3
-
-type Turn =
-  | make(Move)
-  | write((Spot, Spot), (Spot, Spot))
-  | undo
-  | redo
-  | calm
-  | new_sheet
-  | wind(Few)
-
-fn commands_of(turn: Turn, paper: Sheet) -> List<Command> {
-  match turn {
-    :make(move) => commands_for(move)
-    :write(from, to) => commands_for(:gesture(:pen, from, to, true))
-    :undo => [:undo]
-    :redo => [:redo]
-    :calm => [:calm]
-    :new_sheet => [:new_sheet(paper)]
-    :wind(back) => [:wind(back)]
-  }
-}
-
 // All of a doodle that a doodler could tell apart, once it's calm.
-fn likeness(doodle: Doodle) -> (Sketch, Flourish?) { (doodle.sketch, doodle.flourish) }
-
-// Whether a tool counts on its way between two spots. A finger reaches 5.75 mm, and a comb 18.75.
-fn counts(grip: Grip, from: Vector, to: Vector, line: Flourish) -> Bool {
-  gaps = line.beads.map(bead => bead.at.distance_to_segment(from, to))
-  match grip {
-    :finger => gaps.any(gap => gap <= 230.0)
-    :comb => gaps.any(gap => gap < 750.0)
-    else => true
-  }
-}
-
-test "Undo, Redo and winding agree with plain lists of doodles and their moments" (
-  is_burst: Bool,
-  turns: [Turn; 20],
-) {
-  set_time_limit(5m)
-  var studio = studio_with(grown_to(if is_burst { 260 } else { 40 }))
-  var earlier = List<(Doodle, List<Flourish>)>(), later = List<(Doodle, List<Flourish>)>()
-  var moments = List<Flourish>(), shown: Int? = none
-
-  // This is a hand that has touched nothing yet, and what Undo will go back to if it does.
-  var waiting: (Grip, Vector, (Doodle, List<Flourish>))? = none
-  for turn in turns {
-    var missed_at: Vector? = none
-    for command in commands_of(turn, studio.doodle().sketch.sheet) {
-      var before = copy studio.doodle()
-      if command is not :drag(_) | :lift { before.let_go() }
-      scene = studio.play([command], 0)
-      line = if shown is some(at) { some(moments[at]) } else { before.flourish }
-      is_touch = match (command, scene.prop?.grip, line) {
-        (:flick, _, _) | (:press(..), some(_), none) => true
-        (:press(_, at, _), some(grip), some(it)) => counts(grip, at, at, it)
-        (:drag(to), some(grip), some(it)) => missed_at is some(from) and counts(grip, from, to, it)
-        else => false
-      }
-
-      if command is :press(_, at, _) and not is_touch { missed_at = at }
-      waiting = match (command, scene.prop?.grip) {
-        (:press(_, at, _) | :drag(at), some(grip)) if missed_at is not none and not is_touch =>
-          (grip, at, (before, moments))
-        else => none
-      }
-
-      is_step = match command {
-        :wake => before.flourish is none
-        :new_sheet(_) => not before.sketch.strokes.is_empty()
-        else => is_touch
-      }
-
-      if is_step {
-        earlier.push((before, moments))
-        later.clear()
-      }
-
-      if command is :undo | :redo {
-        wanted = if command == :undo { earlier.pop() } else { later.pop() }
-        expect likeness(studio.doodle()) == likeness(wanted?.0 else before)
-        if wanted is some((_, its_moments)) {
-          expect not scene.is_running()
-          if command == :undo {
-            later.push((before, moments))
-          } else {
-            earlier.push((before, moments))
-          }
-
-          moments = its_moments
-          shown = none
-        }
-      } else if command is :new_sheet(_) {
-        moments = []
-        shown = none
-      } else if command is :wind(back) {
-        expect likeness(studio.doodle()) == likeness(before) and not scene.is_running()
-        shown = if back == 0 or moments.is_empty() { none } else { max(moments.size - back, 0) }
-      } else if is_touch and shown is some(at) {
-        // The pen makes its dot as it comes down.
-        var carried = copy moments[at]
-        if command is :press(:pen, ..) {
-          dot = studio.line().later_ink().last() else panic("there's no dot")
-          expect dot.from == dot.to and carried.write(dot)
-        }
-
-        expect studio.line().line == carried.line
-        expect scene.is_running() == (command == :flick)
-        moments.truncate(at + 1)
-        shown = none
-      } else if is_touch and moments.is_empty() and scene.is_alive() {
-        before.wake()
-        moments.push(living(before))
-      } else if shown is not none {
-        expect likeness(studio.doodle()) == likeness(before)
-      }
-
-      expect scene.can_undo == not earlier.is_empty() and scene.can_redo == not later.is_empty()
-      expect moments_of(studio) == moments and scene.is_wound_back() == (shown is not none)
-      if shown is some(at) {
-        expect scene.pieces == calligraphy.pieces(moments[at].line.points, scene.sheet)
-      }
-    }
-
-    for _ in 0..8 {
-      before = copy studio.doodle()
-      studio.session.tick()
-      if shown is not none { expect likeness(studio.doodle()) == likeness(before) }
-      if studio.journal().timeline.moments.size > moments.size { moments.push(living(before)) }
-      if shown is none
-          and waiting is some((grip, at, step))
-          and counts(grip, at, at, studio.line()) {
-        earlier.push(step)
-        later.clear()
-        waiting = none
-      }
-    }
-  }
-}
+pub fn likeness(doodle: Doodle) -> (Sketch, Flourish?) { (doodle.sketch, doodle.flourish) }
 
 // A living line with any past, which may leave it running, wound back or with something to redo.
-fn studio_after(turns: [Turn]) -> Studio {
+fn studio_after(past: [Move]) -> Studio {
   var studio = studio_with(grown_to(40))
-  for turn in [Turn.make(:flick)] + turns.filter(turn => turn != :new_sheet) {
-    _ = studio.play(commands_of(turn, studio.doodle().sketch.sheet), 12)
+  for move in [Move.flick] + past.filter(move => move != :new_sheet) {
+    _ = studio.play(commands_for(move), 12)
   }
 
   _ = studio.play([:let_go], 0)
@@ -320,24 +164,24 @@ fn studio_after(turns: [Turn]) -> Studio {
 }
 
 // A spot on the desk that's far from any line on a scrap.
-fn far_off(at: (Spot, Spot)) -> Vector { place(at) + spot(7000, 0) }
+fn far_off(at: Spot) -> Vector { place(at) + spot(7000, 0) }
 
 // Where Redo and Undo can take it, and what it shows there.
 fn expect_same_history(edit studio: Studio, edit twin: Studio) {
-  for command in List.filled(3, Command.redo) + List.filled(9, Command.undo) {
+  for command in List.filled(8, Command.redo) + List.filled(9, Command.undo) {
     expect picture_of(studio.play([command], 0)) == picture_of(twin.play([command], 0))
     expect moments_of(studio) == moments_of(twin)
   }
 }
 
 test "a stroke or a comb that never touches the line is as if it hadn't been made" (
-  turns: [Turn; 5],
+  past: [Move; 8],
   is_comb: Bool,
-  stops: [((Spot, Spot), Few); 3],
+  stops: [(Spot, Few); 3],
   is_finished: Bool,
 ) {
   set_time_limit(5m)
-  var studio = studio_after(turns), twin = studio_after(turns)
+  var studio = studio_after(past), twin = studio_after(past)
   for number, (at, pause) in stops {
     command: Command = if number > 0 {
       :drag(far_off(at))
@@ -357,15 +201,15 @@ test "a stroke or a comb that never touches the line is as if it hadn't been mad
 }
 
 test "a stroke or a comb that reaches the line is one step, wherever it began" (
-  turns: [Turn; 5],
+  past: [Move; 8],
   is_comb: Bool,
-  from: (Spot, Spot),
+  from: Spot,
   pauses: [Few; 3],
   is_finished: Bool,
 ) {
   set_time_limit(5m)
-  var studio = studio_after(turns), twin = studio_after(turns)
-  (before, root) = (copy studio.doodle(), studio.line().beads[0].at)
+  var studio = studio_after(past), twin = studio_after(past)
+  (before, root) = (copy doodle_of(studio), line_of(studio).beads[0].at)
   pressed = studio.play([:press(if is_comb { :comb } else { :stroke }, far_off(from), 250.0)], 0)
   _ = studio.play([], 10 * pauses[0])
   saved = revision_saved_with(pressed, pressed.revision)
@@ -377,7 +221,7 @@ test "a stroke or a comb that reaches the line is one step, wherever it began" (
   expect has_work_to_lose(touched, saved, [])
 
   _ = studio.play([:undo], 0)
-  expect likeness(studio.doodle()) == likeness(before) and moments_of(studio) == moments_of(twin)
+  expect likeness(doodle_of(studio)) == likeness(before) and moments_of(studio) == moments_of(twin)
   _ = twin.play([:wind(0)], 0)
   expect picture_of(studio.play([:undo], 0)) == picture_of(twin.play([:undo], 0))
 }
@@ -399,14 +243,14 @@ test "a tool counts from just within its reach, and Squash from anywhere" {
 
 test "a line that grows into a hand that's holding still is touched, and that can be undone" {
   var studio = studio_with(grown_to(40))
-  before = studio.line()
+  before = line_of(studio)
   (tool, at) = each((Tool.stroke, spot(1100, -700)), (Tool.comb, spot(1700, -700)))
   waiting = studio.play([:press(tool, at, 250.0)], 1)
   expect waiting.is_approaching and not waiting.can_undo
   reached = studio.play([], 400)
   expect not reached.is_approaching and reached.prop is not none
   _ = studio.play([:lift, :undo], 0)
-  expect studio.line() == before and not studio.journal().history.can_undo()
+  expect line_of(studio) == before and not journal_of(studio).history.can_undo()
 }
 
 test "a hand that waits off a running line doesn't hold on to moments that are thinned out" {
@@ -419,8 +263,8 @@ test "a hand that waits off a running line doesn't hold on to moments that are t
   expect count_moments(edit studio) == 300
 }
 
-// What a visitor does reaches the studio only at the next frame.
-type Event = take_turn(Turn) | borrow | frame | save
+// What comes after a move. What a visitor does reaches the studio only at the next frame.
+type Then = nothing | borrow | frame | save
 
 // The strokes, the line's length, its pins and how much has been written beside it. Neither waking
 // nor settling changes these.
@@ -433,16 +277,19 @@ fn handiwork(doodle: Doodle) -> (Sketch, Size, List<Point>, Size) {
 
 test "whatever anyone does, leaving asks unless the sheet is as it was saved or begun" (
   begins_wound_back: Bool,
-  events: [Event; 30],
+  events: [(Move, Then); 30],
 ) {
   set_time_limit(5m)
   var studio = studio_with(Doodle(Letter.l.written_on(sheet.landscape), 1))
   var scene = studio.play([], 0), waiting = List<Command>(), saved_revision: Int? = none
-  var safe = handiwork(studio.doodle())
-  winding: List<Event> = [:take_turn(:make(:flick)), :frame, :take_turn(:wind(1)), :frame]
-  for event in (if begins_wound_back { winding } else { [] }) + events.list() + [:frame] {
-    match event {
-      :take_turn(turn) => waiting.append(commands_of(turn, sheet.landscape))
+  var safe = handiwork(doodle_of(studio))
+  winding: List<(Move, Then)> = [(:flick, :frame), (:wind(1), :frame)]
+  for (move, then) in (if begins_wound_back { winding } else { [] })
+      + events.list()
+      + [(:wait, :frame)] {
+    waiting.append(commands_for(move))
+    match then {
+      :nothing => {}
       :borrow => waiting.push(:borrow(:l, sheet.landscape))
       :save if scene.is_wound_back() => {
         asked = has_work_to_lose(scene, saved_revision, [])
@@ -451,30 +298,30 @@ test "whatever anyone does, leaving asks unless the sheet is as it was saved or 
       }
       :save => {
         saved_revision = revision_saved_with(scene, saved_revision)
-        safe = handiwork(studio.doodle())
-        expect has_work_to_lose(scene, saved_revision, []) == (studio.doodle().hand is not none)
+        safe = handiwork(doodle_of(studio))
+        expect has_work_to_lose(scene, saved_revision, []) == (doodle_of(studio).hand is not none)
       }
       :frame => {
         asks_early = has_work_to_lose(scene, saved_revision, waiting)
         for command in replace(edit waiting, []) {
           scene = studio.play([command], 0)
           if command is :new_sheet(_) | :borrow(..) {
-            safe = handiwork(studio.doodle())
+            safe = handiwork(doodle_of(studio))
             expect not has_work_to_lose(scene, saved_revision, [])
           }
         }
 
-        expect asks_early or not scene.has_ink() or handiwork(studio.doodle()) == safe
+        expect asks_early or not scene.has_ink() or handiwork(doodle_of(studio)) == safe
         scene = studio.play([], 10)
         asks = has_work_to_lose(scene, saved_revision, [])
-        expect if scene.has_ink() { asks or handiwork(studio.doodle()) == safe } else { not asks }
+        expect if scene.has_ink() { asks or handiwork(doodle_of(studio)) == safe } else { not asks }
       }
     }
   }
 }
 
-fn moments_of(studio: Studio) -> List<Flourish> {
-  studio.journal().timeline.moments.map(moment => living(moment.doodle.value))
+pub fn moments_of(studio: Studio) -> List<Flourish> {
+  journal_of(studio).timeline.moments.map(moment => living(moment.doodle.value))
 }
 
 // A line of 50 links that hasn't come alive yet, and whose tail can be taken hold of.
@@ -491,7 +338,7 @@ test "the first moment is the living line as it was written, and writing or waki
   writing: List<Command> = [:press(:stroke, spot(0, 900), 250.0), :drag(spot(900, 900))]
   _ = studio.play(writing, 60)
   _ = studio.play([:lift], 60)
-  as_written = Flourish.of(studio.doodle().sketch) else panic("nothing was written")
+  as_written = Flourish.of(doodle_of(studio).sketch) else panic("nothing was written")
   touch = each(FirstTouch.all)
   if touch == :pin {
     _ = studio.play([:wake, :press(:pin, spot(0, -2000), 250.0), :lift], 0)
@@ -511,9 +358,9 @@ test "the first moment is the living line as it was written, and writing or waki
 
 // Lets time pass, and returns how many moments that added.
 fn moments_in(edit studio: Studio, commands: [Command], ticks: Int) -> Int {
-  before = studio.journal().timeline.moments.size
+  before = journal_of(studio).timeline.moments.size
   _ = studio.play(commands, ticks)
-  studio.journal().timeline.moments.size - before
+  journal_of(studio).timeline.moments.size - before
 }
 
 test "each half second of growing, combing or rebounding adds a moment, and resting adds none" {
@@ -538,7 +385,7 @@ test "each half second of growing, combing or rebounding adds a moment, and rest
 // Plays until the margin tears, and returns the doodle from one tick earlier.
 fn play_to_burst(edit studio: Studio) -> Doodle {
   for _ in 0..3000 {
-    before = copy studio.doodle()
+    before = copy doodle_of(studio)
     if not studio.play([], 1).tears.is_empty() { return before }
   }
 
@@ -590,10 +437,10 @@ test "Undo and Redo bring a doodle back with its moments, and a new sheet has no
 
 // The numbers of the moments of each doodle that Undo can bring back, and then of the present one.
 fn numbers_by_step(edit studio: Studio) -> List<List<Int>> {
-  var steps = [studio.journal().timeline.moments.map(moment => moment.number)].list()
-  while studio.journal().history.can_undo() {
+  var steps = [journal_of(studio).timeline.moments.map(moment => moment.number)].list()
+  while journal_of(studio).history.can_undo() {
     _ = studio.play([:undo], 0)
-    steps.insert(0, studio.journal().timeline.moments.map(moment => moment.number))
+    steps.insert(0, journal_of(studio).timeline.moments.map(moment => moment.number))
   }
 
   for _ in 1..steps.size { _ = studio.play([:redo], 0) }
@@ -607,8 +454,8 @@ fn count_moments(edit studio: Studio) -> Int {
 // Holds the comb still on the line, for as long as it takes to keep this many more moments.
 fn linger(edit studio: Studio, moments: Int) {
   _ = studio.play([:press(:comb, spot(0, 0), 250.0)], 0)
-  goal = studio.journal().moments_taken + moments
-  while studio.journal().moments_taken < goal { studio.session.tick() }
+  goal = journal_of(studio).moments_taken + moments
+  while journal_of(studio).moments_taken < goal { pass_tick(edit studio) }
   _ = studio.play([:lift], 0)
 }
 
@@ -628,7 +475,7 @@ test "300 moments are all kept, not counting those that nothing can bring back" 
 test "beyond 300, the older moments of every line thin out, but not its first or its last whole" {
   set_time_limit(5m)
   var studio = studio_with(grown_to(170))
-  first = studio.line()
+  first = line_of(studio)
   _ = studio.play([:flick], 0)
   last_whole = living(play_to_burst(edit studio))
   _ = studio.play([], 240)
@@ -642,9 +489,9 @@ test "beyond 300, the older moments of every line thin out, but not its first or
   }
 
   // The last 20 seconds are all there, and no gap is more than a tenth of the whole time.
-  numbers = studio.journal().timeline.moments.map(moment => moment.number)
+  numbers = journal_of(studio).timeline.moments.map(moment => moment.number)
   expect count_moments(edit studio) == 300
-  expect numbers[numbers.size - 50] == studio.journal().moments_taken - 49
+  expect numbers[numbers.size - 50] == journal_of(studio).moments_taken - 49
   expect every at in 1..numbers.size { numbers[at] - numbers[at - 1] < 200 }
 
   for _ in 0..23 { _ = studio.play([:undo], 0) }
@@ -664,7 +511,7 @@ test "moments that only Redo can bring back count too, as when an undone line se
   expect moments_of(studio).size == 1
 
   for _ in 0..4 { _ = studio.play([:redo], 0) }
-  expect moments_of(studio).size == 299 and not studio.journal().history.can_redo()
+  expect moments_of(studio).size == 299 and not journal_of(studio).history.can_redo()
 }
 
 // What a scene shows of the doodle itself, which is all that's saved, and its pins and tears.
@@ -718,7 +565,7 @@ test "a stroke or a comb that begins on bare paper moves the line exactly as it 
     _ = studio.play([:lift], 60)
   }
 
-  points = studio.line().line.points
+  points = line_of(studio).line.points
   expect (points.size, points.sum(point => Int(point.x)), points.sum(point => Int(point.y)))
     == (781, -3972, 465_982)
 }
@@ -730,7 +577,7 @@ test "a doodle that Pen isn't used on grows exactly as it used to" {
   _ = studio.play([:flick], 900)
   _ = studio.play([:press(:comb, Vector {}, 250.0), :drag(spot(900, 0))], 60)
   scene = studio.play([:lift], 2400)
-  points = studio.line().line.points
+  points = line_of(studio).line.points
   expect scene.links == 3821 and scene.tears.size == 4 and scene.tail == Point { x: 1305, y: 374 }
   expect points.sum(point => Int(point.x)) == 4_583_535
   expect points.sum(point => Int(point.y)) == -6_672_840
@@ -739,7 +586,7 @@ test "a doodle that Pen isn't used on grows exactly as it used to" {
 test "a moment that's shown stays still, with no tool, while the present waits" {
   var studio = studio_with(grown_to(120))
   tool = each(Tool.all)
-  at = studio.line().beads[60].at
+  at = line_of(studio).beads[60].at
   _ = studio.play([:press(tool, at, 250.0), :drag(at + spot(300, 300))], 24)
   then = studio.play([], 0)
   present = studio.play([], 10)
@@ -842,7 +689,7 @@ test "a moment's own gesture is cut off, so it neither flicks the tail nor takes
   expect missed.moments_back == 1 and missed.pins.size == 1
   combed = studio.play([:press(:comb, spot(0, 700), 250.0), :lift], 30)
   expect not combed.is_wound_back() and combed.stage == :resting and combed.links == 50
-  expect pins_in(studio.line()) == [Point { x: 0, y: 0 }]
+  expect pins_in(line_of(studio)) == [Point { x: 0, y: 0 }]
 }
 
 test "a moment from the middle of a stroke has just that much of it, and carries on without more" {
@@ -875,7 +722,7 @@ test "each moment has the ink that was left then, and a dry pen leaves it wound 
 test "an R that's written through still bursts, reaches 8 m and can be written on, with no new crossing" {
   set_time_limit(10m)
   var studio = Studio(sheet.landscape, 1)
-  opening = studio.line()
+  opening = line_of(studio)
   _ = studio.play([:flick, :press(:pen, spot(-3000, 300), 250.0)], 0)
   for step in 1..=50 {
     _ = studio.play([:drag(spot(F64(step) * 100.0 - 3000.0, 300))], 1)
@@ -886,9 +733,9 @@ test "an R that's written through still bursts, reaches 8 m and can be written o
 
   grown = studio.play([], 5000)
   expect grown.stage == :full_grown and grown.has_burst and grown.dry_paths == written.dry_paths
-  ink = studio.line().later_ink().size
+  ink = line_of(studio).later_ink().size
   _ = studio.play([:press(:pen, spot(-3000, -900), 250.0), :drag(spot(9000, -900)), :lift], 60)
-  flourish = studio.line()
+  flourish = line_of(studio)
   expect flourish.later_ink().size > ink + 50 and flourish.later_ink().all(link => link.to.x < 3800)
   expect flourish.line.knots == opening.line.knots
   expect count_crossings(flourish) == count_crossings(opening)
@@ -904,17 +751,17 @@ test "a squashed moment that's flicked rebounds before it grows, and gains no cr
   var studio = Studio(sheet.landscape, 1)
   _ = studio.play([:flick], 600)
   _ = studio.play([:calm], 1)
-  unsquashed = studio.line()
+  unsquashed = line_of(studio)
   held = studio.play([:press(:squash, spot(0, 0), 250.0), :drag(spot(0, 2500))], 120)
   rested = studio.play([:lift], 600)
   _ = studio.play([:wind(rested.moments - held.moments + 1), :flick], 0)
-  expect height_of(studio.line()) < height_of(unsquashed) * 3 / 4
+  expect height_of(line_of(studio)) < height_of(unsquashed) * 3 / 4
 
   rebounded = studio.play([], 70)
   expect rebounded.links == held.links and rebounded.rulers.is_empty()
-  expect height_of(studio.line()) > height_of(unsquashed) * 9 / 10
+  expect height_of(line_of(studio)) > height_of(unsquashed) * 9 / 10
   expect studio.play([], 60).links > held.links + 20
-  expect count_crossings(studio.line()) == count_crossings(unsquashed)
+  expect count_crossings(line_of(studio)) == count_crossings(unsquashed)
 }
 
 test "two minutes of combing the full grown R leave its first moment and its last whole one" {
@@ -935,7 +782,7 @@ test "two minutes of combing the full grown R leave its first moment and its las
   }
 
   combed = studio.play([:lift], 0)
-  expect combed.moments == 300 and studio.journal().moments_taken > 400
+  expect combed.moments == 300 and journal_of(studio).moments_taken > 400
   expect picture_of(studio.play([:wind(300)], 1)) == picture_of(first)
   expect picture_of(studio.play([:wind_to_burst], 1)) == picture_of(last_whole)
 }
