@@ -2,7 +2,7 @@
 import ./calligraphy
 import ./doodle { Doodle, grown_to, living }
 import ./flourish { Flourish }
-import ./hand { Grip }
+import ./hand { Grip, Tool }
 import ./moves { Move, commands_for }
 import ./scene { Scene }
 import ./session { Command }
@@ -145,12 +145,8 @@ fn Model.tick(edit self, edit studio: Studio) {
   if journal_of(studio).timeline.moments.size > @moments.size { @moments.push(living(before)) }
 }
 
-test "Undo, Redo and winding agree with plain lists of doodles and their moments" (
-  is_burst: Bool,
-  moves: [Move; 30],
-) {
-  set_time_limit(5m)
-  var studio = studio_with(grown_to(if is_burst { 260 } else { 40 })), model = Model {}
+fn expect_to_agree(take doodle: Doodle, moves: [Move]) {
+  var studio = studio_with(doodle), model = Model {}
   for move in moves {
     for command in commands_for(move, paper: doodle_of(studio).sketch.sheet) {
       model.obey(command, edit studio)
@@ -158,4 +154,17 @@ test "Undo, Redo and winding agree with plain lists of doodles and their moments
 
     for _ in 0..8 { model.tick(edit studio) }
   }
+}
+
+test "Undo, Redo and winding agree with plain lists of doodles and their moments" (
+  is_burst: Bool,
+  moves: [Move; 30],
+) {
+  set_time_limit(5m)
+  expect_to_agree(grown_to(if is_burst { 260 } else { 40 }), moves)
+}
+
+test "they agree when the line grows into a hand that's holding still" {
+  hold = Move.gesture(each(Tool.stroke, Tool.comb), (3, -2), (3, -2), false)
+  expect_to_agree(grown_to(40), [hold] + List.filled(50, Move.wait) + [:undo, :redo])
 }
