@@ -1,3 +1,4 @@
+// The helpers for any test that plays a studio come first, and then the tests of it as a whole.
 import ./calligraphy { spots_on }
 import ./doodle { grown_to, living, scrap_limit }
 import ./flourish { Flourish }
@@ -5,9 +6,8 @@ import ./geometry { Point }
 import ./growth { count_crossings }
 import ./hand { Tool }
 import ./journal { Journal }
-import ./moves { Few, Move, PlainMove, Spot, commands_for, place }
+import ./moves { Move, PlainMove, Spot, commands_for }
 import ./sketch { Sketch, spot, written }
-import ./unsaved { has_work_to_lose, revision_saved_with }
 import ./vector { Vector }
 
 pub fn studio_with(take doodle: Doodle) -> Studio { Studio { session: Session(doodle, 1) } }
@@ -20,6 +20,73 @@ pub fn journal_of(studio: Studio) -> read Journal { studio.session.journal }
 // These are the present doodle and its line, even when it's wound back.
 pub fn doodle_of(studio: Studio) -> read Doodle { studio.session.journal.doodle }
 pub fn line_of(studio: Studio) -> Flourish { living(doodle_of(studio)) }
+
+// A line of 50 links that hasn't come alive yet, and whose tail can be taken hold of.
+pub fn studio_with_dash() -> Studio {
+  var studio = studio_with(Doodle(written([[spot(-2000, 0), spot(2010, 0)]]), 1))
+  _ = studio.play([], 60)
+  studio
+}
+
+pub fn moments_of(studio: Studio) -> List<Flourish> {
+  journal_of(studio).timeline.moments.map(moment => living(moment.doodle.value))
+}
+
+// All of a doodle that a doodler could tell apart, once it's calm.
+pub fn likeness(doodle: Doodle) -> (Sketch, Flourish?) { (doodle.sketch, doodle.flourish) }
+
+// What a scene shows of the doodle itself, which is all that's saved, and its pins and tears.
+pub fn picture_of(scene: Scene) -> Scene {
+  Scene {
+    ..Scene.blank(scene.sheet),
+    bounds: scene.bounds,
+    panels: scene.panels,
+    dry_paths: scene.dry_paths,
+    pieces: scene.pieces,
+    links: scene.links,
+    halo_path: scene.halo_path,
+    pins: scene.pins,
+    tears: scene.tears,
+  }
+}
+
+pub fn pins_in(flourish: Flourish) -> List<Point> {
+  flourish.beads.filter(bead => bead.pin == :pushed_in).map(bead => bead.at.rounded())
+}
+
+// Plays until the margin tears, and returns the doodle from one tick earlier.
+pub fn play_to_burst(edit studio: Studio) -> Doodle {
+  for _ in 0..3000 {
+    before = copy doodle_of(studio)
+    if not studio.play([], 1).tears.is_empty() { return before }
+  }
+
+  panic("it never burst")
+}
+
+// Holds the comb still on the line, for as long as it takes to keep this many more moments.
+pub fn linger(edit studio: Studio, moments: Int) {
+  _ = studio.play([:press(:comb, spot(0, 0), 250.0)], 0)
+  goal = journal_of(studio).moments_taken + moments
+  while journal_of(studio).moments_taken < goal { pass_tick(edit studio) }
+  _ = studio.play([:lift], 0)
+}
+
+// The numbers of the moments of each doodle that Undo can bring back, and then of the present one.
+fn numbers_by_step(edit studio: Studio) -> List<List<Int>> {
+  var steps = [journal_of(studio).timeline.moments.map(moment => moment.number)].list()
+  while journal_of(studio).history.can_undo() {
+    _ = studio.play([:undo], 0)
+    steps.insert(0, journal_of(studio).timeline.moments.map(moment => moment.number))
+  }
+
+  for _ in 1..steps.size { _ = studio.play([:redo], 0) }
+  steps
+}
+
+pub fn count_moments(edit studio: Studio) -> Int {
+  Set.of(numbers_by_step(edit studio).flat_map(numbers => numbers)).size
+}
 
 test "whatever anyone does, the line that's shown is whole and gains no crossing" (
   moves: [PlainMove; 12],
@@ -47,10 +114,6 @@ table Start      | size: Size {
   about_to_burst | 200
   nearly_full    | scrap_limit - 10
   full_grown     | scrap_limit
-}
-
-fn pins_in(flourish: Flourish) -> List<Point> {
-  flourish.beads.filter(bead => bead.pin == :pushed_in).map(bead => bead.at.rounded())
 }
 
 // Lets a third of a second pass, and looks at each tick of it.
@@ -110,227 +173,6 @@ test "whatever anyone does around the burst and the limit, the rules hold and Un
   }
 }
 
-test "undoing the squash that burst the margin mends it, and it holds until it's burst again" {
-  var studio = studio_with(grown_to(170))
-  whole = studio.play([:calm], 300)
-  squashing: List<Command> = [:press(:squash, Vector {}, 250.0), :drag(Vector { x: 2000.0 })]
-  burst = studio.play(squashing, 180)
-  expect whole.tears.is_empty() and burst.tears.size == 1 and burst.panels.size < 20
-
-  mended = studio.play([:undo], 0)
-  expect mended.tears.is_empty() and mended.rulers.is_empty()
-  expect mended.panels == whole.panels and mended.pieces == whole.pieces
-  later = studio.play([], 300)
-  expect later.tears.is_empty() and later.pieces.all(piece => not piece.leaves_sheet)
-  expect studio.play(squashing, 180).tears.size == 1
-}
-
-test "undoing a flick takes a full grown line back inside its margin, from where it can grow again" {
-  set_time_limit(2m)
-  var studio = studio_with(grown_to(100))
-  small = studio.play([:calm], 60)
-  grown = studio.play([:flick], 900)
-  expect grown.stage == :full_grown and not grown.tears.is_empty()
-
-  undone = studio.play([:undo], 0)
-  expect undone.stage == :resting and undone.tears.is_empty()
-  expect undone.panels == small.panels and undone.pieces == small.pieces
-  regrown = studio.play([:flick], 900)
-  expect regrown.stage == :full_grown and not regrown.tears.is_empty()
-}
-
-test "Undo goes back 30 gestures, and no more" {
-  var studio = studio_with(Doodle(Sketch(sheet.landscape), 1))
-  for _ in 0..35 {
-    _ = studio.play([:press(:stroke, Vector {}, 250.0), :lift], 0)
-  }
-
-  for _ in 0..35 { _ = studio.play([:undo], 0) }
-  expect studio.play([], 0).dry_paths.size == 5
-}
-
-// All of a doodle that a doodler could tell apart, once it's calm.
-pub fn likeness(doodle: Doodle) -> (Sketch, Flourish?) { (doodle.sketch, doodle.flourish) }
-
-// A living line with any past, which may leave it running, wound back or with something to redo.
-fn studio_after(past: [Move]) -> Studio {
-  var studio = studio_with(grown_to(40))
-  for move in [Move.flick] + past.filter(move => move != :new_sheet) {
-    _ = studio.play(commands_for(move), 12)
-  }
-
-  _ = studio.play([:let_go], 0)
-  studio
-}
-
-// A spot on the desk that's far from any line on a scrap.
-fn far_off(at: Spot) -> Vector { place(at) + spot(7000, 0) }
-
-// Where Redo and Undo can take it, and what it shows there.
-fn expect_same_history(edit studio: Studio, edit twin: Studio) {
-  for command in List.filled(8, Command.redo) + List.filled(9, Command.undo) {
-    expect picture_of(studio.play([command], 0)) == picture_of(twin.play([command], 0))
-    expect moments_of(studio) == moments_of(twin)
-  }
-}
-
-test "a stroke or a comb that never touches the line is as if it hadn't been made" (
-  past: [Move; 8],
-  is_comb: Bool,
-  stops: [(Spot, Few); 3],
-  is_finished: Bool,
-) {
-  set_time_limit(5m)
-  var studio = studio_after(past), twin = studio_after(past)
-  for number, (at, pause) in stops {
-    command: Command = if number > 0 {
-      :drag(far_off(at))
-    } else {
-      :press(if is_comb { :comb } else { :stroke }, far_off(at), 250.0)
-    }
-
-    (scene, untouched) = (studio.play([command], 10 * pause), twin.play([], 10 * pause))
-    expect scene.prop?.at == far_off(at).rounded()
-    expect Scene { ..scene, prop: none, is_approaching: false, is_asleep: untouched.is_asleep }
-      == untouched
-    expect revision_saved_with(scene, none) == revision_saved_with(untouched, none)
-  }
-
-  expect studio.play([if is_finished { :lift } else { :let_go }], 30) == twin.play([], 30)
-  expect_same_history(edit studio, edit twin)
-}
-
-test "a stroke or a comb that reaches the line is one step, wherever it began" (
-  past: [Move; 8],
-  is_comb: Bool,
-  from: Spot,
-  pauses: [Few; 3],
-  is_finished: Bool,
-) {
-  set_time_limit(5m)
-  var studio = studio_after(past), twin = studio_after(past)
-  (before, root) = (copy doodle_of(studio), line_of(studio).beads[0].at)
-  pressed = studio.play([:press(if is_comb { :comb } else { :stroke }, far_off(from), 250.0)], 0)
-  _ = studio.play([], 10 * pauses[0])
-  saved = revision_saved_with(pressed, pressed.revision)
-  expect has_work_to_lose(pressed, saved, [:drag(root)])
-  _ = studio.play([:drag(root)], 10 * pauses[1])
-  _ = studio.play([:drag(far_off(from))], 10 * pauses[2])
-  touched = studio.play([if is_finished { :lift } else { :let_go }], 0)
-  expect not touched.is_wound_back() and not touched.can_redo
-  expect has_work_to_lose(touched, saved, [])
-
-  _ = studio.play([:undo], 0)
-  expect likeness(doodle_of(studio)) == likeness(before) and moments_of(studio) == moments_of(twin)
-  _ = twin.play([:wind(0)], 0)
-  expect picture_of(studio.play([:undo], 0)) == picture_of(twin.play([:undo], 0))
-}
-
-test "a tool counts from just within its reach, and Squash from anywhere" {
-  var studio = studio_with_dash()
-  _ = studio.play([:wake, :flick, :undo], 0)
-  (tool, gap, is_step) = each(
-    (Tool.stroke, 225.0, true),
-    (Tool.stroke, 235.0, false),
-    (Tool.comb, 745.0, true),
-    (Tool.comb, 755.0, false),
-    (Tool.squash, 9000.0, true),
-  )
-
-  scene = studio.play([:press(tool, spot(0, gap), 250.0), :lift], 5)
-  expect scene.can_redo == not is_step and (scene.moments > 0) == is_step
-}
-
-test "a line that grows into a hand that's holding still is touched, and that can be undone" {
-  var studio = studio_with(grown_to(40))
-  before = line_of(studio)
-  (tool, at) = each((Tool.stroke, spot(1100, -700)), (Tool.comb, spot(1700, -700)))
-  waiting = studio.play([:press(tool, at, 250.0)], 1)
-  expect waiting.is_approaching and not waiting.can_undo
-  reached = studio.play([], 400)
-  expect not reached.is_approaching and reached.prop is not none
-  _ = studio.play([:lift, :undo], 0)
-  expect line_of(studio) == before and not journal_of(studio).history.can_undo()
-}
-
-test "a hand that waits off a running line doesn't hold on to moments that are thinned out" {
-  set_time_limit(2m)
-  var studio = studio_with_dash()
-  _ = studio.play([:wake], 0)
-  linger(edit studio, 300)
-  _ = studio.play([:flick, :press(:comb, spot(9000, 0), 250.0)], 240)
-  _ = studio.play([:drag(spot(-2000, 0)), :lift], 0)
-  expect count_moments(edit studio) == 300
-}
-
-// What comes after a move. What a visitor does reaches the studio only at the next frame.
-type Then = nothing | borrow | frame | save
-
-// The strokes, the line's length, its pins and how much has been written beside it. Neither waking
-// nor settling changes these.
-fn handiwork(doodle: Doodle) -> (Sketch, Size, List<Point>, Size) {
-  var woken = copy doodle
-  woken.wake()
-  flourish = woken.flourish else return (doodle.sketch, 0, [], 0)
-  (doodle.sketch, flourish.beads.size, pins_in(flourish), flourish.later_ink().size)
-}
-
-test "whatever anyone does, leaving asks unless the sheet is as it was saved or begun" (
-  begins_wound_back: Bool,
-  events: [(Move, Then); 30],
-) {
-  set_time_limit(5m)
-  var studio = studio_with(Doodle(Letter.l.written_on(sheet.landscape), 1))
-  var scene = studio.play([], 0), waiting = List<Command>(), saved_revision: Int? = none
-  var safe = handiwork(doodle_of(studio))
-  winding: List<(Move, Then)> = [(:flick, :frame), (:wind(1), :frame)]
-  for (move, then) in (if begins_wound_back { winding } else { [] })
-      + events.list()
-      + [(:wait, :frame)] {
-    waiting.append(commands_for(move))
-    match then {
-      :nothing => {}
-      :borrow => waiting.push(:borrow(:l, sheet.landscape))
-      :save if scene.is_wound_back() => {
-        asked = has_work_to_lose(scene, saved_revision, [])
-        saved_revision = revision_saved_with(scene, saved_revision)
-        expect has_work_to_lose(scene, saved_revision, []) == asked
-      }
-      :save => {
-        saved_revision = revision_saved_with(scene, saved_revision)
-        safe = handiwork(doodle_of(studio))
-        expect has_work_to_lose(scene, saved_revision, []) == (doodle_of(studio).hand is not none)
-      }
-      :frame => {
-        asks_early = has_work_to_lose(scene, saved_revision, waiting)
-        for command in replace(edit waiting, []) {
-          scene = studio.play([command], 0)
-          if command is :new_sheet(_) | :borrow(..) {
-            safe = handiwork(doodle_of(studio))
-            expect not has_work_to_lose(scene, saved_revision, [])
-          }
-        }
-
-        expect asks_early or not scene.has_ink() or handiwork(doodle_of(studio)) == safe
-        scene = studio.play([], 10)
-        asks = has_work_to_lose(scene, saved_revision, [])
-        expect if scene.has_ink() { asks or handiwork(doodle_of(studio)) == safe } else { not asks }
-      }
-    }
-  }
-}
-
-pub fn moments_of(studio: Studio) -> List<Flourish> {
-  journal_of(studio).timeline.moments.map(moment => living(moment.doodle.value))
-}
-
-// A line of 50 links that hasn't come alive yet, and whose tail can be taken hold of.
-fn studio_with_dash() -> Studio {
-  var studio = studio_with(Doodle(written([[spot(-2000, 0), spot(2010, 0)]]), 1))
-  _ = studio.play([], 60)
-  studio
-}
-
 type FirstTouch = flick | tail | pin
 
 test "the first moment is the living line as it was written, and writing or waking keeps none" {
@@ -382,16 +224,6 @@ test "each half second of growing, combing or rebounding adds a moment, and rest
   }
 }
 
-// Plays until the margin tears, and returns the doodle from one tick earlier.
-fn play_to_burst(edit studio: Studio) -> Doodle {
-  for _ in 0..3000 {
-    before = copy doodle_of(studio)
-    if not studio.play([], 1).tears.is_empty() { return before }
-  }
-
-  panic("it never burst")
-}
-
 test "the last instant with a whole margin is kept once, whenever the last moment was" {
   set_time_limit(2m)
   var doodle = grown_to(170)
@@ -409,54 +241,6 @@ test "that instant is kept even if the line bursts as it settles" {
   _ = studio.play([:calm], 0)
   last_whole = play_to_burst(edit studio)
   expect not last_whole.is_lively() and moments_of(studio) == [living(last_whole)]
-}
-
-test "Undo and Redo bring a doodle back with its moments, and a new sheet has none" {
-  var studio = studio_with_dash()
-  _ = studio.play([:flick], 100)
-  early = moments_of(studio)
-  _ = studio.play([:press(:comb, spot(0, 0), 250.0)], 100)
-  late = moments_of(studio)
-  expect early.size == 5 and late.size == 9 and late[..5] == early
-
-  turns: List<(Command, List<Flourish>)> = [
-    (:new_sheet(sheet.landscape), []),
-    (:undo, late),
-    (:undo, early),
-    (:undo, []),
-    (:redo, early),
-    (:redo, late),
-    (:borrow(:k, sheet.landscape), []),
-  ]
-
-  for (command, expected) in turns {
-    _ = studio.play([command], 30)
-    expect moments_of(studio) == expected
-  }
-}
-
-// The numbers of the moments of each doodle that Undo can bring back, and then of the present one.
-fn numbers_by_step(edit studio: Studio) -> List<List<Int>> {
-  var steps = [journal_of(studio).timeline.moments.map(moment => moment.number)].list()
-  while journal_of(studio).history.can_undo() {
-    _ = studio.play([:undo], 0)
-    steps.insert(0, journal_of(studio).timeline.moments.map(moment => moment.number))
-  }
-
-  for _ in 1..steps.size { _ = studio.play([:redo], 0) }
-  steps
-}
-
-fn count_moments(edit studio: Studio) -> Int {
-  Set.of(numbers_by_step(edit studio).flat_map(numbers => numbers)).size
-}
-
-// Holds the comb still on the line, for as long as it takes to keep this many more moments.
-fn linger(edit studio: Studio, moments: Int) {
-  _ = studio.play([:press(:comb, spot(0, 0), 250.0)], 0)
-  goal = journal_of(studio).moments_taken + moments
-  while journal_of(studio).moments_taken < goal { pass_tick(edit studio) }
-  _ = studio.play([:lift], 0)
 }
 
 test "300 moments are all kept, not counting those that nothing can bring back" {
@@ -512,21 +296,6 @@ test "moments that only Redo can bring back count too, as when an undone line se
 
   for _ in 0..4 { _ = studio.play([:redo], 0) }
   expect moments_of(studio).size == 299 and not journal_of(studio).history.can_redo()
-}
-
-// What a scene shows of the doodle itself, which is all that's saved, and its pins and tears.
-fn picture_of(scene: Scene) -> Scene {
-  Scene {
-    ..Scene.blank(scene.sheet),
-    bounds: scene.bounds,
-    panels: scene.panels,
-    dry_paths: scene.dry_paths,
-    pieces: scene.pieces,
-    links: scene.links,
-    halo_path: scene.halo_path,
-    pins: scene.pins,
-    tears: scene.tears,
-  }
 }
 
 test "each moment of the R's run is one that it had, in order and at most 10 cm apart" {
