@@ -2,7 +2,10 @@ import ./calligraphy { dry_paths, later_paths, spots_on }
 import ./doodle { grown_to, living }
 import ./geometry { link }
 import ./growth { count_crossings }
+import ./session { Command }
+import ./sheet
 import ./sketch { spot, written }
+import ./studio { Studio, line_of, studio_with_dash }
 
 // A living line of 20 links, from (-800, 0) to (800, 0).
 fn dash() -> Sketch { written([[spot(-800, 0), spot(810, 0)]]) }
@@ -87,4 +90,53 @@ test "any scribble through the curls keeps off them, and leaves them free to mov
     flourish.tick()
     expect flourish.line.points != before
   }
+}
+
+test "a moment from the middle of a stroke has just that much of it, and carries on without more" {
+  var studio = studio_with_dash()
+  half = studio.play([:wake, :press(:pen, spot(0, 900), 250.0), :drag(spot(400, 900))], 30)
+  whole = studio.play([:drag(spot(800, 900)), :lift], 30)
+  expect whole.dry_paths != half.dry_paths and whole.moments == 2
+  expect studio.play([:wind(2)], 1).dry_paths.is_empty()
+  expect studio.play([:wind(1)], 1).dry_paths == half.dry_paths
+
+  carried = studio.play([:flick, :drag(spot(400, 2000)), :lift], 30)
+  expect carried.dry_paths == half.dry_paths and carried.is_running()
+  expect studio.play([:undo], 0).dry_paths == whole.dry_paths
+}
+
+test "each moment has the ink that was left then, and a dry pen leaves it wound back" {
+  var studio = studio_with_dash()
+  scribble = List.filled_by(30, i => Command.drag(spot(F64(i % 2) * 3000.0, 900.0 + F64(i) * 50.0)))
+  _ = studio.play([:wake, :press(:pen, spot(0, 900), 250.0)], 0)
+  _ = studio.play(scribble, 30)
+  tap: List<Command> = [:press(:pen, spot(0, -900), 250.0), :lift]
+  dry = studio.play([:lift, :wind(1)], 1)
+  expect dry.is_pen_dry and dry.is_wound_back() and studio.play(tap, 1) == dry
+
+  expect not studio.play([:wind(2)], 1).is_pen_dry
+  dotted = studio.play(tap, 1)
+  expect dotted.dry_paths.size == 1 and not dotted.is_wound_back() and not dotted.is_pen_dry
+}
+
+test "an R that's written through still bursts, reaches 8 m and can be written on, with no new crossing" {
+  set_time_limit(10m)
+  var studio = Studio(sheet.landscape, 1)
+  opening = line_of(studio)
+  _ = studio.play([:flick, :press(:pen, spot(-3000, 300), 250.0)], 0)
+  for step in 1..=50 {
+    _ = studio.play([:drag(spot(F64(step) * 100.0 - 3000.0, 300))], 1)
+  }
+
+  written = studio.play([:lift], 0)
+  expect written.dry_paths.size > 4 and written.is_running()
+
+  grown = studio.play([], 5000)
+  expect grown.stage == :full_grown and grown.has_burst and grown.dry_paths == written.dry_paths
+  ink = line_of(studio).later_ink().size
+  _ = studio.play([:press(:pen, spot(-3000, -900), 250.0), :drag(spot(9000, -900)), :lift], 60)
+  flourish = line_of(studio)
+  expect flourish.later_ink().size > ink + 50 and flourish.later_ink().all(link => link.to.x < 3800)
+  expect flourish.line.knots == opening.line.knots
+  expect count_crossings(flourish) == count_crossings(opening)
 }
