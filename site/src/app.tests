@@ -1,9 +1,10 @@
-import test_tabs { becomes_true, css, open_blank_tab, open_tab, wait }
+import test_tabs { becomes_true, css, wait }
 import ./calligraphy { numbers_in }
 import ./saving { expect_png_to_match_svg }
 import ./sketch { spot }
 import ./visitor {
-  advice, choose, gauge, open_sheet, open_with_dash, ribbon, slide, write, written_stroke,
+  advice, borrow, choose, expect_controls_in_view, gauge, open_r, open_sheet, open_window,
+  open_with_dash, ribbon, slide, write, written_stroke,
 }
 
 with test_tabs
@@ -69,7 +70,7 @@ test "left to run, it bursts onto the desk, stays in view, stops at 8 m, and can
 
 test "the page opens on a letter at rest, whose tail says to flick it" {
   set_time_limit(2m)
-  tab = open_tab("/")
+  tab = open_r()
   wait(1s)
   length = gauge(tab)
   wait(1s)
@@ -81,40 +82,33 @@ test "the page opens on a letter at rest, whose tail says to flick it" {
 }
 
 test "a borrowed letter is ready to flick, even if the comb was in hand" {
-  tab = open_tab("/")
+  tab = open_r()
   choose(tab, "Comb")
-  tab.click("Borrow a letter")
-  choose(tab, "H")
+  borrow(tab, "H")
   expect tab.count(css(".writing path")) == 3 and not tab.is_visible("Z")
   write(tab, [written_stroke(tab, 3).last() else panic("no tail")])
   expect tab.count(css(".writing path")) == 2 and tab.is_visible("Calm")
 }
 
 test "pressing the tail's label flicks it too" {
-  tab = open_tab("/")
-  wait(100ms)
+  tab = open_r()
   choose(tab, css(".label text"))
   expect tab.is_visible("Calm")
 }
 
 test "on a phone the sheet stands upright, and every control is in view" {
-  tab = open_blank_tab()
-  tab.resize(360, 720)
-  tab.visit("/")
-  wait(100ms)
+  tab = open_window(360, 720, has_touch: false)
   paper = tab.bounding_box(css(".paper"))
   expect paper.height > paper.width > 300.0
   for (width, height) in [(360, 720), (320, 640), (844, 390)] {
     tab.resize(width, height)
-    for box in tab.bounding_boxes(css(".desk :is(.actions, .toolbar, .winder) button")) {
-      expect box.x >= 0.0 and box.x + box.width <= F64(width) and box.y + box.height <= F64(height)
-    }
+    expect_controls_in_view(tab, width, height)
   }
 }
 
 test "no run of clicks, keys and reloads makes the page fail" {
   set_time_limit(2m)
-  open_tab("/").run_random_steps(40)
+  open_r().run_random_steps(40)
 }
 
 test "the gauge's bar shows 10 cm as an eightieth of the limit" {

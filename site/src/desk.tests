@@ -1,6 +1,6 @@
-import test_tabs { css, open_blank_tab, wait }
+import test_tabs { css, wait }
 import ./sketch { spot }
-import ./visitor { advice, choose, gauge, open_sheet, point_at, write, written_stroke }
+import ./visitor { advice, choose, gauge, open_sheet, open_window, point_at, write, written_stroke }
 
 with test_tabs
 
@@ -49,9 +49,7 @@ test "Undo takes back a new sheet, a flick and a stroke of the pen, one at a tim
 }
 
 test "a second finger is ignored, and a touch that's cut off neither flicks nor sticks" {
-  tab = open_blank_tab()
-  tab.add_touch_screen()
-  tab.visit("/")
+  tab = open_window(1280, 800)
   choose(tab, "Write your own")
   picture = css(".picture")
   tab.finger_down(picture, -1000.0, 0.0)

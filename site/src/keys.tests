@@ -1,7 +1,6 @@
 import test_tabs { BrowserTab, becomes_true, css, wait }
-import ./leaving { open_r }
 import ./sketch { spot }
-import ./visitor { choose, gauge, open_sheet, open_with_dash, slide, written_stroke }
+import ./visitor { choose, gauge, open_r, open_sheet, open_with_dash, slide, written_stroke }
 
 with test_tabs
 

@@ -1,10 +1,11 @@
-import test_tabs { BrowserTab, css, open_tab, wait }
-import ./controls { every_control, open_window }
+import test_tabs { BrowserTab, css, wait }
 import ./geometry { Bounds }
 import ./sheet
 import ./sketch { spot }
-import ./vector { Vector }
-import ./visitor { choose, gauge, open_sheet, point_at, write, written_stroke }
+import ./visitor {
+  choose, every_control, expect_in_view, gauge, open_r, open_sheet, open_window, point_at, write,
+  written_stroke,
+}
 
 with test_tabs
 
@@ -40,8 +41,7 @@ test "a drag from the label writes a second stroke from there, and nothing runs"
 }
 
 test "a right click on the label doesn't flick the opening R" {
-  tab = open_tab("/")
-  wait(100ms)
+  tab = open_r()
   tab.right_click(css(".label text"))
   wait(1s)
   expect gauge(tab) == "0.73 m of 8 m" and tab.is_visible("flick me") and tab.is_disabled("Undo")
@@ -133,8 +133,7 @@ fn expect_label_in_view(tab: BrowserTab, width: Int, height: Int) {
   others =
     tab.bounding_boxes(css(every_control)) + tab.bounding_boxes(css(".tail > circle:not(.ripple)"))
   for box in tab.bounding_boxes(css(".label :is(rect, text)")) {
-    expect 0.0 <= box.x and box.x + box.width <= F64(width)
-    expect 0.0 <= box.y and box.y + box.height <= F64(height)
+    expect_in_view(box, width, height)
     expect others.size == 18 and others.all(other => not other.overlaps(box))
   }
 }

@@ -1,24 +1,10 @@
-import test_tabs { BrowserTab, open_blank_tab, open_tab, wait }
+import test_tabs { open_blank_tab, open_tab, wait }
 import ./sketch { spot }
-import ./visitor { choose, open_sheet, point_at, ribbon, slide, wind, write }
+import ./visitor {
+  borrow, choose, open_r, open_sheet, point_at, reload_asks, ribbon, slide, wind, write,
+}
 
 with test_tabs
-
-pub fn open_r() -> BrowserTab {
-  tab = open_tab("/")
-  wait(100ms)
-  tab
-}
-
-pub fn reload_asks(tab: BrowserTab) -> Bool {
-  tab.reload()
-  tab.browser_messages() == ["Leave site?"]
-}
-
-fn borrow_h(tab: BrowserTab) {
-  tab.click("Borrow a letter")
-  choose(tab, "H")
-}
 
 type Idling = nothing | ink | tool | futile_undo | new_sheet | borrow | wake_borrowed
 
@@ -35,10 +21,10 @@ test "a reload doesn't ask if no work has been done" {
     }
     :borrow => {
       choose(tab, "Flick")
-      borrow_h(tab)
+      borrow(tab, "H")
     }
     :wake_borrowed => {
-      borrow_h(tab)
+      borrow(tab, "H")
       choose(tab, "Comb")
     }
   }

@@ -1,23 +1,24 @@
 // Stroke and Comb gestures that begin on bare paper, or on the desk.
 import test_tabs { BrowserTab, css, wait }
-import ./leaving { open_r, reload_asks }
 import ./sketch { spot }
-import ./visitor { choose, gauge, is_at_now, meters, point_at, ribbon, slide, slider, wind, write }
+import ./visitor {
+  bare_corner, choose, gauge, is_at_now, meters, open_r, point_at, reload_asks, ribbon, slide,
+  slider, wind, write,
+}
 
 with test_tabs
 
-// These are 1.5 cm to the right of the sheet, and 2.5 cm from both the top and the right margin.
+// This is 1.5 cm to the right of the sheet.
 const on_desk = spot(4800, 0)
-const corner = spot(2800, -1600)
 
 fn miss_with_both_tools(tab: BrowserTab) {
   for tool in ["Stroke", "Comb"] {
     choose(tab, tool)
     write(tab, [on_desk])
-    write(tab, [corner])
+    write(tab, [bare_corner])
   }
 
-  slide(tab, corner, corner + spot(0, 800))
+  slide(tab, bare_corner, bare_corner + spot(0, 800))
   expect tab.is_visible(css(".comb"))
   tab.pointer_up()
   wait(100ms)
@@ -55,13 +56,13 @@ test "a stroke leaves it wound back until it reaches the line, and is then one s
   tab = open_r()
   grown = flick_for_four_seconds(tab)
   wind(tab, "home")
-  write(tab, [corner])
+  write(tab, [bare_corner])
   expect not is_at_now(tab)
   wind(tab, "end")
   expect meters(tab) == grown
 
   wind(tab, "home")
-  slide(tab, corner, ribbon(tab)[200])
+  slide(tab, bare_corner, ribbon(tab)[200])
   tab.pointer_up()
   wait(1s)
   expect is_at_now(tab) and 0.73 < meters(tab) < 1.0

@@ -1,6 +1,6 @@
-import test_tabs { BrowserTab, becomes_true, css, open_tab, wait }
+import test_tabs { BrowserTab, becomes_true, css, wait }
 import ./sketch { spot }
-import ./visitor { choose, gauge, open_sheet, ribbon, slide, write, written_stroke }
+import ./visitor { choose, gauge, open_r, open_sheet, ribbon, slide, write, written_stroke }
 
 with test_tabs
 
@@ -14,8 +14,7 @@ fn tears_and_pins(tab: BrowserTab) -> (Int, Text?, Text?) {
 
 test "two Redos bring back a burst and pinned R, point for point, after an ink and a save" {
   set_time_limit(10m)
-  tab = open_tab("/")
-  wait(100ms)
+  tab = open_r()
   expect tab.is_disabled("Redo")
   choose(tab, "Flick")
   expect becomes_true(60s, () => tab.count(css(".tear")) > 0)
@@ -40,8 +39,7 @@ test "two Redos bring back a burst and pinned R, point for point, after an ink a
 
 test "combing leaves nothing to redo, and a new sheet can be redone" {
   set_time_limit(2m)
-  tab = open_tab("/")
-  wait(100ms)
+  tab = open_r()
   choose(tab, "Flick")
   wait(5s)
   choose(tab, "Calm")

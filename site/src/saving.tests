@@ -1,15 +1,16 @@
 import test_tabs { BrowserTab, becomes_true, css, wait }
 import ./calligraphy { numbers_in, spots_on }
-import ./controls { open_window }
 import ./drawing { values_of }
 import ./inks { Color }
-import ./leaving { open_r }
 import ./pixels { Png }
 import ./scene { Scene }
 import ./sheet
 import ./sketch { spot }
 import ./vector { Vector }
-import ./visitor { choose, gauge, open_sheet, open_with_dash, ribbon, slide, write, written_stroke }
+import ./visitor {
+  borrow, choose, gauge, open_r, open_sheet, open_window, open_with_dash, ribbon, slide, write,
+  written_stroke,
+}
 
 with test_tabs
 
@@ -252,8 +253,7 @@ test "only a new sheet takes the window's shape, and a tall one is saved tall" {
   wait(1s)
   expect sheet_size(tab) == wide
 
-  tab.click("Borrow a letter")
-  choose(tab, "K")
+  borrow(tab, "K")
   expect sheet_size(tab) == tall
   tab.click("Save drawing")
   tab.click("Get a PNG too")

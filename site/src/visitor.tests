@@ -1,8 +1,26 @@
 // What a visitor does on the page, and reads from it. The page tests share these.
-import test_tabs { BrowserTab, css, open_tab, wait }
+import test_tabs { BoundingBox, BrowserTab, becomes_true, css, open_blank_tab, open_tab, wait }
 import ./calligraphy { spots_on }
 import ./sketch { spot }
 import ./vector { Vector }
+
+// This is 2.5 cm from the top and the right of the margin, where the opening R leaves bare paper.
+pub const bare_corner = spot(2800, -1600)
+
+pub fn open_r() -> BrowserTab {
+  tab = open_tab("/")
+  wait(100ms)
+  tab
+}
+
+pub fn open_window(width: Int, height: Int, has_touch: Bool = true) -> BrowserTab {
+  tab = open_blank_tab()
+  if has_touch { tab.add_touch_screen() }
+  tab.resize(width, height)
+  tab.visit("/")
+  wait(100ms)
+  tab
+}
 
 pub fn open_sheet() -> BrowserTab {
   tab = open_tab("/")
@@ -54,6 +72,11 @@ pub fn choose(tab: BrowserTab, button: Str) {
   wait(100ms)
 }
 
+pub fn borrow(tab: BrowserTab, letter: Str) {
+  tab.click("Borrow a letter")
+  choose(tab, letter)
+}
+
 // Takes half a second over a straight gesture, and leaves the pointer down.
 pub fn slide(tab: BrowserTab, from: Vector, to: Vector) {
   point_at(tab, from)
@@ -80,3 +103,45 @@ pub fn is_at_now(tab: BrowserTab) -> Bool {
 }
 
 pub fn meters(tab: BrowserTab) -> F64 { gauge(tab).cut(' ').0.to_float() else panic("no length") }
+
+// Returns the gauge's reading at the first tear.
+pub fn run_to_8_m(tab: BrowserTab) -> F64 {
+  tab.set_frame_rate(30)
+  expect becomes_true(40s, () => tab.count(css(".tear")) > 0)
+  at_tear = meters(tab)
+  wait(25s)
+  expect becomes_true(30s, () => meters(tab) == 8.0)
+  at_tear
+}
+
+pub fn reload_asks(tab: BrowserTab) -> Bool {
+  tab.reload()
+  tab.browser_messages() == ["Leave site?"]
+}
+
+// These are the inks, the five buttons beside them, Flick, the five tools and the winder's two.
+pub const every_control = ".desk :is(.actions, .trays) :is(button, input):not(.letters *)"
+
+pub fn expect_in_view(box: BoundingBox, width: Int, height: Int) {
+  expect 0.0 <= box.x and box.x + box.width <= F64(width)
+  expect 0.0 <= box.y and box.y + box.height <= F64(height)
+}
+
+// Each control and the advice are in the window, off the sheet and clear of each other. The tools
+// are in their tray, and they and the slider are wide enough for a finger.
+pub fn expect_controls_in_view(tab: BrowserTab, width: Int, height: Int) {
+  (paper, tray) = (tab.bounding_box(css(".paper")), tab.bounding_box(css(".toolbar")))
+  boxes = tab.bounding_boxes(css(".desk :is(button, input, .advice)"))
+  expect tab.bounding_boxes(css(every_control)).size == 17
+  for number, box in boxes {
+    expect_in_view(box, width, height)
+    expect not box.overlaps(paper) and boxes[..number].all(other => not other.overlaps(box))
+  }
+
+  expect_in_view(tray, width, height)
+  expect not tray.overlaps(paper)
+  expect tray.width > 150.0 and tab.bounding_box(slider).width > 150.0
+  for box in tab.bounding_boxes(css(".toolbar button")) {
+    expect tray.x < box.x and box.x + box.width < tray.x + tray.width and box.width > 36.0
+  }
+}

@@ -1,11 +1,11 @@
-import test_tabs { BrowserTab, becomes_true, css, open_blank_tab, open_tab, wait }
+import test_tabs { BrowserTab, becomes_true, css, wait }
 import ./calligraphy { spots_on }
 import ./drawing { values_of }
 import ./saving { expect_png_to_match_svg, saved_paths }
 import ./sketch { spot }
 import ./visitor {
-  advice, choose, gauge, is_at_now, meters, open_with_dash, ribbon, slide, slider, wind, write,
-  written_stroke,
+  advice, borrow, choose, expect_controls_in_view, gauge, is_at_now, meters, open_r, open_window,
+  open_with_dash, ribbon, run_to_8_m, slide, slider, wind, write, written_stroke,
 }
 
 with test_tabs
@@ -13,8 +13,7 @@ with test_tabs
 const before_burst = "Before the burst"
 
 fn flick_r_for(time: Duration) -> BrowserTab {
-  tab = open_tab("/")
-  wait(100ms)
+  tab = open_r()
   tab.click("Flick")
   wait(time)
   tab
@@ -28,7 +27,7 @@ fn point_along(tab: BrowserTab, share: F64) {
 
 test "there's nothing to wind back until a living line is flicked, or after a new sheet" {
   set_time_limit(2m)
-  tab = open_tab("/")
+  tab = open_r()
   wait(15s)
   expect tab.is_disabled(slider) and tab.is_disabled(before_burst)
   choose(tab, "Write your own")
@@ -44,8 +43,7 @@ test "there's nothing to wind back until a living line is flicked, or after a ne
   wind(tab, "home")
   expect ribbon(tab) == as_written and not is_at_now(tab)
 
-  tab.click("Borrow a letter")
-  choose(tab, "K")
+  borrow(tab, "K")
   expect tab.is_disabled(slider) and tab.is_disabled(before_burst) and is_at_now(tab)
 }
 
@@ -173,29 +171,18 @@ test "flicking the ringed tail of an earlier moment carries on from it" {
 test "in every window the controls are in view and off the sheet, and a finger can wind back" {
   set_time_limit(2m)
   (width, height) = each((320, 640), (844, 390), (1280, 800))
-  tab = open_blank_tab()
-  tab.add_touch_screen()
-  tab.resize(width, height)
-  tab.visit("/")
-  wait(100ms)
+  tab = open_window(width, height)
   tab.tap("Flick")
   wait(3s)
   track = tab.bounding_box(slider)
-  expect track.width > 150.0 and track.height >= 24.0
+  expect track.height >= 24.0
   tab.finger_down(slider, track.width - 8.0, track.height / 2.0)
   tab.finger_move(slider, 0.0, track.height)
   tab.finger_up()
   wait(100ms)
   expect tab.value(slider) == tab.attribute(slider, "min") and not is_at_now(tab)
   expect tab.bounding_box(slider) == track
-
-  boxes = tab.bounding_boxes(css(".desk :is(button, input, .advice)"))
-  for number, box in boxes {
-    expect 0.0 <= box.x and box.x + box.width <= F64(width)
-    expect 0.0 <= box.y and box.y + box.height <= F64(height)
-    expect not box.overlaps(tab.bounding_box(css(".paper")))
-    expect boxes[..number].all(other => not other.overlaps(box))
-  }
+  expect_controls_in_view(tab, width, height)
 }
 
 fn is_whole(tab: BrowserTab) -> Bool {
@@ -206,16 +193,6 @@ fn expect_saved_as_shown(tab: BrowserTab, svg: Str) {
   expect saved_paths(svg, "ribbon").flat_map(path => spots_on(path)[1..].list()) == ribbon(tab)[1..]
   expect saved_paths(svg, "ruling")[1] == tab.attribute(css(".halo"), "d")
   expect values_of("viewBox", svg)[0] == tab.attribute(css(".picture"), "viewBox")
-}
-
-// Returns the gauge's reading at the first tear.
-pub fn run_to_8_m(tab: BrowserTab) -> F64 {
-  tab.set_frame_rate(30)
-  expect becomes_true(40s, () => tab.count(css(".tear")) > 0)
-  at_tear = meters(tab)
-  wait(25s)
-  expect becomes_true(30s, () => meters(tab) == 8.0)
-  at_tear
 }
 
 test "a run to 8 m can be stepped through, saved from before the burst, and carried on from 2 m" {

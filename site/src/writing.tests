@@ -1,23 +1,20 @@
 // The Pen tool, on the page.
-import test_tabs { BrowserTab, css, open_blank_tab, wait }
+import test_tabs { BrowserTab, css, wait }
 import ./calligraphy { numbers_in, spots_on }
 import ./drawing { values_of }
-import ./leaving { open_r, reload_asks }
 import ./saving { expect_png_to_match_svg, saved_group, saved_paths }
 import ./sketch { spot }
 import ./vector { Vector }
 import ./visitor {
-  advice, choose, gauge, is_at_now, meters, open_sheet, point_at, ribbon, slide, slider, wind,
-  write, written_stroke,
+  advice, bare_corner, borrow, choose, expect_controls_in_view, gauge, is_at_now, meters, open_r,
+  open_sheet, open_window, point_at, reload_asks, ribbon, run_to_8_m, slide, wind, write,
+  written_stroke,
 }
-import ./winding { run_to_8_m }
 
 with test_tabs
 
-// This is 2.5 cm from the top and the right of the margin, where the opening R leaves bare paper.
-const corner = spot(2800, -1600)
-const dash_start = corner - spot(600, 0)
-const dash_end = corner + spot(600, 0)
+const dash_start = bare_corner - spot(600, 0)
+const dash_end = bare_corner + spot(600, 0)
 
 const pen_advice = "Drag to write, or tap for a dot. The curls will go around it."
 
@@ -51,9 +48,9 @@ test "Pen writes a dash and a dot beside the R, and each is a step for Undo" {
   wait(1s)
   expect writing(tab) == [dash] and gauge(tab) == "0.73 m of 8 m" and tab.is_visible("Flick")
 
-  write(tab, [corner + spot(0, 600)])
+  write(tab, [bare_corner + spot(0, 600)])
   dot = writing(tab)[1]
-  expect dot.all(at => at.distance(corner + spot(0, 600)) < 15.0)
+  expect dot.all(at => at.distance(bare_corner + spot(0, 600)) < 15.0)
   choose(tab, "Undo")
   expect writing(tab) == [dash]
   choose(tab, "Undo")
@@ -83,30 +80,30 @@ test "a ring stays put and bare through a run to 8 m, is saved, and goes when it
   choose(tab, "Pen")
   write(tab, List.filled_by(39, i => {
     angle = (F64(i) * 10.0).to_radians()
-    corner + spot(angle.cos(), angle.sin()) * 600.0
+    bare_corner + spot(angle.cos(), angle.sin()) * 600.0
   }))
 
   [ring] = writing(tab) else panic("there should be one stroke")
   choose(tab, "Flick")
   _ = run_to_8_m(tab)
-  expect ribbon(tab).any(at => at.distance(corner) < 900.0)
+  expect ribbon(tab).any(at => at.distance(bare_corner) < 900.0)
 
   // The halo has a piece for each of the ring's links.
   halo = (tab.attribute(css(".halo"), "d") else "").split('M').list()[1..].filter(piece => {
     [x, y] = numbers_in(piece.cut('L').0) else panic("not a point")
-    spot(x, y).distance(corner).is_near(600.0, 20.0)
+    spot(x, y).distance(bare_corner).is_near(600.0, 20.0)
   })
 
   expect halo.size == ring.size - 1 and tab.attribute(css(".halo"), "stroke-opacity") == "1"
   for tool in ["Comb", "Squash"] {
-    expect writing(tab) == [ring] and ribbon(tab).all(at => at.distance(corner) > 590.0)
+    expect writing(tab) == [ring] and ribbon(tab).all(at => at.distance(bare_corner) > 590.0)
     choose(tab, tool)
-    slide(tab, spot(1000, 0), corner)
+    slide(tab, spot(1000, 0), bare_corner)
     tab.pointer_up()
     wait(2s)
   }
 
-  expect writing(tab) == [ring] and ribbon(tab).all(at => at.distance(corner) > 590.0)
+  expect writing(tab) == [ring] and ribbon(tab).all(at => at.distance(bare_corner) > 590.0)
   choose(tab, "Ember ink")
   expect_png_to_match_svg(tab)
   svg = tab.downloads()[0].text()
@@ -134,7 +131,7 @@ test "a running line goes on growing while Pen writes, and a stroke that's cut o
   tab.click("Flick")
   choose(tab, "Pen")
   before = meters(tab)
-  slide(tab, dash_start, corner)
+  slide(tab, dash_start, bare_corner)
   during = meters(tab)
   expect during > before and tab.is_visible("Calm")
 
@@ -146,7 +143,7 @@ test "a running line goes on growing while Pen writes, and a stroke that's cut o
   tab.pointer_up()
   wait(1s)
   [dash] = writing(tab) else panic("there should be one stroke")
-  expect runs_along(dash, dash_start, if is_cut_off { corner } else { dash_end })
+  expect runs_along(dash, dash_start, if is_cut_off { bare_corner } else { dash_end })
   expect meters(tab) > during and tab.is_visible("Calm") and ribbon(tab)[0] == root
 }
 
@@ -177,11 +174,6 @@ test "the pen runs dry at 1.6 m with the initial, and Undo gives its ink back" {
   expect writing(tab).size == 12 and gauge(tab) == "0.73 m of 8 m"
 }
 
-fn borrow_k(tab: BrowserTab) {
-  tab.click("Borrow a letter")
-  choose(tab, "K")
-}
-
 test "until a line is alive, Pen shows as chosen, and choosing it changes nothing" {
   set_time_limit(2m)
   tab = open_sheet()
@@ -210,7 +202,7 @@ test "until a line is alive, Pen shows as chosen, and choosing it changes nothin
 test "a box that's drawn beside a borrowed K stays dry, and the K grows" {
   set_time_limit(2m)
   tab = open_r()
-  borrow_k(tab)
+  borrow(tab, "K")
   root = written_stroke(tab, 2)[0]
   tab.click("Comb")
   wait(each(0s, 100ms))
@@ -219,7 +211,7 @@ test "a box that's drawn beside a borrowed K stays dry, and the K grows" {
   write(
     tab,
     [(-1, -1), (1, -1), (1, 1), (-1, 1), (-1, -1)].map(
-      ((x, y)) => corner + spot(F64(x), F64(y)) * 400.0
+      ((x, y)) => bare_corner + spot(F64(x), F64(y)) * 400.0
     ),
   )
   [box] = writing(tab) else panic("there should be one stroke")
@@ -236,7 +228,7 @@ type Revival = redo | button | tail
 test "after an Undo to before it was alive, Redo keeps Pen chosen, and a flick takes up Stroke" {
   set_time_limit(2m)
   tab = open_r()
-  borrow_k(tab)
+  borrow(tab, "K")
   for button in ["Comb", "Pen", "Undo"] { choose(tab, button) }
   expect chosen_tools(tab) == ["Pen"] and tab.is_visible(css(".tail"))
   revival = each(Revival.all)
@@ -253,24 +245,11 @@ test "after an Undo to before it was alive, Redo keeps Pen chosen, and a flick t
 test "in every window the five tools are in view and off the sheet, and a finger or keys can write" {
   set_time_limit(2m)
   (width, height) = each((320, 640), (844, 390), (1280, 800), (820, 1180), (1090, 800))
-  tab = open_blank_tab()
-  tab.add_touch_screen()
-  tab.resize(width, height)
-  tab.visit("/")
-  wait(100ms)
+  tab = open_window(width, height)
   tab.tap("Pen")
   wait(100ms)
   expect tab.texts(css(".toolbar button")) == ["Flick", "Stroke", "Comb", "Pin", "Squash", "Pen"]
-  tray = tab.bounding_box(css(".toolbar"))
-  for box in tab.bounding_boxes(css(".toolbar button")) {
-    expect tray.x < box.x and box.x + box.width < tray.x + tray.width and box.width > 36.0
-  }
-
-  for box in [tray, tab.bounding_box(slider)] {
-    expect 0.0 <= box.x and box.x + box.width <= F64(width) and box.width > 150.0
-    expect 0.0 <= box.y and box.y + box.height <= F64(height)
-    expect not box.overlaps(tab.bounding_box(css(".paper")))
-  }
+  expect_controls_in_view(tab, width, height)
 
   // The bottom left of either sheet is bare.
   picture = css(".picture")
