@@ -1,5 +1,5 @@
 import ./doodle { Doodle }
-import ./growth { count_crossings }
+import ./samples { count_crossings }
 
 test "every letter fits either sheet, and runs away without a new crossing" {
   letter = each(Letter.all)

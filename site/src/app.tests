@@ -1,7 +1,7 @@
 import test_tabs { becomes_true, css, wait }
 import ./calligraphy { numbers_in }
-import ./saving { expect_png_to_match_svg }
-import ./sketch { spot }
+import ./downloads { expect_png_to_match_svg }
+import ./samples { spot }
 import ./visitor {
   advice, borrow, choose, expect_controls_in_view, gauge, open_r, open_sheet, open_window,
   open_with_dash, ribbon, slide, write, written_stroke,

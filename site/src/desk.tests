@@ -1,5 +1,5 @@
 import test_tabs { css, wait }
-import ./sketch { spot }
+import ./samples { spot }
 import ./visitor { advice, choose, gauge, open_sheet, open_window, point_at, write, written_stroke }
 
 with test_tabs

@@ -1,10 +1,28 @@
-import ./alphabet { Letter }
-import ./sheet { Sheet }
-import ./sketch { spot, written }
-
-pub fn run(edit doodle: Doodle, ticks: Int) {
-  for _ in 0..ticks { doodle.tick() }
+import ./samples {
+  full_grown, height_of, living, pins_in, run, scrap, scrap_limit, spot, spots_of, written,
 }
+
+// A stroke that's tied to another and has a dot beside it, run on a scrap until it has this many
+// points. It's here, and not in samples.tests, since only a doodle may set its own flourish.
+pub fn grown_to(size: Size) -> Doodle {
+  strokes: List<List<Vector>> = [
+    [spot(-780, -300), spot(-780, 300)],
+    [spot(-900, 0), spot(0, 0)],
+    [spot(500, 300)],
+  ]
+
+  var doodle = Doodle(written(strokes, on: scrap), 1)
+  doodle.flourish = Flourish.of(doodle.sketch, limit: scrap_limit)
+  doodle.flick(1.0)
+  for _ in 0..2000 {
+    if living(doodle).beads.size >= size { return doodle }
+    doodle.tick()
+  }
+
+  panic("it stopped growing")
+}
+
+fn spots(doodle: Doodle) -> List<Vector> { spots_of(living(doodle)) }
 
 // Takes half a second over a straight gesture, and leaves the hand down.
 fn slide(edit doodle: Doodle, tool: Tool, from: Vector, to: Vector) {
@@ -13,11 +31,6 @@ fn slide(edit doodle: Doodle, tool: Tool, from: Vector, to: Vector) {
     doodle.drag(from.toward(to, F64(tick) / 30.0))
     doodle.tick()
   }
-}
-
-fn spots(doodle: Doodle) -> List<Vector> {
-  flourish = doodle.flourish else panic("nothing is alive")
-  flourish.line.points.map(point => Vector.of(point))
 }
 
 // A line of 75 links, across the sheet from -3000 to 3000.
@@ -96,11 +109,6 @@ fn tap(edit doodle: Doodle, tool: Tool, at: Vector) {
   doodle.lift()
 }
 
-fn pinned(doodle: Doodle) -> List<Vector> {
-  flourish = doodle.flourish else panic("nothing is alive")
-  flourish.beads.filter(bead => bead.pin == :pushed_in).map(bead => Vector.of(bead.at.rounded()))
-}
-
 test "a pinned spot stays on the line and in its place, through growing and combing" {
   var doodle = curls()
   place = spots(doodle)[150]
@@ -108,24 +116,25 @@ test "a pinned spot stays on the line and in its place, through growing and comb
   doodle.flick(1.0)
   run(edit doodle, 300)
   slide(edit doodle, :comb, place, place + spot(-1500, 0))
-  expect pinned(doodle) == [place] and spots(doodle).has(place)
+  expect pins_in(living(doodle)) == [place] and spots(doodle).has(place)
 }
 
 test "a pin that's dragged takes the line with it, and one that's tapped comes out" {
   var doodle = dash()
   tap(edit doodle, :pin, spot(0, 900))
-  expect pinned(doodle) == []
+  expect pins_in(living(doodle)) == []
   tap(edit doodle, :pin, spot(2900, 30))
-  expect pinned(doodle) == [spot(2920, 0)]
+  expect pins_in(living(doodle)) == [spot(2920, 0)]
 
   slide(edit doodle, :pin, spot(2920, 0), spot(2800, 500))
   run(edit doodle, 30)
   doodle.let_go()
-  expect pinned(doodle).size == 1 and pinned(doodle)[0].distance(spot(2800, 500)) < 100.0
+  expect pins_in(living(doodle)).size == 1
+    and pins_in(living(doodle))[0].distance(spot(2800, 500)) < 100.0
 
   tap(edit doodle, :pin, spot(2800, 500))
   run(edit doodle, 200)
-  expect pinned(doodle) == [] and spots(doodle)[74].distance(spot(2920, 0)) < 10.0
+  expect pins_in(living(doodle)) == [] and spots(doodle)[74].distance(spot(2920, 0)) < 10.0
 }
 
 test "a pin stays in if it's dragged back to where it was, or if a press on it is cut off" {
@@ -140,7 +149,7 @@ test "a pin stays in if it's dragged back to where it was, or if a press on it i
     doodle.let_go()
   }
 
-  expect pinned(doodle).size == 1
+  expect pins_in(living(doodle)).size == 1
 }
 
 test "a slow tap pins a running line where it was pressed" {
@@ -150,7 +159,7 @@ test "a slow tap pins a running line where it was pressed" {
   doodle.press(:pin, place, 200.0)
   run(edit doodle, 30)
   doodle.lift()
-  expect pinned(doodle) == [place]
+  expect pins_in(living(doodle)) == [place]
 }
 
 type Notch = Int where -1 <= it <= 1
@@ -166,7 +175,7 @@ test "a pin moves only if it's dragged, and comes out only if it's tapped" (
   doodle.flick(1.0)
   run(edit doodle, 150)
   for gesture in gestures {
-    before = pinned(doodle)
+    before = pins_in(living(doodle))
     bare = spots(doodle).last_where(at => before.all(pin => pin.distance(at) > 300.0))
       else panic("the line is all pins")
     place = if gesture.is_on_pin and before.last() is some(pin) { pin } else { bare }
@@ -178,7 +187,7 @@ test "a pin moves only if it's dragged, and comes out only if it's tapped" (
 
     if gesture.is_finished { doodle.lift() } else { doodle.let_go() }
 
-    (after, others) = (pinned(doodle), before.filter(pin => pin != place))
+    (after, others) = (pins_in(living(doodle)), before.filter(pin => pin != place))
     is_dragged = gesture.stops.any(stop => stop != 0)
     comes_out = before.has(place) and gesture.is_finished and not is_dragged
     expect others.all(pin => after.has(pin))
@@ -188,39 +197,36 @@ test "a pin moves only if it's dragged, and comes out only if it's tapped" (
 }
 
 // This leaves out the part by the root, which is fixed to the paper.
-fn height(doodle: Doodle) -> F64 {
-  heights = spots(doodle)[20..].map(at => at.y)
-  (heights.max() else 0.0) - (heights.min() else 0.0)
-}
+fn free_part(doodle: Doodle) -> List<Vector> { spots(doodle)[20..] }
 
 test "a squashed flourish flattens, springs back past its height, and settles close to it" {
   var doodle = curls()
-  before = height(doodle)
+  before = height_of(free_part(doodle))
   slide(edit doodle, :squash, spot(0, 0), spot(0, 2000))
   run(edit doodle, 40)
-  expect height(doodle) < 0.75 * before
+  expect height_of(free_part(doodle)) < 0.75 * before
 
   doodle.lift()
   var tallest = 0.0
   for _ in 0..70 {
     doodle.tick()
-    tallest = max(tallest, height(doodle))
+    tallest = max(tallest, height_of(free_part(doodle)))
   }
 
   expect tallest > 1.02 * before
-  expect (height(doodle) - before).abs() < 0.05 * before and doodle.squash is none
+  expect (height_of(free_part(doodle)) - before).abs() < 0.05 * before and doodle.squash is none
 }
 
 test "a flourish that's squashed by a run of quick taps springs back all the way" {
   var doodle = curls()
-  before = height(doodle)
+  before = height_of(free_part(doodle))
   for _ in 0..6 {
     tap(edit doodle, :squash, spot(0, 0))
     run(edit doodle, 12)
   }
 
   run(edit doodle, 300)
-  expect (height(doodle) - before).abs() < 0.05 * before
+  expect (height_of(free_part(doodle)) - before).abs() < 0.05 * before
 }
 
 type Pause = Int where 0 <= it <= 40
@@ -312,32 +318,6 @@ test "at its size limit it can't be flicked, and a stroke ruffles it without mar
   expect doodle.flourish is some(flourish) and flourish.beads.all(bead => bead.home is not none)
 }
 
-pub fn living(doodle: Doodle) -> Flourish { doodle.flourish else panic("nothing is alive") }
-
-// On a scrap of paper, a line bursts at about half of this.
-pub const scrap_limit = 400
-
-// A stroke that's tied to another and has a dot beside it, run on a scrap until it has this many
-// points.
-pub fn grown_to(size: Size) -> Doodle {
-  scrap = Sheet { half_width: 1600, half_height: 1200 }
-  strokes: List<List<Vector>> = [
-    [spot(-780, -300), spot(-780, 300)],
-    [spot(-900, 0), spot(0, 0)],
-    [spot(500, 300)],
-  ]
-
-  var doodle = Doodle(written(strokes, on: scrap), 1)
-  doodle.flourish = Flourish.of(doodle.sketch, limit: scrap_limit)
-  doodle.flick(1.0)
-  for _ in 0..2000 {
-    if living(doodle).beads.size >= size { return doodle }
-    doodle.tick()
-  }
-
-  panic("it stopped growing")
-}
-
 // The line once it has burst and come to rest, either full grown or with some way to go.
 fn spilled(is_full_grown: Bool) -> Doodle {
   var doodle = grown_to(if is_full_grown { scrap_limit } else { scrap_limit - 60 })
@@ -358,26 +338,26 @@ test "a line that has burst can be pinned on the desk and dragged by the pin, ev
   tap(edit doodle, :pin, place)
   slide(edit doodle, :comb, place, place * 1.5)
   doodle.lift()
-  expect pinned(doodle) == [place]
+  expect pins_in(living(doodle)) == [place]
 
   further = place + place.unit() * 600.0
   slide(edit doodle, :pin, place, further)
   run(edit doodle, 60)
   doodle.lift()
-  expect pinned(doodle).size == 1 and pinned(doodle)[0].distance(further) < 100.0
-  expect spots(doodle).has(pinned(doodle)[0]) and spots(doodle).size == size
+  expect pins_in(living(doodle)).size == 1 and pins_in(living(doodle))[0].distance(further) < 100.0
+  expect spots(doodle).has(pins_in(living(doodle))[0]) and spots(doodle).size == size
 }
 
 test "a line that has burst can be squashed and springs back, even at its limit" {
   var doodle = spilled(each(false, true))
-  (before, size) = (height(doodle), spots(doodle).size)
+  (before, size) = (height_of(free_part(doodle)), spots(doodle).size)
   slide(edit doodle, :squash, spot(0, 0), spot(0, 2000))
   run(edit doodle, 40)
-  expect height(doodle) < 0.75 * before
+  expect height_of(free_part(doodle)) < 0.75 * before
 
   doodle.lift()
   run(edit doodle, 70)
-  expect (height(doodle) - before).abs() < 0.05 * before
+  expect (height_of(free_part(doodle)) - before).abs() < 0.05 * before
   expect doodle.squash is none and spots(doodle).size == size
 }
 
@@ -391,14 +371,6 @@ test "stroking a line that has burst takes it to its limit, and no further" {
   expect spots(doodle).size == scrap_limit
 }
 
-pub fn full_grown(letter: Letter) -> Doodle {
-  var doodle = Doodle(letter.written_on(sheet.landscape), 1)
-  doodle.flick(0.8)
-  while doodle.growth.is_running { doodle.tick() }
-  run(edit doodle, 200)
-  doodle
-}
-
 test "a pin that's dragged to the end of the desk comes out at a tap where it's shown" {
   set_time_limit(10m)
   var doodle = full_grown(:r)
@@ -409,9 +381,9 @@ test "a pin that's dragged to the end of the desk comes out at a tap where it's 
     run(edit doodle, 25)
     var dropped = copy doodle
     dropped.lift()
-    shown = pinned(dropped)[0]
+    shown = pins_in(living(dropped))[0]
     expect shown.x > 19_500.0
     tap(edit dropped, :pin, shown)
-    expect pinned(dropped) == []
+    expect pins_in(living(dropped)) == []
   }
 }

@@ -1,8 +1,8 @@
 // Strokes that are gone over again at the edge of the sheet.
-import ./doodle { Doodle, living }
+import ./doodle { Doodle }
 import ./flourish { ticks_per_second }
+import ./samples { living, spot, written }
 import ./sheet { Sheet, margin_width }
-import ./sketch { spot, written }
 import ./vector { Vector }
 
 const cm = 400.0

@@ -1,12 +1,4 @@
-import ./sketch { spot, written }
-
-pub fn alive(
-  strokes: [List<Vector>],
-  on: Sheet = sheet.landscape,
-  limit: Size = most_points,
-) -> Flourish {
-  Flourish.of(written(strokes, on: on), limit: limit) else panic("nothing came alive")
-}
+import ./samples { alive, spot, written }
 
 fn run(edit flourish: Flourish, ticks: Int) {
   for _ in 0..ticks { flourish.tick() }

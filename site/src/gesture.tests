@@ -1,8 +1,8 @@
 // Stroke and Comb gestures that miss the line, or reach it only later.
 import ./doodle { grown_to }
 import ./moves { Few, Move, Spot, commands_for, place }
+import ./samples { spot }
 import ./session { Command }
-import ./sketch { spot }
 import ./studio {
   Studio, count_moments, doodle_of, journal_of, likeness, line_of, linger, moments_of, picture_of,
   studio_with, studio_with_dash,

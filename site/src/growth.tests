@@ -1,11 +1,5 @@
-import ./flourish { alive }
-import ./geometry { Link, links_of }
-import ./sheet { Sheet }
-import ./sketch { spot }
+import ./samples { alive, count_crossings, scrap, spot }
 import ./vector { Vector }
-
-// A scrap of paper, which fills in a few seconds.
-const scrap = Sheet { half_width: 1600, half_height: 1200 }
 
 fn flicked(seed: Int = 1) -> Growth {
   var growth = Growth(seed)
@@ -16,25 +10,6 @@ fn flicked(seed: Int = 1) -> Growth {
 fn step(edit growth: Growth, edit flourish: Flourish) {
   growth.feed(edit flourish)
   flourish.tick(strain: growth.strain())
-}
-
-// Solves for where two links would cross, which isn't how the line's own check goes about it.
-fn cross(a: Link, b: Link) -> Bool {
-  (along_a, along_b) = (Vector.of(a.to) - Vector.of(a.from), Vector.of(b.to) - Vector.of(b.from))
-  between = Vector.of(b.from) - Vector.of(a.from)
-  0.0 <= between.cross(along_b) / along_a.cross(along_b) < 1.0
-    and 0.0 <= between.cross(along_a) / along_a.cross(along_b) < 1.0
-}
-
-pub fn count_crossings(flourish: Flourish) -> Int {
-  links = links_of(flourish.line.points)
-  var count = 0
-  for at, link in links {
-    count += links[..max(at - 1, 0)].count(other => cross(link, other))
-    count += flourish.line.dry_ink.count(other => cross(link, other))
-  }
-
-  count
 }
 
 test "nothing grows until it's flicked, or after it's calmed" {

@@ -1,9 +1,10 @@
 // Undo and Redo. They're also compared with a plain model, in model.tests.
 import ./doodle { grown_to }
 import ./flourish { Flourish }
+import ./samples { spot }
 import ./session { Command }
 import ./sheet
-import ./sketch { Sketch, spot }
+import ./sketch { Sketch }
 import ./studio { moments_of, studio_with, studio_with_dash }
 import ./vector { Vector }
 

@@ -1,15 +1,10 @@
 // Winding back to a moment, and carrying on from it.
 import ./doodle { grown_to }
-import ./flourish { Flourish }
-import ./geometry { Point }
-import ./growth { count_crossings }
 import ./hand { Tool }
+import ./samples { count_crossings, height_of, pins_in, spot, spots_of }
 import ./session { Command }
 import ./sheet
-import ./sketch { spot }
-import ./studio {
-  Studio, line_of, picture_of, pins_in, play_to_burst, studio_with, studio_with_dash,
-}
+import ./studio { Studio, line_of, picture_of, play_to_burst, studio_with, studio_with_dash }
 
 test "a moment that's shown stays still, with no tool, while the present waits" {
   var studio = studio_with(grown_to(120))
@@ -117,12 +112,7 @@ test "a moment's own gesture is cut off, so it neither flicks the tail nor takes
   expect missed.moments_back == 1 and missed.pins.size == 1
   combed = studio.play([:press(:comb, spot(0, 700), 250.0), :lift], 30)
   expect not combed.is_wound_back() and combed.stage == :resting and combed.links == 50
-  expect pins_in(line_of(studio)) == [Point { x: 0, y: 0 }]
-}
-
-fn height_of(flourish: Flourish) -> Int {
-  heights = flourish.line.points.map(point => Int(point.y))
-  (heights.max() else 0) - (heights.min() else 0)
+  expect pins_in(line_of(studio)) == [spot(0, 0)]
 }
 
 test "a squashed moment that's flicked rebounds before it grows, and gains no crossing" {
@@ -131,14 +121,15 @@ test "a squashed moment that's flicked rebounds before it grows, and gains no cr
   _ = studio.play([:flick], 600)
   _ = studio.play([:calm], 1)
   unsquashed = line_of(studio)
+  tall = height_of(spots_of(unsquashed))
   held = studio.play([:press(:squash, spot(0, 0), 250.0), :drag(spot(0, 2500))], 120)
   rested = studio.play([:lift], 600)
   _ = studio.play([:wind(rested.moments - held.moments + 1), :flick], 0)
-  expect height_of(line_of(studio)) < height_of(unsquashed) * 3 / 4
+  expect height_of(spots_of(line_of(studio))) < (0.75 * tall).floor()
 
   rebounded = studio.play([], 70)
   expect rebounded.links == held.links and rebounded.rulers.is_empty()
-  expect height_of(line_of(studio)) > height_of(unsquashed) * 9 / 10
+  expect height_of(spots_of(line_of(studio))) > 0.9 * tall
   expect studio.play([], 60).links > held.links + 20
   expect count_crossings(line_of(studio)) == count_crossings(unsquashed)
 }

@@ -1,7 +1,7 @@
 import test_tabs { BrowserTab, css, wait }
 import ./geometry { Bounds }
+import ./samples { spot }
 import ./sheet
-import ./sketch { spot }
 import ./visitor {
   choose, every_control, expect_in_view, gauge, open_r, open_sheet, open_window, point_at, write,
   written_stroke,

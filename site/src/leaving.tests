@@ -1,5 +1,5 @@
 import test_tabs { open_blank_tab, open_tab, wait }
-import ./sketch { spot }
+import ./samples { spot }
 import ./visitor {
   borrow, choose, open_r, open_sheet, point_at, reload_asks, ribbon, slide, wind, write,
 }

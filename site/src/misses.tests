@@ -1,6 +1,6 @@
 // Stroke and Comb gestures that begin on bare paper, or on the desk.
 import test_tabs { BrowserTab, css, wait }
-import ./sketch { spot }
+import ./samples { spot }
 import ./visitor {
   bare_corner, choose, gauge, is_at_now, meters, open_r, point_at, reload_asks, ribbon, slide,
   slider, wind, write,

@@ -1,9 +1,10 @@
 // A plain model of Undo, Redo and winding, which keeps lists of doodles and of their moments.
 import ./calligraphy
-import ./doodle { Doodle, grown_to, living }
+import ./doodle { Doodle, grown_to }
 import ./flourish { Flourish }
 import ./hand { Grip, Tool }
 import ./moves { Move, commands_for }
+import ./samples { living }
 import ./scene { Scene }
 import ./session { Command }
 import ./studio {

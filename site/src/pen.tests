@@ -1,10 +1,9 @@
 import ./calligraphy { dry_paths, later_paths, spots_on }
-import ./doodle { grown_to, living }
+import ./doodle { grown_to }
 import ./geometry { link }
-import ./growth { count_crossings }
+import ./samples { count_crossings, living, spot, written }
 import ./session { Command }
 import ./sheet
-import ./sketch { spot, written }
 import ./studio { Studio, line_of, studio_with_dash }
 
 // A living line of 20 links, from (-800, 0) to (800, 0).

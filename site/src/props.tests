@@ -1,5 +1,5 @@
 import test_tabs { BrowserTab, css, wait }
-import ./sketch { spot }
+import ./samples { spot }
 import ./visitor { advice, choose, gauge, open_sheet, open_with_dash, ribbon, slide, write }
 
 with test_tabs

@@ -1,5 +1,5 @@
 import test_tabs { BrowserTab, becomes_true, css, wait }
-import ./sketch { spot }
+import ./samples { spot }
 import ./visitor { choose, gauge, open_r, open_sheet, ribbon, slide, write, written_stroke }
 
 with test_tabs

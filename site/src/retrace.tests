@@ -1,7 +1,6 @@
-import ./doodle { Doodle, living }
+import ./doodle { Doodle }
 import ./flourish { ticks_per_second }
-import ./growth { count_crossings }
-import ./sketch { spot, written }
+import ./samples { count_crossings, living, spot, written }
 import ./vector { Vector }
 
 // One press of an arrow key moves the pen this far.

@@ -1,11 +1,14 @@
 import test_tabs { BrowserTab, becomes_true, css, wait }
 import ./calligraphy { numbers_in, spots_on }
+import ./downloads {
+  beyond_paper, expect_png_to_match_svg, png_color, save_both_ways, saved_group, saved_paths,
+}
 import ./drawing { values_of }
 import ./inks { Color }
 import ./pixels { Png }
+import ./samples { spot }
 import ./scene { Scene }
 import ./sheet
-import ./sketch { spot }
 import ./vector { Vector }
 import ./visitor {
   borrow, choose, gauge, open_r, open_sheet, open_window, open_with_dash, ribbon, slide, write,
@@ -13,55 +16,6 @@ import ./visitor {
 }
 
 with test_tabs
-
-pub fn saved_group(svg: Str, group: Str) -> Text {
-  rest = svg.cut_text("<g id=\"{group}\"").1 else panic("the drawing has no {group}")
-  rest.cut_text("</g>").0
-}
-
-pub fn saved_paths(svg: Str, group: Str) -> List<Text> { values_of("d", saved_group(svg, group)) }
-
-type Saved { svg: Text, png: Png, corner: Vector, scale: F64 }
-
-// The sheet is a landscape one.
-fn save_both_ways(tab: BrowserTab) -> Saved {
-  tab.click("Save drawing")
-  tab.click("Get a PNG too")
-  expect becomes_true(5s, () => tab.downloads().size == 2)
-  (svg, png) = (tab.downloads()[0].text(), Png.of(tab.downloads()[1].body))
-  [left, top, width, _] = numbers_in(values_of("viewBox", svg)[0]) else panic("it has no view")
-  Saved { svg, png, corner: spot(left, top), scale: 2400.0 / width }
-}
-
-fn Saved.png_color(self, at: Vector) -> Color {
-  pixel = ((at - @corner) * @scale - spot(0.5, 0.5)).rounded()
-  @png.color_at(pixel.x, pixel.y)
-}
-
-// How far off the paper a spot is. This is negative on it.
-fn beyond_paper(at: Vector) -> F64 { max(at.x.abs() - 4200.0, at.y.abs() - 3000.0) }
-
-// Saves the sheet both ways, and looks in the PNG for each spot of ink that the SVG has.
-pub fn expect_png_to_match_svg(tab: BrowserTab) {
-  saved = save_both_ways(tab)
-  for group in ["writing", "ribbon", "gilding"] {
-    colors = values_of("stroke", saved_group(saved.svg, group))
-    for number, path in saved_paths(saved.svg, group) {
-      wanted = numbers_in(colors[number].replace("rgb(", "").replace(")", "").replace(",", " "))
-      for at in spots_on(path) {
-        // Gilding shows on the desk and ink on the paper, and a pixel at the edge has some of each.
-        outside = beyond_paper(at)
-        if (if group == "gilding" { outside } else { -outside }) < 15.0 { continue }
-        found = saved.png_color(at)
-
-        // Where two pieces join, either one's color will do.
-        for i, level in [found.red, found.green, found.blue] {
-          expect (F64(level) - wanted[i]).abs() < 10.0
-        }
-      }
-    }
-  }
-}
 
 test "a saved drawing is the line as it was at that moment, and comes as a PNG too" {
   set_time_limit(2m)
@@ -219,7 +173,7 @@ test "the PNG has the SVG's margin and tears, and its halo on both sides of the 
       from_halo = distance_to(halo, at)
       if distance_to(ink, at) < 75.0 or 125.0 < from_halo < 145.0 { continue }
       under = if panel is none { paper } else { rule }
-      expect_color(saved.png_color(at), under, if from_halo < 135.0 { opacity } else { 0.0 })
+      expect_color(png_color(saved, at), under, if from_halo < 135.0 { opacity } else { 0.0 })
       if panel is none { torn += 1 } else { standing += 1 }
     }
   }
@@ -233,7 +187,7 @@ test "the PNG has the SVG's margin and tears, and its halo on both sides of the 
       if distance_to(ink, at) < 75.0 or beyond_paper(at).abs() < 15.0 { continue }
       if distance_to(panels, at) < 75.0 { continue }
       is_on_paper = beyond_paper(at) < 0.0
-      expect_color(saved.png_color(at), if is_on_paper { paper } else { desk }, opacity)
+      expect_color(png_color(saved, at), if is_on_paper { paper } else { desk }, opacity)
       if is_on_paper { on_paper += 1 } else { on_desk += 1 }
     }
   }

@@ -1,6 +1,6 @@
 import ./calligraphy { numbers_in }
-import ./doodle { grown_to, living }
-import ./sketch { spot, written }
+import ./doodle { grown_to }
+import ./samples { living, scrap, spot, written }
 
 // Whether a panel's curve is further from the middle of the sheet than a straight one would be.
 fn bows_outward(panel: Panel) -> Bool {
@@ -12,7 +12,6 @@ fn bows_outward(panel: Panel) -> Bool {
 fn start_of(panel: Panel) -> Text { panel.path.cut('Q').0 }
 
 test "the margin is drawn straining, and then torn where it was drawn most strained" {
-  scrap = Sheet { half_width: 1600, half_height: 1200 }
   var doodle = Doodle(written([[spot(-900, 0), spot(0, 0)]], on: scrap), 1)
   doodle.flick(1.0)
   var before = Scene.of(doodle), after = Scene.of(doodle)

@@ -1,18 +1,4 @@
-import ./sheet
-
-pub fn spot(x: F64, y: F64) -> Vector { Vector { x, y } }
-
-// Each stroke is given by its corners.
-pub fn written(strokes: [List<Vector>], on: Sheet = sheet.landscape) -> Sketch {
-  var sketch = Sketch(on)
-  for corners in strokes {
-    if not sketch.begin_stroke(corners[0]) { continue }
-    for corner in corners { sketch.draw_to(corner) }
-    sketch.end_stroke()
-  }
-
-  sketch
-}
+import ./samples { spot, written }
 
 test "a quick stroke is filled in with a point for every link" {
   sketch = written([[spot(0, 0), spot(430, 0)]])

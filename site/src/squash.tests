@@ -1,6 +1,6 @@
 import ./alphabet { Letter }
-import ./doodle { Doodle, full_grown, living, run }
-import ./sketch { spot }
+import ./doodle { Doodle }
+import ./samples { full_grown, living, run, spot }
 
 // Whether any strand that has grown lies within the nib's width of another.
 fn has_blot(flourish: Flourish) -> Bool {

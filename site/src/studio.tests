@@ -1,13 +1,13 @@
 // The helpers for any test that plays a studio come first, and then the tests of it as a whole.
 import ./calligraphy { spots_on }
-import ./doodle { grown_to, living, scrap_limit }
+import ./doodle { grown_to }
 import ./flourish { Flourish }
 import ./geometry { Point }
-import ./growth { count_crossings }
 import ./hand { Tool }
 import ./journal { Journal }
 import ./moves { Move, PlainMove, Spot, commands_for }
-import ./sketch { Sketch, spot, written }
+import ./samples { count_crossings, living, pins_in, scrap, scrap_limit, spot, written }
+import ./sketch { Sketch }
 import ./vector { Vector }
 
 pub fn studio_with(take doodle: Doodle) -> Studio { Studio { session: Session(doodle, 1) } }
@@ -50,10 +50,6 @@ pub fn picture_of(scene: Scene) -> Scene {
   }
 }
 
-pub fn pins_in(flourish: Flourish) -> List<Point> {
-  flourish.beads.filter(bead => bead.pin == :pushed_in).map(bead => bead.at.rounded())
-}
-
 // Plays until the margin tears, and returns the doodle from one tick earlier.
 pub fn play_to_burst(edit studio: Studio) -> Doodle {
   for _ in 0..3000 {
@@ -91,8 +87,7 @@ pub fn count_moments(edit studio: Studio) -> Int {
 test "whatever anyone does, the line that's shown is whole and gains no crossing" (
   moves: [PlainMove; 12],
 ) {
-  scrap = Sketch(Sheet { half_width: 1600, half_height: 1200 })
-  var studio = studio_with(Doodle(scrap, 1))
+  var studio = studio_with(Doodle(Sketch(scrap), 1))
   var crossings: Int? = none
   _ = studio.play(commands_for(:gesture(:stroke, (-2, -1), (2, 1), true)), 1)
   for move in moves {
@@ -124,7 +119,8 @@ fn watch(edit studio: Studio) {
     after = line_of(studio)
     expect scene.dry_paths == writing
     expect after.beads.map(bead => bead.at.rounded()) == after.line.points
-    expect pins_in(after) == pins_in(before) and pins_in(after).all(pin => scene.pins.has(pin))
+    expect pins_in(after) == pins_in(before)
+      and pins_in(after).all(pin => scene.pins.has(pin.rounded()))
     expect before.beads.size <= scene.links + 1 <= scrap_limit
     expect (scene.stage == :full_grown) == (scene.links + 1 == scrap_limit)
     expect scene.panels.size == after.line.margin.panels.size

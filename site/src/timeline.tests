@@ -1,11 +1,11 @@
 // Which moments are kept, and which are thinned out.
-import ./doodle { grown_to, living }
+import ./doodle { grown_to }
 import ./flourish { Flourish }
 import ./hand { Tool }
+import ./samples { living, spot }
 import ./scene { Scene }
 import ./session { Command }
 import ./sheet
-import ./sketch { spot }
 import ./studio {
   Studio, count_moments, doodle_of, journal_of, line_of, linger, moments_of, picture_of,
   play_to_burst, studio_with, studio_with_dash,

@@ -1,10 +1,11 @@
 import ./alphabet { Letter }
 import ./doodle { Doodle }
-import ./geometry { Point }
 import ./moves { Move, commands_for }
+import ./samples { pins_in }
 import ./sheet
 import ./sketch { Sketch }
-import ./studio { doodle_of, pins_in, studio_with }
+import ./studio { doodle_of, studio_with }
+import ./vector { Vector }
 
 test "a Redo that waits behind an Undo and a new sheet counts as work" {
   scene = Scene { ..Scene.blank(sheet.landscape), can_undo: true }
@@ -16,7 +17,7 @@ type Then = nothing | borrow | frame | save
 
 // The strokes, the line's length, its pins and how much has been written beside it. Neither waking
 // nor settling changes these.
-fn handiwork(doodle: Doodle) -> (Sketch, Size, List<Point>, Size) {
+fn handiwork(doodle: Doodle) -> (Sketch, Size, List<Vector>, Size) {
   var woken = copy doodle
   woken.wake()
   flourish = woken.flourish else return (doodle.sketch, 0, [], 0)

@@ -1,7 +1,7 @@
 // What a visitor does on the page, and reads from it. The page tests share these.
 import test_tabs { BoundingBox, BrowserTab, becomes_true, css, open_blank_tab, open_tab, wait }
 import ./calligraphy { spots_on }
-import ./sketch { spot }
+import ./samples { spot }
 import ./vector { Vector }
 
 // This is 2.5 cm from the top and the right of the margin, where the opening R leaves bare paper.

@@ -1,8 +1,8 @@
 import test_tabs { BrowserTab, becomes_true, css, wait }
 import ./calligraphy { spots_on }
+import ./downloads { expect_png_to_match_svg, saved_paths }
 import ./drawing { values_of }
-import ./saving { expect_png_to_match_svg, saved_paths }
-import ./sketch { spot }
+import ./samples { height_of, spot }
 import ./visitor {
   advice, borrow, choose, expect_controls_in_view, gauge, is_at_now, meters, open_r, open_window,
   open_with_dash, ribbon, run_to_8_m, slide, slider, wind, write, written_stroke,
@@ -244,17 +244,12 @@ test "a run to 8 m can be stepped through, saved from before the burst, and carr
   expect meters(tab) == shorter and is_whole(tab) and is_at_now(tab)
 }
 
-fn height(tab: BrowserTab) -> F64 {
-  heights = ribbon(tab).map(at => at.y)
-  (heights.max() else 0.0) - (heights.min() else 0.0)
-}
-
 test "a squashed moment stays squashed with no rulers, is saved so, and rebounds when it's flicked" {
   set_time_limit(5m)
   tab = flick_r_for(10s)
   choose(tab, "Calm")
   choose(tab, "Squash")
-  (tall, length) = (height(tab), gauge(tab))
+  (tall, length) = (height_of(ribbon(tab)), gauge(tab))
   slide(tab, spot(0, -1200), spot(0, 1300))
   wait(1500ms)
   expect tab.count(css(".ruler")) == 2
@@ -265,13 +260,17 @@ test "a squashed moment stays squashed with no rulers, is saved so, and rebounds
   for _ in 0..5 { wind(tab, "left") }
   squashed = ribbon(tab)
   wait(2s)
-  expect height(tab) < 0.75 * tall and ribbon(tab) == squashed and tab.count(css(".ruler")) == 0
+  expect height_of(ribbon(tab)) < 0.75 * tall
+    and ribbon(tab) == squashed
+    and tab.count(css(".ruler")) == 0
   tab.click("Save drawing")
   expect_saved_as_shown(tab, tab.downloads()[0].text())
 
   tab.click("Flick")
   wait(1s)
-  expect height(tab) > 0.9 * tall and gauge(tab) == length and tab.count(css(".ruler")) == 0
+  expect height_of(ribbon(tab)) > 0.9 * tall
+    and gauge(tab) == length
+    and tab.count(css(".ruler")) == 0
   wait(1s)
   expect gauge(tab) != length
 }

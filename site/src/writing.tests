@@ -1,9 +1,9 @@
 // The Pen tool, on the page.
 import test_tabs { BrowserTab, css, wait }
 import ./calligraphy { numbers_in, spots_on }
+import ./downloads { expect_png_to_match_svg, saved_group, saved_paths }
 import ./drawing { values_of }
-import ./saving { expect_png_to_match_svg, saved_group, saved_paths }
-import ./sketch { spot }
+import ./samples { spot }
 import ./vector { Vector }
 import ./visitor {
   advice, bare_corner, borrow, choose, expect_controls_in_view, gauge, is_at_now, meters, open_r,
