@@ -2,6 +2,7 @@
 //
 // SVG only has a round pen. So a path is written in a space that's stretched across the nib, and is
 // drawn through `nib_transform`, which puts the path back and flattens the pen.
+import ./dry_ink
 import ./geometry { Link, Point }
 import ./sheet { Sheet }
 import ./sketch { Sketch, rounded_off }
@@ -46,16 +47,11 @@ pub fn dry_paths(sketch: Sketch, is_alive: Bool) -> List<Text> {
   paths
 }
 
-// A path for each stroke that's been written since. Each begins with a link that has no length.
-// That ink may never move, so its corners are only rounded off here.
+// A path for each stroke that's been written since. That ink may never move, so its corners are
+// only rounded off here.
 pub fn later_paths(ink: [Link]) -> List<Text> {
-  var strokes = List<List<Vector>>()
-  for link in ink {
-    if link.from == link.to { strokes.push([]) }
-    strokes[strokes.size - 1].push(Vector.of(link.to))
-  }
-
-  strokes.map(stroke => dry_path(rounded_off(stroke)))
+  dry_ink.strokes_in(ink)
+    .map(stroke => dry_path(rounded_off(stroke.map(point => Vector.of(point)))))
 }
 
 fn dry_path(stroke: [Vector]) -> Text {

@@ -1,6 +1,7 @@
 // A stroke that has come alive. At each tick the springs propose a move, and the line has the last
 // word on it.
 import ./contacts { Contacts, Fence }
+import ./dry_ink
 import ./geometry { Link, Point, links_of }
 import ./line { Line, link_length }
 import ./margin { Load, Margin }
@@ -49,21 +50,20 @@ pub fn Flourish.of(sketch: Sketch, limit: Size = most_points) -> Flourish? {
   }
 
   living = try sketch.living_stroke()
-  var dry_ink = List<Link>()
+  var ink = List<Link>()
   for number, stroke in sketch.strokes {
-    // With its first point doubled, even a dot has a link.
-    if number != living { dry_ink.append(links_of(rounded(stroke[..1] + stroke))) }
+    if number != living { ink.append(dry_ink.links_for(rounded(stroke))) }
   }
 
   margin = Margin.around(sketch.sheet.inset(margin_width), margin_strength)
-  line = try Line.of(rounded(sketch.strokes[living]), dry_ink, margin, limit)
+  line = try Line.of(rounded(sketch.strokes[living]), ink, margin, limit)
   Flourish {
     beads: beads_of(line),
     loads: List.filled(margin.panels.size, Load(0)),
     tears: [],
     sheet: sketch.sheet,
-    fence: Frozen.of(Fence(dry_ink, margin.panels)),
-    initial_ink: dry_ink.size,
+    fence: Frozen.of(Fence(ink, margin.panels)),
+    initial_ink: ink.size,
     line,
   }
 }

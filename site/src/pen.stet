@@ -1,5 +1,6 @@
 // The pen, once a line is alive. Its ink is dry at once, since the line may get there at any tick.
 // It skips over the line, which may never gain a crossing.
+import ./dry_ink
 import ./flourish { Flourish }
 import ./geometry { Link, links_of }
 import ./line { link_length }
@@ -68,7 +69,7 @@ fn Nib.step_to(edit self, spot: Vector, edit flourish: Flourish) {
   (from, to) = (@at.rounded(), spot.rounded())
   @at = spot
   @is_down = is_clear(spot, flourish)
-    and ((@is_down and flourish.write(Link { from, to })) or flourish.write(Link { from: to, to }))
+    and ((@is_down and flourish.write(Link { from, to })) or flourish.write(dry_ink.dot(to)))
 }
 
 fn is_clear(spot: Vector, flourish: Flourish) -> Bool {
