@@ -1,4 +1,5 @@
 // Italic capitals, for anyone who'd rather borrow an initial than write one.
+import ./pen
 import ./sheet { Sheet }
 import ./sketch { Sketch }
 import ./vector { Vector }
@@ -44,9 +45,7 @@ pub fn Letter.written_on(self, sheet: Sheet) -> Sketch {
   var sketch = Sketch(sheet)
   for stroke in @strokes.split(';') {
     path = stroke.split('|').list().flat_map(part => curve_through(spots_in(part, center)))
-    if not sketch.begin_stroke(path[0]) { panic("the letter is off the sheet") }
-    for spot in path { sketch.draw_to(spot) }
-    sketch.end_stroke()
+    if not pen.write_stroke(path, edit sketch) { panic("the letter is off the sheet") }
   }
 
   sketch

@@ -107,19 +107,20 @@ view ToolButton(tool: Tool) {
   </button>
 }
 
-table advice(stage: Stage, tool: Tool) -> Str {
-  :blank      | _       => "Write your initial on the sheet. Its last stroke will come alive."
-  :written    | _       => "Add another stroke, or flick the ringed tail to bring this one to life."
-  :pen_dry    | _       => "The pen has run dry. Flick the ringed tail to bring it to life."
-  _           | :pen    => "Drag to write, or tap for a dot. The curls will go around it."
-  :shut_in    | _       => "It's shut in, and has no room to grow."
-  _           | :comb   => "Drag through the curls to comb them."
-  _           | :pin    => "Tap the line to pin it. Drag a pin to move it, or tap it to take it out."
-  _           | :squash => "Press to squash it all, and drag to squeeze harder. Then let go."
-  :resting    | :stroke => "Flick the ringed tail, or stroke any part of the line to lengthen it."
-  :running    | :stroke => "It's running away! Stroke any part to make it buckle."
-  :spilling   | :stroke => "The margin has burst, and it's loose on the desk!"
-  :full_grown | :stroke => "That's all the ink there is. You can still comb it, pin it and squash it."
+table advice(stage: Stage, tool: Tool, is_pen_empty: Bool) -> Str {
+  :blank      | _       | _     => "Write your initial on the sheet. Its last stroke will come alive."
+  :written    | _       | true  => "The pen has run dry. Flick the ringed tail to bring it to life."
+  :written    | _       | false => "Add another stroke, or flick the ringed tail to bring this one to life."
+  _           | :pen    | true  => "The pen has run dry."
+  _           | :pen    | false => "Drag to write, or tap for a dot. The curls will go around it."
+  :shut_in    | _       | _     => "It's shut in, and has no room to grow."
+  _           | :comb   | _     => "Drag through the curls to comb them."
+  _           | :pin    | _     => "Tap the line to pin it. Drag a pin to move it, or tap it to take it out."
+  _           | :squash | _     => "Press to squash it all, and drag to squeeze harder. Then let go."
+  :resting    | :stroke | _     => "Flick the ringed tail, or stroke any part of the line to lengthen it."
+  :running    | :stroke | _     => "It's running away! Stroke any part to make it buckle."
+  :spilling   | :stroke | _     => "The margin has burst, and it's loose on the desk!"
+  :full_grown | :stroke | _     => "That's all the ink there is. You can still comb it, pin it and squash it."
 }
 
 table advice_when_wound_back(stage: Stage) -> Str {
@@ -131,10 +132,8 @@ pub view Advice() {
   <p class="advice" role="status">
     if desk.scene.is_wound_back() {
       {advice_when_wound_back(desk.scene.stage)}
-    } else if desk.tool == :pen and desk.scene.is_alive() and desk.scene.is_pen_dry {
-      "The pen has run dry."
     } else {
-      {advice(desk.scene.stage, desk.tool)}
+      {advice(desk.scene.stage, desk.tool, desk.scene.is_pen_empty)}
     }
   </p>
 }

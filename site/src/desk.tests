@@ -73,7 +73,7 @@ test "a second finger is ignored, and a touch that's cut off neither flicks nor 
   expect tab.is_visible("Calm")
 }
 
-test "a long scribble runs the pen dry, and can still be flicked" {
+test "a long scribble empties the pen, and can still be flicked" {
   tab = open_sheet()
   write(tab, List.filled_by(14, i => spot(F64(i % 2) * 6000.0 - 3000.0, F64(i) * 300.0 - 2000.0)))
   write(tab, [spot(0, 2300), spot(900, 2300)])

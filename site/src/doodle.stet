@@ -20,7 +20,7 @@ pub type Doodle {
   pub readonly growth: Growth,
   pub readonly hand: Hand? = none,
   pub readonly squash: Squash? = none,
-  nib: Nib? = none,  // This is none unless the pen is writing beside a living line.
+  nib: Nib? = none,  // This is none unless the pen is writing.
   quiet_ticks: Int = 0,
 }
   claim 0 <= @quiet_ticks <= sleeping_ticks
@@ -65,9 +65,7 @@ pub fn Doodle.is_lively(self) -> Bool {
     or flourish.beads.any(bead => bead.vigor > 0.0)
 }
 
-pub fn Doodle.is_pen_dry(self) -> Bool {
-  if @flourish is some(flourish) { pen.is_dry(@sketch, flourish) } else { @sketch.is_out_of_ink() }
-}
+pub fn Doodle.is_pen_empty(self) -> Bool { pen.is_empty(@sketch, @flourish) }
 
 // Where the tail is, if it can be taken hold of.
 pub fn Doodle.tail(self) -> Vector? {
@@ -99,7 +97,7 @@ pub fn Doodle.press(edit self, tool: Tool, at: Vector, reach: F64) {
   claim if tool == :pen and old @flourish is some(earlier) {
     @flourish is some(flourish)
       and pen.has_only_written(earlier, flourish, @sketch)
-      and (@hand is none) == (not @sketch.sheet.has(at) or (old self).is_pen_dry())
+      and (@hand is none) == (not @sketch.sheet.has(at) or (old self).is_pen_empty())
       and (@hand is not none or identical(flourish, earlier))
   }
 
@@ -108,16 +106,13 @@ pub fn Doodle.press(edit self, tool: Tool, at: Vector, reach: F64) {
       and tail.distance(at) <= reach {
     @wake()
     @hand = Hand(:tail, at, reach)
-  } else if edit @flourish is some(flourish) {
-    if tool == :pen {
-      @nib = pen.put_down(at, @sketch, edit flourish)
-      if @nib is none { return }
-    }
-
+  } else if tool != :pen and edit @flourish is some(flourish) {
     @hand = Hand.holding(tool, at, reach, edit flourish)
     if tool == :squash { @squash = @squash?.again() else Squash(flourish) }
-  } else if @sketch.begin_stroke(at) {
-    @hand = Hand(:pen, at, reach)
+  } else {
+    // Until a line is alive, any tool writes.
+    @nib = pen.put_down(at, edit @sketch, edit @flourish)
+    if @nib is not none { @hand = Hand(:pen, at, reach) }
   }
 }
 
@@ -140,9 +135,7 @@ pub fn Doodle.drag(edit self, to: Vector) {
 
   edit hand = @hand else return
   hand.move_to(to)
-  if hand.grip is not :pen { return }
-  edit flourish = @flourish else return @sketch.draw_to(to)
-  if edit @nib is some(nib) { nib.draw_to(to, @sketch, edit flourish) }
+  if hand.grip == :pen and edit @nib is some(nib) { nib.draw_to(to, edit @sketch, edit @flourish) }
 }
 
 pub fn Doodle.lift(edit self) { @end_gesture(is_finished: true) }

@@ -11,14 +11,18 @@ fn dash() -> Sketch { written([[spot(-800, 0), spot(810, 0)]]) }
 
 fn woken(initial: Sketch) -> Flourish { Flourish.of(initial) else panic("nothing came alive") }
 
-fn write(corners: [Vector], initial: Sketch, edit flourish: Flourish) {
-  var nib = put_down(corners[0], initial, edit flourish) else return
-  for corner in corners { nib.draw_to(corner, initial, edit flourish) }
+// Writes a stroke beside a living line. Returns false if the pen can't be put down.
+fn write(corners: [Vector], take initial: Sketch, edit flourish: Flourish) -> Bool {
+  var line: Flourish? = copy flourish
+  var nib = put_down(corners[0], edit initial, edit line) else return false
+  for corner in corners { nib.draw_to(corner, edit initial, edit line) }
+  flourish = line else panic("the line is gone")
+  true
 }
 
 fn ink_from(corners: [Vector]) -> List<Link> {
   var flourish = woken(dash())
-  write(corners, dash(), edit flourish)
+  _ = write(corners, dash(), edit flourish)
   flourish.later_ink()
 }
 
@@ -56,7 +60,7 @@ test "a tap on the living line makes a dot just beside it, whichever way the lin
   way = spot(F64(degrees).to_radians().cos(), F64(degrees).to_radians().sin())
   initial = written([[way * -800.0, way * 800.0]])
   var flourish = woken(initial)
-  write([Vector {}], initial, edit flourish)
+  expect write([Vector {}], initial, edit flourish)
   [dot] = flourish.later_ink() else panic("there should be one dot")
   expect Vector.of(dot.to).length() <= 30.0 and Vector.of(dot.to).cross(way).abs() >= 19.0
 }
@@ -64,9 +68,9 @@ test "a tap on the living line makes a dot just beside it, whichever way the lin
 test "the initial and all later writing share 1.6 m of ink" {
   var flourish = woken(dash())
   scribble = List.filled_by(40, i => spot(F64(i % 2) * 3000.0, F64(i) * 50.0 + 200.0))
-  write(scribble, dash(), edit flourish)
-  expect flourish.later_ink().size == 800 - 21 and is_dry(dash(), flourish)
-  expect put_down(spot(0, -900), dash(), edit flourish) is none
+  expect write(scribble, dash(), edit flourish)
+  expect flourish.later_ink().size == 800 - 21 and is_empty(dash(), flourish)
+  expect not write([spot(0, -900)], dash(), edit flourish)
 }
 
 type Notch = Int where -8 <= it <= 8
@@ -79,7 +83,11 @@ test "any scribble through the curls keeps off them, and leaves them free to mov
   doodle = grown_to(if is_burst { 260 } else { 150 })
   var flourish = living(doodle)
   points = copy flourish.line.points
-  write(corners.map(((x, y)) => spot(F64(x) * 200.0, F64(y) * 150.0)), doodle.sketch, edit flourish)
+  expect write(
+    corners.map(((x, y)) => spot(F64(x) * 200.0, F64(y) * 150.0)),
+    doodle.sketch,
+    edit flourish,
+  )
   expect flourish.line.points == points and not flourish.later_ink().is_empty()
   expect flourish.later_ink().all(ink => ink.to.x.abs() <= 1050 and ink.to.y.abs() <= 650)
 
@@ -104,18 +112,18 @@ test "a moment from the middle of a stroke has just that much of it, and carries
   expect studio.play([:undo], 0).dry_paths == whole.dry_paths
 }
 
-test "each moment has the ink that was left then, and a dry pen leaves it wound back" {
+test "each moment has the ink that was left then, and an empty pen leaves it wound back" {
   var studio = studio_with_dash()
   scribble = List.filled_by(30, i => Command.drag(spot(F64(i % 2) * 3000.0, 900.0 + F64(i) * 50.0)))
   _ = studio.play([:wake, :press(:pen, spot(0, 900), 250.0)], 0)
   _ = studio.play(scribble, 30)
   tap: List<Command> = [:press(:pen, spot(0, -900), 250.0), :lift]
-  dry = studio.play([:lift, :wind(1)], 1)
-  expect dry.is_pen_dry and dry.is_wound_back() and studio.play(tap, 1) == dry
+  emptied = studio.play([:lift, :wind(1)], 1)
+  expect emptied.is_pen_empty and emptied.is_wound_back() and studio.play(tap, 1) == emptied
 
-  expect not studio.play([:wind(2)], 1).is_pen_dry
+  expect not studio.play([:wind(2)], 1).is_pen_empty
   dotted = studio.play(tap, 1)
-  expect dotted.dry_paths.size == 1 and not dotted.is_wound_back() and not dotted.is_pen_dry
+  expect dotted.dry_paths.size == 1 and not dotted.is_wound_back() and not dotted.is_pen_empty
 }
 
 test "an R that's written through still bursts, reaches 8 m and can be written on, with no new crossing" {

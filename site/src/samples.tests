@@ -3,6 +3,7 @@ import ./alphabet { Letter }
 import ./doodle { Doodle }
 import ./flourish { Flourish, most_points }
 import ./geometry { Link, links_of }
+import ./pen
 import ./sheet { Sheet }
 import ./sketch { Sketch }
 import ./vector { Vector }
@@ -18,12 +19,7 @@ pub fn spot(x: F64, y: F64) -> Vector { Vector { x, y } }
 // Each stroke is given by its corners.
 pub fn written(strokes: [List<Vector>], on: Sheet = sheet.landscape) -> Sketch {
   var sketch = Sketch(on)
-  for corners in strokes {
-    if not sketch.begin_stroke(corners[0]) { continue }
-    for corner in corners { sketch.draw_to(corner) }
-    sketch.end_stroke()
-  }
-
+  for corners in strokes { _ = pen.write_stroke(corners, edit sketch) }
   sketch
 }
 

@@ -10,7 +10,7 @@ import ./springs { Bead }
 import ./squash { Ruler }
 import ./vector { Vector }
 
-pub type Stage = blank | written | pen_dry | resting | running | spilling | shut_in | full_grown
+pub type Stage = blank | written | resting | running | spilling | shut_in | full_grown
 
 // The tool that's in use, where it is and which way it points.
 pub data Prop { grip: Grip, at: Point, degrees: F64 }
@@ -30,7 +30,7 @@ pub data Scene {
   panels: List<Panel>,
   stage: Stage = :blank,
   is_asleep: Bool = false,
-  is_pen_dry: Bool = false,
+  is_pen_empty: Bool = false,
   can_undo: Bool = false,
   can_redo: Bool = false,
   revision: Int? = none,  // This changes whenever work is done, and is none on an untouched sheet.
@@ -60,7 +60,7 @@ pub fn Scene.of(doodle: Doodle) -> Scene {
     ..Scene.blank(doodle.sketch.sheet),
     stage: stage_of(doodle),
     is_asleep: doodle.is_asleep(),
-    is_pen_dry: doodle.is_pen_dry(),
+    is_pen_empty: doodle.is_pen_empty(),
     dry_paths: calligraphy.dry_paths(doodle.sketch, is_alive: doodle.flourish is not none),
     tail: doodle.tail().map(tail => tail.rounded()),
     prop: doodle.hand.map(hand => Prop.of(hand)),
@@ -129,8 +129,7 @@ fn halo_path(flourish: Flourish) -> Text {
 
 fn stage_of(doodle: Doodle) -> Stage {
   if doodle.sketch.living_stroke() is none { return :blank }
-  flourish = doodle.flourish
-    else return if doodle.sketch.is_out_of_ink() { :pen_dry } else { :written }
+  flourish = doodle.flourish else return :written
   if flourish.line.is_full_grown() { return :full_grown }
   if doodle.growth.is_shut_in() { return :shut_in }
   if not doodle.growth.is_running { return :resting }
@@ -138,7 +137,7 @@ fn stage_of(doodle: Doodle) -> Stage {
 }
 
 pub fn Scene.is_running(self) -> Bool { @stage is :running | :spilling | :shut_in }
-pub fn Scene.is_alive(self) -> Bool { @stage is not :blank | :written | :pen_dry }
+pub fn Scene.is_alive(self) -> Bool { @stage is not :blank | :written }
 pub fn Scene.is_wound_back(self) -> Bool { @moments_back > 0 }
 pub fn Scene.can_flick(self) -> Bool { @stage is not :blank | :full_grown }
 pub fn Scene.has_ink(self) -> Bool { @is_alive() or not @dry_paths.is_empty() }

@@ -1,11 +1,7 @@
 // An initial as it's being written, before anything has come alive.
-import ./line { link_length }
 import ./retrace
 import ./sheet { Sheet }
 import ./vector { Vector }
-
-// The pen holds enough for this many points, which is 1.6 m of writing.
-pub const pen_capacity = 800
 
 // A stroke with fewer points than this is a dot, as on an i.
 const shortest_living = 5
@@ -16,24 +12,9 @@ pub type Sketch { pub readonly sheet: Sheet, pub readonly strokes: List<List<Vec
 pub fn Sketch.new(sheet: Sheet) -> Sketch { Sketch { sheet, strokes: [] } }
 
 pub fn Sketch.ink_used(self) -> Int { @strokes.sum(stroke => stroke.size) }
-pub fn Sketch.is_out_of_ink(self) -> Bool { @ink_used() >= pen_capacity }
 
-// Returns false if there's no paper there, or no ink.
-pub fn Sketch.begin_stroke(edit self, at: Vector) -> Bool {
-  if not @sheet.has(at) or @is_out_of_ink() { return false }
-  @strokes.push([@sheet.nearest_writable(at)])
-  true
-}
-
-// The ink trails the pen by up to a link, which steadies a shaky hand.
-pub fn Sketch.draw_to(edit self, pen: Vector) {
-  target = @sheet.nearest_writable(pen)
-  while not @is_out_of_ink() {
-    last = @strokes.last()?.last() else return
-    if last.distance(target) < link_length { return }
-    @strokes[@strokes.size - 1].push(last + (target - last).unit() * link_length)
-  }
-}
+pub fn Sketch.begin_stroke(edit self, at: Vector) { @strokes.push([at]) }
+pub fn Sketch.continue_stroke(edit self, to: Vector) { @strokes[@strokes.size - 1].push(to) }
 
 // Rounds off the stroke, and moves a retraced part aside.
 pub fn Sketch.end_stroke(edit self) {

@@ -1,3 +1,4 @@
+import ./pen
 import ./samples { spot, written }
 
 test "a quick stroke is filled in with a point for every link" {
@@ -17,8 +18,8 @@ test "the pen doesn't write on the desk, or on the margin" {
   expect written([[spot(3250, 0), spot(9000, 0)]]).tail() == spot(3650, 0)
 }
 
-test "a long scribble runs the pen dry" {
+test "a long scribble empties the pen" {
   scribble = List.filled_by(40, i => spot(F64(i % 2) * 3000.0, F64(i) * 50.0))
   sketch = written([scribble, [spot(0, -900), spot(900, -900)]])
-  expect sketch.is_out_of_ink() and sketch.strokes.map(stroke => stroke.size) == [800]
+  expect pen.is_empty(sketch, none) and sketch.strokes.map(stroke => stroke.size) == [800]
 }

@@ -152,7 +152,7 @@ fn write_upright(tab: BrowserTab, number: Int) {
   write(tab, [spot(x, -2400), spot(x, 2400)])
 }
 
-test "the pen runs dry at 1.6 m with the initial, and Undo gives its ink back" {
+test "the pen is empty at 1.6 m with the initial, and Undo gives its ink back" {
   set_time_limit(2m)
   tab = open_r()
   choose(tab, "Pen")
