@@ -48,12 +48,12 @@ test "a retraced I, dash or T runs away, and so does a stroke that's over an ear
 
 type Shape = dash | hook | box
 type Way = Int where 0 <= it < 16
-type Side = Int where 4 <= it <= 9
+type SideLength = Int where 4 <= it <= 9
 
 // The pen goes over the shape again without being lifted, or in a new stroke from either end.
 type Pass = straight_back | from_the_start | from_the_end
 
-fn retraced(shape: Shape, way: Way, side: Side, passes: [Pass]) -> List<List<Vector>> {
+fn retraced(shape: Shape, way: Way, side: SideLength, passes: [Pass]) -> List<List<Vector>> {
   // The ink cuts a corner differently each way, and takes four steps to be back on its track.
   leg = side + 1
   corners: List<(Int, Int)> = match shape {
@@ -82,7 +82,7 @@ fn retraced(shape: Shape, way: Way, side: Side, passes: [Pass]) -> List<List<Vec
 test "whatever is written two or three times over runs away, even a closed box" (
   shape: Shape,
   way: Way,
-  side: Side,
+  side: SideLength,
   second: Pass,
   third: Pass?,
   seed: u8,
