@@ -2,6 +2,7 @@ import site
 import widgets/toasts
 import widgets/tooltips
 import ./controls { Actions, Advice, Gauge, Toolbar, Winder }
+import ./frames  // Its task starts with the page.
 import ./keys
 import ./picture { Picture }
 

@@ -40,10 +40,10 @@ pub view Winder() {
         value={-Int(desk.moments_back)}
         aria-valuetext={if desk.scene.is_wound_back() { "Earlier, at {@length} m" } else { "Now" }}
         disabled={desk.scene.moments == 0}
-        on.input={desk.wind_back(-value)}
+        on.input={desk.send(:wind(-value))}
       />
     </label>
-    <button class="ghost" disabled={not desk.scene.has_burst} on.click={desk.wind_to_burst()}>
+    <button class="ghost" disabled={not desk.scene.has_burst} on.click={desk.send(:wind_to_burst)}>
       <Icon name={icons.history}/>
       "Before the burst"
     </button>
@@ -133,7 +133,7 @@ pub view Advice() {
     if desk.scene.is_wound_back() {
       {advice_when_wound_back(desk.scene.stage)}
     } else {
-      {advice(desk.scene.stage, desk.tool, desk.scene.is_pen_empty)}
+      {advice(desk.scene.stage, desk.tool_in_hand, desk.scene.is_pen_empty)}
     }
   </p>
 }
@@ -141,7 +141,7 @@ pub view Advice() {
 pub view Actions() {
   <div class="actions">
     <Inks/>
-    <button class="ghost" disabled={not desk.scene.can_undo} on.click={desk.undo()}>
+    <button class="ghost" disabled={not desk.scene.can_undo} on.click={desk.send(:undo)}>
       <Icon name={icons.undo_2}/>
       <span>"Undo"</span>
     </button>

@@ -2,6 +2,7 @@
 import widgets/shortcuts { Command }
 import ./desk
 import ./hand { Tool }
+import ./pointer
 import ./saving
 import ./vector { Vector }
 
@@ -36,7 +37,7 @@ pub fn run_shortcut(event: KeyEvent) {
   match shortcut {
     :flick => if desk.scene.can_flick() { desk.flick_or_calm() }
     :choose(tool) => if desk.scene.stage != :blank { desk.choose_tool(tool) }
-    :undo => desk.undo()
+    :undo => desk.send(:undo)
     :redo => desk.redo()
     :save => if desk.scene.has_ink() { saving.save() }
   }
@@ -55,10 +56,10 @@ pub fn steer_cursor(event: KeyEvent) {
   if direction_of(event.key) is some(direction) {
     moved = desk.camera.nearest_in_view(at + direction * cursor_step)
     @cursor = moved
-    desk.drag(cursor_id, moved)
+    pointer.drag(cursor_id, moved)
   } else if event.key == " " {
     @cursor = at
-    if not event.repeat { desk.press(cursor_id, at, 2.0 * cursor_step) }
+    if not event.repeat { pointer.press(cursor_id, at, 2.0 * cursor_step) }
   } else {
     return
   }
@@ -67,10 +68,10 @@ pub fn steer_cursor(event: KeyEvent) {
 }
 
 pub fn release_key(event: KeyEvent) {
-  if event.key == " " { desk.lift(cursor_id) }
+  if event.key == " " { pointer.lift(cursor_id) }
 }
 
 pub fn hide_cursor() {
   @cursor = none
-  desk.cancel(cursor_id)
+  pointer.cancel(cursor_id)
 }

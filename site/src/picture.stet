@@ -1,10 +1,12 @@
 // The desk, the sheet and the ink on them.
 import ./calligraphy { Piece, nib_transform, nib_width }
 import ./desk
+import ./flick_me
 import ./geometry { Bounds, Point }
 import ./inks { Color }
 import ./keys
 import ./label { Label, pill_radius, pill_reach }
+import ./pointer
 import ./props
 import ./scene { Panel }
 import ./vector { Vector }
@@ -22,7 +24,7 @@ fn spot_of(event: PointerEvent) -> Vector {
 fn press(event: PointerEvent) {
   if event.button != 0 { return }
   reach = finger_pixels * desk.camera.units_per_pixel(frame_of(event))
-  desk.press(event.id, spot_of(event), max(reach, ring_radius))
+  pointer.press(event.id, spot_of(event), max(reach, ring_radius))
 }
 
 pub view Picture() {
@@ -33,9 +35,9 @@ pub view Picture() {
     aria-label="The sheet. The arrow keys move a cursor, and Space presses it down."
     tabindex="0"
     on.pointerdown={press(event)}
-    on.pointermove={desk.drag(event.id, spot_of(event))}
-    on.pointerup={desk.lift(event.id)}
-    on.pointercancel={desk.cancel(event.id)}
+    on.pointermove={pointer.drag(event.id, spot_of(event))}
+    on.pointerup={pointer.lift(event.id)}
+    on.pointercancel={pointer.cancel(event.id)}
     on.keydown={keys.steer_cursor(event)}
     on.keyup={keys.release_key(event)}
     on.blur={keys.hide_cursor()}
@@ -125,7 +127,7 @@ view Tail(at: Point) {
   <g class="tail" class.beckons={not desk.scene.is_running()} transform="translate({at.x} {at.y})">
     if not desk.scene.is_wound_back() { <circle class="ripple" r={ring_radius}/> }
     <circle r={ring_radius}/>
-    if desk.tail_label is some(label) { <FlickMe label={label}/> }
+    if flick_me.label is some(label) { <FlickMe label={label}/> }
   </g>
 }
 
