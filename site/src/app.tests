@@ -1,13 +1,37 @@
 import test_tabs { becomes_true, css, wait }
 import ./calligraphy { numbers_in }
-import ./downloads { expect_png_to_match_svg }
+import ./downloads { expect_png_to_match_svg, save_both_ways }
 import ./samples { spot }
 import ./visitor {
-  advice, borrow, choose, expect_controls_in_view, gauge, open_r, open_sheet, open_window,
+  advice, borrow, choose, expect_controls_in_view, gauge, meters, open_r, open_sheet, open_window,
   open_with_dash, ribbon, slide, write, written_stroke,
 }
 
 with test_tabs
+
+test "the first drawing in README.md goes as it says" {
+  set_time_limit(5m)
+  tab = open_sheet()
+  write(tab, [spot(0, -1000), spot(0, 1000), spot(1200, 1000)])
+  wait(1s)
+  expect tab.is_visible(css(".tail")) and tab.is_visible("flick me")
+
+  choose(tab, css(".label text"))
+  written = meters(tab)
+  wait(10s)
+  choose(tab, "Calm")
+  expect 0.0 < written < 0.1 and meters(tab) > 0.5 and tab.is_visible("Flick")
+
+  choose(tab, "Comb")
+  wait(2s)
+  curl = ribbon(tab)[200]
+  slide(tab, curl, curl + spot(1000, 0))
+  tab.pointer_up()
+  expect ribbon(tab)[200].distance(curl) > 200.0
+
+  _ = save_both_ways(tab)
+  expect tab.downloads().map(file => file.name) == ["flourish.svg", "flourish.png"]
+}
 
 test "flicking the tail sets the last stroke growing, until it's calmed" {
   set_time_limit(2m)
