@@ -68,6 +68,10 @@ pub fn Journal.tick(edit self) {
   // The present waits while it's wound back.
   claim if old @moments_back > 0 { identical(self, old self) }
 
+  // Time neither begins a gesture nor ends one.
+  claim (@doodle.hand is none) == (old @doodle.hand is none)
+  claim (@history.bookmark is none) == (old @history.bookmark is none)
+
   // A tick makes up no moment, and never loses the last instant with a whole margin.
   claim every moment in @timeline.moments {
     (old @timeline).has(moment.doodle) or identical(moment.doodle.value, old @doodle)
