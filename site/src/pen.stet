@@ -85,6 +85,9 @@ pub fn write_stroke(path: [Vector], edit initial: Sketch) -> Bool {
 }
 
 fn Nib.step_to(edit self, spot: Vector, edit initial: Sketch, edit flourish: Flourish?) {
+  // A step that skips writes nothing.
+  claim @is_down or (identical(flourish, old flourish) and identical(initial, old initial))
+
   link = Link { from: @at.rounded(), to: spot.rounded() }
   @at = spot
   if edit flourish is some(living) {
